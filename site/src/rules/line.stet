@@ -1,0 +1,209 @@
+// A line runs out along its stops and back again, once in every headway. The planner gives the
+// route, the frequency and the turnaround. A `Timing` has the only things that may be tuned.
+import json { Json }
+import ./clock { Headway, Minute, Pattern }
+
+pub const longest_hold = 15
+pub const color_count = 10
+
+pub type Name = Text where not it.is_blank(), "can't be blank"
+pub type RunTime = Int where 1 <= it <= 240, "must be 1 to 240 minutes"
+pub type Turnaround = Int where 0 <= it <= 120, "must be 0 to 120 minutes"
+pub type Hold = Int where 1 <= it <= longest_hold, "must be 1 to 15 minutes"
+pub type Riders = Int where 0 <= it <= 100_000, "must be 0 to 100,000 riders"
+pub type Color = Int where 0 <= it < color_count
+
+pub table Kind | label: Str {
+  bus          | "Bus"
+  school       | "School service"
+  train        | "Train"
+}
+
+pub type Direction = out | back
+
+pub fn Direction.opposite(self) -> Direction {
+  if self == :out { :back } else { :out }
+}
+
+// `aboard` is how many riders an hour stay in their seats here, each way. A hold delays them.
+pub data Stop { place: Name, platform: Text, aboard: Riders = 0 }
+
+// The running times between two neighboring stops.
+pub data Leg { out: RunTime, back: RunTime }
+
+// When a line sets off in one direction, and how long it's held at the places that it passes.
+pub data Trip { start: Minute, holds: Map<Text, Hold> = Map() }
+
+pub fn Trip.hold_at(self, place: Str) -> Int { @holds.get(place) else 0 }
+
+pub fn Trip.set_hold(edit self, place: Str, minutes: Int) {
+  if minutes == 0 { _ = @holds.swap_remove(place) } else { @holds[place] = minutes }
+}
+
+pub data Timing { out: Trip, back: Trip }
+
+pub fn Timing.trip(self, direction: Direction) -> edit Trip {
+  if direction == :out { @out } else { @back }
+}
+
+// A line that has a `pin` keeps that timing in every proposal.
+pub data Line {
+  key id: Int,
+  name: Name,
+  kind: Kind,
+  color: Color,
+  headway: Headway,
+  turnaround: Turnaround,
+  stops: List<Stop>,
+  legs: List<Leg>,
+  today: Timing,
+  pin: Timing? = none,
+}
+  where legs.size >= 1 and stops.size == legs.size + 1,
+    "needs two or more stops, and a leg between each and the next"
+
+pub Line is Json
+
+// School services come out of the bus fleet, and trains don't.
+pub fn Line.uses_buses(self) -> Bool { @kind != :train }
+
+// The stops, in the order that they're reached.
+pub fn Line.route(self, direction: Direction) -> List<Stop> {
+  if direction == :out { @stops } else { @stops.reversed() }
+}
+
+// The running times, in the order that they're driven.
+pub fn Line.runs(self, direction: Direction) -> List<Int> {
+  if direction == :out { @legs.map(leg => leg.out) } else { @legs.reversed().map(leg => leg.back) }
+}
+
+pub fn Line.origin(self, direction: Direction) -> Text { @route(direction)[0].place }
+pub fn Line.destination(self, direction: Direction) -> Text { @origin(direction.opposite()) }
+
+// The stops between the two ends, which are the only ones where it can be held.
+pub fn Line.passed_stops(self) -> [Stop] { @stops[1..@stops.size - 1] }
+
+pub fn Line.stop_at(self, place: Str) -> Stop? { @stops.first_where(stop => stop.place == place) }
+
+pub fn Line.running_time(self, direction: Direction) -> Int { @runs(direction).sum() }
+
+pub fn Line.time_held(self, trip: Trip) -> Int {
+  claim result >= 0
+
+  @passed_stops().sum(stop => trip.hold_at(stop.place))
+}
+
+// When the trip that sets off at its `start` gets to the end of the line.
+pub fn Line.finish(self, timing: Timing, direction: Direction) -> Int {
+  trip = timing.trip(direction)
+  trip.start + @running_time(direction) + @time_held(trip)
+}
+
+pub fn Line.starts(self, timing: Timing, direction: Direction) -> Pattern {
+  Pattern { time: timing.trip(direction).start, headway: @headway }
+}
+
+// How long a vehicle stands at the end of a direction. It takes the first trip back that leaves it
+// time to turn around.
+pub fn Line.layover(self, timing: Timing, direction: Direction) -> Int {
+  claim @turnaround <= result < @turnaround + @headway
+  claim @starts(timing, direction.opposite()).happens_at(@finish(timing, direction) + result)
+
+  turned = @finish(timing, direction) + @turnaround
+  @turnaround + @starts(timing, direction.opposite()).wait_from(turned)
+}
+
+// The time from when a vehicle sets off until it next sets off from the same end.
+pub fn Line.round_trip(self, timing: Timing) -> Int {
+  driving = @running_time(:out) + @running_time(:back)
+  held = @time_held(timing.out) + @time_held(timing.back)
+  driving + held + @layover(timing, :out) + @layover(timing, :back)
+}
+
+// The time that a round trip takes with no holds, and no layover but the turnarounds.
+pub fn Line.shortest_round_trip(self) -> Int {
+  @running_time(:out) + @running_time(:back) + 2 * @turnaround
+}
+
+// How many buses or trains the line needs. One sets off in every headway until the first is ready
+// to go again.
+pub fn Line.vehicles(self, timing: Timing) -> Int {
+  claim result * @headway == @round_trip(timing)
+
+  // There's never a departure with no vehicle to run it.
+  claim result * @headway
+    >= @shortest_round_trip() + @time_held(timing.out) + @time_held(timing.back)
+
+  @round_trip(timing) / @headway
+}
+
+// A timing that needs as few vehicles as any can.
+pub fn Line.leanest(self) -> Timing {
+  claim (@vehicles(result) - 1) * @headway < @shortest_round_trip()
+  claim result.out.holds.is_empty() and result.back.holds.is_empty()
+
+  start = @today.out.start % @headway
+  turned = start + @running_time(:out) + @turnaround
+  Timing { out: Trip { start }, back: Trip { start: turned.floor_mod(@headway) } }
+}
+
+// One trip's visit to a stop. At either end of the line, the two times are the same.
+pub data Call { stop: Stop, arrival: Int, departure: Int }
+
+pub fn Line.calls(self, timing: Timing, direction: Direction) -> List<Call> {
+  spec trip = timing.trip(direction)
+  claim result.map(call => call.stop) == @route(direction)
+  claim result[0].departure == trip.start
+
+  // The layover and the count of buses rest on the same times that riders are shown.
+  claim result[result.size - 1].arrival == @finish(timing, direction)
+
+  // No bus is asked to drive faster than its running times, or to leave before it has come.
+  claim every i in 1..result.size {
+    result[i].arrival == result[i - 1].departure + @runs(direction)[i - 1]
+  }
+
+  claim every i in 1..result.size - 1 {
+    result[i].departure == result[i].arrival + trip.hold_at(result[i].stop.place)
+  }
+
+  (route, runs) = (@route(direction), @runs(direction))
+  start = timing.trip(direction).start
+  var calls: List<Call> = [Call { stop: route[0], arrival: start, departure: start }]
+  for i in 1..route.size {
+    invariant calls.size == i
+    invariant calls[i - 1].departure
+      == start
+        + runs[..i - 1].sum()
+        + route[1..min(i, runs.size)].sum(stop => trip.hold_at(stop.place))
+
+    arrival = calls[i - 1].departure + runs[i - 1]
+    hold = if i < runs.size { timing.trip(direction).hold_at(route[i].place) } else { 0 }
+    calls.push(Call { stop: route[i], arrival, departure: arrival + hold })
+  }
+
+  prove route[1..runs.size]
+    == if direction == :out { @passed_stops() } else { @passed_stops().reversed() }
+  calls
+}
+
+// When it arrives at a place. It's none if the line starts there, or doesn't call there.
+pub fn Line.arrivals(self, timing: Timing, direction: Direction, place: Str) -> Pattern? {
+  calls = @calls(timing, direction)
+  call = try calls[1..].first_where(call => call.stop.place == place)
+  Pattern { time: call.arrival, headway: @headway }
+}
+
+// When it leaves a place. It's none if the line ends there, or doesn't call there.
+pub fn Line.departures(self, timing: Timing, direction: Direction, place: Str) -> Pattern? {
+  calls = @calls(timing, direction)
+  call = try calls[..calls.size - 1].first_where(call => call.stop.place == place)
+  Pattern { time: call.departure, headway: @headway }
+}
+
+// The same timing, with both directions this many minutes later.
+pub fn Line.shifted(self, take timing: Timing, minutes: Int) -> Timing {
+  timing.out.start = (timing.out.start + minutes).floor_mod(@headway)
+  timing.back.start = (timing.back.start + minutes).floor_mod(@headway)
+  timing
+}
