@@ -4,9 +4,10 @@ import json { Json }
 import ./clock { Headway, Minute, Pattern }
 
 pub const longest_hold = 15
+pub const most_stops = 100
 pub const color_count = 10
 
-pub type Name = Text where not it.is_blank(), "can't be blank"
+pub type Name = Text where not it.is_empty(), "can't be blank"
 pub type RunTime = Int where 1 <= it <= 240, "must be 1 to 240 minutes"
 pub type Turnaround = Int where 0 <= it <= 120, "must be 0 to 120 minutes"
 pub type Hold = Int where 1 <= it <= longest_hold, "must be 1 to 15 minutes"
@@ -59,8 +60,8 @@ pub data Line {
   today: Timing,
   pin: Timing? = none,
 }
-  where legs.size >= 1 and stops.size == legs.size + 1,
-    "needs two or more stops, and a leg between each and the next"
+  where 2 <= stops.size <= most_stops and stops.size == legs.size + 1,
+    "needs 2 to 100 stops, and a leg between each and the next"
 
 pub Line is Json
 
@@ -85,10 +86,16 @@ pub fn Line.passed_stops(self) -> [Stop] { @stops[1..@stops.size - 1] }
 
 pub fn Line.stop_at(self, place: Str) -> Stop? { @stops.first_where(stop => stop.place == place) }
 
-pub fn Line.running_time(self, direction: Direction) -> Int { @runs(direction).sum() }
+pub fn Line.running_time(self, direction: Direction) -> Int {
+  claim never panics
+  claim 0 <= result <= 240 * most_stops
+
+  @runs(direction).sum()
+}
 
 pub fn Line.time_held(self, trip: Trip) -> Int {
-  claim result >= 0
+  claim never panics
+  claim 0 <= result <= longest_hold * most_stops
 
   @passed_stops().sum(stop => trip.hold_at(stop.place))
 }
@@ -128,6 +135,7 @@ pub fn Line.shortest_round_trip(self) -> Int {
 // How many buses or trains the line needs. One sets off in every headway until the first is ready
 // to go again.
 pub fn Line.vehicles(self, timing: Timing) -> Int {
+  claim never panics
   claim result * @headway == @round_trip(timing)
 
   // There's never a departure with no vehicle to run it.
@@ -139,6 +147,7 @@ pub fn Line.vehicles(self, timing: Timing) -> Int {
 
 // A timing that needs as few vehicles as any can.
 pub fn Line.leanest(self) -> Timing {
+  claim never panics
   claim (@vehicles(result) - 1) * @headway < @shortest_round_trip()
   claim result.out.holds.is_empty() and result.back.holds.is_empty()
 
@@ -207,3 +216,13 @@ pub fn Line.shifted(self, take timing: Timing, minutes: Int) -> Timing {
   timing.back.start = (timing.back.start + minutes).floor_mod(@headway)
   timing
 }
+
+// The same timing, written the one way that lets two be compared. Each start is the first in the
+// hour, and there's no hold at a place that the line doesn't pass.
+pub fn Line.tidied(self, take timing: Timing) -> Timing {
+  timing.out.holds.retain((place, _) => @passes(place))
+  timing.back.holds.retain((place, _) => @passes(place))
+  @shifted(timing, 0)
+}
+
+pub fn Line.passes(self, place: Str) -> Bool { @passed_stops().any(stop => stop.place == place) }

@@ -1,0 +1,156 @@
+// All that the planner enters: her lines, the transfers between them, the walks and the limits.
+import json { Json }
+import ./line { Direction, Line, Name, Riders, longest_hold }
+
+// This stands in for a walk that hasn't been entered, as after a line moves to another platform.
+pub const assumed_walk = 5
+
+pub type WalkTime = Int where 0 <= it <= 30, "must be 0 to 30 minutes"
+pub type Fleet = Int where 0 <= it <= 9999, "must be 0 to 9,999 buses"
+pub type HoldLimit = Int where 0 <= it <= longest_hold, "must be 0 to 15 minutes"
+pub type Delay = Int where 1 <= it <= 5, "must be 1 to 5 minutes"
+
+// How many arrivals in every four the search expects to be late.
+pub table Caution | label: Str              | late_in_four: Int {
+  punctual        | "No arrivals late"      | 0
+  usual           | "1 in 4 arrivals late"  | 1
+  wary            | "Half of arrivals late" | 2
+}
+
+// One direction of a line, which is named by its id.
+pub data Service { line: Int, direction: Direction }
+
+// `riders` make this change every hour, spread evenly over the arrivals.
+pub data Transfer { key id: Int, hub: Name, from: Service, to: Service, riders: Riders }
+
+// Two platforms at a hub, in alphabetical order, since the walk takes as long each way.
+pub data Footpath { hub: Name, first: Text, second: Text }
+
+pub fn Footpath.between(hub: Name, a: Str, b: Str) -> Footpath {
+  Footpath { hub, first: min(a, b), second: max(a, b) }
+}
+
+pub data Walk { path: Footpath, minutes: WalkTime }
+
+pub data Network {
+  name: Text = "",
+  lines: List<Line> = [],
+  transfers: List<Transfer> = [],
+  walks: List<Walk> = [],
+  fleet: Fleet = 0,
+  max_hold: HoldLimit = 3,
+  delay: Delay = 2,
+  caution: Caution = :usual,
+}
+
+pub Network is Json
+
+pub fn Network.position_of(self, line_id: Int) -> Size? {
+  @lines.find_where(line => line.id == line_id)
+}
+
+pub fn Network.line(self, id: Int) -> read Line? { @lines.first_where(line => line.id == id) }
+
+pub fn Network.next_line_id(self) -> Int { (@lines.map(line => line.id).max() else 0) + 1 }
+
+pub fn Network.next_transfer_id(self) -> Int {
+  (@transfers.map(transfer => transfer.id).max() else 0) + 1
+}
+
+// Every place where a line calls, each once.
+pub fn Network.places(self) -> List<Text> {
+  var places = List<Text>()
+  for line in @lines {
+    for stop in line.stops {
+      if not places.has(stop.place) { places.push(stop.place) }
+    }
+  }
+
+  places
+}
+
+// A hub is any place where two lines meet.
+pub fn Network.is_hub(self, place: Str) -> Bool {
+  @lines.count(line => line.stops.any(stop => stop.place == place)) >= 2
+}
+
+pub fn Network.hubs(self) -> List<Text> { @places().filter(place => @is_hub(place)) }
+
+fn Network.services(self, is_wanted: fn(Line, Direction) -> Bool) -> List<Service> {
+  var services = List<Service>()
+  for line in @lines {
+    for direction in Direction.all {
+      if is_wanted(line, direction) { services.push(Service { line: line.id, direction }) }
+    }
+  }
+
+  services
+}
+
+pub fn Network.arriving_at(self, hub: Str) -> List<Service> {
+  @services((line, way) => line.stop_at(hub) is not none and line.origin(way) != hub)
+}
+
+pub fn Network.leaving(self, hub: Str) -> List<Service> {
+  @services((line, way) => line.stop_at(hub) is not none and line.destination(way) != hub)
+}
+
+// Whether one line does arrive at the transfer's hub, and another does leave it.
+pub fn Network.serves(self, transfer: Transfer) -> Bool {
+  transfer.from.line != transfer.to.line
+    and @arriving_at(transfer.hub).has(transfer.from)
+    and @leaving(transfer.hub).has(transfer.to)
+}
+
+// The platforms that riders walk between, to change from one line to another.
+pub fn Network.footpath(self, hub: Name, from: Service, to: Service) -> Footpath? {
+  off = try (try @line(from.line)).stop_at(hub)
+  on = try (try @line(to.line)).stop_at(hub)
+  Footpath.between(hub, off.platform, on.platform)
+}
+
+pub fn Network.entered_walk(self, path: Footpath) -> WalkTime? {
+  @walks.first_where(walk => walk.path == path)?.minutes
+}
+
+pub fn Network.walk_time(self, path: Footpath) -> WalkTime { @entered_walk(path) else assumed_walk }
+
+pub fn Network.set_walk(edit self, path: Footpath, minutes: WalkTime) {
+  @walks.retain(walk => walk.path != path)
+  @walks.push(Walk { path, minutes })
+}
+
+// Adds a line, or replaces the one that has its id. Transfers that it no longer serves go.
+pub fn Network.put_line(edit self, take line: Line) {
+  if @position_of(line.id) is some(at) { @lines[at] = line } else { @lines.push(line) }
+  @drop_unserved_transfers()
+}
+
+pub fn Network.remove_line(edit self, id: Int) {
+  @lines.retain(line => line.id != id)
+  @drop_unserved_transfers()
+}
+
+fn Network.drop_unserved_transfers(edit self) {
+  @transfers = @transfers.filter(transfer => @serves(transfer))
+}
+
+// Adds a transfer, or replaces the one that has its id.
+pub fn Network.put_transfer(edit self, take transfer: Transfer) {
+  match @transfers.find_where(other => other.id == transfer.id) {
+    some(at) => @transfers[at] = transfer
+    none => @transfers.push(transfer)
+  }
+}
+
+pub fn Network.remove_transfer(edit self, id: Int) {
+  @transfers.retain(transfer => transfer.id != id)
+}
+
+// Whether another transfer is between the same two services at the same hub.
+pub fn Network.has_twin_of(self, transfer: Transfer) -> Bool {
+  @transfers.any(other => {
+    other.id != transfer.id
+      and (other.hub, other.from, other.to) == (transfer.hub, transfer.from, transfer.to)
+  })
+}

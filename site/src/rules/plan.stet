@@ -1,0 +1,116 @@
+// A network, and the timetable that's proposed for it. Only this file can change a Plan, so
+// neither the search, a handler nor an opened file can make a proposal that breaks the limits.
+import ./limits
+import ./line { Direction, Line, Timing }
+import ./network { Network }
+
+pub type Plan { pub readonly network: Network, pub readonly proposal: List<Timing>? = none }
+  claim if @proposal is some(timetable) { limits.keeps_limits(@network, timetable) }
+
+pub fn Plan.new(take network: Network) -> Plan { Plan { network } }
+
+// The proposal, or today's timetable until there is one.
+pub fn Plan.timetable(self) -> List<Timing> {
+  claim result.size == @network.lines.size
+
+  @proposal else limits.todays_timetable(@network)
+}
+
+// Makes this the proposal, if it keeps within the limits.
+pub fn Plan.propose(edit self, take timetable: List<Timing>) -> Bool {
+  claim result == limits.keeps_limits(old @network, timetable)
+  claim @network == old @network
+  claim @proposal == if result { some(timetable) } else { old @proposal }
+
+  if not limits.is_allowed(@network, timetable) { return false }
+  @proposal = timetable
+  true
+}
+
+pub fn Plan.discard_proposal(edit self) { @proposal = none }
+
+// Edits the network. As much of the proposal as is still allowed carries over, but if the fleet
+// can't run what's left, all of it goes.
+pub fn Plan.revise(edit self, take network: Network) {
+  claim @network == network
+
+  carried = @proposal.map(_ => network.lines.map(line => @carried_timing(network, line)))
+  self = Plan(network)
+  if carried is some(timetable) { _ = @propose(timetable) }
+}
+
+fn Plan.carried_timing(self, network: Network, line: Line) -> Timing {
+  resting = limits.resting_timing(line)
+  at = @network.position_of(line.id) else return resting
+  before = @network.lines[at]
+  proposed = line.tidied(@timetable()[at])
+
+  // A line that the proposal left alone follows any correction to today's times.
+  was_moved = @timetable()[at] != before.today
+  if was_moved and limits.may_run(network, line, proposed) { proposed } else { resting }
+}
+
+// Where a search sets out from. It's none only if no timetable at all fits the fleet.
+pub fn Plan.starting_point(self) -> List<Timing>? {
+  claim if result is some(timetable) { limits.keeps_limits(@network, timetable) }
+  claim if result is none {
+    every timetable: List<Timing> { not limits.keeps_limits(@network, timetable) }
+  }
+
+  if @proposal is some(timetable) { return timetable }
+  resting = @network.lines.map(limits.resting_timing)
+  if limits.is_allowed(@network, resting) { return resting }
+  leanest = limits.leanest_timetable(@network)
+  if limits.is_allowed(@network, leanest) { return leanest }
+
+  prove every timetable: List<Timing> { not limits.keeps_limits(@network, timetable) } by {
+    if limits.keeps_limits(@network, timetable) {
+      limits.leanest_fits_if_any_does(@network, timetable)
+    }
+  }
+
+  none
+}
+
+// What the planner is promised about any proposal, in her own terms.
+pub proof fn every_proposal_can_be_run(plan: Plan) {
+  require plan.proposal is not none
+
+  spec timetable = plan.timetable()
+  spec lines = plan.network.lines
+  claim timetable.size == lines.size
+
+  // The buses on all the lines that aren't trains add up to no more than her fleet.
+  claim range_list(0, lines.size)
+      .sum(i => if lines[i].kind == :train { 0 } else { lines[i].vehicles(timetable[i]) })
+    <= plan.network.fleet
+
+  // What she pinned hasn't moved.
+  claim every i, line in lines {
+    if line.pin is some(pinned) { timetable[i] == pinned }
+  }
+
+  // No other train line needs another train.
+  claim every i, line in lines {
+    if line.kind == :train and line.pin is none {
+      line.vehicles(timetable[i]) <= line.vehicles(line.today)
+    }
+  }
+
+  // Any other hold that's longer than today's is at a hub, and within her limit.
+  claim every i, line in lines {
+    every direction: Direction {
+      every place, minutes in timetable[i].trip(direction).holds {
+        if line.pin is none and minutes > line.today.trip(direction).hold_at(place) {
+          plan.network.is_hub(place) and minutes <= plan.network.max_hold
+        }
+      }
+    }
+  }
+
+  sum_same(
+    range_list(0, lines.size),
+    i => if lines[i].kind == :train { 0 } else { lines[i].vehicles(timetable[i]) },
+    i => limits.buses_on(lines[i], timetable[i]),
+  )
+}

@@ -1,0 +1,69 @@
+import ./sample { sample_network }
+
+// These are positions among the sample's lines.
+const train = 0
+const line_4 = 1
+const line_31 = 5
+
+fn with_holds(plan: Plan, at: Int, place: Str, minutes: Int) -> List<Timing> {
+  var timetable = plan.timetable()
+  timetable[at].out.set_hold(place, minutes)
+  timetable
+}
+
+fn with_shift(plan: Plan, at: Int, minutes: Int) -> List<Timing> {
+  var timetable = plan.timetable()
+  timetable[at] = plan.network.lines[at].shifted(timetable[at], minutes)
+  timetable
+}
+
+test "the sample needs its whole fleet, not counting the trains" {
+  network = sample_network()
+  expect network.lines.map(line => line.vehicles(line.today)) == [4, 7, 4, 4, 3, 2, 2]
+  expect limits.buses_needed(network, limits.todays_timetable(network)) == 22
+  expect network.fleet == 22
+}
+
+test "a hold is refused when it's too long, on a train, or needs a bus that isn't there" {
+  var plan = Plan(Network { ..sample_network(), fleet: 99 })
+  expect not plan.propose(with_holds(plan, line_4, "Market Square", 4))
+  expect not plan.propose(with_holds(plan, train, "Northgate", 1))
+  expect plan.proposal is none
+  expect plan.propose(with_holds(plan, line_4, "Market Square", 3))
+
+  plan = Plan(sample_network())
+  var timetable = plan.timetable()
+  timetable[line_31].back.start = 11
+  expect not plan.propose(timetable)
+}
+
+test "pinning a line puts it back, and leaves the rest of the proposal" {
+  var plan = Plan(sample_network())
+  expect plan.propose(with_shift(plan, train, 3))
+  expect plan.propose(with_shift(plan, line_4, 2))
+
+  var network = plan.network
+  network.lines[train].pin = network.lines[train].today
+  plan.revise(network)
+  expect plan.timetable()[train].out.start == 4 and plan.timetable()[line_4].out.start == 5
+  expect not plan.propose(with_shift(plan, train, 3))
+}
+
+test "a proposal follows its lines when one is removed, and goes when the fleet can't run it" {
+  var plan = Plan(sample_network())
+  expect plan.propose(with_shift(plan, line_4, 2))
+
+  var network = plan.network
+  network.remove_line(1)
+  plan.revise(network)
+  expect plan.timetable()[0].out.start == 5
+
+  plan.revise(Network { ..plan.network, fleet: 20 })
+  expect plan.proposal is none
+}
+
+test "a search starts lean if today doesn't fit the fleet, and not at all if nothing does" {
+  start = Plan(Network { ..sample_network(), fleet: 20 }).starting_point() else panic("20 will do")
+  expect limits.buses_needed(sample_network(), start) == 20
+  expect Plan(Network { ..sample_network(), fleet: 19 }).starting_point() is none
+}
