@@ -1,0 +1,44 @@
+import ./helpers { crossing }
+
+// The bus is held at the Cross for 2 minutes on its way out, and comes back 4 minutes earlier.
+fn tuned() -> Plan {
+  var plan = Plan(crossing())
+  var timetable = plan.timetable()
+  timetable[1].out.set_hold("Cross", 2)
+  timetable[1].back.start = 14
+  expect plan.propose(timetable)
+  plan
+}
+
+test "each transfer is compared with today, the busiest first" {
+  [to_bus, to_train] = outcomes(tuned()) else panic("there are two transfers")
+  expect to_bus.today.connections().map(made => made.wait) == [14, 14]
+  expect to_bus.proposed.connections().map(made => made.wait) == [1, 1]
+  expect to_bus.change() == -13 * 60 and to_bus.verdict() == :gains
+
+  expect to_train.today.connections().map(made => made.wait) == [0, 15, 0, 15]
+  expect to_train.proposed.connections().map(made => made.wait) == [4, 19, 4, 19]
+  expect to_train.change() == 4 * 60 and to_train.verdict() == :loses
+  expect outcomes(Plan(crossing())).all(outcome => outcome.verdict() == :same)
+}
+
+test "the totals weigh each transfer by its riders" {
+  today = totals(outcomes(tuned()), :today, 2)
+  expect today.rider_minutes() == 60 * 14 + 150 and today.average_wait() == 12.375
+  expect totals(outcomes(tuned()), :proposed, 2).rider_minutes() == 60 + 230
+  expect minutes_held(crossing(), tuned().timetable()) == 20
+  expect totals([], :today, 2).average_wait() is none
+}
+
+test "a transfer is fragile once the delay is longer than its shortest wait" {
+  fragile = [1, 2, 4, 5].map(delay => totals(outcomes(tuned()), :proposed, delay).fragile)
+  expect fragile == [0, 1, 1, 2]
+}
+
+test "the cost adds missed connections and holds to the waits" {
+  timetable = tuned().timetable()
+  expect waits.cost(Network { ..crossing(), caution: :punctual }, timetable) == (290 + 20) * 240
+
+  // A quarter of the 60 riders from the train miss their bus, and lose 15 minutes.
+  expect waits.cost(crossing(), timetable) == (290 + 20 + 15 * 15) * 240
+}

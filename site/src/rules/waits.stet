@@ -1,0 +1,62 @@
+// What a timetable costs its riders. Time is counted in seconds here, since the average of an
+// hour's waits is always a whole number of them.
+import ./clock { Connection, Pattern }
+import ./line { Direction, Line, Timing }
+import ./network { Network, Service, Transfer }
+
+// The two sides of a transfer, under one timetable.
+pub data Meeting { arrivals: Pattern, walk: Int, departures: Pattern }
+
+pub fn meeting(network: Network, timetable: [Timing], transfer: Transfer) -> Meeting {
+  find_meeting(network, timetable, transfer) else panic("the network doesn't serve this transfer")
+}
+
+fn find_meeting(network: Network, timetable: [Timing], transfer: Transfer) -> Meeting? {
+  (hub, from, to) = (transfer.hub, transfer.from, transfer.to)
+  (feeder, onward) = (try network.position_of(from.line), try network.position_of(to.line))
+  Meeting {
+    arrivals: try network.lines[feeder].arrivals(timetable[feeder], from.direction, hub),
+    walk: network.walk_time(try network.footpath(hub, from, to)),
+    departures: try network.lines[onward].departures(timetable[onward], to.direction, hub),
+  }
+}
+
+pub fn Meeting.connections(self) -> List<Connection> {
+  clock.connections(@arrivals, @walk, @departures)
+}
+
+// There are 60 / headway arrivals, so the headway turns their total minutes into average seconds.
+pub fn Meeting.average_wait(self) -> Int {
+  @connections().sum(made => made.wait) * @arrivals.headway
+}
+
+// How many of the hour's connections fail when the arrivals are this late.
+pub fn Meeting.failures(self, delay: Int) -> Int {
+  @connections().count(made => made.fails_with(delay))
+}
+
+// The seconds that four riders lose between them, if as many are late as the planner expects. One
+// who misses the connection loses a whole headway more.
+pub fn Meeting.cost(self, network: Network) -> Int {
+  missed = network.caution.late_in_four * @failures(network.delay)
+  4 * @average_wait() + missed * @departures.headway * @arrivals.headway
+}
+
+// The rider-minutes in each hour that are spent aboard this line while it's held.
+pub fn minutes_held(line: Line, timing: Timing) -> Int {
+  line.passed_stops().sum(stop => {
+    stop.aboard * (timing.out.hold_at(stop.place) + timing.back.hold_at(stop.place))
+  })
+}
+
+// What the search tries to lower: the rider-seconds lost in four hours to waits, to missed
+// connections and to holds.
+pub fn cost(network: Network, timetable: [Timing]) -> Int {
+  var total = 0
+  for transfer in network.transfers {
+    total += transfer.riders * meeting(network, timetable, transfer).cost(network)
+  }
+
+  for i, line in network.lines { total += 4 * 60 * minutes_held(line, timetable[i]) }
+  total
+}
