@@ -4,6 +4,9 @@ import ./clock { Connection, Pattern }
 import ./line { Direction, Line, Timing }
 import ./network { Network, Service, Transfer }
 
+// Costs are in seconds, and for four riders, so that one of the four can be late.
+pub const cost_of_a_minute = 4 * 60
+
 // The two sides of a transfer, under one timetable.
 pub data Meeting { arrivals: Pattern, walk: Int, departures: Pattern }
 
@@ -57,6 +60,6 @@ pub fn cost(network: Network, timetable: [Timing]) -> Int {
     total += transfer.riders * meeting(network, timetable, transfer).cost(network)
   }
 
-  for i, line in network.lines { total += 4 * 60 * minutes_held(line, timetable[i]) }
+  for i, line in network.lines { total += cost_of_a_minute * minutes_held(line, timetable[i]) }
   total
 }

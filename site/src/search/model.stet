@@ -1,0 +1,159 @@
+// The network as the search sees it, with names turned into positions and waits looked up in
+// tables, so that it can try a million changes in a second or so.
+//
+// A line's round trip is a ring of legs, first those out and then those back. Its timing is the
+// minute at which each leg begins, so a hold is just a gap between two legs.
+import ../rules/clock { Headway, Pattern }
+import ../rules/limits
+import ../rules/line { Direction, Line, Timing, Trip }
+import ../rules/network { Network, Service, Transfer }
+import ../rules/waits { Meeting }
+
+pub type Times = List<Int>
+
+// The hold is the one before the leg begins. `hold_cost` is what each minute of it costs.
+pub data Leg { run: Int, hold_limit: Int, hold_cost: Int }
+
+// `cuts` are the legs that can move apart from the one before. `links` are positions in the model.
+pub data Ring {
+  legs: List<Leg>,
+  headway: Headway,
+  turnaround: Int,
+  uses_buses: Bool,
+  today: Times,
+  cuts: List<Size>,
+  links: List<Size> = [],
+}
+
+pub data LegId { ring: Size, leg: Size }
+
+// A transfer from the end of one leg to the start of another. `costs` has what it costs for each
+// number of minutes between their two starts.
+pub data Link { from: LegId, to: LegId, costs: List<Int> }
+
+pub data Model { rings: List<Ring>, links: List<Link>, fleet: Int }
+
+pub fn Model.new(network: Network) -> Model {
+  var rings = network.lines.map(line => ring_of(network, line))
+  links = network.transfers.map(transfer => link_of(network, rings, transfer))
+  for at, link in links {
+    rings[link.from.ring].links.push(at)
+    rings[link.to.ring].links.push(at)
+  }
+
+  Model { rings, links, fleet: network.fleet }
+}
+
+fn ring_of(network: Network, line: Line) -> Ring {
+  var legs = List<Leg>(), cuts = List<Size>()
+  for direction in Direction.all {
+    route = line.route(direction)
+    for i, run in line.runs(direction) {
+      can_hold = i > 0 and line.uses_buses()
+      limit = limits.hold_limit(network, line.today.trip(direction), route[i].place)
+
+      // A train only moves as a whole, which can't change its holds or its number of trains.
+      if line.uses_buses() and (i == 0 or limit > 0) { cuts.push(legs.size) }
+      legs.push(Leg {
+        run,
+        hold_limit: if can_hold { limit } else { 0 },
+        hold_cost: if i > 0 { route[i].aboard * waits.cost_of_a_minute } else { 0 },
+      })
+    }
+  }
+
+  Ring {
+    legs,
+    cuts,
+    headway: line.headway,
+    turnaround: line.turnaround,
+    uses_buses: line.uses_buses(),
+    today: times_of(line, line.today),
+  }
+}
+
+fn link_of(network: Network, rings: [Ring], transfer: Transfer) -> Link {
+  boarded = leg_from(network, transfer.to, transfer.hub)
+  after_arrival = leg_from(network, transfer.from, transfer.hub)
+  left = LegId { ..after_arrival, leg: after_arrival.leg - 1 }
+
+  var meeting = waits.meeting(network, limits.todays_timetable(network), transfer)
+  meeting.arrivals.time = rings[left.ring].legs[left.leg].run
+  costs = List.filled_by(60, gap => {
+    meeting.departures.time = gap
+    transfer.riders * meeting.cost(network)
+  })
+
+  Link { from: left, to: boarded, costs }
+}
+
+// The leg that begins at a place. At the end of the line, it's one past the direction's last.
+fn leg_from(network: Network, service: Service, place: Str) -> LegId {
+  ring = network.position_of(service.line) else panic("a transfer's line is in the network")
+  line = network.lines[ring]
+  stop = line.route(service.direction).find_where(stop => stop.place == place)
+    else panic("a transfer's line calls at its hub")
+  LegId { ring, leg: Int(service.direction) * line.legs.size + stop }
+}
+
+pub fn times_of(line: Line, timing: Timing) -> Times {
+  Direction.all.flat_map(direction => {
+    line.calls(timing, direction)[..line.legs.size].map(call => call.departure)
+  })
+}
+
+pub fn Ring.timing(self, line: Line, times: Times) -> Timing {
+  Timing { out: @trip(line, :out, times), back: @trip(line, :back, times) }
+}
+
+fn Ring.trip(self, line: Line, direction: Direction, times: Times) -> Trip {
+  first = Int(direction) * line.legs.size
+  var trip = Trip { start: times[first].floor_mod(@headway) }
+  route = line.route(direction)
+  for i in 1..line.legs.size {
+    trip.set_hold(route[i].place, @hold_before(first + i, times))
+  }
+
+  trip
+}
+
+pub fn Ring.starts_a_trip(self, leg: Size) -> Bool { leg == 0 or leg == @legs.size / 2 }
+
+pub fn Ring.hold_before(self, leg: Size, times: Times) -> Int {
+  if @starts_a_trip(leg) { 0 } else { times[leg] - times[leg - 1] - @legs[leg - 1].run }
+}
+
+pub fn Ring.may_hold_before(self, leg: Size, times: Times) -> Bool {
+  0 <= @hold_before(leg, times) <= @legs[leg].hold_limit
+}
+
+pub fn Ring.buses(self, times: Times) -> Int {
+  if not @uses_buses { return 0 }
+  (half, last) = (@legs.size / 2, @legs.size - 1)
+  turned_out = times[half - 1] + @legs[half - 1].run + @turnaround
+  turned_back = times[last] + @legs[last].run + @turnaround
+
+  // At each end, the bus takes a trip this many headways after the one that the times describe.
+  (turned_out - times[half]).ceil_div(@headway) + (turned_back - times[0]).ceil_div(@headway)
+}
+
+pub fn Ring.hold_cost(self, times: Times) -> Int {
+  var cost = 0
+  for leg in 1..@legs.size { cost += @legs[leg].hold_cost * @hold_before(leg, times) }
+  cost
+}
+
+// How many of its legs begin at another minute than they do today.
+pub fn Ring.legs_moved(self, times: Times) -> Int {
+  var moved = 0
+  for leg, time in times {
+    if (time - @today[leg]) % @headway != 0 { moved += 1 }
+  }
+
+  moved
+}
+
+pub fn Link.cost(self, times: [Times]) -> Int {
+  gap = times[@to.ring][@to.leg] - times[@from.ring][@from.leg]
+  @costs[gap.floor_mod(60)]
+}
