@@ -1,0 +1,209 @@
+// Simulated annealing. It tries small random changes, keeps those that help, and at first keeps
+// some that don't, so that it can get out of a dead end. It does that in several rounds.
+//
+// Nothing here is trusted, since a Plan checks each timetable that it's offered.
+import random
+import ../rules/line { Line, Timing }
+import ../rules/network { Network }
+import ./model { Model, Times, times_of }
+
+const rounds = 24
+const steps_for_each_cut = 500
+
+// A round cools to this share of its first temperature, and then only takes what helps.
+const coldest = 0.004
+const cooling_share = 0.85
+
+// Costs are multiplied by this, so that the counts of moved legs and of buses only break ties.
+const tie_scale = 10_000
+const tie_for_a_moved_leg = 3
+
+// `free` has the lines that aren't pinned. `energy` and `buses` are those of `times`.
+pub type Search {
+  lines: List<Line>,
+  model: Model,
+  free: List<Size>,
+  rng: random.Rng,
+  round_length: Int,
+  hottest: F64,
+  steps_taken: Int = 0,
+  times: List<Times>,
+  energy: Int = 0,
+  buses: Int = 0,
+  best: List<Times>,
+  best_energy: Int = 0,
+}
+
+// `start` has to keep the limits, since no step is ever taken outside them.
+pub fn Search.new(network: Network, start: [Timing], seed: Int) -> Search {
+  model = Model(network)
+  var free = List<Size>()
+  for at, line in network.lines {
+    if line.pin is none { free.push(at) }
+  }
+
+  times = List.filled_by(start.size, at => times_of(network.lines[at], start[at]))
+  var search = Search {
+    lines: network.lines,
+    rng: random.new(seed),
+    round_length: steps_for_each_cut * free.sum(at => model.rings[at].cuts.size + 1),
+    hottest: typical_stake(model) * 0.6,
+    best: times,
+    model,
+    free,
+    times,
+  }
+
+  search.return_to_best()
+  search.best_energy = search.energy
+  search
+}
+
+// The energy between an average transfer's best timing and its worst.
+fn typical_stake(model: Model) -> F64 {
+  stakes = model.links.sum(link => (link.costs.max() else 0) - (link.costs.min() else 0))
+  F64(stakes) * F64(tie_scale) / F64(max(model.links.size, 1))
+}
+
+pub fn Search.is_done(self) -> Bool { @steps_taken >= rounds * @round_length }
+
+// How far it has got, from 0 to 1.
+pub fn Search.progress(self) -> F64 {
+  if @is_done() { 1.0 } else { F64(@steps_taken) / F64(rounds * @round_length) }
+}
+
+pub fn Search.best_timetable(self) -> List<Timing> {
+  List.filled_by(@lines.size, at => {
+    @lines[at].pin else @model.rings[at].timing(@lines[at], @best[at])
+  })
+}
+
+// Takes up to this many steps, so that a page can draw in between.
+pub fn Search.advance(edit self, steps: Int) {
+  for _ in 0..steps {
+    if @is_done() { return }
+    if @steps_taken % @round_length == 0 { @return_to_best() }
+    @take_step()
+    @steps_taken += 1
+    if @energy < @best_energy { (@best, @best_energy) = (@times, @energy) }
+  }
+}
+
+fn Search.return_to_best(edit self) {
+  @times = @best
+  @energy = @model.links.sum(link => link.cost(@times)) * tie_scale
+  @buses = 0
+  for at, ring in @model.rings {
+    @energy += @own_energy(at)
+    @buses += ring.buses(@times[at])
+  }
+}
+
+// Every other round is hot enough to start afresh, and those between only loosen the best so far.
+fn Search.temperature(self) -> F64 {
+  cooled = F64(@steps_taken % @round_length) / F64(@round_length) / cooling_share
+  if cooled >= 1.0 { return 0.0 }
+  first = if @steps_taken / @round_length % 2 == 0 { @hottest } else { @hottest / 4.0 }
+  first * coldest.pow(cooled)
+}
+
+// A line's part of the energy, apart from its transfers.
+fn Search.own_energy(self, at: Size) -> Int {
+  (ring, times) = (@model.rings[at], @times[at])
+  ring.hold_cost(times) * tie_scale
+    + ring.legs_moved(times) * tie_for_a_moved_leg
+    + ring.buses(times)
+}
+
+// All the energy that moving this line can change.
+fn Search.energy_around(self, at: Size) -> Int {
+  transfers = @model.rings[at].links.sum(link => @model.links[link].cost(@times))
+  transfers * tie_scale + @own_energy(at)
+}
+
+fn Search.accepts(edit self, rise: Int) -> Bool {
+  rise <= 0 or F64(rise) < -@temperature() * (1.0 - @rng.float()).ln()
+}
+
+fn Search.take_step(edit self) {
+  at = @free[@rng.below(@free.size)]
+  if @model.rings[at].cuts.is_empty() or @rng.below(3) == 0 {
+    @try_moving_lines(@group_around(at))
+  } else {
+    @try_moving_legs(at)
+  }
+}
+
+// A line, and perhaps some that it meets. Moving them together keeps their connections.
+fn Search.group_around(edit self, first: Size) -> List<Size> {
+  if @rng.below(50) == 0 { return @free }
+  var group: List<Size> = [first]
+  while @rng.below(2) == 0 {
+    member = group[@rng.below(group.size)]
+    link = @model.links[@rng.choice(@model.rings[member].links) else break]
+    other = if link.from.ring == member { link.to.ring } else { link.from.ring }
+    if @lines[other].pin is none and not group.has(other) { group.push(other) }
+  }
+
+  group
+}
+
+// Whole lines can always move, since that changes no hold and no layover. A transfer inside the
+// group is counted twice, but its cost doesn't change.
+fn Search.try_moving_lines(edit self, group: [Size]) {
+  minutes = @random_minutes()
+  before = group.sum(at => @energy_around(at))
+  for at in group { @shift(at, 0, 0, minutes) }
+
+  rise = group.sum(at => @energy_around(at)) - before
+  if @accepts(rise) {
+    @energy += rise
+  } else {
+    for at in group { @shift(at, 0, 0, -minutes) }
+  }
+}
+
+// Moves a stretch of one line's legs, which trades the holds or layovers at its two ends.
+fn Search.try_moving_legs(edit self, at: Size) {
+  (from, to) = (@random_cut(at), @random_cut(at))
+  minutes = @random_minutes()
+  (energy_before, buses_before) = (@energy_around(at), @model.rings[at].buses(@times[at]))
+  @shift(at, from, to, minutes)
+
+  buses = @buses - buses_before + @model.rings[at].buses(@times[at])
+  if buses <= @model.fleet and @may_hold(at, from) and @may_hold(at, to) {
+    rise = @energy_around(at) - energy_before
+    if @accepts(rise) {
+      @energy += rise
+      @buses = buses
+      return
+    }
+  }
+
+  @shift(at, from, to, -minutes)
+}
+
+fn Search.may_hold(self, at: Size, leg: Size) -> Bool {
+  @model.rings[at].may_hold_before(leg, @times[at])
+}
+
+fn Search.random_cut(edit self, at: Size) -> Size {
+  @model.rings[at].cuts[@rng.below(@model.rings[at].cuts.size)]
+}
+
+// Half of the moves are nudges, and the rest may go anywhere on the clock.
+fn Search.random_minutes(edit self) -> Int {
+  size = 1 + @rng.below(if @rng.below(2) == 0 { 2 } else { 30 })
+  if @rng.below(2) == 0 { size } else { -size }
+}
+
+// Moves the legs round the ring from one up to another, or all of them if those are the same.
+fn Search.shift(edit self, at: Size, from: Size, to: Size, minutes: Int) {
+  edit times = @times[at]
+  var leg = from
+  loop {
+    times[leg] += minutes
+    leg = (leg + 1) % times.size
+    if leg == to { return }
+  }
+}
