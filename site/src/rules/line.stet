@@ -226,3 +226,9 @@ pub fn Line.tidied(self, take timing: Timing) -> Timing {
 }
 
 pub fn Line.passes(self, place: Str) -> Bool { @passed_stops().any(stop => stop.place == place) }
+
+// The shortest move, earlier or later, that takes the line's visits from one time to another.
+pub fn Line.shift_between(self, from: Int, to: Int) -> Int {
+  later = (to - from).floor_mod(@headway)
+  if later * 2 > @headway { later - @headway } else { later }
+}

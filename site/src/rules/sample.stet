@@ -71,7 +71,7 @@ fn add_lines(edit network: Network) {
     :bus,
     15,
     4,
-    (2, 4),
+    (9, 11),
     [stop("Fenside"), stop(market, "West", 40), stop("Old Mill")],
     [(13, 14), (10, 10)],
   )
@@ -81,7 +81,7 @@ fn add_lines(edit network: Network) {
     :bus,
     30,
     6,
-    (21, 28),
+    (20, 28),
     [stop(central, "B"), stop("Larkfield")],
     [(21, 22)],
   )
@@ -101,7 +101,7 @@ fn add_lines(edit network: Network) {
     :school,
     30,
     5,
-    (27, 14),
+    (7, 14),
     [stop(northgate, "2"), stop("High School")],
     [(9, 9)],
   )

@@ -1,0 +1,43 @@
+// How the page names services, and writes times and waits.
+import ./clock { Pattern }
+import ./line { Line }
+import ./network { Network, Service, Transfer }
+import ./waits { Meeting }
+
+pub fn line_of(network: Network, service: Service) -> read Line {
+  network.line(service.line) else panic("a service's line is in the network")
+}
+
+pub fn coming_from(network: Network, service: Service) -> Text {
+  line = line_of(network, service)
+  "{line.name} from {line.origin(service.direction)}"
+}
+
+pub fn going_to(network: Network, service: Service) -> Text {
+  line = line_of(network, service)
+  "{line.name} to {line.destination(service.direction)}"
+}
+
+pub fn transfer_name(network: Network, transfer: Transfer) -> Text {
+  "{coming_from(network, transfer.from)} → {going_to(network, transfer.to)}"
+}
+
+pub fn minutes_text(pattern: Pattern) -> Text { pattern.minutes().map(clock.minute_text).join(" ") }
+
+// Writes seconds as minutes, with a decimal only if one is needed.
+pub fn in_minutes(seconds: Int) -> Text {
+  if seconds % 60 == 0 { "{seconds / 60}" } else { (F64(seconds) / 60.0).to_fixed(1) }
+}
+
+// The shortest and longest of an hour's waits.
+pub fn wait_range(meeting: Meeting) -> Text {
+  waits = meeting.connections().map(made => made.wait).sorted()
+  (shortest, longest) = (waits[0], waits[waits.size - 1])
+  if shortest == longest { "{shortest}" } else { "{shortest} to {longest}" }
+}
+
+// By how little riders miss the departure before the one that they catch, if it's by very little.
+pub fn near_miss(meeting: Meeting) -> Int? {
+  closest = try meeting.connections().map(made => meeting.departures.headway - made.wait).min()
+  if closest <= 3 { closest } else { none }
+}

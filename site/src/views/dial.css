@@ -1,0 +1,38 @@
+.dial {
+  display: block;
+  width: 100%;
+  max-width: 23rem;
+  margin-inline: auto;
+  user-select: none;
+}
+
+text {
+  text-anchor: middle;
+  fill: var(--foreground);
+  font-variant-numeric: tabular-nums;
+  pointer-events: none;
+}
+
+.plate { fill: var(--plate); stroke: var(--foreground); stroke-width: 2.5 }
+.tick { stroke: var(--muted-foreground); stroke-width: 1 }
+.tick.major { stroke: var(--foreground); stroke-width: 2.5 }
+.numeral { dominant-baseline: central; font-size: 11px; fill: var(--muted-foreground) }
+.numeral.quarter { font-size: 13px; font-weight: 700; fill: var(--foreground) }
+
+.walk { fill: var(--walk) }
+.wait { fill: var(--wait) }
+.wait-figure { font-size: 32px; font-weight: 750; letter-spacing: -0.02em }
+.wait-unit { font-size: 12px; fill: var(--muted-foreground) }
+
+.breaks circle { fill: var(--loss); stroke: var(--plate); stroke-width: 1.5 }
+.breaks text { dominant-baseline: central; font-size: 11px; font-weight: 800; fill: var(--plate) }
+
+.track { fill: none; stroke: var(--line); stroke-width: 1.5; stroke-opacity: 0.5 }
+.lane path { fill: none; stroke-linecap: round }
+.visit { stroke: var(--line) }
+.hollow { stroke: var(--plate) }
+.faint { opacity: 0.45 }
+
+@media (prefers-reduced-motion: no-preference) {
+  .lane { transition: rotate 0.45s ease-out, opacity 0.2s }
+}

@@ -1,0 +1,95 @@
+// A hub's clock face, with a ring for each line and wedges for one transfer's walks and waits.
+import ../rules/clock { Connection }
+import ../rules/line { Line, Timing }
+import ../rules/network { Network, Transfer }
+import ../rules/waits
+import ../rules/wording
+import ./face { Band, Lane }
+
+pub view Dial(network: Network, timetable: List<Timing>, hub: Str, transfer: Transfer?) {
+  live meeting = transfer.map(it => waits.meeting(network, timetable, it))
+  live connections = @meeting?.connections() else []
+
+  <svg class="dial" viewBox="-172 -172 344 344" role="group" aria-label="Clock at {hub}">
+    <Rim/>
+    for made in @connections key made.arrival { <Wedges made={made}/> }
+    for band in face.bands(network, timetable, hub) {
+      <Ring band={band} line={network.lines[band.position]} transfer={transfer}/>
+    }
+    for made in @connections key made.arrival {
+      if made.fails_with(network.delay) { <Warning minute={made.departure()}/> }
+    }
+    if @meeting is some(shown) {
+      <text class="wait-figure" y="4">{wording.in_minutes(shown.average_wait())}</text>
+      <text class="wait-unit" y="22">"min wait"</text>
+    }
+  </svg>
+}
+
+view Rim() {
+  <g aria-hidden="true">
+    <circle class="plate" r="149"/>
+    for minute in 0..60 {
+      is_major = minute % 5 == 0
+      <line
+        class="tick"
+        class.major={is_major}
+        y1="-147"
+        y2={if is_major { -139 } else { -143 }}
+        transform="rotate({face.degrees(minute)})"
+      />
+      if is_major {
+        (x, y) = face.point(minute, 161.0)
+        <text class="numeral" class.quarter={minute % 15 == 0} x={x} y={y}>
+          {minute.zero_pad(2)}
+        </text>
+      }
+    }
+  </g>
+}
+
+view Wedges(made: Connection) {
+  if made.walk > 0 {
+    <path class="walk" d={face.wedge(made.arrival, made.ready())}/>
+  }
+  if made.wait > 0 {
+    <path class="wait" d={face.wedge(made.ready(), made.departure())}/>
+  }
+}
+
+view Warning(minute: Int) {
+  (x, y) = face.point(minute, 143.0)
+
+  <g class="breaks" transform="translate({x} {y})" aria-hidden="true">
+    <circle r="7.5"/>
+    <text>"!"</text>
+  </g>
+}
+
+view Ring(band: Band, line: Line, transfer: Transfer?) {
+  <g class="ring color-{line.color}">
+    <circle class="track" r={band.radius}/>
+    for lane in band.lanes {
+      is_faint = transfer is some(shown) and lane.service != shown.from and lane.service != shown.to
+      <Visits
+        lane={lane}
+        line={line}
+        size={band.width * if is_faint { 0.4 } else { 0.56 }}
+        is_faint={is_faint}
+      />
+    }
+  </g>
+}
+
+// The visits are drawn from the top of the hour, and the lane is then turned, so that it can glide.
+view Visits(lane: Lane, line: Line, size: F64, is_faint: Bool) {
+  <g class="lane" class.faint={is_faint} style.rotate="{face.degrees(lane.time)}deg">
+    for minute in 0..60 by line.headway {
+      path = face.arc(minute, minute + lane.hold, lane.radius)
+      <path class="visit" d={path} stroke-width={size}/>
+      if lane.service.direction == :back {
+        <path class="hollow" d={path} stroke-width={size * 0.45}/>
+      }
+    }
+  </g>
+}

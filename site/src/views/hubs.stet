@@ -1,0 +1,101 @@
+// A card for each hub, with its clock and its transfers.
+import ../rules/report { Outcome }
+import ../rules/waits { Meeting }
+import ../rules/wording
+import ../workspace
+import ./badge { Arrow, Badge }
+import ./dial { Dial }
+
+pub view Hubs() {
+  <div class="hubs">
+    for hub in workspace.network.hubs() { <Hub hub={hub}/> }
+  </div>
+  <Key/>
+}
+
+view Hub(hub: Str) {
+  var chosen: Int? = none
+  live outcomes = workspace.outcomes.filter(outcome => outcome.transfer.hub == hub)
+  live shown = @outcomes.first_where(outcome => outcome.id == @chosen) else @outcomes.first()
+
+  <section class="hub card" aria-label={hub}>
+    <header>
+      <h2>{hub}</h2>
+      for line in workspace.network.lines if line.stop_at(hub) is not none { <Badge line={line}/> }
+    </header>
+    <Dial
+      network={workspace.network}
+      timetable={workspace.timetable}
+      hub={hub}
+      transfer={@shown?.transfer}
+    />
+    if @shown is some(outcome) { <Story outcome={outcome}/> }
+    <ul class="transfers">
+      for outcome in @outcomes {
+        <TransferRow
+          outcome={outcome}
+          is_shown={outcome.id == @shown?.id}
+          on.click={@chosen = outcome.id}
+        />
+      }
+    </ul>
+  </section>
+}
+
+// Says in words what the wedges on the clock show.
+view Story(outcome: Outcome) {
+  (network, transfer) = (workspace.network, outcome.transfer)
+  meeting = outcome.under(workspace.version)
+
+  <dl class="story">
+    <dt><Badge line={wording.line_of(network, transfer.from)}/>" arrives"</dt>
+    <dd>{wording.minutes_text(meeting.arrivals)}</dd>
+    <dt><Badge line={wording.line_of(network, transfer.to)}/>" leaves"</dt>
+    <dd>{wording.minutes_text(meeting.departures)}</dd>
+  </dl>
+  <p class="moral">{moral(meeting, network.delay)}</p>
+}
+
+fn moral(meeting: Meeting, delay: Int) -> Text {
+  var text = "Riders walk {meeting.walk} min"
+  if wording.near_miss(meeting) is some(minutes) { text += ", miss one by {minutes} min" }
+  text += " and wait {wording.wait_range(meeting)} min."
+  if meeting.failures(delay) > 0 {
+    text += " A {delay} min delay breaks {meeting.failures(delay)} of {meeting.connections().size}."
+  }
+
+  text
+}
+
+view TransferRow(outcome: Outcome, is_shown: Bool, on.click) {
+  (network, transfer) = (workspace.network, outcome.transfer)
+  (feeder, onward) =
+    (wording.line_of(network, transfer.from), wording.line_of(network, transfer.to))
+
+  <li>
+    <button class="plain transfer" aria-pressed={is_shown} on.click={on.click()}>
+      <span class="pair"><Badge line={feeder}/><Arrow/><Badge line={onward}/></span>
+      <span class="ends">
+        <span>
+          "{feeder.origin(transfer.from.direction)} → {onward.destination(transfer.to.direction)}"
+        </span>
+        <small>{transfer.riders.with_noun("rider", "riders")}</small>
+      </span>
+      if outcome.under(workspace.version).failures(network.delay) > 0 {
+        <span class="fragile" role="img" aria-label="Fails with a small delay">"!"</span>
+      }
+      <span class="minutes">"{wording.in_minutes(outcome.today.average_wait())} min"</span>
+    </button>
+  </li>
+}
+
+view Key() {
+  <ul class="key" aria-label="Key to the clocks">
+    <li><i class="dot"></i>"Outbound"</li>
+    <li><i class="dot hollow"></i>"Return"</li>
+    <li><i class="dot held"></i>"Held at the hub"</li>
+    <li><i class="swatch walk"></i>"Walking"</li>
+    <li><i class="swatch wait"></i>"Waiting"</li>
+    <li><i class="fragile">"!"</i>"Fails with a {workspace.network.delay} min delay"</li>
+  </ul>
+}
