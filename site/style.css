@@ -6,28 +6,51 @@
   --font-size: 15px;
   --sign: #13233c;
   --amber: #ffc53d;
-  --desk: light-dark(#f3f1ec, #0d1117);
-  --plate: light-dark(#fff, #141a23);
-  --chosen: light-dark(#fff3cf, #3a3117);
-  --walk: light-dark(rgb(40 55 80 / 0.24), rgb(200 215 240 / 0.3));
-  --wait: light-dark(rgb(255 184 0 / 0.34), rgb(255 197 61 / 0.26));
-  --gain: light-dark(#12733f, #5fd394);
-  --loss: light-dark(#c22a25, #ff8a80);
+  --desk: #f3f1ec;
+  --plate: #fff;
+  --chosen: #fff3cf;
+  --walk: rgb(40 55 80 / 0.24);
+  --wait: rgb(255 184 0 / 0.34);
+  --gain: #12733f;
+  --loss: #c22a25;
+}
+
+/* Each line has one of these classes, wherever it's drawn. */
+.color-0 { --line: #15784a }
+.color-1 { --line: #1d62d1 }
+.color-2 { --line: #c8237a }
+.color-3 { --line: #7241c9 }
+.color-4 { --line: #c24d0a }
+.color-5 { --line: #0a7a8c }
+.color-6 { --line: #7d5a1e }
+.color-7 { --line: #4b5870 }
+.color-8 { --line: #5c7a0c }
+.color-9 { --line: #9c1f2e }
+
+@media screen and (prefers-color-scheme: dark) {
+  :root {
+    --desk: #0d1117;
+    --plate: #141a23;
+    --chosen: #3a3117;
+    --walk: rgb(200 215 240 / 0.3);
+    --wait: rgb(255 197 61 / 0.3);
+    --gain: #5fd394;
+    --loss: #ff8a80;
+  }
+
+  .color-0 { --line: #55c98f }
+  .color-1 { --line: #76a9ff }
+  .color-2 { --line: #ff82bf }
+  .color-3 { --line: #b79aff }
+  .color-4 { --line: #ff9d5c }
+  .color-5 { --line: #4fcbe0 }
+  .color-6 { --line: #d6b06a }
+  .color-7 { --line: #aab6cc }
+  .color-8 { --line: #b3d457 }
+  .color-9 { --line: #f2919b }
 }
 
 body { background: var(--desk) }
-
-/* Each line has one of these classes, wherever it's drawn. */
-.color-0 { --line: light-dark(#15784a, #55c98f) }
-.color-1 { --line: light-dark(#1d62d1, #76a9ff) }
-.color-2 { --line: light-dark(#c8237a, #ff82bf) }
-.color-3 { --line: light-dark(#7241c9, #b79aff) }
-.color-4 { --line: light-dark(#c24d0a, #ff9d5c) }
-.color-5 { --line: light-dark(#0a7a8c, #4fcbe0) }
-.color-6 { --line: light-dark(#7d5a1e, #d6b06a) }
-.color-7 { --line: light-dark(#4b5870, #aab6cc) }
-.color-8 { --line: light-dark(#5c7a0c, #b3d457) }
-.color-9 { --line: light-dark(#9c1f2e, #f2919b) }
 
 .line-badge {
   display: inline-block;
@@ -38,7 +61,7 @@ body { background: var(--desk) }
   overflow: hidden;
   border-radius: 0.3em;
   background: var(--line);
-  color: light-dark(#fff, #10141b);
+  color: var(--plate);
   font-weight: 700;
   line-height: 1.55;
   text-align: center;
@@ -66,3 +89,8 @@ body { background: var(--desk) }
   font-weight: 800;
   line-height: 1;
 }
+
+.gains { color: var(--gain) }
+.loses { color: var(--loss) }
+.same { color: var(--muted-foreground) }
+.change { font-size: 0.92em; font-weight: 600; white-space: nowrap }

@@ -3,6 +3,7 @@
 import ./limits
 import ./line { Direction, Line, Timing }
 import ./network { Network }
+import ./waits
 
 pub type Plan { pub readonly network: Network, pub readonly proposal: List<Timing>? = none }
   claim if @proposal is some(timetable) { limits.keeps_limits(@network, timetable) }
@@ -25,6 +26,19 @@ pub fn Plan.propose(edit self, take timetable: List<Timing>) -> Bool {
   if not limits.is_allowed(@network, timetable) { return false }
   @proposal = timetable
   true
+}
+
+// Takes what a search has found, but only if it keeps the limits and is better for riders.
+pub fn Plan.improve(edit self, take found: List<Timing>) -> Bool {
+  claim @network == old @network
+  claim if not result { identical(self, old self) }
+  claim if result {
+    waits.cost(@network, @timetable()) < waits.cost(old @network, (old self).timetable())
+  }
+
+  limits.is_allowed(@network, found)
+    and waits.cost(@network, found) < waits.cost(@network, @timetable())
+    and @propose(found)
 }
 
 pub fn Plan.discard_proposal(edit self) { @proposal = none }

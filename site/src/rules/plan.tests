@@ -1,3 +1,4 @@
+import ./helpers
 import ./sample { sample_network }
 
 // These are positions among the sample's lines.
@@ -66,4 +67,13 @@ test "a search starts lean if today doesn't fit the fleet, and not at all if not
   start = Plan(Network { ..sample_network(), fleet: 20 }).starting_point() else panic("20 will do")
   expect limits.buses_needed(sample_network(), start) == 20
   expect Plan(Network { ..sample_network(), fleet: 19 }).starting_point() is none
+}
+
+test "a search's answer is taken only if it's both better and allowed" {
+  var plan = Plan(helpers.crossing())
+  expect not plan.improve(plan.timetable())
+  expect not plan.improve(with_holds(plan, 1, "Cross", 4))
+  expect plan.proposal is none
+  expect plan.improve(with_holds(plan, 1, "Cross", 3))
+  expect not plan.improve(limits.todays_timetable(plan.network))
 }

@@ -1,5 +1,7 @@
 import icons { Icon }
 import ../rules/line { Line }
+import ../rules/report { Outcome }
+import ../rules/wording
 
 // A line's name on its color, as it would be on the front of the bus.
 pub view Badge(line: Line) {
@@ -9,3 +11,16 @@ pub view Badge(line: Line) {
 }
 
 pub view Arrow() { <Icon name={icons.arrow_right} class="arrow"/> }
+
+// How many minutes of waiting a transfer gains or loses.
+pub view Change(outcome: Outcome) {
+  minutes = wording.in_minutes(outcome.change().abs())
+
+  <span class="change {outcome.verdict().name}">
+    match outcome.verdict() {
+      :gains => "gains {minutes}"
+      :loses => "loses {minutes}"
+      :same => "same"
+    }
+  </span>
+}

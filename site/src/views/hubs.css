@@ -40,7 +40,7 @@ h2 { margin: 0 auto 0 0; font-size: 1.05rem; overflow-wrap: anywhere }
 .ends { display: grid; flex: 1; min-width: 0; line-height: 1.25 }
 .ends > * { overflow: hidden; text-overflow: ellipsis; white-space: nowrap }
 .ends small { font-size: 0.75rem; color: var(--muted-foreground) }
-.minutes { flex: none; font-weight: 650; font-variant-numeric: tabular-nums; text-align: end }
+.minutes { display: grid; flex: none; min-width: 3.6rem; line-height: 1.25; font-variant-numeric: tabular-nums; text-align: end }
 
 .key {
   display: flex;

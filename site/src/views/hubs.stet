@@ -3,7 +3,7 @@ import ../rules/report { Outcome }
 import ../rules/waits { Meeting }
 import ../rules/wording
 import ../workspace
-import ./badge { Arrow, Badge }
+import ./badge { Arrow, Badge, Change }
 import ./dial { Dial }
 
 pub view Hubs() {
@@ -84,7 +84,10 @@ view TransferRow(outcome: Outcome, is_shown: Bool, on.click) {
       if outcome.under(workspace.version).failures(network.delay) > 0 {
         <span class="fragile" role="img" aria-label="Fails with a small delay">"!"</span>
       }
-      <span class="minutes">"{wording.in_minutes(outcome.today.average_wait())} min"</span>
+      <span class="minutes">
+        <b>"{wording.in_minutes(outcome.under(workspace.version).average_wait())} min"</b>
+        if workspace.version == :proposed { <Change outcome={outcome}/> }
+      </span>
     </button>
   </li>
 }

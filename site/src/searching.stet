@@ -1,0 +1,55 @@
+// Runs the search a slice at a time, so that the clocks turn as it finds better timetables.
+import widgets/toasts
+import ./rules/limits
+import ./rules/plan { Plan }
+import ./search/annealing { Search }
+import ./workspace
+
+const steps_in_a_slice = 6000
+
+// From 0 to 1.
+pub var progress = 0.0
+var is_asked_to_stop = false
+
+pub action search() {
+  skip if running
+
+  before = workspace.kept
+  start = before.starting_point() else return explain_shortage(before)
+  var best = before
+  if start != limits.todays_timetable(before.network) { _ = best.propose(start) }
+
+  var search = Search(before.network, start, Random.below(1 << 30))
+  (@progress, @is_asked_to_stop) = (0.0, false)
+  while not search.is_done() and not @is_asked_to_stop {
+    search.advance(steps_in_a_slice)
+    _ = best.improve(search.best_timetable())
+    workspace.try_out(best)
+    @progress = search.progress()
+    await sleep(10ms)
+  }
+
+  workspace.try_out(best)
+  workspace.keep_trial()
+  if best == before { toasts.show(nothing_better(before)) }
+}
+
+// Ends the search early, and keeps the best that it has found.
+pub fn finish() { @is_asked_to_stop = true }
+
+fn nothing_better(plan: Plan) -> Text {
+  if plan.proposal is none {
+    "The search found nothing better than today's timetable."
+  } else {
+    "The search found nothing better than this proposal."
+  }
+}
+
+fn explain_shortage(plan: Plan) {
+  fewest = limits.buses_needed(plan.network, limits.leanest_timetable(plan.network))
+  toasts.show(
+    "No timetable fits a fleet of {plan.network.fleet}. With these pins, the lines need at least {fewest.with_noun("bus", "buses")}.",
+    kind: :error,
+    duration: 12s,
+  )
+}

@@ -1,0 +1,31 @@
+import test_tabs { BrowserTab, css, open_tab, wait }
+
+with test_tabs
+
+fn figures(tab: BrowserTab) -> List<Text> { tab.texts(css(".summary .value b")) }
+
+fn average_wait(tab: BrowserTab) -> F64 { figures(tab)[0].to_float() else panic("it's a number") }
+
+test "a search shortens the waits with the same buses, and today is still there to see" {
+  tab = open_tab("/")
+  expect tab.is_disabled("Proposed")
+  today = tab.texts(css(".story dd"))
+
+  tab.click("Find better times")
+  wait(5s)
+  expect tab.texts(css(".summary .was"))[0] == "14.8" and average_wait(tab) < 5.0
+  expect figures(tab).last()?.to_int() is some(buses) and buses <= 22
+  expect tab.texts(css(".story dd")) != today
+
+  tab.click("Today")
+  expect tab.texts(css(".story dd")) == today
+}
+
+test "a search that's stopped keeps what it had found" {
+  tab = open_tab("/")
+  tab.click("Find better times")
+  wait(30ms)
+  tab.click("Stop searching")
+  wait(30ms)
+  expect tab.is_visible("Search again") and average_wait(tab) < 14.8
+}
