@@ -1,42 +1,46 @@
-import icons { Icon }
+import widgets/shortcuts
 import widgets/toasts
+import widgets/tooltips
 import ./rules/report { Version }
-import ./searching
 import ./views/hubs { Hubs }
 import ./views/summary { Summary }
+import ./views/top_bar { TopBar }
 import ./workspace
 
+type Step = undo | redo
+
+const commands: List<shortcuts.Command<Step>> = [
+  shortcuts.Command { id: Step.undo, label: "Undo", keys: "mod+z" },
+  shortcuts.Command { id: Step.redo, label: "Redo", keys: "mod+shift+z" },
+]
+
 view Page() {
-  <div class="app">
-    <header class="top">
-      <h1><Icon name={icons.clock_4}/>"Bus Connection Tuner"</h1>
-      <SearchButton/>
-    </header>
+  var listener = shortcuts.Listener()
+
+  <div
+    class="app"
+    on.keydown={
+      step = @listener.press(event, commands) else return
+      match step {
+        :undo => workspace.undo()
+        :redo => workspace.redo()
+      }
+    }
+  >
+    <TopBar/>
     <main>
+      if workspace.is_unreadable {
+        <p class="alert warning" role="alert">
+          "The plan that was saved here can't be read, so this is the sample city."
+        </p>
+      }
       <Summary/>
       <VersionSwitch/>
       <Hubs/>
     </main>
     <toasts.ToastList/>
+    <tooltips.Tooltips/>
   </div>
-}
-
-view SearchButton() {
-  live is_running = searching.search.running
-
-  <button
-    class="search"
-    style.--progress="{if @is_running { searching.progress * 100.0 } else { 100.0 }}%"
-    disabled={workspace.network.transfers.is_empty()}
-    on.click={if @is_running { searching.finish() } else { searching.search() }}
-  >
-    if @is_running {
-      <Icon name={icons.square}/>"Stop searching"
-    } else {
-      <Icon name={icons.sparkles}/>
-      if workspace.has_proposal { "Search again" } else { "Find better times" }
-    }
-  </button>
 }
 
 view VersionSwitch() {

@@ -14,9 +14,9 @@ var is_asked_to_stop = false
 pub action search() {
   skip if running
 
-  before = workspace.kept
+  before = workspace.plan
   start = before.starting_point() else return explain_shortage(before)
-  var best = before
+  var best = copy before
   if start != limits.todays_timetable(before.network) { _ = best.propose(start) }
 
   var search = Search(before.network, start, Random.below(1 << 30))
@@ -24,13 +24,15 @@ pub action search() {
   while not search.is_done() and not @is_asked_to_stop {
     search.advance(steps_in_a_slice)
     _ = best.improve(search.best_timetable())
-    workspace.try_out(best)
+    workspace.try_out(copy best)
     @progress = search.progress()
     await sleep(10ms)
+
+    // The plan has been changed meanwhile, so this search is of something that's gone.
+    if not workspace.is_trying { return }
   }
 
-  workspace.try_out(best)
-  workspace.keep_trial()
+  workspace.keep(best)
   if best == before { toasts.show(nothing_better(before)) }
 }
 

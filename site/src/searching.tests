@@ -1,8 +1,7 @@
 import test_tabs { BrowserTab, css, open_tab, wait }
+import ./helpers { figures }
 
 with test_tabs
-
-fn figures(tab: BrowserTab) -> List<Text> { tab.texts(css(".summary .value b")) }
 
 fn average_wait(tab: BrowserTab) -> F64 { figures(tab)[0].to_float() else panic("it's a number") }
 

@@ -1,12 +1,24 @@
-// The plan that's being worked on, and what the page derives from it.
+// The plan that's being worked on, which is saved in the browser, and what the page derives from
+// it. Each change goes through `keep`, and so is one step to undo.
+import storage
+import extra/undo
+import ./rules/document { Document }
 import ./rules/limits
 import ./rules/plan { Plan }
 import ./rules/report { Version }
 import ./rules/sample
 
-pub var kept = Plan(sample.sample_network())
+live store = storage.slot(
+  "plan",
+  Document { network: sample.sample_network() },
+  from_text: document.try_read,
+  on.outside_change: forget_history(),
+)
 
-// What a search has found so far. It's shown in place of the plan, and isn't kept until it's done.
+live kept = @store.value.plan()
+var history = undo.History<Plan>.new(100)
+
+// What a search or a drag has got to. It's shown in place of the plan, but isn't saved yet.
 var trial: Plan? = none
 var chosen_version = Version.proposed
 
@@ -14,14 +26,17 @@ pub live plan = @trial else @kept
 pub live network = @plan.network
 pub live has_proposal = @plan.proposal is not none
 pub live outcomes = report.outcomes(@plan)
+pub live is_trying = @trial is not none
+pub live is_unreadable = @store.is_unreadable
+pub live can_undo = @history.can_undo()
+pub live can_redo = @history.can_redo()
 
 // The timetable that the clocks show.
 pub live version = if @has_proposal { @chosen_version } else { Version.today }
 
-pub live timetable = if @version == :today {
-  limits.todays_timetable(@network)
-} else {
-  @plan.timetable()
+pub live timetable = match @version {
+  :today => limits.todays_timetable(@network)
+  :proposed => @plan.timetable()
 }
 
 pub fn show(version: Version) { @chosen_version = version }
@@ -31,4 +46,32 @@ pub fn try_out(take plan: Plan) {
   @chosen_version = :proposed
 }
 
-pub fn keep_trial() { @kept = @trial.take() else return }
+pub fn drop_trial() { @trial = none }
+
+// Saves a plan in place of the one that's shown.
+pub fn keep(plan: Plan) {
+  @trial = none
+  if plan == @kept { return }
+  @history.record(@kept)
+  @store.set(Document.of(plan))
+}
+
+// A search that's still running is the latest thing to undo, so that just stops it.
+pub fn undo() {
+  if @is_trying { return drop_trial() }
+  var restored = copy @kept
+  if @history.undo(edit restored) { @store.set(Document.of(restored)) }
+}
+
+pub fn redo() {
+  var restored = copy @kept
+  if not @history.redo(edit restored) { return }
+  @trial = none
+  @store.set(Document.of(restored))
+}
+
+// Another tab has saved. To undo from here, or to finish a search, would erase its work.
+fn forget_history() {
+  @history.clear()
+  @trial = none
+}

@@ -1,0 +1,58 @@
+// Opening and downloading files, and starting over.
+import browser
+import json
+import widgets/toasts
+import ./rules/document { Document }
+import ./rules/network { Network }
+import ./rules/plan { Plan }
+import ./rules/sample
+import ./workspace
+
+// Says what has happened, with a button that takes it back. The button does nothing once the plan
+// has changed again, since it would then undo something else.
+pub action offer_undo(news: Text) {
+  restart if running
+
+  plan = workspace.plan
+  if await toasts.show_with_button(news, "Take it back") and workspace.plan == plan {
+    workspace.undo()
+  }
+}
+
+pub action open(file: File) {
+  restart if running
+
+  text = await Files.read_text(file) else return refuse("it isn't text")
+  opened = document.read(text) catch e { return refuse(e.reason) }
+  plan = opened.plan()
+  replace_plan(
+    plan,
+    if opened.proposal is not none and plan.proposal is none {
+      "Opened the network, but not its proposal, which breaks its limits."
+    } else {
+      "Opened the file."
+    },
+  )
+}
+
+fn refuse(reason: Str) {
+  toasts.show("That file can't be opened: {reason}.", kind: :error, duration: 12s)
+}
+
+pub fn start_empty() {
+  replace_plan(Plan(Network { name: "New network" }), "Started a new network.")
+}
+
+pub fn open_sample() {
+  replace_plan(Plan(sample.sample_network()), "Opened the sample city.")
+}
+
+fn replace_plan(plan: Plan, news: Str) {
+  if plan == workspace.plan { return toasts.show("That's the plan that is already open.") }
+  workspace.keep(plan)
+  offer_undo(news)
+}
+
+pub fn download_plan() {
+  Files.download(File([json.pretty(json.encode(Document.of(workspace.plan)))], "connections.json"))
+}

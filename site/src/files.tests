@@ -1,0 +1,61 @@
+import test_tabs { css, open_tab, wait }
+import ./helpers { choose, figures, open_file, open_with }
+import ./rules/helpers as small
+
+with test_tabs
+
+test "an opened network shows the figures that were worked out by hand, and outlasts a reload" {
+  tab = open_with(small.crossing())
+  tab.reload()
+  expect figures(tab) == ["12.4", "990", "2", "1", "3"]
+  expect tab.texts(css(".minutes")) == ["14 min", "7.5 min"]
+}
+
+test "a downloaded plan opens again with its proposal" {
+  tab = open_with(small.crossing())
+  tab.click("Find better times")
+  wait(5s)
+  proposed = figures(tab)
+  choose(tab, "Download the plan")
+  choose(tab, "Start a new network")
+  expect figures(tab) == ["–", "0", "0", "0", "0"]
+
+  open_file(tab, tab.downloads()[0].text())
+  expect figures(tab) == proposed and proposed.size == 6
+}
+
+test "a file that isn't a plan changes nothing" {
+  tab = open_with(small.crossing())
+  open_file(tab, "line,headway")
+  expect tab.has_text(css(".toasts"), "That file can't be opened")
+  expect tab.texts(css(".hub h2")) == ["Cross"]
+}
+
+test "starting over can be taken back, undone and redone" {
+  tab = open_with(small.crossing())
+  choose(tab, "Start a new network")
+  tab.click("Take it back")
+  expect tab.texts(css(".hub h2")) == ["Cross"]
+  tab.press("ctrl+z")
+  expect tab.count(css(".hub")) == 3 and tab.is_disabled("Undo")
+  tab.click("Redo")
+  expect tab.texts(css(".hub h2")) == ["Cross"]
+}
+
+test "another tab's change ends a search here, and can't be undone from here" {
+  first = open_with(small.crossing())
+  choose(first, "Open the sample city")
+  second = open_tab("/")
+  first.click("Find better times")
+  choose(second, "Start a new network")
+  wait(5s)
+  expect first.count(css(".hub")) == 0 and second.count(css(".hub")) == 0
+  expect first.is_disabled("Undo")
+}
+
+test "saved text that can't be read is reported" {
+  tab = open_tab("/")
+  tab.store(:local, "plan", "\{")
+  tab.reload()
+  expect tab.has_text(css(".alert"), "can't be read") and tab.count(css(".hub")) == 3
+}

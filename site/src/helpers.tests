@@ -1,0 +1,24 @@
+import json
+import test_tabs { BrowserTab, css, open_tab }
+import ./rules/document { Document }
+import ./rules/network { Network }
+
+// Opens the page on a network, as the planner would from a file.
+pub fn open_with(network: Network) -> BrowserTab {
+  tab = open_tab("/")
+  open_file(tab, json.encode(Document { network }))
+  tab
+}
+
+pub fn open_file(tab: BrowserTab, text: Str) {
+  tab.add_file("plan.json", "application/json", text.bytes)
+  tab.type(css("input[type=file]"), "plan.json")
+}
+
+// The summary's large figures, for the proposal if there is one.
+pub fn figures(tab: BrowserTab) -> List<Text> { tab.texts(css(".summary .value b")) }
+
+pub fn choose(tab: BrowserTab, item: Str) {
+  tab.click("More")
+  tab.click(item)
+}

@@ -1,0 +1,27 @@
+.top {
+  display: flex;
+  flex-wrap: wrap;
+  gap: 0.5rem 1rem;
+  align-items: center;
+  padding: 0.625rem 1.25rem;
+  background: var(--sign);
+  color: #fff;
+}
+
+h1 { display: flex; gap: 0.5rem; align-items: center; margin: 0 auto 0 0; font-size: 1.125rem }
+h1 :global(svg) { width: 1.5rem; height: 1.5rem; color: var(--amber) }
+
+/* While a search runs, the button fills from the left as its progress bar. */
+.search {
+  min-width: 11rem;
+  border: 0;
+  background: linear-gradient(to right, var(--amber) var(--progress), #fff0c2 var(--progress));
+  color: var(--sign);
+  font-weight: 700;
+}
+
+.search:hover:not(:disabled) { filter: brightness(1.08) }
+
+.tools { display: flex; gap: 0.125rem }
+.tools > :global(button) { color: #dfe7f5 }
+.tools > :global(button:hover:not(:disabled)), .tools > :global([aria-expanded="true"]) { background: rgb(255 255 255 / 0.14); color: #fff }
