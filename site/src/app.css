@@ -1,1 +1,24 @@
-main { display: grid; gap: 0.875rem; align-content: start; min-width: 0; padding: 1rem 1.25rem 2rem }
+.app { display: grid; grid-template: auto 1fr / 19rem minmax(0, 1fr); min-height: 100dvh }
+.app > :global(header) { grid-column: 1 / -1 }
+
+main { display: grid; grid-template-columns: minmax(0, 1fr); gap: 0.75rem; align-content: start; padding: 0.875rem 1.25rem 2rem }
+
+aside {
+  display: grid;
+  grid-area: 2 / 1;
+  grid-template-columns: minmax(0, 1fr);
+  gap: 1rem;
+  align-content: start;
+  padding: 0.875rem 1rem 2rem;
+  border-inline-end: 1px solid var(--border);
+  background: var(--card);
+}
+
+aside :global(h2) { margin: 0 0 0.4rem; font-size: 0.95rem }
+.views { display: flex; flex-wrap: wrap; gap: 0.5rem; align-items: center; justify-content: space-between }
+
+@media (width < 56rem) {
+  .app { grid-template: auto auto 1fr / minmax(0, 1fr) }
+  main { padding-inline: 0.75rem }
+  aside { grid-area: auto; border: 0 }
+}

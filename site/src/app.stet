@@ -2,7 +2,10 @@ import widgets/shortcuts
 import widgets/toasts
 import widgets/tooltips
 import ./rules/report { Version }
+import ./views/advice { Advice }
 import ./views/hubs { Hubs }
+import ./views/line_list { LineList }
+import ./views/settings { Settings }
 import ./views/summary { Summary }
 import ./views/top_bar { TopBar }
 import ./workspace
@@ -35,9 +38,11 @@ view Page() {
         </p>
       }
       <Summary/>
-      <VersionSwitch/>
+      <Advice/>
+      <div class="views"><VersionSwitch/></div>
       <Hubs/>
     </main>
+    <aside><LineList/><Settings/></aside>
     <toasts.ToastList/>
     <tooltips.Tooltips/>
   </div>

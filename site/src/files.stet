@@ -2,22 +2,12 @@
 import browser
 import json
 import widgets/toasts
+import ./changes
 import ./rules/document { Document }
 import ./rules/network { Network }
 import ./rules/plan { Plan }
 import ./rules/sample
 import ./workspace
-
-// Says what has happened, with a button that takes it back. The button does nothing once the plan
-// has changed again, since it would then undo something else.
-pub action offer_undo(news: Text) {
-  restart if running
-
-  plan = workspace.plan
-  if await toasts.show_with_button(news, "Take it back") and workspace.plan == plan {
-    workspace.undo()
-  }
-}
 
 pub action open(file: File) {
   restart if running
@@ -50,7 +40,7 @@ pub fn open_sample() {
 fn replace_plan(plan: Plan, news: Str) {
   if plan == workspace.plan { return toasts.show("That's the plan that is already open.") }
   workspace.keep(plan)
-  offer_undo(news)
+  changes.offer_undo(news)
 }
 
 pub fn download_plan() {

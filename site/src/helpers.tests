@@ -1,5 +1,5 @@
 import json
-import test_tabs { BrowserTab, css, open_tab }
+import test_tabs { BrowserTab, css, open_tab, wait }
 import ./rules/document { Document }
 import ./rules/network { Network }
 
@@ -21,4 +21,14 @@ pub fn figures(tab: BrowserTab) -> List<Text> { tab.texts(css(".summary .value b
 pub fn choose(tab: BrowserTab, item: Str) {
   tab.click("More")
   tab.click(item)
+}
+
+pub fn enter(tab: BrowserTab, field: Str, text: Str) {
+  tab.type(field, text)
+  tab.press("enter")
+}
+
+pub fn search(tab: BrowserTab) {
+  tab.click(css(".search"))
+  wait(10s)
 }

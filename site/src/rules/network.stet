@@ -11,10 +11,10 @@ pub type HoldLimit = Int where 0 <= it <= longest_hold, "must be 0 to 15 minutes
 pub type Delay = Int where 1 <= it <= 5, "must be 1 to 5 minutes"
 
 // How many arrivals in every four the search expects to be late.
-pub table Caution | label: Str              | late_in_four: Int {
-  punctual        | "No arrivals late"      | 0
-  usual           | "1 in 4 arrivals late"  | 1
-  wary            | "Half of arrivals late" | 2
+pub table Caution | label: Str    | late_in_four: Int {
+  punctual        | "No trips"    | 0
+  usual           | "1 trip in 4" | 1
+  wary            | "1 trip in 2" | 2
 }
 
 // One direction of a line, which is named by its id.

@@ -63,3 +63,16 @@ pub fn minutes_held(network: Network, timetable: [Timing]) -> Int {
   for i, line in network.lines { total += waits.minutes_held(line, timetable[i]) }
   total
 }
+
+// The names of those that the proposal has moved, and that she hasn't pinned there herself.
+pub fn moved_trains_and_school_services(plan: Plan) -> List<Text> {
+  timetable = plan.timetable()
+  var names = List<Text>()
+  for at, line in plan.network.lines {
+    if line.kind != :bus and line.pin is none and timetable[at] != line.today {
+      names.push(line.name)
+    }
+  }
+
+  names
+}

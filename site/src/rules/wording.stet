@@ -41,3 +41,11 @@ pub fn near_miss(meeting: Meeting) -> Int? {
   closest = try meeting.connections().map(made => meeting.departures.headway - made.wait).min()
   if closest <= 3 { closest } else { none }
 }
+
+pub fn vehicles(line: Line, count: Int) -> Text {
+  if line.uses_buses() {
+    count.with_noun("bus", "buses")
+  } else {
+    count.with_noun("train", "trains")
+  }
+}

@@ -1,6 +1,7 @@
 import icons { Icon }
 import uploads
 import widgets/menus
+import ../changes
 import ../files
 import ../searching
 import ../workspace
@@ -45,6 +46,9 @@ view FileMenu() {
   <menus.Menu class="ghost">
     view label() { "More" <Icon name={icons.chevron_down}/> }
     <menus.MenuItem on.click={files.download_plan()}>"Download the plan"</menus.MenuItem>
+    <menus.MenuItem disabled={not workspace.has_proposal} on.click={changes.discard_proposal()}>
+      "Discard the proposal"
+    </menus.MenuItem>
     <menus.MenuItem on.click={files.start_empty()}>"Start a new network"</menus.MenuItem>
     <menus.MenuItem on.click={files.open_sample()}>"Open the sample city"</menus.MenuItem>
   </menus.Menu>

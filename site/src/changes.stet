@@ -1,0 +1,55 @@
+// The planner's edits to her network. Each one is saved, and can be undone.
+import widgets/toasts
+import ./rules/line { Timing }
+import ./rules/network { Network }
+import ./workspace
+
+// Says what has happened, with a button that takes it back. The button does nothing once the plan
+// has changed again, since it would then undo something else.
+pub action offer_undo(news: Text) {
+  restart if running
+
+  plan = workspace.plan
+  if await toasts.show_with_button(news, "Take it back") and workspace.plan == plan {
+    workspace.undo()
+  }
+}
+
+// She's told `news` if there is any, and always if the edit costs her the proposal.
+pub fn revise(take network: Network, news: Str = "") {
+  var plan = copy workspace.plan
+  plan.revise(network)
+  is_proposal_lost = workspace.has_proposal and plan.proposal is none
+  workspace.keep(plan)
+
+  if is_proposal_lost {
+    offer_undo("{news} The proposal no longer fits the fleet, so search again.".trim())
+  } else if not news.is_empty() {
+    offer_undo(news)
+  }
+}
+
+pub fn set_pin(line_id: Int, take pin: Timing?) {
+  var network = workspace.network
+  network.lines[network.position_of(line_id) else return].pin = pin
+  revise(network)
+}
+
+pub fn pin_trains_and_school_services() {
+  var network = workspace.network
+  for edit line in network.lines {
+    if line.kind != :bus and line.pin is none { line.pin = line.today }
+  }
+
+  // A search follows, so there's no need to say if the old proposal goes.
+  var plan = copy workspace.plan
+  plan.revise(network)
+  workspace.keep(plan)
+}
+
+pub fn discard_proposal() {
+  var plan = copy workspace.plan
+  plan.discard_proposal()
+  workspace.keep(plan)
+  offer_undo("Discarded the proposal.")
+}

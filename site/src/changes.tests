@@ -1,0 +1,71 @@
+import test_tabs { BrowserTab, css, open_tab, wait }
+import ./helpers { choose, enter, figures, open_with, search }
+import ./rules/helpers as small
+
+with test_tabs
+
+fn starts(tab: BrowserTab) -> List<Text> { tab.texts(css(".start b")) }
+
+test "pinning the trains and school services puts them back, and the search goes round them" {
+  tab = open_tab("/")
+  today = starts(tab)
+  search(tab)
+  expect tab.has_text(css(".advice"), "This proposal moves")
+
+  tab.click("Pin trains and school services, and search again")
+  wait(10s)
+  expect starts(tab)[..2] == [":04", ":20"] and starts(tab)[12..] == [":07", ":14"]
+  expect starts(tab) != today
+  expect tab.attribute("Pin S1", "aria-pressed") == "true"
+  expect tab.attribute("Pin 4", "aria-pressed") == "false"
+  expect tab.has_text(css(".advice"), "keeps every frequency")
+}
+
+test "with every line pinned, the search says that it found nothing" {
+  tab = open_with(small.crossing())
+  tab.click("Pin T")
+  tab.click("Pin B")
+  tab.click("Find better times")
+  expect tab.is_visible("The search found nothing better than today's timetable.")
+  expect tab.is_disabled("Proposed")
+}
+
+test "a smaller fleet takes away a proposal that it can't run, and the next one fits" {
+  tab = open_tab("/")
+  search(tab)
+  enter(tab, "Buses in the fleet", "19")
+  expect tab.is_disabled("Proposed")
+  expect tab.is_visible("The proposal no longer fits the fleet, so search again.")
+  expect tab.has_text(css(".advice"), "needs 22 buses, but the fleet is 19.")
+
+  tab.click("Find better times")
+  expect tab.has_text(css(".toasts"), "the lines need at least 20 buses.")
+  enter(tab, "Buses in the fleet", "20")
+  search(tab)
+  expect figures(tab).last() == "20"
+}
+
+test "a pin in the middle of a search ends it, and holds" {
+  tab = open_tab("/")
+  tab.click("Find better times")
+  wait(50ms)
+  tab.click("Pin 4")
+  at_the_pin = starts(tab)
+  wait(10s)
+  expect starts(tab) == at_the_pin and starts(tab)[2..4] == [":03", ":07"]
+}
+
+test "a limit that's out of range is turned down" {
+  tab = open_with(small.crossing())
+  enter(tab, "Buses in the fleet", "-1")
+  enter(tab, "Small delay, min", "6")
+  tab.reload()
+  expect (tab.value("Buses in the fleet"), tab.value("Small delay, min")) == ("3", "2")
+}
+
+test "discarding the proposal goes back to today" {
+  tab = open_with(small.crossing())
+  search(tab)
+  choose(tab, "Discard the proposal")
+  expect starts(tab) == [":18", ":04", ":10", ":03"] and tab.is_disabled("Proposed")
+}

@@ -1,0 +1,41 @@
+// One sentence about where the work stands, and what to do next.
+import icons { Icon }
+import ../changes
+import ../rules/limits
+import ../rules/report
+import ../searching
+import ../workspace
+
+pub view Advice() {
+  live network = workspace.network
+  live needed_today = limits.buses_needed(@network, limits.todays_timetable(@network))
+  live moved = report.moved_trains_and_school_services(workspace.plan)
+
+  <div class="advice" role="status">
+    if searching.search.running {
+      <p>"Trying starting minutes and holds at every hub…"</p>
+    } else if not @moved.is_empty() {
+      <p>"This proposal moves {@moved.join(", ")}, whose times may not be yours to change."</p>
+      <button class="small" on.click={pin_and_search()}>
+        <Icon name={icons.pin}/>"Pin trains and school services, and search again"
+      </button>
+    } else if workspace.has_proposal {
+      <p>"This proposal keeps every frequency, turnaround and pin, and fits the fleet."</p>
+    } else if @needed_today > @network.fleet {
+      <p class="loses">
+        "Today's timetable needs {@needed_today.with_noun("bus", "buses")}, but the fleet is {@network.fleet}. Enter your fleet, or search for times that fit it."
+      </p>
+    } else {
+      <p>
+        "These are today's times. Press "
+        <b>"Find better times"</b>
+        " to shorten the waits at every hub, with no more buses."
+      </p>
+    }
+  </div>
+}
+
+fn pin_and_search() {
+  changes.pin_trains_and_school_services()
+  searching.search()
+}
