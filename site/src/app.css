@@ -1,4 +1,4 @@
-.app { display: grid; grid-template: auto 1fr / 19rem minmax(0, 1fr); min-height: 100dvh }
+.app { display: grid; grid-template: auto 1fr / 20rem minmax(0, 1fr); min-height: 100dvh }
 .app > :global(header) { grid-column: 1 / -1 }
 
 main { display: grid; grid-template-columns: minmax(0, 1fr); gap: 0.75rem; align-content: start; padding: 0.875rem 1.25rem 2rem }

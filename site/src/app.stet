@@ -2,6 +2,7 @@ import widgets/shortcuts
 import widgets/toasts
 import widgets/tooltips
 import ./rules/report { Version }
+import ./tuning
 import ./views/advice { Advice }
 import ./views/hubs { Hubs }
 import ./views/line_list { LineList }
@@ -23,6 +24,7 @@ view Page() {
   <div
     class="app"
     on.keydown={
+      if event.key == "Escape" { tuning.cancel() }
       step = @listener.press(event, commands) else return
       match step {
         :undo => workspace.undo()

@@ -4,6 +4,7 @@
   max-width: 23rem;
   margin-inline: auto;
   user-select: none;
+  touch-action: pan-y;
 }
 
 text {
@@ -28,11 +29,16 @@ text {
 .breaks text { dominant-baseline: central; font-size: 11px; font-weight: 800; fill: var(--plate) }
 
 .track { fill: none; stroke: var(--line); stroke-width: 1.5; stroke-opacity: 0.5 }
+.pinned .track { stroke-dasharray: 2 4 }
+.grip { fill: none; stroke: var(--line); stroke-opacity: 0; pointer-events: stroke }
+.can-turn .ring:not(.pinned) { cursor: grab }
+.dial.turning, .dial.turning .ring { cursor: grabbing }
+.can-turn:not(.turning) .ring:not(.pinned):hover .grip, .held .grip { stroke-opacity: 0.14 }
 .lane path { fill: none; stroke-linecap: round }
 .visit { stroke: var(--line) }
 .hollow { stroke: var(--plate) }
 .faint { opacity: 0.45 }
 
 @media (prefers-reduced-motion: no-preference) {
-  .lane { transition: rotate 0.45s ease-out, opacity 0.2s }
+  .dial:not(.turning) .lane { transition: rotate 0.45s ease-out, opacity 0.2s }
 }

@@ -4,16 +4,35 @@ import ../rules/line { Line, Timing }
 import ../rules/network { Network, Transfer }
 import ../rules/waits
 import ../rules/wording
+import ../tuning
 import ./face { Band, Lane }
 
 pub view Dial(network: Network, timetable: List<Timing>, hub: Str, transfer: Transfer?) {
   live meeting = transfer.map(it => waits.meeting(network, timetable, it))
   live connections = @meeting?.connections() else []
+  live bands = face.bands(network, timetable, hub)
 
-  <svg class="dial" viewBox="-172 -172 344 344" role="group" aria-label="Clock at {hub}">
+  fn grab(event: PointerEvent) {
+    (minute, radius) = locate(event)
+    band = @bands.first_where(band => (band.radius - radius).abs() <= band.width / 2.0) else return
+    if event.button == 0 { tuning.grab(network.lines[band.position], minute) }
+  }
+
+  <svg
+    class="dial"
+    class.can-turn={tuning.can_turn_rings}
+    class.turning={tuning.held_line is not none}
+    viewBox="-172 -172 344 344"
+    role="img"
+    aria-label="Clock at {hub}"
+    on.pointerdown={grab(event)}
+    on.pointermove={tuning.turn_to(locate(event).0)}
+    on.pointerup={tuning.release()}
+    on.pointercancel={tuning.cancel()}
+  >
     <Rim/>
     for made in @connections key made.arrival { <Wedges made={made}/> }
-    for band in face.bands(network, timetable, hub) {
+    for band in @bands {
       <Ring band={band} line={network.lines[band.position]} transfer={transfer}/>
     }
     for made in @connections key made.arrival {
@@ -24,6 +43,11 @@ pub view Dial(network: Network, timetable: List<Timing>, hub: Str, transfer: Tra
       <text class="wait-unit" y="22">"min wait"</text>
     }
   </svg>
+}
+
+fn locate(event: PointerEvent) -> (Int, F64) {
+  scale = 344.0 / event.width
+  face.locate((event.x - event.width / 2.0) * scale, (event.y - event.height / 2.0) * scale)
 }
 
 view Rim() {
@@ -67,7 +91,13 @@ view Warning(minute: Int) {
 }
 
 view Ring(band: Band, line: Line, transfer: Transfer?) {
-  <g class="ring color-{line.color}">
+  <g
+    class="ring color-{line.color}"
+    class.pinned={line.pin is not none}
+    class.held={tuning.held_line == line.id}
+  >
+    <title>"{line.name}: {line.origin(:out)} – {line.destination(:out)}"</title>
+    <circle class="grip" r={band.radius} stroke-width={band.width}/>
     <circle class="track" r={band.radius}/>
     for lane in band.lanes {
       is_faint = transfer is some(shown) and lane.service != shown.from and lane.service != shown.to

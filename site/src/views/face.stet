@@ -79,3 +79,9 @@ pub fn wedge(from: Int, to: Int) -> Text {
   inner_edge = "L {point_text(to, inner_radius)} {curve(to, from, inner_radius)}"
   "{arc(from, to, outer_radius)} {inner_edge} Z"
 }
+
+// The whole minute that a point is nearest to, and how far it is from the center.
+pub fn locate(x: F64, y: F64) -> (Int, F64) {
+  minute = (x.atan2(-y).to_degrees() / 6.0).round().to_int_clamped(-30, 30)
+  (minute.floor_mod(60), x.hypot(y))
+}

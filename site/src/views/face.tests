@@ -17,3 +17,5 @@ test "a lane turns the short way from today's time, and shows its hold" {
   expect lanes.map(lane => (lane.today, lane.time, lane.hold))
     == [(28, 28, 0), (12, 12, 0), (0, -2, 2), (9, 9, 0)]
 }
+
+expect locate(-50.0, 0.0) == (45, 50.0) and locate(0.0, 80.0) == (30, 80.0)

@@ -56,6 +56,7 @@ h2 { margin: 0 auto 0 0; font-size: 1.05rem; overflow-wrap: anywhere }
 .dot { width: 0.75rem; height: 0.75rem; border-radius: 1rem; background: currentColor }
 .dot.hollow { border: 3px solid; background: none }
 .dot.held { width: 1.5rem }
+.dashes { width: 1.5rem; border-top: 2px dotted }
 .swatch { width: 1.25rem; height: 0.875rem; border-radius: 3px }
 .walk { background: var(--walk) }
 .wait { background: var(--wait) }

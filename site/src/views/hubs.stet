@@ -97,8 +97,10 @@ view Key() {
     <li><i class="dot"></i>"Outbound"</li>
     <li><i class="dot hollow"></i>"Return"</li>
     <li><i class="dot held"></i>"Held at the hub"</li>
+    <li><i class="dashes"></i>"Pinned"</li>
     <li><i class="swatch walk"></i>"Walking"</li>
     <li><i class="swatch wait"></i>"Waiting"</li>
     <li><i class="fragile">"!"</i>"Fails with a {workspace.network.delay} min delay"</li>
+    <li>"Drag a ring to move its line."</li>
   </ul>
 }

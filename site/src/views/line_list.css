@@ -1,6 +1,10 @@
 .lines { margin: 0; padding: 0; list-style: none }
 .line { margin: 0; border-top: 1px solid var(--border) }
-.heading { display: flex; gap: 0.5rem; align-items: start; padding-block: 0.45rem }
+.heading { display: flex; gap: 0.125rem; align-items: start; padding-block: 0.45rem }
+.opener { display: flex; flex: 1; gap: 0.5rem; align-items: start; min-width: 0; padding: 0; text-align: start }
+.chevron { flex: none; margin-top: 0.6rem; color: var(--muted-foreground) }
+.opener[aria-expanded="true"] .chevron { rotate: 180deg }
+.details { display: grid; gap: 0.375rem; padding-bottom: 0.75rem }
 .about { display: grid; flex: 1; min-width: 0; font-size: 0.875rem; line-height: 1.35 }
 .about > b { overflow: hidden; font-weight: 600; text-overflow: ellipsis; white-space: nowrap }
 .about small { color: var(--muted-foreground); font-size: 0.78rem }

@@ -6,40 +6,75 @@ import ../rules/line { Direction, Line, Timing }
 import ../rules/wording
 import ../workspace
 import ./badge { Arrow, Badge }
+import ./steppers { Steppers }
 
 pub view LineList() {
+  var open_line: Int? = none
   live timetable = workspace.plan.timetable()
 
   <section aria-label="Lines">
     <h2>"Lines"</h2>
     <ul class="lines">
-      for at, line in workspace.network.lines { <LineRow line={line} timing={@timetable[at]}/> }
+      for at, line in workspace.network.lines {
+        is_open = @open_line == line.id
+        <li class="line">
+          <div class="heading">
+            <button
+              class="plain opener"
+              aria-label="Tune {line.name}"
+              aria-expanded={is_open}
+              on.click={@open_line = if is_open { none } else { some(line.id) }}
+            >
+              <Badge line={line}/>
+              <About line={line} timing={@timetable[at]}/>
+              <Icon name={icons.chevron_down} class="chevron"/>
+            </button>
+            <PinButton line={line}/>
+          </div>
+          if is_open { <Details line={line} timing={@timetable[at]}/> }
+        </li>
+      }
     </ul>
   </section>
 }
 
-view LineRow(line: Line, timing: Timing) {
-  <li class="line">
-    <div class="heading">
-      <Badge line={line}/>
-      <span class="about">
-        <b>"{line.origin(:out)} – {line.destination(:out)}"</b>
-        <small>"Every {line.headway} min · {vehicles(line, timing)}"</small>
-        <small class="starts">
-          for direction in Direction.all {
-            <Start
-              direction={direction}
-              today={line.today.trip(direction).start}
-              start={timing.trip(direction).start}
-            />
-          }
-          held = line.time_held(timing.out) + line.time_held(timing.back)
-          if held > 0 { <span>"held {held} min"</span> }
-        </small>
-      </span>
-      <PinButton line={line}/>
+view About(line: Line, timing: Timing) {
+  held = line.time_held(timing.out) + line.time_held(timing.back)
+
+  <span class="about">
+    <b>"{line.origin(:out)} – {line.destination(:out)}"</b>
+    <small>"Every {line.headway} min · {vehicles(line, timing)}"</small>
+    <small class="starts">
+      for direction in Direction.all {
+        <Start
+          direction={direction}
+          today={line.today.trip(direction).start}
+          start={timing.trip(direction).start}
+        />
+      }
+      if held > 0 { <span>"held {held} min"</span> }
+    </small>
+    if line.pin is some(pin) and pin != line.today {
+      <small>
+        "Pinned at out {clock.minute_text(pin.out.start)}, back {clock.minute_text(pin.back.start)}"
+      </small>
+    }
+  </span>
+}
+
+view Details(line: Line, timing: Timing) {
+  <div class="details">
+    <Steppers line={line} timing={timing}/>
+    <div class="row">
+      <button
+        class="small"
+        disabled={line.pin is not none}
+        on.click={changes.set_pin(line.id, timing)}
+      >
+        "Pin at these times"
+      </button>
     </div>
-  </li>
+  </div>
 }
 
 fn vehicles(line: Line, timing: Timing) -> Text {

@@ -1,0 +1,98 @@
+import test_tabs { BrowserTab, css }
+import ./helpers { enter, figures, open_with, search }
+import ./rules/helpers as small
+
+with test_tabs
+
+const dial = css(".dial")
+
+// The bus has the inner of the crossing's two rings, and the train the outer.
+const bus_radius = 97.0
+const train_radius = 123.0
+
+fn starts(tab: BrowserTab) -> List<Text> { tab.texts(css(".start b")) }
+
+fn point_at_minute(tab: BrowserTab, minute: Int, radius: F64) {
+  angle = F64(minute * 6).to_radians()
+  tab.point_at(dial, radius * angle.sin(), -radius * angle.cos())
+}
+
+fn turn(tab: BrowserTab, radius: F64, from: Int, to: Int) {
+  point_at_minute(tab, from, radius)
+  tab.pointer_down()
+  for minute in from + 1..=to { point_at_minute(tab, minute, radius) }
+}
+
+test "a hold and an earlier return change every figure as worked out by hand" {
+  tab = open_with(small.crossing())
+  tab.click("Tune B")
+  for _ in 0..2 { tab.click("Longer hold out at Cross") }
+  for _ in 0..4 { tab.click("Earlier start back") }
+
+  expect starts(tab) == [":18", ":04", ":10", ":14"]
+  expect tab.texts(css(".summary .was")) == ["12.4", "990", "1", "3"]
+  expect figures(tab) == ["3.6", "290", "1", "1", "1", "3"]
+  expect tab.is_visible("an hour, plus 20 held aboard")
+  expect tab.texts(css(".minutes b")) == ["1 min", "11.5 min"]
+  expect tab.texts(css(".minutes .change")) == ["gains 13", "loses 4"]
+  expect tab.texts(css(".story dd")) == [":28 :58", ":02 :17 :32 :47"]
+  expect tab.is_visible("Riders walk 3 min and wait 1 min. A 2 min delay breaks 2 of 2.")
+  expect tab.texts(css(".layover"))
+    == ["Stands 6 min at East, needs 3", "Stands 14 min at West, needs 3"]
+
+  enter(tab, "Small delay, min", "5")
+  expect figures(tab)[4] == "2" and tab.count(css(".transfer .fragile")) == 2
+}
+
+test "a step that needs a bus, a train or too long a hold is refused, and says why" {
+  var network = small.crossing()
+  network.lines[1].today.back.start = 9
+  network.lines[0].today.back.start = 11
+  network.fleet = 2
+  network.max_hold = 1
+  tab = open_with(network)
+  tab.click("Tune B")
+  tab.click("Earlier start back")
+  expect tab.is_visible("That would need 3 buses, and the fleet is 2.")
+  tab.click("Shorter hold back at Cross")
+  expect tab.is_visible("A hold there has to be from 0 to 1 min.")
+  tab.click("Tune T")
+  tab.click("Earlier start back")
+  expect tab.is_visible("T would need another train.")
+  expect tab.is_disabled("Proposed")
+}
+
+test "a line can be pinned where it was put" {
+  tab = open_with(small.crossing())
+  tab.click("Tune B")
+  tab.click("Later whole line")
+  tab.click("Pin at these times")
+  expect tab.is_disabled("Later whole line")
+  search(tab)
+  expect starts(tab)[2..] == [":11", ":04"] and starts(tab)[..2] != [":18", ":04"]
+}
+
+test "turning a ring over the top of the hour moves its line, as one step to undo" {
+  tab = open_with(small.crossing())
+  turn(tab, bus_radius, 58, 61)
+  tab.pointer_up()
+  expect starts(tab) == [":18", ":04", ":13", ":06"]
+  expect tab.texts(css(".wait-figure")) == ["2"]
+  tab.click("Undo")
+  expect starts(tab) == [":18", ":04", ":10", ":03"] and tab.texts(css(".hub h2")) == ["Cross"]
+}
+
+test "Escape ends a drag with nothing changed, and a pinned ring doesn't turn" {
+  tab = open_with(small.crossing())
+  turn(tab, train_radius, 10, 12)
+  expect starts(tab)[0] == ":20"
+  tab.press("escape")
+  point_at_minute(tab, 14, train_radius)
+  tab.pointer_up()
+  expect starts(tab)[0] == ":18" and tab.is_disabled("Proposed")
+
+  tab.click("Pin T")
+  turn(tab, train_radius, 10, 12)
+  tab.pointer_up()
+  expect starts(tab)[0] == ":18" and tab.is_visible("T is pinned. Unpin it to move it.")
+}

@@ -1,0 +1,74 @@
+// The buttons that move one line by a minute at a time.
+import icons { Icon }
+import ../rules/adjusting { Adjustment }
+import ../rules/clock
+import ../rules/limits
+import ../rules/line { Direction, Line, Timing }
+import ../tuning
+import ../workspace
+
+pub view Steppers(line: Line, timing: Timing) {
+  <fieldset class="steppers" disabled={line.pin is not none} aria-label="Times of {line.name}">
+    <Stepper
+      line={line}
+      adjustment={:whole_line}
+      label="Whole line"
+      name="whole line"
+      value="1 min"
+    />
+    for direction in Direction.all {
+      <TripSteppers line={line} timing={timing} direction={direction}/>
+    }
+  </fieldset>
+}
+
+view TripSteppers(line: Line, timing: Timing, direction: Direction) {
+  trip = timing.trip(direction)
+
+  <Stepper
+    line={line}
+    adjustment={:start(direction)}
+    label="Leaves {line.origin(direction)}"
+    name="start {direction.name}"
+    value={clock.minute_text(trip.start)}
+  />
+  for stop in line.route(direction) key stop.place {
+    limit = limits.hold_limit(workspace.network, line.today.trip(direction), stop.place)
+    if line.uses_buses() and line.passes(stop.place) and limit > 0 {
+      <Stepper
+        line={line}
+        adjustment={:hold(direction, stop.place)}
+        label="Held at {stop.place}"
+        name="hold {direction.name} at {stop.place}"
+        value="{trip.hold_at(stop.place)} min"
+      />
+    }
+  }
+  <p class="layover">
+    "Stands {line.layover(timing, direction)} min at {line.destination(direction)}, needs {line.turnaround}"
+  </p>
+}
+
+view Stepper(line: Line, adjustment: Adjustment, label: Str, name: Str, value: Str) {
+  is_hold = adjustment is :hold(_, _)
+  (less, more) = if is_hold { ("Shorter", "Longer") } else { ("Earlier", "Later") }
+
+  <div class="stepper" class.hold={is_hold}>
+    <span>{label}</span>
+    <button
+      class="icon small"
+      aria-label="{less} {name}"
+      on.click={tuning.adjust(line, adjustment, -1)}
+    >
+      <Icon name={icons.minus}/>
+    </button>
+    <output>{value}</output>
+    <button
+      class="icon small"
+      aria-label="{more} {name}"
+      on.click={tuning.adjust(line, adjustment, 1)}
+    >
+      <Icon name={icons.plus}/>
+    </button>
+  </div>
+}
