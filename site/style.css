@@ -94,3 +94,12 @@ body { background: var(--desk) }
 .loses { color: var(--loss) }
 .same { color: var(--muted-foreground) }
 .change { font-size: 0.92em; font-weight: 600; white-space: nowrap }
+
+/* The forms in dialogs. */
+dialog form { display: grid; grid-template-columns: minmax(0, 1fr); gap: 0.625rem }
+dialog form > :is(h2, h3, p, label, div, footer) { margin-block: 0 }
+dialog form > h3 { margin-top: 0.375rem; font-size: 1rem }
+dialog footer .remove { margin-inline-end: auto }
+.fields { display: grid; grid-template-columns: repeat(auto-fit, minmax(8.75rem, 1fr)); gap: 0.625rem; align-items: end }
+.fields > label { min-width: 0; margin: 0; font-size: 0.875rem }
+.fields :is(input, select) { width: 100%; min-width: 0 }

@@ -1,3 +1,4 @@
+import widgets/dialog
 import widgets/shortcuts
 import widgets/toasts
 import widgets/tooltips
@@ -5,6 +6,7 @@ import ./rules/report { Version }
 import ./tuning
 import ./views/advice { Advice }
 import ./views/hubs { Hubs }
+import ./views/line_editor { LineEditor }
 import ./views/line_list { LineList }
 import ./views/settings { Settings }
 import ./views/summary { Summary }
@@ -45,6 +47,8 @@ view Page() {
       <Hubs/>
     </main>
     <aside><LineList/><Settings/></aside>
+    <LineEditor/>
+    <dialog.ConfirmDialog/>
     <toasts.ToastList/>
     <tooltips.Tooltips/>
   </div>

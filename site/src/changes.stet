@@ -1,6 +1,6 @@
 // The planner's edits to her network. Each one is saved, and can be undone.
 import widgets/toasts
-import ./rules/line { Timing }
+import ./rules/line { Line, Timing }
 import ./rules/network { Network }
 import ./workspace
 
@@ -52,4 +52,31 @@ pub fn discard_proposal() {
   plan.discard_proposal()
   workspace.keep(plan)
   offer_undo("Discarded the proposal.")
+}
+
+pub fn put_line(take line: Line) {
+  var network = workspace.network
+  network.put_line(line)
+  lost = transfers_lost(network)
+  revise(
+    network,
+    news: if lost.is_empty() { "" } else { "Removed {lost} that the line no longer serves." },
+  )
+}
+
+pub fn remove_line(id: Int) {
+  name = workspace.network.line(id)?.name else return
+  var network = workspace.network
+  network.remove_line(id)
+  lost = transfers_lost(network)
+  revise(
+    network,
+    news: if lost.is_empty() { "Removed line {name}." } else { "Removed line {name} and {lost}." },
+  )
+}
+
+// This is empty if none were.
+fn transfers_lost(network: Network) -> Text {
+  count = workspace.network.transfers.size - network.transfers.size
+  if count == 0 { "" } else { count.with_noun("transfer", "transfers") }
 }

@@ -1,3 +1,4 @@
+header { display: flex; align-items: baseline; justify-content: space-between }
 .lines { margin: 0; padding: 0; list-style: none }
 .line { margin: 0; border-top: 1px solid var(--border) }
 .heading { display: flex; gap: 0.125rem; align-items: start; padding-block: 0.45rem }

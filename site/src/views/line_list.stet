@@ -6,6 +6,7 @@ import ../rules/line { Direction, Line, Timing }
 import ../rules/wording
 import ../workspace
 import ./badge { Arrow, Badge }
+import ./line_editor
 import ./steppers { Steppers }
 
 pub view LineList() {
@@ -13,7 +14,12 @@ pub view LineList() {
   live timetable = workspace.plan.timetable()
 
   <section aria-label="Lines">
-    <h2>"Lines"</h2>
+    <header>
+      <h2>"Lines"</h2>
+      <button class="ghost small" on.click={line_editor.add_line()}>
+        <Icon name={icons.plus}/>"Add a line"
+      </button>
+    </header>
     <ul class="lines">
       for at, line in workspace.network.lines {
         is_open = @open_line == line.id
@@ -73,6 +79,7 @@ view Details(line: Line, timing: Timing) {
       >
         "Pin at these times"
       </button>
+      <button class="small" on.click={line_editor.edit_line(line.id)}>"Edit line"</button>
     </div>
   </div>
 }

@@ -1,0 +1,69 @@
+import test_tabs { BrowserTab, css }
+import ../helpers { figures, open_with, search }
+import ../rules/helpers as small
+
+with test_tabs
+
+fn open_editor(tab: BrowserTab, name: Str) {
+  tab.click("Tune {name}")
+  tab.click("Edit line")
+}
+
+test "a new line meets the others wherever it names the same place" {
+  tab = open_with(small.crossing())
+  tab.click("Add a line")
+  tab.type("Name or number", "9")
+  tab.type("Runs every", "10 min")
+  tab.type("Stop 1", "east")
+  tab.type("Stop 2", "Pier")
+  tab.click("Save line")
+  expect tab.is_visible("Enter the running time from East to Pier, as 1 to 240 minutes.")
+
+  tab.type("Minutes out from stop 1", "12")
+  tab.type("Leaves the first stop at minute", "23")
+  expect tab.is_visible("A round trip takes 40 min with its layovers, and needs 4 buses.")
+  tab.click("Save line")
+  expect tab.texts(css(".hub h2")) == ["Cross", "East"]
+  expect tab.texts(css(".start b"))[4..] == [":03", ":00"] and figures(tab).last() == "7"
+}
+
+test "a longer running time changes the waits, and takes a proposal that it breaks" {
+  tab = open_with(small.crossing())
+  search(tab)
+  open_editor(tab, "B")
+  tab.type("Minutes out from stop 1", "36")
+  tab.click("Save line")
+  expect tab.is_visible("The proposal no longer fits the fleet, so search again.")
+  expect tab.texts(css(".minutes"))[0] == "0 min" and figures(tab).last() == "5"
+}
+
+test "taking a hub off a line says what went with it, and can be taken back" {
+  tab = open_with(small.crossing())
+  open_editor(tab, "B")
+  tab.click("Remove stop 2")
+  expect tab.value("Minutes out from stop 1") == "11" and tab.is_disabled("Remove stop 1")
+  tab.click("Save line")
+  expect tab.is_visible("Removed 2 transfers that the line no longer serves.")
+  tab.click("Take it back")
+  expect tab.count(css(".transfer")) == 2
+}
+
+test "a line can be removed" {
+  tab = open_with(small.crossing())
+  open_editor(tab, "T")
+  tab.click("Remove line")
+  expect tab.is_visible("Removed line T and 2 transfers.") and tab.count(css(".line")) == 1
+}
+
+test "Escape asks before it loses a half-typed line, which doesn't come back later" {
+  tab = open_with(small.crossing())
+  tab.click("Add a line")
+  tab.type("Name or number", "9")
+  tab.press("escape")
+  tab.click("Keep editing")
+  expect tab.value("Name or number") == "9"
+  tab.press("escape")
+  tab.click("Discard")
+  tab.click("Add a line")
+  expect tab.value("Name or number") == ""
+}
