@@ -11,6 +11,7 @@ import ./views/line_list { LineList }
 import ./views/settings { Settings }
 import ./views/summary { Summary }
 import ./views/top_bar { TopBar }
+import ./views/transfer_editor { TransferEditor }
 import ./workspace
 
 type Step = undo | redo
@@ -48,6 +49,7 @@ view Page() {
     </main>
     <aside><LineList/><Settings/></aside>
     <LineEditor/>
+    <TransferEditor/>
     <dialog.ConfirmDialog/>
     <toasts.ToastList/>
     <tooltips.Tooltips/>

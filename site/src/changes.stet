@@ -80,3 +80,9 @@ fn transfers_lost(network: Network) -> Text {
   count = workspace.network.transfers.size - network.transfers.size
   if count == 0 { "" } else { count.with_noun("transfer", "transfers") }
 }
+
+pub fn remove_transfer(id: Int) {
+  var network = workspace.network
+  network.remove_transfer(id)
+  revise(network, news: "Removed the transfer.")
+}

@@ -116,8 +116,10 @@ pub fn Network.entered_walk(self, path: Footpath) -> WalkTime? {
 pub fn Network.walk_time(self, path: Footpath) -> WalkTime { @entered_walk(path) else assumed_walk }
 
 pub fn Network.set_walk(edit self, path: Footpath, minutes: WalkTime) {
-  @walks.retain(walk => walk.path != path)
-  @walks.push(Walk { path, minutes })
+  match @walks.find_where(walk => walk.path == path) {
+    some(at) => @walks[at].minutes = minutes
+    none => @walks.push(Walk { path, minutes })
+  }
 }
 
 // Adds a line, or replaces the one that has its id. Transfers that it no longer serves go.

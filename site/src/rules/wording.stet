@@ -1,7 +1,7 @@
 // How the page names services, and writes times and waits.
 import ./clock { Pattern }
 import ./line { Line }
-import ./network { Network, Service, Transfer }
+import ./network { Footpath, Network, Service, Transfer }
 import ./waits { Meeting }
 
 pub fn line_of(network: Network, service: Service) -> read Line {
@@ -47,5 +47,17 @@ pub fn vehicles(line: Line, count: Int) -> Text {
     count.with_noun("bus", "buses")
   } else {
     count.with_noun("train", "trains")
+  }
+}
+
+pub fn platform(name: Str) -> Text {
+  if name.is_empty() { "the unnamed platform" } else { "platform {name}" }
+}
+
+pub fn footpath(path: Footpath) -> Text {
+  if path.first == path.second {
+    "on {platform(path.first)}"
+  } else {
+    "between {platform(path.first)} and {platform(path.second)}"
   }
 }

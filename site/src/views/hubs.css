@@ -19,6 +19,9 @@ h2 { margin: 0 auto 0 0; font-size: 1.05rem; overflow-wrap: anywhere }
 
 .story dt { color: var(--muted-foreground) }
 .story dd { margin: 0; font-weight: 600; font-variant-numeric: tabular-nums; word-spacing: 0.15em }
+.ending { display: flex; gap: 0.25rem; align-items: start; justify-content: space-between }
+.ending button { flex: none }
+.add { align-self: start; margin-top: auto }
 .moral { min-height: 2.8em; margin: 0; font-size: 0.875rem; line-height: 1.4 }
 
 .transfers { margin: 0 -0.375rem; padding: 0.375rem 0 0; border-top: 1px solid var(--border); list-style: none }

@@ -1,10 +1,12 @@
 // A card for each hub, with its clock and its transfers.
+import icons { Icon }
 import ../rules/report { Outcome }
 import ../rules/waits { Meeting }
 import ../rules/wording
 import ../workspace
 import ./badge { Arrow, Badge, Change }
 import ./dial { Dial }
+import ./transfer_editor
 
 pub view Hubs() {
   <div class="hubs">
@@ -29,7 +31,12 @@ view Hub(hub: Str) {
       hub={hub}
       transfer={@shown?.transfer}
     />
-    if @shown is some(outcome) { <Story outcome={outcome}/> }
+    match @shown {
+      some(outcome) => <Story outcome={outcome}/>
+      none => <p class="moral muted">
+        "Nobody changes here yet. Add the transfers that riders make."
+      </p>
+    }
     <ul class="transfers">
       for outcome in @outcomes {
         <TransferRow
@@ -39,6 +46,13 @@ view Hub(hub: Str) {
         />
       }
     </ul>
+    <button
+      class="ghost small add"
+      aria-label="Add a transfer at {hub}"
+      on.click={transfer_editor.add_transfer(hub)}
+    >
+      <Icon name={icons.plus}/>"Add a transfer"
+    </button>
   </section>
 }
 
@@ -53,7 +67,17 @@ view Story(outcome: Outcome) {
     <dt><Badge line={wording.line_of(network, transfer.to)}/>" leaves"</dt>
     <dd>{wording.minutes_text(meeting.departures)}</dd>
   </dl>
-  <p class="moral">{moral(meeting, network.delay)}</p>
+  <div class="ending">
+    <p class="moral">{moral(meeting, network.delay)}</p>
+    <button
+      class="ghost icon small"
+      aria-label="Edit this transfer at {transfer.hub}"
+      data-tip="Edit this transfer"
+      on.click={transfer_editor.edit_transfer(transfer.id)}
+    >
+      <Icon name={icons.pencil}/>
+    </button>
+  </div>
 }
 
 fn moral(meeting: Meeting, delay: Int) -> Text {

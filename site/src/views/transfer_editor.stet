@@ -1,0 +1,103 @@
+// The dialog in which a transfer is entered or corrected.
+import widgets/dialog
+import ../changes
+import ../rules/network { Service }
+import ../rules/transfer_draft { TransferDraft }
+import ../rules/wording
+import ../workspace
+
+var opened: TransferDraft? = none
+
+pub fn add_transfer(hub: Str) { @opened = TransferDraft { hub } }
+
+pub fn edit_transfer(id: Int) {
+  transfer = workspace.network.transfers.first_where(transfer => transfer.id == id) else return
+  @opened = TransferDraft.of(workspace.network, transfer)
+}
+
+pub view TransferEditor() {
+  if @opened is some(first_draft) { <TransferForm first_draft={first_draft}/> }
+}
+
+view TransferForm(first_draft: TransferDraft) {
+  var draft = first_draft
+  var problem: Text? = none
+  live network = workspace.network
+  live title = if first_draft.id is none { "Add a transfer" } else { "Edit transfer" }
+
+  fn choose(hub: Text, from: Service?, to: Service?) { @draft.choose(@network, hub, from, to) }
+
+  fn save() {
+    changed = @draft.added_to(@network) catch e {
+      @problem = e.message
+      return
+    }
+
+    changes.revise(changed)
+    @opened = none
+  }
+
+  fn remove(id: Int) {
+    changes.remove_transfer(id)
+    @opened = none
+  }
+
+  <dialog.AlertDialog aria-label={@title} on.close={@opened = none}>
+    <form on.submit={save()}>
+      <h2>{@title}</h2>
+      <label>
+        "Hub"
+        <select value={@draft.hub} on.change={choose(value, @draft.from, @draft.to)}>
+          for hub in @network.hubs() { <option value={hub}>{hub}</option> }
+        </select>
+      </label>
+      <ServiceField
+        label="Arriving on"
+        choices={@network.arriving_at(@draft.hub)
+          .map(it => (it, wording.coming_from(@network, it)))}
+        chosen={@draft.from}
+        on.choose={choose(@draft.hub, value, @draft.to)}
+      />
+      <ServiceField
+        label="Leaving on"
+        choices={@draft.onward_choices(@network).map(it => (it, wording.going_to(@network, it)))}
+        chosen={@draft.to}
+        on.choose={choose(@draft.hub, @draft.from, value)}
+      />
+      <div class="fields">
+        <label>"Riders an hour" <input type="number" value={edit @draft.riders}/></label>
+        <label>"Walk, min" <input type="number" value={edit @draft.walk}/></label>
+      </div>
+      if @draft.footpath(@network) is some(path) {
+        <p class="muted"><small>"Every transfer {wording.footpath(path)} has this walk."</small></p>
+      }
+      if @problem is some(message) { <p class="alert danger" role="alert">{message}</p> }
+      <footer>
+        if first_draft.id is some(id) {
+          <button type="button" class="ghost danger remove" on.click={remove(id)}>
+            "Remove transfer"
+          </button>
+        }
+        <button type="button" on.click={@opened = none}>"Cancel"</button>
+        <button class="primary">"Save transfer"</button>
+      </footer>
+    </form>
+  </dialog.AlertDialog>
+}
+
+view ServiceField(
+  label: Str,
+  choices: List<(Service, Text)>,
+  chosen: Service?,
+  on.choose: Service?,
+) {
+  live position: Int? = choices.find_where(choice => choice.0 == chosen)
+
+  <label>
+    {label}
+    <select value={@position} on.change={on.choose(value.map(at => choices[at].0))}>
+      <option value="">"Choose…"</option>
+      for at, choice in choices key at { <option value="{at}">{choice.1}</option> }
+    </select>
+  </label>
+}
