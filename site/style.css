@@ -103,3 +103,5 @@ dialog footer .remove { margin-inline-end: auto }
 .fields { display: grid; grid-template-columns: repeat(auto-fit, minmax(8.75rem, 1fr)); gap: 0.625rem; align-items: end }
 .fields > label { min-width: 0; margin: 0; font-size: 0.875rem }
 .fields :is(input, select) { width: 100%; min-width: 0 }
+
+.footnote { margin: 0.625rem 0 0; font-size: 0.8125rem }

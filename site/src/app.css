@@ -15,7 +15,9 @@ aside {
 }
 
 aside :global(h2) { margin: 0 0 0.4rem; font-size: 0.95rem }
-.views { display: flex; flex-wrap: wrap; gap: 0.5rem; align-items: center; justify-content: space-between }
+.card { padding: 0.875rem; font-size: 0.875rem }
+.sheet-panel { padding: 0 }
+.views { min-height: 2.4rem; display: flex; flex-wrap: wrap; gap: 0.5rem; align-items: center; justify-content: space-between }
 
 @media (width < 56rem) {
   .app { grid-template: auto auto 1fr / minmax(0, 1fr) }

@@ -1,5 +1,6 @@
 import widgets/dialog
 import widgets/shortcuts
+import widgets/tabs
 import widgets/toasts
 import widgets/tooltips
 import ./rules/report { Version }
@@ -12,7 +13,13 @@ import ./views/settings { Settings }
 import ./views/summary { Summary }
 import ./views/top_bar { TopBar }
 import ./views/transfer_editor { TransferEditor }
+import ./views/transfer_table { TransferTable }
 import ./workspace
+
+table Sheet | label: Str {
+  clocks | "Clocks"
+  transfers | "Transfers"
+}
 
 type Step = undo | redo
 
@@ -44,8 +51,7 @@ view Page() {
       }
       <Summary/>
       <Advice/>
-      <div class="views"><VersionSwitch/></div>
-      <Hubs/>
+      <Sheets/>
     </main>
     <aside><LineList/><Settings/></aside>
     <LineEditor/>
@@ -54,6 +60,23 @@ view Page() {
     <toasts.ToastList/>
     <tooltips.Tooltips/>
   </div>
+}
+
+view Sheets() {
+  var sheet = Sheet.clocks
+
+  <div class="views">
+    <tabs.Tabs id="sheets" aria-label="Views" items={Sheet.all} selected={@sheet} on.select={@sheet = value}>
+      view label(item) { {item.label} }
+    </tabs.Tabs>
+    if @sheet == :clocks { <VersionSwitch/> }
+  </div>
+  <tabs.Panel id="sheets" class="sheet-panel">
+    match @sheet {
+      :clocks => <Hubs/>
+      :transfers => <div class="card"><TransferTable/></div>
+    }
+  </tabs.Panel>
 }
 
 view VersionSwitch() {

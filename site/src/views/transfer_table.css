@@ -1,0 +1,13 @@
+.name { font-size: 0.8125rem }
+.chips { display: inline-flex; flex-wrap: wrap; gap: 2px; justify-content: end; width: max-content; max-width: 10.5rem }
+
+.wait-chip {
+  min-width: 1.6rem;
+  border-radius: 0.25rem;
+  background: var(--muted);
+  font-size: 0.75rem;
+  line-height: 1.4rem;
+  text-align: center;
+}
+
+.breaks { background: var(--loss); color: var(--plate); font-weight: 700 }

@@ -1,0 +1,29 @@
+import test_tabs { css }
+import ../helpers { open_with }
+import ../rules/helpers as small
+
+with test_tabs
+
+test "the table has each transfer's waits, and then how a proposal changes them" {
+  tab = open_with(small.crossing())
+  tab.click("Transfers")
+  expect tab.texts(css(".name")) == ["T North B East", "B East T North"]
+  expect tab.texts(css(".wait-chip")) == ["14", "14", "0!", "15", "0!", "15"]
+
+  tab.click("Tune B")
+  for _ in 0..2 { tab.click("Longer hold out at Cross") }
+  for _ in 0..4 { tab.click("Earlier start back") }
+  expect tab.texts(css(".wait-chip")) == ["1!", "1!", "4", "19", "4", "19"]
+  expect tab.texts(css("tbody td"))[1..7] == ["Cross", "60", "3", "14", "1", "gains 13"]
+
+  tab.click("New wait")
+  tab.click("New wait")
+  expect tab.texts(css("tbody .change")) == ["loses 4", "gains 13"]
+}
+
+test "a row's button edits that transfer" {
+  tab = open_with(small.crossing())
+  tab.click("Transfers")
+  tab.click("Edit B from East → T to North at Cross")
+  expect tab.value("Riders an hour") == "20"
+}
