@@ -11,6 +11,7 @@ import ./views/line_editor { LineEditor }
 import ./views/line_list { LineList }
 import ./views/settings { Settings }
 import ./views/summary { Summary }
+import ./views/timetable_table { TimetableTable }
 import ./views/top_bar { TopBar }
 import ./views/transfer_editor { TransferEditor }
 import ./views/transfer_table { TransferTable }
@@ -19,6 +20,7 @@ import ./workspace
 table Sheet | label: Str {
   clocks | "Clocks"
   transfers | "Transfers"
+  timetable | "Timetable"
 }
 
 type Step = undo | redo
@@ -75,6 +77,7 @@ view Sheets() {
     match @sheet {
       :clocks => <Hubs/>
       :transfers => <div class="card"><TransferTable/></div>
+      :timetable => <div class="card"><TimetableTable/></div>
     }
   </tabs.Panel>
 }

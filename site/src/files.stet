@@ -7,6 +7,7 @@ import ./rules/document { Document }
 import ./rules/network { Network }
 import ./rules/plan { Plan }
 import ./rules/sample
+import ./rules/timetable
 import ./workspace
 
 pub action open(file: File) {
@@ -46,3 +47,5 @@ fn replace_plan(plan: Plan, news: Str) {
 pub fn download_plan() {
   Files.download(File([json.pretty(json.encode(Document.of(workspace.plan)))], "connections.json"))
 }
+
+pub fn download_timetable() { Files.download(File([timetable.as_csv(workspace.plan)], "timetable.csv")) }

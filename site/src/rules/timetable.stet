@@ -1,0 +1,66 @@
+// The timetable as it would be printed: the minutes at which each line leaves each of its stops.
+import csv
+import ./clock { Pattern }
+import ./line { Direction, Line, Timing }
+import ./plan { Plan }
+import ./wording
+
+// At the end of a direction, the times are arrivals, and `layover` is how long the bus then stands.
+pub data Entry {
+  line_id: Int,
+  line: Text,
+  direction: Direction,
+  toward: Text,
+  place: Text,
+  today: Pattern,
+  proposed: Pattern,
+  shift: Int,
+  hold: Int,
+  layover: Int?,
+}
+
+pub fn entries(plan: Plan) -> List<Entry> {
+  timetable = plan.timetable()
+  var entries = List<Entry>()
+  for at, line in plan.network.lines {
+    for direction in Direction.all { entries.append(trip_entries(line, timetable[at], direction)) }
+  }
+
+  entries
+}
+
+fn trip_entries(line: Line, timing: Timing, direction: Direction) -> List<Entry> {
+  (today, proposed) = (line.calls(line.today, direction), line.calls(timing, direction))
+  List.filled_by(today.size, at => Entry {
+    line_id: line.id,
+    line: line.name,
+    direction,
+    toward: line.destination(direction),
+    place: today[at].stop.place,
+    today: Pattern { time: today[at].departure, headway: line.headway },
+    proposed: Pattern { time: proposed[at].departure, headway: line.headway },
+    shift: line.shift_between(today[at].departure, proposed[at].departure),
+    hold: proposed[at].departure - proposed[at].arrival,
+    layover: if at == today.size - 1 { some(line.layover(timing, direction)) } else { none },
+  })
+}
+
+pub fn as_csv(plan: Plan) -> Text {
+  var sheet = csv.Writer.for_people(',')
+  sheet.write_row(["Line", "Toward", "Stop", "Event", "Today", "Proposed", "Hold (min)", "Layover (min)"])
+  for entry in entries(plan) {
+    sheet.write_row([
+      entry.line,
+      entry.toward,
+      entry.place,
+      if entry.layover is none { "leaves" } else { "arrives" },
+      wording.minutes_text(entry.today),
+      wording.minutes_text(entry.proposed),
+      "{entry.hold}",
+      entry.layover.map(minutes => "{minutes}") else "",
+    ])
+  }
+
+  // Excel needs this mark to read the file as UTF-8.
+  "\u{feff}{sheet.take_text()}"
+}
