@@ -5,7 +5,7 @@ import widgets/toasts
 import widgets/tooltips
 import ./rules/report { Version }
 import ./tuning
-import ./views/advice { Advice }
+import ./views/advice { Advice, Warnings }
 import ./views/hubs { Hubs }
 import ./views/line_editor { LineEditor }
 import ./views/line_list { LineList }
@@ -15,12 +15,14 @@ import ./views/timetable_table { TimetableTable }
 import ./views/top_bar { TopBar }
 import ./views/transfer_editor { TransferEditor }
 import ./views/transfer_table { TransferTable }
+import ./views/walk_table { WalkTable }
 import ./workspace
 
 table Sheet | label: Str {
-  clocks | "Clocks"
+  clocks    | "Clocks"
   transfers | "Transfers"
   timetable | "Timetable"
+  walks     | "Walks"
 }
 
 type Step = undo | redo
@@ -46,11 +48,7 @@ view Page() {
   >
     <TopBar/>
     <main>
-      if workspace.is_unreadable {
-        <p class="alert warning" role="alert">
-          "The plan that was saved here can't be read, so this is the sample city."
-        </p>
-      }
+      <Warnings/>
       <Summary/>
       <Advice/>
       <Sheets/>
@@ -68,7 +66,13 @@ view Sheets() {
   var sheet = Sheet.clocks
 
   <div class="views">
-    <tabs.Tabs id="sheets" aria-label="Views" items={Sheet.all} selected={@sheet} on.select={@sheet = value}>
+    <tabs.Tabs
+      id="sheets"
+      aria-label="Views"
+      items={Sheet.all}
+      selected={@sheet}
+      on.select={@sheet = value}
+    >
       view label(item) { {item.label} }
     </tabs.Tabs>
     if @sheet == :clocks { <VersionSwitch/> }
@@ -78,6 +82,7 @@ view Sheets() {
       :clocks => <Hubs/>
       :transfers => <div class="card"><TransferTable/></div>
       :timetable => <div class="card"><TimetableTable/></div>
+      :walks => <div class="card"><WalkTable/></div>
     }
   </tabs.Panel>
 }

@@ -1,7 +1,7 @@
 // The planner's edits to her network. Each one is saved, and can be undone.
 import widgets/toasts
 import ./rules/line { Line, Timing }
-import ./rules/network { Network }
+import ./rules/network { Footpath, Network, WalkTime }
 import ./workspace
 
 // Says what has happened, with a button that takes it back. The button does nothing once the plan
@@ -85,4 +85,10 @@ pub fn remove_transfer(id: Int) {
   var network = workspace.network
   network.remove_transfer(id)
   revise(network, news: "Removed the transfer.")
+}
+
+pub fn set_walk(path: Footpath, minutes: WalkTime) {
+  var network = workspace.network
+  network.set_walk(path, minutes)
+  revise(network)
 }

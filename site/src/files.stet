@@ -48,4 +48,6 @@ pub fn download_plan() {
   Files.download(File([json.pretty(json.encode(Document.of(workspace.plan)))], "connections.json"))
 }
 
-pub fn download_timetable() { Files.download(File([timetable.as_csv(workspace.plan)], "timetable.csv")) }
+pub fn download_timetable() {
+  Files.download(File([timetable.as_csv(workspace.plan)], "timetable.csv"))
+}

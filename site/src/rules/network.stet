@@ -109,6 +109,16 @@ pub fn Network.footpath(self, hub: Name, from: Service, to: Service) -> Footpath
   Footpath.between(hub, off.platform, on.platform)
 }
 
+// How many transfers use each footpath.
+pub fn Network.footpaths_in_use(self) -> Map<Footpath, Int> {
+  var uses = Map<Footpath, Int>()
+  for transfer in @transfers {
+    uses.get_or_insert(@footpath(transfer.hub, transfer.from, transfer.to) else continue, 0) += 1
+  }
+
+  uses
+}
+
 pub fn Network.entered_walk(self, path: Footpath) -> WalkTime? {
   @walks.first_where(walk => walk.path == path)?.minutes
 }

@@ -47,7 +47,9 @@ fn trip_entries(line: Line, timing: Timing, direction: Direction) -> List<Entry>
 
 pub fn as_csv(plan: Plan) -> Text {
   var sheet = csv.Writer.for_people(',')
-  sheet.write_row(["Line", "Toward", "Stop", "Event", "Today", "Proposed", "Hold (min)", "Layover (min)"])
+  sheet.write_row([
+    "Line", "Toward", "Stop", "Event", "Today", "Proposed", "Hold (min)", "Layover (min)",
+  ])
   for entry in entries(plan) {
     sheet.write_row([
       entry.line,

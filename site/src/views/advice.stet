@@ -2,6 +2,7 @@
 import icons { Icon }
 import ../changes
 import ../rules/limits
+import ../rules/network { assumed_walk }
 import ../rules/report
 import ../searching
 import ../workspace
@@ -38,4 +39,21 @@ pub view Advice() {
 fn pin_and_search() {
   changes.pin_trains_and_school_services()
   searching.search()
+}
+
+// Anything that makes the figures below less than they seem.
+pub view Warnings() {
+  live assumed = workspace.network.footpaths_in_use()
+    .count((path, _) => workspace.network.entered_walk(path) is none)
+
+  if workspace.is_unreadable {
+    <p class="alert warning" role="alert">
+      "The plan that was saved here can't be read, so this is the sample city."
+    </p>
+  }
+  if @assumed > 0 {
+    <p class="alert warning" role="alert">
+      "{assumed_walk} min is assumed for {@assumed.with_noun("walk", "walks")} between platforms. Enter the real time under Walks."
+    </p>
+  }
 }
