@@ -1,4 +1,5 @@
-import test_tabs { css, open_tab }
+import test_tabs { BrowserTab, css, open_tab }
+import ./helpers { choose, enter, figures, search }
 
 with test_tabs
 
@@ -9,4 +10,44 @@ test "a first visit shows the sample's hubs, each with its busiest transfer" {
   // The S1 leaves the Airport at :04 and takes 14 minutes.
   expect tab.texts(css(`[aria-label="Central Station"] .story dd`)) == [":18 :48", ":20 :50"]
   expect tab.is_visible("Riders walk 3 min, miss one by 1 min and wait 29 min.")
+}
+
+fn add_line(tab: BrowserTab, name: Str, from: Str, to: Str, minutes: Str) {
+  tab.click("Add a line")
+  tab.type("Name or number", name)
+  tab.type("Stop 1", from)
+  tab.type("Stop 2", to)
+  tab.type("Minutes out from stop 1", minutes)
+  tab.click("Save line")
+}
+
+test "a planner enters her own network from nothing, and has it tuned" {
+  set_time_limit(120s)
+  tab = open_tab("/")
+  choose(tab, "Start a new network")
+  expect tab.is_visible("Start with your lines") and tab.is_disabled("Find better times")
+  enter(tab, "Name of the network", "Two lines")
+  add_line(tab, "1", "Farm", "Square", "14")
+  expect tab.is_visible("No two lines meet yet")
+  add_line(tab, "2", "Square", "Dock", "9")
+  expect tab.has_text(css(".advice"), "needs 6 buses, but the fleet is 0")
+  enter(tab, "Buses in the fleet", "6")
+  expect tab.has_text(css(".advice"), "Add the transfers")
+
+  tab.click("Add a transfer at Square")
+  tab.type("Arriving on", "1 from Farm")
+  tab.type("Leaving on", "2 to Dock")
+  tab.type("Riders an hour", "40")
+  tab.type("Walk, min", "2")
+  tab.click("Save transfer")
+  expect figures(tab) == ["14.0", "560", "1", "0", "6"]
+
+  // Two minutes in hand cost less than a missed bus on one trip in four.
+  search(tab)
+  expect tab.texts(css(".minutes b")) == ["2 min"]
+  tab.type("Expect it on", "No trips")
+  search(tab)
+  tab.reload()
+  expect tab.texts(css(".minutes b")) == ["0 min"]
+  expect tab.value("Name of the network") == "Two lines"
 }

@@ -2,6 +2,7 @@
 import widgets/toasts
 import ./rules/line { Line, Timing }
 import ./rules/network { Footpath, Network, WalkTime }
+import ./rules/renaming
 import ./workspace
 
 // Says what has happened, with a button that takes it back. The button does nothing once the plan
@@ -91,4 +92,8 @@ pub fn set_walk(path: Footpath, minutes: WalkTime) {
   var network = workspace.network
   network.set_walk(path, minutes)
   revise(network)
+}
+
+pub fn rename_hub(hub: Str, name: Str) {
+  workspace.keep(renaming.with_hub_renamed(workspace.plan, hub, name))
 }

@@ -26,6 +26,10 @@ pub view Advice() {
       <p class="loses">
         "Today's timetable needs {@needed_today.with_noun("bus", "buses")}, but the fleet is {@network.fleet}. Enter your fleet, or search for times that fit it."
       </p>
+    } else if @network.transfers.is_empty() {
+      <p>
+        "There's nothing to tune yet. Add the transfers that riders make where your lines meet."
+      </p>
     } else {
       <p>
         "These are today's times. Press "

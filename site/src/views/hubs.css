@@ -6,7 +6,6 @@
 
 .hub { display: flex; flex-direction: column; gap: 0.5rem; min-width: 0; padding: 0.875rem }
 header { display: flex; flex-wrap: wrap; gap: 0.2rem; align-items: center; font-size: 0.75rem }
-h2 { margin: 0 auto 0 0; font-size: 1.05rem; overflow-wrap: anywhere }
 
 .story {
   display: grid;

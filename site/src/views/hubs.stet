@@ -6,13 +6,21 @@ import ../rules/wording
 import ../workspace
 import ./badge { Arrow, Badge, Change }
 import ./dial { Dial }
+import ./first_steps { FirstSteps }
+import ./hub_name { HubName }
 import ./transfer_editor
 
 pub view Hubs() {
-  <div class="hubs">
-    for hub in workspace.network.hubs() { <Hub hub={hub}/> }
-  </div>
-  <Key/>
+  live hubs = workspace.network.hubs()
+
+  if @hubs.is_empty() {
+    <FirstSteps/>
+  } else {
+    <div class="hubs">
+      for hub in @hubs { <Hub hub={hub}/> }
+    </div>
+    <Key/>
+  }
 }
 
 view Hub(hub: Str) {
@@ -22,7 +30,7 @@ view Hub(hub: Str) {
 
   <section class="hub card" aria-label={hub}>
     <header>
-      <h2>{hub}</h2>
+      <HubName hub={hub}/>
       for line in workspace.network.lines if line.stop_at(hub) is not none { <Badge line={line}/> }
     </header>
     <Dial

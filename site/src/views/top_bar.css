@@ -8,7 +8,7 @@
   color: #fff;
 }
 
-h1 { display: flex; gap: 0.5rem; align-items: center; margin: 0 auto 0 0; font-size: 1.125rem }
+h1 { display: flex; gap: 0.5rem; align-items: center; margin: 0; font-size: 1.125rem }
 h1 :global(svg) { width: 1.5rem; height: 1.5rem; color: var(--amber) }
 
 /* While a search runs, the button fills from the left as its progress bar. */
@@ -22,6 +22,9 @@ h1 :global(svg) { width: 1.5rem; height: 1.5rem; color: var(--amber) }
 
 .search:hover:not(:disabled) { filter: brightness(1.08) }
 
-.tools { display: flex; gap: 0.125rem }
+.network-name { flex: 1 1 9rem; width: auto; min-width: 0; max-width: 24rem; border-color: transparent; background: none; color: #dfe7f5; text-overflow: ellipsis }
+.network-name:hover { border-color: #5a6b88 }
+.top :global(:focus-visible) { outline-color: var(--amber) }
+.tools { margin-inline-start: auto; display: flex; gap: 0.125rem }
 .tools > :global(button) { color: #dfe7f5 }
 .tools > :global(button:hover:not(:disabled)), .tools > :global([aria-expanded="true"]) { background: rgb(255 255 255 / 0.14); color: #fff }

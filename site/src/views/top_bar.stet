@@ -3,12 +3,20 @@ import uploads
 import widgets/menus
 import ../changes
 import ../files
+import ../rules/network { Network }
 import ../searching
 import ../workspace
 
 pub view TopBar() {
   <header class="top">
     <h1><Icon name={icons.clock_4}/>"Bus Connection Tuner"</h1>
+    <input
+      class="network-name"
+      aria-label="Name of the network"
+      placeholder="Name this network"
+      value={workspace.network.name}
+      on.change={changes.revise(Network { ..workspace.network, name: value })}
+    />
     <div class="tools">
       <button
         class="ghost icon"
