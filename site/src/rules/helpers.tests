@@ -1,5 +1,8 @@
-import ./line { Leg, Line, Stop, Timing, Trip }
-import ./network { Footpath, Network, Service, Transfer }
+import random
+import ./clock
+import ./limits
+import ./line { Kind, Leg, Line, Stop, Timing, Trip }
+import ./network { Caution, Footpath, Network, Service, Transfer }
 
 // A network that's small enough to work out by hand. At the Cross, where the walk is 3 minutes:
 //   the train comes out at :58 and :28, and goes back at :12 and :42,
@@ -48,4 +51,48 @@ fn through_the_cross(first: Str, platform: Str, last: Str, aboard: Int = 0) -> L
     Stop { place: "Cross", platform, aboard },
     Stop { place: last, platform: "" },
   ]
+}
+
+// A made-up city with every kind of line and frequency, some holds today and some pins. Its fleet
+// is what today needs.
+pub fn random_network(seed: Int, line_count: Int) -> Network {
+  var rng = random.new(seed)
+  var network = Network { max_hold: rng.below(4), delay: rng.between(1, 5), caution: Caution.all[rng.below(3)] }
+  places = List.filled_by(4 + line_count / 2, number => "Place {number}")
+  for id in 1..=line_count { network.lines.push(random_line(edit rng, id, places)) }
+
+  hubs = network.hubs()
+  for _ in 0..line_count * 6 {
+    hub = rng.choice(hubs) else break
+    from = rng.choice(network.arriving_at(hub)) else continue
+    to = rng.choice(network.leaving(hub)) else continue
+    transfer = Transfer { id: network.next_transfer_id(), hub, from, to, riders: rng.below(100) }
+    if not network.serves(transfer) or network.has_twin_of(transfer) { continue }
+    network.put_transfer(transfer)
+    network.set_walk(network.footpath(hub, from, to) else continue, rng.below(6))
+  }
+
+  network.fleet = limits.buses_needed(network, limits.todays_timetable(network))
+  network
+}
+
+fn random_line(edit rng: random.Rng, id: Int, places: [Text]) -> Line {
+  stops = rng.sample(places, rng.between(2, 4)).map(place => {
+    Stop { place, platform: "{rng.below(3)}", aboard: rng.below(60) }
+  })
+
+  var line = Line {
+    id, name: "L{id}", color: id % 10,
+    kind: if rng.below(4) == 0 { Kind.all[rng.below(3)] } else { :bus },
+    headway: clock.headways[rng.below(clock.headways.size)],
+    turnaround: rng.below(9),
+    legs: List.filled_by(stops.size - 1, _ => Leg { out: rng.between(2, 25), back: rng.between(2, 25) }),
+    stops,
+    today: Timing { out: Trip { start: rng.below(60) }, back: Trip { start: rng.below(60) } },
+  }
+
+  if rng.below(3) == 0 { line.today.back.set_hold(line.stops[1].place, rng.between(1, 5)) }
+  line.today = line.tidied(copy line.today)
+  if rng.below(5) == 0 { line.pin = line.today }
+  line
 }

@@ -11,7 +11,7 @@ const rounds = 24
 const steps_for_each_cut = 500
 
 // A round cools to this share of its first temperature, and then only takes what helps.
-const coldest = 0.004
+const coldest = 0.008
 const cooling_share = 0.85
 
 // Costs are multiplied by this, so that the counts of moved legs and of buses only break ties.
@@ -47,7 +47,7 @@ pub fn Search.new(network: Network, start: [Timing], seed: Int) -> Search {
     lines: network.lines,
     rng: random.new(seed),
     round_length: steps_for_each_cut * free.sum(at => model.rings[at].cuts.size + 1),
-    hottest: typical_stake(model) * 0.6,
+    hottest: typical_stake(model) * 0.3,
     best: times,
     model,
     free,

@@ -1,4 +1,4 @@
-import ../rules/helpers { crossing, going }
+import ../rules/helpers { crossing, going, random_network }
 import ../rules/limits
 import ../rules/line { Trip }
 import ../rules/network { Caution, Transfer }
@@ -73,4 +73,21 @@ test "it has nothing to do when every line is pinned, or there are none" {
   for edit line in network.lines { line.pin = line.today }
   expect searched(network, 1) == limits.todays_timetable(network)
   expect searched(Network {}, 1).is_empty()
+}
+
+test "on any network, it keeps the limits and its running totals stay true" (
+  seed: u16,
+  size: u8,
+  spare: u8,
+) {
+  var network = random_network(seed, 1 + size % 6)
+  network.fleet = max(network.fleet + Int(spare % 4) - 2, 0)
+  start = Plan(network).starting_point() else return
+  var search = Search(network, start, seed)
+  search.advance(1500)
+
+  found = search.best_timetable()
+  expect limits.is_allowed(network, found)
+  expect waits.cost(network, found) <= waits.cost(network, start)
+  expect search.best_energy / tie_scale == waits.cost(network, found)
 }
