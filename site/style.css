@@ -9,8 +9,8 @@
   --desk: #f3f1ec;
   --plate: #fff;
   --chosen: #fff3cf;
-  --walk: rgb(40 55 80 / 0.24);
-  --wait: rgb(255 184 0 / 0.34);
+  --walk: #cbcfd6;
+  --wait: #ffe6a3;
   --gain: #12733f;
   --loss: #c22a25;
 }
@@ -32,8 +32,8 @@
     --desk: #0d1117;
     --plate: #141a23;
     --chosen: #3a3117;
-    --walk: rgb(200 215 240 / 0.3);
-    --wait: rgb(255 197 61 / 0.3);
+    --walk: #4a5361;
+    --wait: #5c4a1c;
     --gain: #5fd394;
     --loss: #ff8a80;
   }

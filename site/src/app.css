@@ -24,3 +24,9 @@ aside :global(h2) { margin: 0 0 0.4rem; font-size: 0.95rem }
   main { padding-inline: 0.75rem }
   aside { grid-area: auto; border: 0 }
 }
+
+/* On a wide screen, the search button and the lines stay in reach while the hubs scroll. */
+@media screen and (width >= 56rem) {
+  .app { height: 100dvh; grid-template-rows: auto minmax(0, 1fr) }
+  main, aside { position: relative; overflow-y: auto }
+}

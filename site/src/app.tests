@@ -1,5 +1,6 @@
-import test_tabs { BrowserTab, css, open_tab }
-import ./helpers { choose, enter, figures, search }
+import test_tabs { BrowserTab, css, open_tab, role }
+import ./helpers { choose, enter, figures, open_with, search }
+import ./rules/helpers as small
 
 with test_tabs
 
@@ -50,4 +51,25 @@ test "a planner enters her own network from nothing, and has it tuned" {
   tab.reload()
   expect tab.texts(css(".minutes b")) == ["0 min"]
   expect tab.value("Name of the network") == "Two lines"
+}
+
+test "every view fits a phone" {
+  set_time_limit(120s)
+  tab = open_tab("/")
+  tab.resize(360, 740)
+  search(tab)
+  for view_name in ["Transfers", "Timetable", "Walks", "Clocks"] {
+    tab.click(role(:tab, view_name))
+    expect not tab.overflows_horizontally(css("html"))
+  }
+
+  tab.click("Tune 7")
+  tab.click("Edit line")
+  expect not tab.overflows_horizontally(css("dialog"))
+}
+
+test "pressing and typing at random never breaks the page" {
+  set_time_limit(180s)
+  tab = open_with(small.crossing())
+  tab.run_random_steps(120)
 }

@@ -19,6 +19,9 @@ test "pinning the trains and school services puts them back, and the search goes
   expect tab.attribute("Pin S1", "aria-pressed") == "true"
   expect tab.attribute("Pin 4", "aria-pressed") == "false"
   expect tab.has_text(css(".advice"), "keeps every frequency")
+
+  tab.click(css(".transfer", showing: "34 riders"))
+  expect tab.has_text(css(`[aria-label="Northgate"] .moral`), "wait 28 min. Both lines are pinned.")
 }
 
 test "with every line pinned, the search says that it found nothing" {

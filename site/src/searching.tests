@@ -12,7 +12,7 @@ test "a search shortens the waits with the same buses, and today is still there 
 
   tab.click("Find better times")
   wait(5s)
-  expect tab.texts(css(".summary .was"))[0] == "14.8" and average_wait(tab) < 5.0
+  expect tab.texts(css(".summary .was"))[0] == "14.4" and average_wait(tab) < 5.0
   expect figures(tab).last()?.to_int() is some(buses) and buses <= 22
   expect tab.texts(css(".story dd")) != today
 
@@ -26,5 +26,5 @@ test "a search that's stopped keeps what it had found" {
   wait(30ms)
   tab.click("Stop searching")
   wait(30ms)
-  expect tab.is_visible("Search again") and average_wait(tab) < 14.8
+  expect tab.is_visible("Search again") and average_wait(tab) < 14.4
 }

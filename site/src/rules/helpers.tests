@@ -57,7 +57,12 @@ fn through_the_cross(first: Str, platform: Str, last: Str, aboard: Int = 0) -> L
 // is what today needs.
 pub fn random_network(seed: Int, line_count: Int) -> Network {
   var rng = random.new(seed)
-  var network = Network { max_hold: rng.below(4), delay: rng.between(1, 5), caution: Caution.all[rng.below(3)] }
+  var network = Network {
+    max_hold: rng.below(4),
+    delay: rng.between(1, 5),
+    caution: Caution.all[rng.below(3)],
+  }
+
   places = List.filled_by(4 + line_count / 2, number => "Place {number}")
   for id in 1..=line_count { network.lines.push(random_line(edit rng, id, places)) }
 
@@ -82,16 +87,24 @@ fn random_line(edit rng: random.Rng, id: Int, places: [Text]) -> Line {
   })
 
   var line = Line {
-    id, name: "L{id}", color: id % 10,
+    id,
+    name: "L{id}",
+    color: id % 10,
     kind: if rng.below(4) == 0 { Kind.all[rng.below(3)] } else { :bus },
     headway: clock.headways[rng.below(clock.headways.size)],
     turnaround: rng.below(9),
-    legs: List.filled_by(stops.size - 1, _ => Leg { out: rng.between(2, 25), back: rng.between(2, 25) }),
+    legs: List.filled_by(stops.size - 1, _ => Leg {
+      out: rng.between(2, 25),
+      back: rng.between(2, 25),
+    }),
     stops,
     today: Timing { out: Trip { start: rng.below(60) }, back: Trip { start: rng.below(60) } },
   }
 
-  if rng.below(3) == 0 { line.today.back.set_hold(line.stops[1].place, rng.between(1, 5)) }
+  if rng.below(3) == 0 {
+    line.today.back.set_hold(line.stops[1].place, rng.between(1, 5))
+  }
+
   line.today = line.tidied(copy line.today)
   if rng.below(5) == 0 { line.pin = line.today }
   line

@@ -131,9 +131,9 @@ fn add_transfers(edit network: Network) {
     (market, "4", :back, "31", :back, 42),
     (market, "12", :back, "7", :out, 36),
     (market, "31", :out, "12", :out, 24),
-    (northgate, "S1", :back, "90", :out, 80),
+    (northgate, "S1", :back, "90", :out, 34),
     (northgate, "31", :out, "S1", :back, 66),
-    (northgate, "S1", :out, "31", :back, 58),
+    (northgate, "S1", :out, "31", :back, 80),
     (northgate, "S1", :back, "7", :out, 52),
     (northgate, "7", :out, "90", :out, 40),
     (northgate, "7", :back, "S1", :out, 28),

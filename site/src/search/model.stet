@@ -1,5 +1,5 @@
 // The network as the search sees it, with names turned into positions and waits looked up in
-// tables, so that it can try a million changes in a second or so.
+// tables, so that each change that it tries is cheap to judge.
 //
 // A line's round trip is a ring of legs, first those out and then those back. Its timing is the
 // minute at which each leg begins, so a hold is just a gap between two legs.

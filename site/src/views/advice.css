@@ -13,4 +13,4 @@
 }
 
 p { margin: 0 }
-button { height: auto; min-height: 1.9rem; white-space: normal }
+button { max-width: 100%; height: auto; min-height: 1.9rem; white-space: normal }

@@ -1,5 +1,6 @@
 // One sentence about where the work stands, and what to do next.
 import icons { Icon }
+import locale
 import ../changes
 import ../rules/limits
 import ../rules/network { assumed_walk }
@@ -16,7 +17,7 @@ pub view Advice() {
     if searching.search.running {
       <p>"Trying starting minutes and holds at every hub…"</p>
     } else if not @moved.is_empty() {
-      <p>"This proposal moves {@moved.join(", ")}, whose times may not be yours to change."</p>
+      <p>"This proposal moves {locale.list(@moved)}, whose times may not be yours to change."</p>
       <button class="small" on.click={pin_and_search()}>
         <Icon name={icons.pin}/>"Pin trains and school services, and search again"
       </button>
@@ -34,7 +35,7 @@ pub view Advice() {
       <p>
         "These are today's times. Press "
         <b>"Find better times"</b>
-        " to shorten the waits at every hub, with no more buses."
+        " to shorten the waits at every hub, within your fleet."
       </p>
     }
   </div>

@@ -31,7 +31,7 @@ pub view Dial(network: Network, timetable: List<Timing>, hub: Str, transfer: Tra
     on.pointercancel={tuning.cancel()}
   >
     <Rim/>
-    for made in @connections key made.arrival { <Wedges made={made}/> }
+    <Wedges connections={@connections}/>
     for band in @bands {
       <Ring band={band} line={network.lines[band.position]} transfer={transfer}/>
     }
@@ -72,13 +72,20 @@ view Rim() {
   </g>
 }
 
-view Wedges(made: Connection) {
-  if made.walk > 0 {
-    <path class="walk" d={face.wedge(made.arrival, made.ready())}/>
-  }
-  if made.wait > 0 {
-    <path class="wait" d={face.wedge(made.ready(), made.departure())}/>
-  }
+// Waits overlap when the feeder is the more frequent line, so the walks are drawn over them.
+view Wedges(connections: List<Connection>) {
+  <g>
+    for made in connections key made.arrival {
+      if made.wait > 0 {
+        <path class="wait" d={face.wedge(made.ready(), made.departure())}/>
+      }
+    }
+    for made in connections key made.arrival {
+      if made.walk > 0 {
+        <path class="walk" d={face.wedge(made.arrival, made.ready())}/>
+      }
+    }
+  </g>
 }
 
 view Warning(minute: Int) {

@@ -1,10 +1,20 @@
 .hubs {
   display: grid;
-  grid-template-columns: repeat(auto-fit, minmax(min(18.5rem, 100%), 1fr));
+  grid-template-columns: repeat(auto-fit, minmax(min(17.5rem, 100%), 1fr));
   gap: 0.875rem;
 }
 
-.hub { display: flex; flex-direction: column; gap: 0.5rem; min-width: 0; padding: 0.875rem }
+.hub {
+  display: flex;
+  flex-direction: column;
+  gap: 0.5rem;
+  min-width: 0;
+  padding: 0.875rem;
+}
+
+/* A large network has dozens of clocks, and a search turns them all. Only those in view are painted. */
+.hub:nth-child(n + 7) { content-visibility: auto; contain-intrinsic-block-size: auto 44rem }
+
 header { display: flex; flex-wrap: wrap; gap: 0.2rem; align-items: center; font-size: 0.75rem }
 
 .story {
@@ -40,15 +50,15 @@ header { display: flex; flex-wrap: wrap; gap: 0.2rem; align-items: center; font-
 .transfer[aria-pressed="true"] { background: var(--chosen) }
 .pair { display: flex; flex: none; gap: 0.125rem; align-items: center }
 .ends { display: grid; flex: 1; min-width: 0; line-height: 1.25 }
-.ends > * { overflow: hidden; text-overflow: ellipsis; white-space: nowrap }
+.ends > * { overflow-wrap: anywhere; white-space: normal }
 .ends small { font-size: 0.75rem; color: var(--muted-foreground) }
 .minutes { display: grid; flex: none; min-width: 3.6rem; line-height: 1.25; font-variant-numeric: tabular-nums; text-align: end }
 
 .key {
   display: flex;
   flex-wrap: wrap;
-  gap: 0.375rem 1.25rem;
-  margin: 0.875rem 0 0;
+  gap: 0.25rem 1rem;
+  margin: 0 0 0.625rem;
   padding: 0;
   color: var(--muted-foreground);
   font-size: 0.8125rem;

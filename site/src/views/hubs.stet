@@ -1,5 +1,6 @@
 // A card for each hub, with its clock and its transfers.
 import icons { Icon }
+import ../rules/network { Network, Transfer }
 import ../rules/report { Outcome }
 import ../rules/waits { Meeting }
 import ../rules/wording
@@ -16,10 +17,10 @@ pub view Hubs() {
   if @hubs.is_empty() {
     <FirstSteps/>
   } else {
+    <Key/>
     <div class="hubs">
       for hub in @hubs { <Hub hub={hub}/> }
     </div>
-    <Key/>
   }
 }
 
@@ -76,7 +77,7 @@ view Story(outcome: Outcome) {
     <dd>{wording.minutes_text(meeting.departures)}</dd>
   </dl>
   <div class="ending">
-    <p class="moral">{moral(meeting, network.delay)}</p>
+    <p class="moral">{moral(network, transfer, meeting)}</p>
     <button
       class="ghost icon small"
       aria-label="Edit this transfer at {transfer.hub}"
@@ -88,12 +89,19 @@ view Story(outcome: Outcome) {
   </div>
 }
 
-fn moral(meeting: Meeting, delay: Int) -> Text {
+fn moral(network: Network, transfer: Transfer, meeting: Meeting) -> Text {
+  delay = network.delay
   var text = "Riders walk {meeting.walk} min"
   if wording.near_miss(meeting) is some(minutes) { text += ", miss one by {minutes} min" }
   text += " and wait {wording.wait_range(meeting)} min."
   if meeting.failures(delay) > 0 {
     text += " A {delay} min delay breaks {meeting.failures(delay)} of {meeting.connections().size}."
+  }
+
+  if [transfer.from, transfer.to].all(
+    service => wording.line_of(network, service).pin is not none
+  ) {
+    text += " Both lines are pinned."
   }
 
   text
@@ -133,6 +141,6 @@ view Key() {
     <li><i class="swatch walk"></i>"Walking"</li>
     <li><i class="swatch wait"></i>"Waiting"</li>
     <li><i class="fragile">"!"</i>"Fails with a {workspace.network.delay} min delay"</li>
-    <li>"Drag a ring to move its line."</li>
+    <li>"Drag a ring to move its line"</li>
   </ul>
 }

@@ -52,5 +52,8 @@ pub view Settings() {
         </select>
       </label>
     </div>
+    <p class="muted footnote">
+      "The search weighs the waits against holding riders aboard, and against the connections that this delay would break."
+    </p>
   </section>
 }

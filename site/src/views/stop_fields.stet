@@ -16,6 +16,7 @@ pub view StopFields(edit draft: LineDraft) {
     for at, stop in @draft.stops {
       <li>
         <div class="stop">
+          // allow(old-index): the combobox calls its handlers at the key or the click, with no wait.
           <Place stop={edit @draft.stops[at]} number={at + 1}/>
           <button
             type="button"

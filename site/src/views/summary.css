@@ -13,3 +13,12 @@ dd { margin: 0 }
 .value small { font-size: 0.875rem }
 .value :global(.arrow) { width: 1rem; height: 1rem; margin-inline: 0.2rem; vertical-align: baseline }
 .was { color: var(--muted-foreground); font-size: 1.1rem }
+
+@media (width < 34rem) {
+  .summary { grid-template-columns: repeat(6, 1fr); gap: 0.5rem }
+  .figure { grid-column: span 2 }
+  .figure:nth-child(-n + 2) { grid-column: span 3 }
+  .value { font-size: 1.3rem; white-space: normal }
+  .was { font-size: 0.95rem }
+  dt, .note { font-size: 0.75rem; line-height: 1.3 }
+}

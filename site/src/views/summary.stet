@@ -9,6 +9,7 @@ pub view Summary() {
   live today = report.totals(workspace.outcomes, :today, @network.delay)
   live proposed = report.totals(workspace.outcomes, :proposed, @network.delay)
   live timetable = workspace.plan.timetable()
+  live held = report.minutes_held(@network, @timetable)
   live todays_timetable = limits.todays_timetable(@network)
 
   <dl class="summary">
@@ -20,7 +21,8 @@ pub view Summary() {
       today={@today.rider_minutes().with_commas()}
       proposed={@proposed.rider_minutes().with_commas()}
     >
-      "an hour, plus {report.minutes_held(@network, @timetable).with_commas()} held aboard"
+      "an hour"
+      if @held > 0 { ", plus {@held.with_commas()} held aboard" }
     </Figure>
     <div class="figure">
       <dt>"Transfers"</dt>

@@ -7,7 +7,7 @@ import ../rules/network { Network }
 import ../rules/report { Outcome }
 import ../rules/wording
 import ../workspace
-import ./badge { Arrow, Badge, Change }
+import ./badge { Badge, Change }
 import ./transfer_editor
 
 // This has what the table sorts and searches by. Waits are in seconds.
@@ -48,7 +48,7 @@ pub view TransferTable() {
   live is_comparing = workspace.has_proposal
   live rows = workspace.outcomes.map(outcome => row_of(workspace.network, outcome))
   live columns = [
-    data_table.column("name", "Transfer", cell_class: "wrap"),
+    data_table.column("name", "Transfer"),
     data_table.column("hub", "Hub", filter: true),
     data_table.column("riders", "Riders"),
     data_table.column("walk", "Walk"),
@@ -106,9 +106,8 @@ view Name(outcome: Outcome) {
   (feeder, onward) = (wording.line_of(network, from), wording.line_of(network, to))
 
   <span class="name">
-    <Badge line={feeder}/> " {feeder.origin(from.direction)} "
-    <Arrow/> " "
-    <Badge line={onward}/> " {onward.destination(to.direction)}"
+    <span><Badge line={feeder}/>" from {feeder.origin(from.direction)}"</span>
+    <span><Badge line={onward}/>" to {onward.destination(to.direction)}"</span>
   </span>
 }
 

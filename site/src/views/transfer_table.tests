@@ -7,7 +7,8 @@ with test_tabs
 test "the table has each transfer's waits, and then how a proposal changes them" {
   tab = open_with(small.crossing())
   tab.click("Transfers")
-  expect tab.texts(css(".name")) == ["T North B East", "B East T North"]
+  expect tab.texts(css(".name > span"))
+    == ["T from North", "B to East", "B from East", "T to North"]
   expect tab.texts(css(".wait-chip")) == ["14", "14", "0!", "15", "0!", "15"]
 
   tab.click("Tune B")
