@@ -2,18 +2,25 @@
 import widgets/toasts
 import ./rules/line { Line, Timing }
 import ./rules/network { Footpath, Network, WalkTime }
+import ./rules/plan { Plan }
 import ./rules/renaming
 import ./workspace
 
-// Says what has happened, with a button that takes it back. The button does nothing once the plan
-// has changed again, since it would then undo something else.
+var plan_when_offered: Plan? = none
+
+// Says what has happened, with a button that takes it back.
 pub action offer_undo(news: Text) {
   restart if running
 
-  plan = workspace.plan
-  if await toasts.show_with_button(news, "Take it back") and workspace.plan == plan {
-    workspace.undo()
-  }
+  @plan_when_offered = workspace.plan
+  if await toasts.show_with_button(news, "Take it back") { workspace.undo() }
+}
+
+// Once the plan has changed again, that button would undo something else.
+task withdraw_offer {
+  restart on workspace.plan
+
+  if @plan_when_offered != workspace.plan { offer_undo.stop() }
 }
 
 // She's told `news` if there is any, and always if the edit costs her the proposal.

@@ -72,3 +72,19 @@ test "discarding the proposal goes back to today" {
   choose(tab, "Discard the proposal")
   expect starts(tab) == [":18", ":04", ":10", ":03"] and tab.is_disabled("Proposed")
 }
+
+test "the offer to take something back goes when there's a later change" {
+  tab = open_with(small.crossing())
+  expect tab.is_visible("Take it back")
+  tab.click("Pin B")
+  wait(500ms)
+  expect not tab.is_visible("Take it back")
+}
+
+test "work goes on when the browser has no room to save it" {
+  tab = open_with(small.crossing())
+  tab.set_storage_full(true)
+  tab.click("Pin B")
+  expect tab.attribute("Pin B", "aria-pressed") == "true"
+  expect tab.has_text(css("#notices"), "save")
+}

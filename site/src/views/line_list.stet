@@ -20,6 +20,9 @@ pub view LineList() {
         <Icon name={icons.plus}/>"Add a line"
       </button>
     </header>
+    if workspace.network.lines.is_empty() {
+      <p class="muted footnote">"There are no lines yet."</p>
+    }
     <ul class="lines">
       for at, line in workspace.network.lines {
         is_open = @open_line == line.id

@@ -12,9 +12,9 @@ pub view Steppers(line: Line, timing: Timing) {
     <Stepper
       line={line}
       adjustment={:whole_line}
-      label="Whole line"
+      label="Shift the whole line"
       name="whole line"
-      value="1 min"
+      value="±1"
     />
     for direction in Direction.all {
       <TripSteppers line={line} timing={timing} direction={direction}/>

@@ -14,7 +14,7 @@ pub view Summary() {
 
   <dl class="summary">
     <Figure label="Average wait" today={average(@today)} proposed={average(@proposed)} unit="min">
-      "for {@today.riders.with_commas()} transfers an hour"
+      "for {@today.riders.with_commas()} riders an hour"
     </Figure>
     <Figure
       label="Rider-minutes of waiting"

@@ -52,8 +52,8 @@ pub view TransferTable() {
     data_table.column("hub", "Hub", filter: true),
     data_table.column("riders", "Riders"),
     data_table.column("walk", "Walk"),
-    data_table.column("today", "Wait today", searchable: false),
-    data_table.column("proposed", "New wait", hidden: not @is_comparing, searchable: false),
+    data_table.column("today", "Today", searchable: false),
+    data_table.column("proposed", "Proposed", hidden: not @is_comparing, searchable: false),
     data_table.column("change", "Change", hidden: not @is_comparing, searchable: false),
     data_table.column("failures", "Each wait", searchable: false),
     data_table.column("result", "Result", filter: true, hidden: true),
@@ -71,7 +71,7 @@ pub view TransferTable() {
     view cell(row, field) { <Cell row={row} field={field}/> }
   </DataTable>
   <p class="muted footnote">
-    "Waits are in minutes on the platform, after the walk. A red one fails if the arrival is {workspace.network.delay} min late."
+    "Waits are minutes on the platform after the walk, averaged over the hour. A red wait fails if the arrival is {workspace.network.delay} min late."
   </p>
 }
 

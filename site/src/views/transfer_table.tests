@@ -17,8 +17,8 @@ test "the table has each transfer's waits, and then how a proposal changes them"
   expect tab.texts(css(".wait-chip")) == ["1!", "1!", "4", "19", "4", "19"]
   expect tab.texts(css("tbody td"))[1..7] == ["Cross", "60", "3", "14", "1", "gains 13"]
 
-  tab.click("New wait")
-  tab.click("New wait")
+  tab.click("Proposed")
+  tab.click("Proposed")
   expect tab.texts(css("tbody .change")) == ["loses 4", "gains 13"]
 }
 

@@ -49,7 +49,7 @@ pub view WalkTable() {
       }
     }
   </data_table.Table>
-  <data_table.Footer table={@table}/>
+  <div class="footnote"><data_table.Footer table={@table}/></div>
   <p class="muted footnote">
     "A walk takes as long each way. A line's platforms are set with its route."
   </p>
