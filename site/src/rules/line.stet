@@ -107,6 +107,8 @@ pub fn Line.finish(self, timing: Timing, direction: Direction) -> Int {
 }
 
 pub fn Line.starts(self, timing: Timing, direction: Direction) -> Pattern {
+  claim result.headway == @headway
+
   Pattern { time: timing.trip(direction).start, headway: @headway }
 }
 
@@ -193,11 +195,15 @@ pub fn Line.calls(self, timing: Timing, direction: Direction) -> List<Call> {
 
   prove route[1..runs.size]
     == if direction == :out { @passed_stops() } else { @passed_stops().reversed() }
+  prove route[1..runs.size].sum(stop => trip.hold_at(stop.place)) == @time_held(trip)
+  prove runs[..runs.size].sum() == @running_time(direction)
   calls
 }
 
 // When it arrives at a place. It's none if the line starts there, or doesn't call there.
 pub fn Line.arrivals(self, timing: Timing, direction: Direction, place: Str) -> Pattern? {
+  claim if result is some(pattern) { pattern.headway == @headway }
+
   calls = @calls(timing, direction)
   call = try calls[1..].first_where(call => call.stop.place == place)
   Pattern { time: call.arrival, headway: @headway }
@@ -205,6 +211,8 @@ pub fn Line.arrivals(self, timing: Timing, direction: Direction, place: Str) -> 
 
 // When it leaves a place. It's none if the line ends there, or doesn't call there.
 pub fn Line.departures(self, timing: Timing, direction: Direction, place: Str) -> Pattern? {
+  claim if result is some(pattern) { pattern.headway == @headway }
+
   calls = @calls(timing, direction)
   call = try calls[..calls.size - 1].first_where(call => call.stop.place == place)
   Pattern { time: call.departure, headway: @headway }
