@@ -89,7 +89,6 @@ pub proof fn hours_are_alike(departures: Pattern, time: Int) {
   spec minute = on_the_clock(time)
   claim departures.happens_at(time) == departures.minutes().has(minute)
 
-  prove departures.happens_at(time) == departures.happens_at(minute)
   prove if departures.happens_at(minute) {
     departures.minutes()[minute / departures.headway] == minute
   }

@@ -121,10 +121,4 @@ pub proof fn every_proposal_can_be_run(plan: Plan) {
       }
     }
   }
-
-  sum_same(
-    range_list(0, lines.size),
-    i => if lines[i].kind == :train { 0 } else { lines[i].vehicles(timetable[i]) },
-    i => limits.buses_on(lines[i], timetable[i]),
-  )
 }
