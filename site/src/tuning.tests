@@ -96,3 +96,18 @@ test "Escape ends a drag with nothing changed, and a pinned ring doesn't turn" {
   tab.pointer_up()
   expect starts(tab)[0] == ":18" and tab.is_visible("T is pinned. Unpin it to move it.")
 }
+
+test "a later return saves a bus and a risk, and costs one transfer some minutes" {
+  tab = open_with(small.crossing())
+  tab.click("Tune B")
+  for _ in 0..6 { tab.click("Later start back") }
+  tab.click("Longer hold back at Cross")
+
+  // The bus is back at the Cross at :00, :15, :30 and :45, for trains at :12 and :42.
+  expect tab.texts(css(".summary .was")) == ["12.4", "990", "1", "3"]
+  expect figures(tab) == ["14.6", "1,170", "0", "1", "0", "2"]
+  expect tab.is_visible("and 1 the same")
+  expect tab.texts(css(".ends > *")) == ["North → East", "60 riders", "East → North", "20 riders"]
+  expect tab.is_visible("Every 15 min · 2 buses, was 3") and tab.is_visible("held 1 min")
+  expect tab.texts(css(".stepper output"))[1..] == [":10", "0 min", ":09", "1 min"]
+}

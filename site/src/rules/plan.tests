@@ -77,3 +77,13 @@ test "a search's answer is taken only if it's both better and allowed" {
   expect plan.improve(with_holds(plan, 1, "Cross", 3))
   expect not plan.improve(limits.todays_timetable(plan.network))
 }
+
+test "a line that the proposal left alone follows a correction to today's times" {
+  var plan = Plan(sample_network())
+  expect plan.propose(with_shift(plan, train, 3))
+
+  var network = plan.network
+  network.lines[line_4].today.out.start = 4
+  plan.revise(network)
+  expect plan.timetable()[line_4].out.start == 4 and plan.timetable()[train].out.start == 7
+}

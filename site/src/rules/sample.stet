@@ -34,6 +34,8 @@ fn add_line(
   network.put_line(Line { id, name, kind, color: id - 1, headway, turnaround, stops, legs, today })
 }
 
+// Each has its name, kind, headway, turnaround and two starting minutes, and then its stops and the
+// running times out and back between them.
 fn add_lines(edit network: Network) {
   add_line(
     edit network,

@@ -1,4 +1,4 @@
-import test_tabs { css }
+import test_tabs { css, role }
 import ../helpers { open_with }
 import ../rules/helpers as small
 
@@ -27,4 +27,17 @@ test "a row's button edits that transfer" {
   tab.click("Transfers")
   tab.click("Edit B from East → T to North at Cross")
   expect tab.value("Riders an hour") == "20"
+}
+
+test "a filter for transfers at risk follows the proposal" {
+  tab = open_with(small.crossing())
+  tab.click("Transfers")
+  tab.click("Filter by Risk")
+  tab.click(role(:checkbox, "At risk"))
+  tab.press("escape")
+  expect tab.texts(css(".name > span")) == ["B from East", "T to North"]
+
+  tab.click("Tune B")
+  tab.click("Later whole line")
+  expect tab.texts(css(".name > span")) == ["T from North", "B to East"]
 }
