@@ -6,6 +6,7 @@ import ./plan { Plan }
 import ./wording
 
 // At the end of a direction, the times are arrivals, and `layover` is how long the bus then stands.
+// With no proposal, `proposed` is none, and the hold and the layover are today's.
 pub data Entry {
   line_id: Int,
   line: Text,
@@ -13,23 +14,27 @@ pub data Entry {
   toward: Text,
   place: Text,
   today: Pattern,
-  proposed: Pattern,
+  proposed: Pattern?,
   shift: Int,
   hold: Int,
   layover: Int?,
 }
 
 pub fn entries(plan: Plan) -> List<Entry> {
-  timetable = plan.timetable()
+  // Today's times may need more buses than she has, so they're never passed off as a proposal.
+  claim every entry in result { (entry.proposed is none) == (plan.proposal is none) }
+
   var entries = List<Entry>()
   for at, line in plan.network.lines {
-    for direction in Direction.all { entries.append(trip_entries(line, timetable[at], direction)) }
+    proposal = plan.proposal.map(timetable => timetable[at])
+    for direction in Direction.all { entries.append(trip_entries(line, proposal, direction)) }
   }
 
   entries
 }
 
-fn trip_entries(line: Line, timing: Timing, direction: Direction) -> List<Entry> {
+fn trip_entries(line: Line, proposal: Timing?, direction: Direction) -> List<Entry> {
+  timing = proposal else line.today
   (today, proposed) = (line.calls(line.today, direction), line.calls(timing, direction))
   List.filled_by(today.size, at => Entry {
     line_id: line.id,
@@ -38,7 +43,7 @@ fn trip_entries(line: Line, timing: Timing, direction: Direction) -> List<Entry>
     toward: line.destination(direction),
     place: today[at].stop.place,
     today: Pattern { time: today[at].departure, headway: line.headway },
-    proposed: Pattern { time: proposed[at].departure, headway: line.headway },
+    proposed: proposal.map(_ => Pattern { time: proposed[at].departure, headway: line.headway }),
     shift: line.shift_between(today[at].departure, proposed[at].departure),
     hold: proposed[at].departure - proposed[at].arrival,
     layover: if at == today.size - 1 { some(line.layover(timing, direction)) } else { none },
@@ -57,7 +62,7 @@ pub fn as_csv(plan: Plan) -> Text {
       entry.place,
       if entry.layover is none { "leaves" } else { "arrives" },
       wording.minutes_text(entry.today),
-      wording.minutes_text(entry.proposed),
+      entry.proposed.map(wording.minutes_text) else "",
       "{entry.hold}",
       entry.layover.map(minutes => "{minutes}") else "",
     ])

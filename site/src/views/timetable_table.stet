@@ -30,7 +30,7 @@ fn row_of(entry: Entry) -> Row {
     toward: entry.toward,
     place: entry.place,
     today: wording.minutes_text(entry.today),
-    proposed: wording.minutes_text(entry.proposed),
+    proposed: entry.proposed.map(wording.minutes_text) else "",
     shift: entry.shift,
     stands: match entry.layover {
       some(minutes) => "Ends, {minutes} min layover"

@@ -27,7 +27,7 @@ data Row {
 
 Row is fields.Fields
 
-fn row_of(network: Network, outcome: Outcome) -> Row {
+fn row_of(network: Network, outcome: Outcome, is_comparing: Bool) -> Row {
   failures = outcome.proposed.failures(network.delay)
   Row {
     id: outcome.id,
@@ -38,7 +38,7 @@ fn row_of(network: Network, outcome: Outcome) -> Row {
     today: outcome.today.average_wait(),
     proposed: outcome.proposed.average_wait(),
     change: outcome.change(),
-    result: outcome.verdict().label,
+    result: if is_comparing { outcome.verdict().label } else { "" },
     failures,
     risk: if failures > 0 { "At risk" } else { "Safe" },
   }
@@ -46,7 +46,7 @@ fn row_of(network: Network, outcome: Outcome) -> Row {
 
 pub view TransferTable() {
   live is_comparing = workspace.has_proposal
-  live rows = workspace.outcomes.map(outcome => row_of(workspace.network, outcome))
+  live rows = workspace.outcomes.map(outcome => row_of(workspace.network, outcome, @is_comparing))
   live columns = [
     data_table.column("name", "Transfer"),
     data_table.column("hub", "Hub", filter: true),
@@ -77,6 +77,9 @@ pub view TransferTable() {
 
 view Cell(row: Row, field: Str) {
   outcome = workspace.outcomes.first_where(outcome => outcome.id == row.id) else return
+
+  // She can show these columns when there's no proposal to put in them.
+  if field is "proposed" | "change" and not workspace.has_proposal { return }
 
   match field {
     "name" => <Name outcome={outcome}/>

@@ -41,3 +41,12 @@ test "a filter for transfers at risk follows the proposal" {
   tab.click("Later whole line")
   expect tab.texts(css(".name > span")) == ["T from North", "B to East"]
 }
+
+test "with no proposal, the columns for one are blank even if she shows them" {
+  tab = open_with(small.crossing())
+  tab.click("Transfers")
+  tab.click("Columns")
+  for column in ["Proposed", "Change", "Result"] { tab.click(role(:checkbox, column)) }
+  cells = tab.texts(css("tbody td"))
+  expect cells[4..7] == ["14", "", ""] and cells[8].is_empty()
+}
