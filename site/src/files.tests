@@ -1,6 +1,8 @@
+import json
 import test_tabs { css, open_tab, wait }
 import ./helpers { choose, figures, open_file, open_with }
 import ./rules/helpers as small
+import ./rules/network { Transfer }
 
 with test_tabs
 
@@ -58,4 +60,27 @@ test "saved text that can't be read is reported" {
   tab.store(:local, "plan", "\{")
   tab.reload()
   expect tab.has_text(css(".alert"), "can't be read") and tab.count(css(".hub")) == 3
+}
+
+fn with_a_twin() -> Text {
+  var network = small.crossing()
+  network.transfers.push(Transfer { ..network.transfers[1], id: 3 })
+  json.encode(Document { network })
+}
+
+test "a file that lists a transfer twice changes nothing" {
+  tab = open_with(small.crossing())
+  open_file(tab, with_a_twin())
+  expect tab.has_text(css(".toasts"), "a transfer at Cross is listed twice")
+  expect tab.is_visible("for 80 riders an hour")
+}
+
+test "a plan that's already saved with a transfer twice opens, with a warning until it's mended" {
+  tab = open_tab("/")
+  tab.store(:local, "plan", with_a_twin())
+  tab.reload()
+  expect tab.has_text(css(".alert"), "This plan needs mending: a transfer at Cross is listed twice")
+  tab.click("Edit this transfer at Cross")
+  tab.click("Remove transfer")
+  expect tab.count(css(".alert")) == 0 and tab.is_visible("for 80 riders an hour")
 }

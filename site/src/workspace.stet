@@ -11,7 +11,7 @@ import ./rules/sample
 live store = storage.slot(
   "plan",
   Document { network: sample.sample_network() },
-  from_text: document.try_read,
+  from_text: document.read_saved,
   on.outside_change: forget_history(),
 )
 

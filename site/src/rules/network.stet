@@ -51,10 +51,17 @@ pub fn Network.position_of(self, line_id: Int) -> Size? {
 
 pub fn Network.line(self, id: Int) -> read Line? { @lines.first_where(line => line.id == id) }
 
-pub fn Network.next_line_id(self) -> Int { (@lines.map(line => line.id).max() else 0) + 1 }
+pub fn Network.next_line_id(self) -> Int { unused_id(@lines.map(line => line.id)) }
 
-pub fn Network.next_transfer_id(self) -> Int {
-  (@transfers.map(transfer => transfer.id).max() else 0) + 1
+pub fn Network.next_transfer_id(self) -> Int { unused_id(@transfers.map(transfer => transfer.id)) }
+
+// A file may have any ids, so there may be no room above its highest.
+fn unused_id(ids: [Int]) -> Int {
+  claim not ids.has(result)
+
+  var id = ids.size + 1
+  while ids.has(id) { id += 1 }
+  id
 }
 
 // Every place where a line calls, each once.
@@ -126,9 +133,11 @@ pub fn Network.entered_walk(self, path: Footpath) -> WalkTime? {
 pub fn Network.walk_time(self, path: Footpath) -> WalkTime { @entered_walk(path) else assumed_walk }
 
 pub fn Network.set_walk(edit self, path: Footpath, minutes: WalkTime) {
-  match @walks.find_where(walk => walk.path == path) {
-    some(at) => @walks[at].minutes = minutes
-    none => @walks.push(Walk { path, minutes })
+  if @entered_walk(path) is none { @walks.push(Walk { path, minutes }) }
+
+  // A file may list a walk twice, with the same time.
+  for edit walk in @walks {
+    if walk.path == path { walk.minutes = minutes }
   }
 }
 

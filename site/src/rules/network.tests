@@ -36,3 +36,10 @@ test "a line takes its transfers with it, when it's removed or stops calling at 
   network.put_line(school)
   expect network.transfers.size == 13 and network.lines.size == 6
 }
+
+test "there's an id for a new line or transfer, whatever ids a file had" {
+  var network = sample_network()
+  (network.lines[0].id, network.lines[1].id) = (Int.max_value(), 8)
+  network.transfers[0].id = Int.max_value()
+  expect (network.next_line_id(), network.next_transfer_id()) == (9, 19)
+}
