@@ -2,6 +2,7 @@
 // route, the frequency and the turnaround. A `Timing` has the only things that may be tuned.
 import json { Json }
 import ./clock { Headway, Minute, Pattern }
+import ./defined
 
 pub const longest_hold = 15
 pub const most_stops = 100
@@ -23,6 +24,8 @@ pub table Kind | label: Str {
 pub type Direction = out | back
 
 pub fn Direction.opposite(self) -> Direction {
+  claim result != self
+
   if self == :out { :back } else { :out }
 }
 
@@ -35,9 +38,18 @@ pub data Leg { out: RunTime, back: RunTime }
 // When a line sets off in one direction, and how long it's held at the places that it passes.
 pub data Trip { start: Minute, holds: Map<Text, Hold> = Map() }
 
-pub fn Trip.hold_at(self, place: Str) -> Int { @holds.get(place) else 0 }
+pub fn Trip.hold_at(self, place: Str) -> Int {
+  claim result == if @holds.has(place) { @holds[place] } else { 0 }
+
+  @holds.get(place) else 0
+}
 
 pub fn Trip.set_hold(edit self, place: Str, minutes: Int) {
+  claim @start == old @start and @hold_at(place) == minutes
+  claim every other: Text {
+    other == place or @holds.get(other) == (old @holds).get(other)
+  }
+
   if minutes == 0 { _ = @holds.swap_remove(place) } else { @holds[place] = minutes }
 }
 
@@ -66,20 +78,41 @@ pub data Line {
 pub Line is Json
 
 // School services come out of the bus fleet, and trains don't.
-pub fn Line.uses_buses(self) -> Bool { @kind != :train }
+pub fn Line.uses_buses(self) -> Bool {
+  claim result == (@kind is :bus | :school)
+
+  @kind != :train
+}
 
 // The stops, in the order that they're reached.
 pub fn Line.route(self, direction: Direction) -> List<Stop> {
+  claim result.size == @stops.size
+  claim every i, stop in result { stop == @stops[defined.stop_after(self, direction, i)] }
+
   if direction == :out { @stops } else { @stops.reversed() }
 }
 
 // The running times, in the order that they're driven.
 pub fn Line.runs(self, direction: Direction) -> List<Int> {
+  claim result.size == @legs.size
+  claim every i, run in result {
+    run == if direction == :out { @legs[i].out } else { @legs[@legs.size - 1 - i].back }
+  }
+
   if direction == :out { @legs.map(leg => leg.out) } else { @legs.reversed().map(leg => leg.back) }
 }
 
-pub fn Line.origin(self, direction: Direction) -> Text { @route(direction)[0].place }
-pub fn Line.destination(self, direction: Direction) -> Text { @origin(direction.opposite()) }
+pub fn Line.origin(self, direction: Direction) -> Text {
+  claim result == @stops[defined.first_stop(self, direction)].place
+
+  @route(direction)[0].place
+}
+
+pub fn Line.destination(self, direction: Direction) -> Text {
+  claim result == @stops[defined.last_stop(self, direction)].place
+
+  @origin(direction.opposite())
+}
 
 // The stops between the two ends, which are the only ones where it can be held.
 pub fn Line.passed_stops(self) -> [Stop] { @stops[1..@stops.size - 1] }
@@ -89,6 +122,8 @@ pub fn Line.stop_at(self, place: Str) -> Stop? { @stops.first_where(stop => stop
 pub fn Line.running_time(self, direction: Direction) -> Int {
   claim never panics
   claim 0 <= result <= 240 * most_stops
+  claim result
+    == if direction == :out { @legs.sum(leg => leg.out) } else { @legs.sum(leg => leg.back) }
 
   @runs(direction).sum()
 }
@@ -96,18 +131,24 @@ pub fn Line.running_time(self, direction: Direction) -> Int {
 pub fn Line.time_held(self, trip: Trip) -> Int {
   claim never panics
   claim 0 <= result <= longest_hold * most_stops
+  claim result == @stops[1..@legs.size].sum(stop => trip.holds.get(stop.place) else 0)
 
   @passed_stops().sum(stop => trip.hold_at(stop.place))
 }
 
 // When the trip that sets off at its `start` gets to the end of the line.
 pub fn Line.finish(self, timing: Timing, direction: Direction) -> Int {
+  claim result == defined.arrival(self, timing, direction, defined.last_stop(self, direction))
+
+  proof defined.trip_adds_up(self, timing.out, timing.back, @legs.size)
   trip = timing.trip(direction)
   trip.start + @running_time(direction) + @time_held(trip)
 }
 
 pub fn Line.starts(self, timing: Timing, direction: Direction) -> Pattern {
   claim result.headway == @headway
+  claim result.time
+    == defined.departure(self, timing, direction, defined.first_stop(self, direction))
 
   Pattern { time: timing.trip(direction).start, headway: @headway }
 }
@@ -147,6 +188,32 @@ pub fn Line.vehicles(self, timing: Timing) -> Int {
   @round_trip(timing) / @headway
 }
 
+// What the count of vehicles promises, in terms of the times that she entered. Follow any vehicle
+// out and back, turning it at each end onto the first trip that leaves it its turnaround. It sets
+// off again just when each of the others has taken one trip.
+pub proof fn vehicles_go_round(line: Line, timing: Timing) {
+  spec at_far_end = defined.arrival(line, timing, :out, line.legs.size)
+  spec leaves_far_end = defined.next_start(line, timing.back, at_far_end + line.turnaround)
+  spec at_home = leaves_far_end + defined.arrival(line, timing, :back, 0) - timing.back.start
+  spec leaves_home = defined.next_start(line, timing.out, at_home + line.turnaround)
+  claim line.layover(timing, :out) == leaves_far_end - at_far_end
+  claim line.layover(timing, :back) == leaves_home - at_home
+  claim leaves_home == timing.out.start + line.vehicles(timing) * line.headway
+
+  // The trip back is a whole number of headways from the one that the timing describes.
+  spec turned = line.finish(timing, :back) + line.turnaround
+  proof whole_headways_change_no_wait(
+    timing.out.start - turned,
+    leaves_far_end - timing.back.start,
+    line.headway,
+  )
+}
+
+proof fn whole_headways_change_no_wait(wait: Int, later: Int, headway: Headway) {
+  require later.floor_mod(headway) == 0
+  claim (wait - later).floor_mod(headway) == wait.floor_mod(headway)
+}
+
 // A timing that needs as few vehicles as any can.
 pub fn Line.leanest(self) -> Timing {
   claim never panics
@@ -165,6 +232,11 @@ pub fn Line.calls(self, timing: Timing, direction: Direction) -> List<Call> {
   spec trip = timing.trip(direction)
   claim result.map(call => call.stop) == @route(direction)
   claim result[0].departure == trip.start
+  claim every i, call in result {
+    stop = defined.stop_after(self, direction, i)
+    call.arrival == defined.arrival(self, timing, direction, stop)
+      and call.departure == defined.departure(self, timing, direction, stop)
+  }
 
   // The layover and the count of buses rest on the same times that riders are shown.
   claim result[result.size - 1].arrival == @finish(timing, direction)
@@ -183,6 +255,12 @@ pub fn Line.calls(self, timing: Timing, direction: Direction) -> List<Call> {
   var calls: List<Call> = [Call { stop: route[0], arrival: start, departure: start }]
   for i in 1..route.size {
     invariant calls.size == i
+    invariant every done, call in calls {
+      stop = defined.stop_after(self, direction, done)
+      call.arrival == defined.arrival(self, timing, direction, stop)
+        and call.departure == defined.departure(self, timing, direction, stop)
+    }
+
     invariant calls[i - 1].departure
       == start
         + runs[..i - 1].sum()
@@ -203,6 +281,15 @@ pub fn Line.calls(self, timing: Timing, direction: Direction) -> List<Call> {
 // When it arrives at a place. It's none if the line starts there, or doesn't call there.
 pub fn Line.arrivals(self, timing: Timing, direction: Direction, place: Str) -> Pattern? {
   claim if result is some(pattern) { pattern.headway == @headway }
+  claim (result is none) == every at, stop in @stops {
+    stop.place != place or at == defined.first_stop(self, direction)
+  }
+
+  claim every at in 0..@stops.size {
+    if result is some(pattern) and defined.is_only_stop_at(self, at, place) {
+      pattern.time == defined.arrival(self, timing, direction, at)
+    }
+  }
 
   calls = @calls(timing, direction)
   call = try calls[1..].first_where(call => call.stop.place == place)
@@ -212,6 +299,15 @@ pub fn Line.arrivals(self, timing: Timing, direction: Direction, place: Str) -> 
 // When it leaves a place. It's none if the line ends there, or doesn't call there.
 pub fn Line.departures(self, timing: Timing, direction: Direction, place: Str) -> Pattern? {
   claim if result is some(pattern) { pattern.headway == @headway }
+  claim (result is none) == every at, stop in @stops {
+    stop.place != place or at == defined.last_stop(self, direction)
+  }
+
+  claim every at in 0..@stops.size {
+    if result is some(pattern) and defined.is_only_stop_at(self, at, place) {
+      pattern.time == defined.departure(self, timing, direction, at)
+    }
+  }
 
   calls = @calls(timing, direction)
   call = try calls[..calls.size - 1].first_where(call => call.stop.place == place)

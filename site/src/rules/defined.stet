@@ -1,0 +1,77 @@
+// What the claims mean by a time, worked out slowly from just the numbers that she entered.
+//
+// Nothing here is built, and nothing here may call the code. A slip in a function that they shared
+// would change a claim along with what it checks.
+import ./line { Direction, Line, Timing, Trip }
+
+// In this file a stop is known by its position in `line.stops`, whichever way the line is going.
+pub spec fn first_stop(line: Line, direction: Direction) -> Int {
+  if direction == :out { 0 } else { line.legs.size }
+}
+
+pub spec fn last_stop(line: Line, direction: Direction) -> Int {
+  if direction == :out { line.legs.size } else { 0 }
+}
+
+// The stop that a trip has got to after this many legs.
+pub spec fn stop_after(line: Line, direction: Direction, legs: Int) -> Int {
+  if direction == :out { legs } else { line.legs.size - legs }
+}
+
+// A trip is never held at either end of the line.
+spec fn hold(line: Line, trip: Trip, stop: Int) -> Int {
+  if 0 < stop < line.legs.size { trip.holds.get(line.stops[stop].place) else 0 } else { 0 }
+}
+
+spec fn arrival_out(line: Line, trip: Trip, stop: Int) -> Int {
+  if stop <= 0 or stop > line.legs.size { return trip.start }
+  arrival_out(line, trip, stop - 1) + hold(line, trip, stop - 1) + line.legs[stop - 1].out
+}
+
+spec fn arrival_back(line: Line, trip: Trip, stop: Int) -> Int {
+  if stop < 0 or stop >= line.legs.size { return trip.start }
+  arrival_back(line, trip, stop + 1) + hold(line, trip, stop + 1) + line.legs[stop].back
+}
+
+pub spec fn arrival(line: Line, timing: Timing, direction: Direction, stop: Int) -> Int {
+  match direction {
+    :out => arrival_out(line, timing.out, stop)
+    :back => arrival_back(line, timing.back, stop)
+  }
+}
+
+pub spec fn departure(line: Line, timing: Timing, direction: Direction, stop: Int) -> Int {
+  trip = if direction == :out { timing.out } else { timing.back }
+  arrival(line, timing, direction, stop) + hold(line, trip, stop)
+}
+
+// When the trip next sets off, at this time or after it.
+pub spec fn next_start(line: Line, trip: Trip, ready: Int) -> Int {
+  claim ready <= result < ready + line.headway
+  claim (result - trip.start).floor_mod(line.headway) == 0
+
+  ready + (trip.start - ready).floor_mod(line.headway)
+}
+
+// Going stop by stop for this many legs comes to the same as adding up the runs and the holds.
+pub proof fn trip_adds_up(line: Line, out: Trip, back: Trip, legs: Int) {
+  require 1 <= legs <= line.legs.size
+
+  spec size = line.legs.size
+  claim arrival_out(line, out, legs)
+    == out.start
+      + line.legs[..legs].sum(leg => leg.out)
+      + line.stops[1..legs].sum(stop => out.holds.get(stop.place) else 0)
+  claim arrival_back(line, back, size - legs)
+    == back.start
+      + line.legs[size - legs..].sum(leg => leg.back)
+      + line.stops[size - legs + 1..size].sum(stop => back.holds.get(stop.place) else 0)
+
+  if legs > 1 { trip_adds_up(line, out, back, legs - 1) }
+}
+
+// Whether the line calls at the place at this stop, and at no other.
+pub spec fn is_only_stop_at(line: Line, stop: Int, place: Str) -> Bool {
+  0 <= stop < line.stops.size
+    and every at, other in line.stops { (other.place == place) == (at == stop) }
+}
