@@ -1,8 +1,10 @@
-// What the claims mean by a time, worked out slowly from just the numbers that she entered.
+// What the claims mean by a time, a hub or a walk, worked out slowly from just the numbers that she
+// entered.
 //
 // Nothing here is built, and nothing here may call the code. A slip in a function that they shared
 // would change a claim along with what it checks.
 import ./line { Direction, Line, Timing, Trip }
+import ./network { Footpath, Network, Service, Transfer, assumed_walk }
 
 // In this file a stop is known by its position in `line.stops`, whichever way the line is going.
 pub spec fn first_stop(line: Line, direction: Direction) -> Int {
@@ -74,4 +76,51 @@ pub proof fn trip_adds_up(line: Line, out: Trip, back: Trip, legs: Int) {
 pub spec fn is_only_stop_at(line: Line, stop: Int, place: Str) -> Bool {
   0 <= stop < line.stops.size
     and every at, other in line.stops { (other.place == place) == (at == stop) }
+}
+
+pub spec fn calls_at(line: Line, place: Str) -> Bool {
+  any stop in line.stops { stop.place == place }
+}
+
+pub spec fn is_hub(network: Network, place: Str) -> Bool {
+  any second, line in network.lines {
+    calls_at(line, place) and any first in 0..second { calls_at(network.lines[first], place) }
+  }
+}
+
+// Each hold is no longer than today's, or else is at a hub and within her limit.
+pub spec fn keeps_hold_limit(network: Network, today: Trip, trip: Trip) -> Bool {
+  every place, minutes in trip.holds {
+    minutes <= (today.holds.get(place) else 0)
+      or (is_hub(network, place) and minutes <= network.max_hold)
+  }
+}
+
+// Riders can get off anywhere but where the trip starts, and get on anywhere but where it ends.
+pub spec fn sets_down(lines: [Line], service: Service, place: Str) -> Bool {
+  any line in lines {
+    line.id == service.line
+      and calls_at(line, place)
+      and line.stops[first_stop(line, service.direction)].place != place
+  }
+}
+
+pub spec fn picks_up(lines: [Line], service: Service, place: Str) -> Bool {
+  any line in lines {
+    line.id == service.line
+      and calls_at(line, place)
+      and line.stops[last_stop(line, service.direction)].place != place
+  }
+}
+
+pub spec fn is_served(lines: [Line], transfer: Transfer) -> Bool {
+  transfer.from.line != transfer.to.line
+    and sets_down(lines, transfer.from, transfer.hub)
+    and picks_up(lines, transfer.to, transfer.hub)
+}
+
+// Whether a path joins two platforms at a hub, one way round or the other.
+pub spec fn joins(path: Footpath, hub: Str, a: Str, b: Str) -> Bool {
+  path.hub == hub
+    and ((path.first == a and path.second == b) or (path.first == b and path.second == a))
 }

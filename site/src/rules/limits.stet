@@ -1,8 +1,14 @@
 // What a proposal may and may not do. A timetable has a timing for each line, in the same order.
+import ./defined
 import ./line { Line, Timing, Trip }
 import ./network { Network }
 
-pub fn todays_timetable(network: Network) -> List<Timing> { network.lines.map(line => line.today) }
+pub fn todays_timetable(network: Network) -> List<Timing> {
+  claim result.size == network.lines.size
+  claim every i, line in network.lines { identical(result[i], line.today) }
+
+  network.lines.map(line => line.today)
+}
 
 pub fn buses_on(line: Line, timing: Timing) -> Int {
   if line.uses_buses() { line.vehicles(timing) } else { 0 }
@@ -29,6 +35,19 @@ fn has_short_holds(network: Network, today: Trip, trip: Trip) -> Bool {
 
 // Trains aren't in the fleet, so they may only move in ways that need no more of them.
 pub fn may_run(network: Network, line: Line, timing: Timing) -> Bool {
+  // This says what's allowed as well as what isn't, so that a refusal means something too.
+  claim result
+    == if line.pin is some(pinned) {
+      timing == pinned
+    } else if line.kind == :train {
+      timing.out.holds == line.today.out.holds
+        and timing.back.holds == line.today.back.holds
+        and line.vehicles(timing) <= line.vehicles(line.today)
+    } else {
+      defined.keeps_hold_limit(network, line.today.out, timing.out)
+        and defined.keeps_hold_limit(network, line.today.back, timing.back)
+    }
+
   if line.pin is some(pinned) { return timing == pinned }
   if line.uses_buses() {
     has_short_holds(network, line.today.out, timing.out)

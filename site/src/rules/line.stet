@@ -117,7 +117,12 @@ pub fn Line.destination(self, direction: Direction) -> Text {
 // The stops between the two ends, which are the only ones where it can be held.
 pub fn Line.passed_stops(self) -> [Stop] { @stops[1..@stops.size - 1] }
 
-pub fn Line.stop_at(self, place: Str) -> Stop? { @stops.first_where(stop => stop.place == place) }
+pub fn Line.stop_at(self, place: Str) -> Stop? {
+  claim (result is not none) == defined.calls_at(self, place)
+  claim if result is some(stop) { stop.place == place and @stops.has(stop) }
+
+  @stops.first_where(stop => stop.place == place)
+}
 
 pub fn Line.running_time(self, direction: Direction) -> Int {
   claim never panics

@@ -1,5 +1,6 @@
 // All that the planner enters: her lines, the transfers between them, the walks and the limits.
 import json { Json }
+import ./defined
 import ./line { Direction, Line, Name, Riders, longest_hold }
 
 // This stands in for a walk that hasn't been entered, as after a line moves to another platform.
@@ -27,6 +28,8 @@ pub data Transfer { key id: Int, hub: Name, from: Service, to: Service, riders: 
 pub data Footpath { hub: Name, first: Text, second: Text }
 
 pub fn Footpath.between(hub: Name, a: Str, b: Str) -> Footpath {
+  claim defined.joins(result, hub, a, b) and result.first <= result.second
+
   Footpath { hub, first: min(a, b), second: max(a, b) }
 }
 
@@ -66,6 +69,10 @@ fn unused_id(ids: [Int]) -> Int {
 
 // Every place where a line calls, each once.
 pub fn Network.places(self) -> List<Text> {
+  claim every place: Text {
+    result.has(place) == any line in @lines { defined.calls_at(line, place) }
+  }
+
   var places = List<Text>()
   for line in @lines {
     for stop in line.stops {
@@ -78,10 +85,16 @@ pub fn Network.places(self) -> List<Text> {
 
 // A hub is any place where two lines meet.
 pub fn Network.is_hub(self, place: Str) -> Bool {
+  claim result == defined.is_hub(self, place)
+
   @lines.count(line => line.stops.any(stop => stop.place == place)) >= 2
 }
 
-pub fn Network.hubs(self) -> List<Text> { @places().filter(place => @is_hub(place)) }
+pub fn Network.hubs(self) -> List<Text> {
+  claim every place: Text { result.has(place) == defined.is_hub(self, place) }
+
+  @places().filter(place => @is_hub(place))
+}
 
 fn Network.services(self, is_wanted: fn(Line, Direction) -> Bool) -> List<Service> {
   var services = List<Service>()
@@ -95,15 +108,25 @@ fn Network.services(self, is_wanted: fn(Line, Direction) -> Bool) -> List<Servic
 }
 
 pub fn Network.arriving_at(self, hub: Str) -> List<Service> {
+  claim every service: Service {
+    result.has(service) == defined.sets_down(@lines, service, hub)
+  }
+
   @services((line, way) => line.stop_at(hub) is not none and line.origin(way) != hub)
 }
 
 pub fn Network.leaving(self, hub: Str) -> List<Service> {
+  claim every service: Service {
+    result.has(service) == defined.picks_up(@lines, service, hub)
+  }
+
   @services((line, way) => line.stop_at(hub) is not none and line.destination(way) != hub)
 }
 
 // Whether one line does arrive at the transfer's hub, and another does leave it.
 pub fn Network.serves(self, transfer: Transfer) -> Bool {
+  claim result == defined.is_served(@lines, transfer)
+
   transfer.from.line != transfer.to.line
     and @arriving_at(transfer.hub).has(transfer.from)
     and @leaving(transfer.hub).has(transfer.to)

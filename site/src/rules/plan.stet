@@ -1,5 +1,6 @@
 // A network, and the timetable that's proposed for it. Only this file can change a Plan, so
 // neither the search, a handler nor an opened file can make a proposal that breaks the limits.
+import ./defined
 import ./limits
 import ./line { Direction, Line, Timing }
 import ./network { Network }
@@ -104,10 +105,12 @@ pub proof fn every_proposal_can_be_run(plan: Plan) {
     if line.pin is some(pinned) { timetable[i] == pinned }
   }
 
-  // No other train line needs another train.
+  // No other train line needs another train, or is held any differently.
   claim every i, line in lines {
     if line.kind == :train and line.pin is none {
       line.vehicles(timetable[i]) <= line.vehicles(line.today)
+        and timetable[i].out.holds == line.today.out.holds
+        and timetable[i].back.holds == line.today.back.holds
     }
   }
 
@@ -116,7 +119,7 @@ pub proof fn every_proposal_can_be_run(plan: Plan) {
     every direction: Direction {
       every place, minutes in timetable[i].trip(direction).holds {
         if line.pin is none and minutes > line.today.trip(direction).hold_at(place) {
-          plan.network.is_hub(place) and minutes <= plan.network.max_hold
+          defined.is_hub(plan.network, place) and minutes <= plan.network.max_hold
         }
       }
     }
