@@ -1,5 +1,6 @@
 // The planner's edits to her network. Each one is saved, and can be undone.
 import widgets/toasts
+import ./rules/defined
 import ./rules/line { Line, Timing }
 import ./rules/network { Footpath, Network, WalkTime }
 import ./rules/plan { Plan }
@@ -25,6 +26,8 @@ task withdraw_offer {
 
 // She's told `news` if there is any, and always if the edit costs her the proposal.
 pub fn revise(take network: Network, news: Str = "") {
+  proved require defined.is_sound(network)
+
   var plan = copy workspace.plan
   plan.revise(network)
   is_proposal_lost = workspace.has_proposal and plan.proposal is none
@@ -63,6 +66,8 @@ pub fn discard_proposal() {
 }
 
 pub fn put_line(take line: Line) {
+  proved require line.stops.all_distinct(stop => stop.place)
+
   var network = workspace.network
   network.put_line(line)
   lost = transfers_lost(network)
@@ -96,6 +101,8 @@ pub fn remove_transfer(id: Int) {
 }
 
 pub fn set_walk(path: Footpath, minutes: WalkTime) {
+  proved require path.first <= path.second
+
   var network = workspace.network
   network.set_walk(path, minutes)
   revise(network)

@@ -4,7 +4,7 @@
 // Nothing here is built, and nothing here may call the code. A slip in a function that they shared
 // would change a claim along with what it checks.
 import ./line { Direction, Line, Timing, Trip }
-import ./network { Footpath, Network, Service, Transfer, assumed_walk }
+import ./network { Footpath, Network, Service, Transfer, Walk }
 
 // In this file a stop is known by its position in `line.stops`, whichever way the line is going.
 pub spec fn first_stop(line: Line, direction: Direction) -> Int {
@@ -123,4 +123,29 @@ pub spec fn is_served(lines: [Line], transfer: Transfer) -> Bool {
 pub spec fn joins(path: Footpath, hub: Str, a: Str, b: Str) -> Bool {
   path.hub == hub
     and ((path.first == a and path.second == b) or (path.first == b and path.second == a))
+}
+
+// Each walk is written one way round, and has one time.
+pub spec fn walks_agree(walks: [Walk]) -> Bool {
+  every walk in walks {
+    walk.path.first <= walk.path.second
+      and every other in walks { other.path != walk.path or other.minutes == walk.minutes }
+  }
+}
+
+pub spec fn lines_are_distinct(lines: [Line]) -> Bool {
+  lines.all_distinct(line => line.id)
+    and every line in lines { line.stops.all_distinct(stop => stop.place) }
+}
+
+// In a sound network, each transfer has just one arrival, one walk and one departure to look up.
+pub spec fn is_sound(network: Network) -> Bool {
+  lines_are_distinct(network.lines)
+    and walks_agree(network.walks)
+    and network.transfers.all_distinct(transfer => transfer.id)
+    and every transfer in network.transfers { is_served(network.lines, transfer) }
+}
+
+pub spec fn has_no_twins(transfers: [Transfer]) -> Bool {
+  transfers.all_distinct(transfer => (transfer.hub, transfer.from, transfer.to))
 }

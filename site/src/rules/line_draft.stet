@@ -98,6 +98,13 @@ fn refuse(message: Str) -> never { fail Problem { message } }
 
 // The line as it would be in this network. It fails with the first thing that needs mending.
 pub fn LineDraft.line(self, network: Network) -> Line {
+  claim if succeeds { result.stops.all_distinct(stop => stop.place) }
+  claim if succeeds {
+    every other in network.lines {
+      other.id == result.id or unicode.name_key(other.name) != unicode.name_key(result.name)
+    }
+  }
+
   id = @id else network.next_line_id()
   others = Network { lines: network.lines.filter(line => line.id != id) }
   name = unicode.trim(@name)
@@ -139,10 +146,15 @@ pub fn LineDraft.line(self, network: Network) -> Line {
 
 // A place that other lines call at takes their spelling, so that they meet there.
 fn LineDraft.checked_stops(self, known_places: [Text]) -> List<Stop> {
+  claim if succeeds { result.all_distinct(stop => stop.place) }
+
   if @stops.size > most_stops { refuse("A line can have up to {most_stops} stops.") }
   var stops = List<Stop>(), seen = Set<Text>()
   for at, stop in @stops {
-    (typed, key) = (unicode.trim(stop.place), unicode.name_key(stop.place))
+    invariant every listed in stops { seen.has(unicode.name_key(listed.place)) }
+
+    typed = unicode.trim(stop.place)
+    key = unicode.name_key(typed)
     if typed.is_empty() { refuse("Give stop {at + 1} a name.") }
     if seen.has(key) {
       refuse("{typed} is listed twice. List each place once, in the order out.")

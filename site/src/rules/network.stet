@@ -156,6 +156,14 @@ pub fn Network.entered_walk(self, path: Footpath) -> WalkTime? {
 pub fn Network.walk_time(self, path: Footpath) -> WalkTime { @entered_walk(path) else assumed_walk }
 
 pub fn Network.set_walk(edit self, path: Footpath, minutes: WalkTime) {
+  proved require path.first <= path.second
+  claim identical(self, Network { ..old self, walks: @walks })
+  claim if defined.walks_agree(old @walks) { defined.walks_agree(@walks) }
+  claim @entered_walk(path) == minutes
+  claim every other: Footpath {
+    other == path or @entered_walk(other) == (old self).entered_walk(other)
+  }
+
   if @entered_walk(path) is none { @walks.push(Walk { path, minutes }) }
 
   // A file may list a walk twice, with the same time.
@@ -166,21 +174,34 @@ pub fn Network.set_walk(edit self, path: Footpath, minutes: WalkTime) {
 
 // Adds a line, or replaces the one that has its id. Transfers that it no longer serves go.
 pub fn Network.put_line(edit self, take line: Line) {
+  claim if defined.is_sound(old self) and line.stops.all_distinct(stop => stop.place) {
+    defined.is_sound(self)
+  }
+
   if @position_of(line.id) is some(at) { @lines[at] = line } else { @lines.push(line) }
   @drop_unserved_transfers()
 }
 
 pub fn Network.remove_line(edit self, id: Int) {
+  claim if defined.is_sound(old self) { defined.is_sound(self) }
+
   @lines.retain(line => line.id != id)
   @drop_unserved_transfers()
 }
 
 fn Network.drop_unserved_transfers(edit self) {
+  claim identical(self, Network { ..old self, transfers: @transfers })
+  claim @transfers == (old @transfers).filter(transfer => defined.is_served(@lines, transfer))
+
   @transfers = @transfers.filter(transfer => @serves(transfer))
 }
 
 // Adds a transfer, or replaces the one that has its id.
 pub fn Network.put_transfer(edit self, take transfer: Transfer) {
+  claim if defined.is_sound(old self) and defined.is_served(@lines, transfer) {
+    defined.is_sound(self)
+  }
+
   match @transfers.find_where(other => other.id == transfer.id) {
     some(at) => @transfers[at] = transfer
     none => @transfers.push(transfer)
@@ -188,6 +209,8 @@ pub fn Network.put_transfer(edit self, take transfer: Transfer) {
 }
 
 pub fn Network.remove_transfer(edit self, id: Int) {
+  claim if defined.is_sound(old self) { defined.is_sound(self) }
+
   @transfers.retain(transfer => transfer.id != id)
 }
 

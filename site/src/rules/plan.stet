@@ -1,5 +1,6 @@
 // A network, and the timetable that's proposed for it. Only this file can change a Plan, so
 // neither the search, a handler nor an opened file can make a proposal that breaks the limits.
+import ./checks
 import ./defined
 import ./limits
 import ./line { Direction, Line, Timing }
@@ -7,9 +8,14 @@ import ./network { Network }
 import ./waits
 
 pub type Plan { pub readonly network: Network, pub readonly proposal: List<Timing>? = none }
+  claim defined.is_sound(@network)
   claim if @proposal is some(timetable) { limits.keeps_limits(@network, timetable) }
 
-pub fn Plan.new(take network: Network) -> Plan { Plan { network } }
+pub fn Plan.new(take network: Network) -> Plan {
+  require checks.flaw_in(network) is none
+
+  Plan { network }
+}
 
 // The proposal, or today's timetable until there is one.
 pub fn Plan.timetable(self) -> List<Timing> {
@@ -47,10 +53,11 @@ pub fn Plan.discard_proposal(edit self) { @proposal = none }
 // Edits the network. As much of the proposal as is still allowed carries over, but if the fleet
 // can't run what's left, all of it goes.
 pub fn Plan.revise(edit self, take network: Network) {
+  proved require defined.is_sound(network)
   claim @network == network
 
   carried = @proposal.map(_ => network.lines.map(line => @carried_timing(network, line)))
-  self = Plan(network)
+  self = Plan { network }
   if carried is some(timetable) { _ = @propose(timetable) }
 }
 

@@ -1,4 +1,5 @@
 // A transfer as it's being entered, along with the walk between its two platforms.
+import ./defined
 import ./line { Riders }
 import ./line_draft { Problem }
 import ./network { Footpath, Network, Service, Transfer, WalkTime }
@@ -44,6 +45,15 @@ pub fn TransferDraft.choose(edit self, network: Network, hub: Str, from: Service
 
 // The network with this transfer in it. It fails with the first thing that needs mending.
 pub fn TransferDraft.added_to(self, take network: Network) -> Network {
+  claim if succeeds and defined.is_sound(old network) { defined.is_sound(result) }
+
+  // Nobody is counted twice.
+  claim if succeeds
+      and defined.is_sound(old network)
+      and defined.has_no_twins(old network.transfers) {
+    defined.has_no_twins(result.transfers)
+  }
+
   from = @from else fail Problem { message: "Choose the service that riders arrive on." }
   to = @to else fail Problem { message: "Choose the service that riders leave on." }
   riders = Riders.of(@riders else -1)

@@ -2,7 +2,7 @@
 import icons { Icon }
 import locale
 import ../changes
-import ../rules/document
+import ../rules/checks
 import ../rules/limits
 import ../rules/network { assumed_walk }
 import ../rules/report
@@ -51,7 +51,7 @@ fn pin_and_search() {
 pub view Warnings() {
   live assumed = workspace.network.footpaths_in_use()
     .count((path, _) => workspace.network.entered_walk(path) is none)
-  live mistake = document.entry_mistake(workspace.network)
+  live mistake = checks.entry_mistake(workspace.network)
 
   if workspace.is_unreadable {
     <p class="alert warning" role="alert">

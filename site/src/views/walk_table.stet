@@ -56,6 +56,8 @@ pub view WalkTable() {
 }
 
 view WalkField(path: Footpath) {
+  require path.first <= path.second
+
   live entered: WalkTime? = workspace.network.entered_walk(path)
 
   <span class="walk">
