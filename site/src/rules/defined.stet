@@ -4,7 +4,8 @@
 // Nothing here is built, and nothing here may call the code. A slip in a function that they shared
 // would change a claim along with what it checks.
 import ./line { Direction, Line, Timing, Trip }
-import ./network { Footpath, Network, Service, Transfer, Walk }
+import ./network { Footpath, Network, Service, Transfer, Walk, assumed_walk }
+import ./waits { Meeting }
 
 // In this file a stop is known by its position in `line.stops`, whichever way the line is going.
 pub spec fn first_stop(line: Line, direction: Direction) -> Int {
@@ -148,4 +149,41 @@ pub spec fn is_sound(network: Network) -> Bool {
 
 pub spec fn has_no_twins(transfers: [Transfer]) -> Bool {
   transfers.all_distinct(transfer => (transfer.hub, transfer.from, transfer.to))
+}
+
+// Whether these are the minutes that she entered for the walk, or else the assumed ones.
+pub spec fn is_walk(minutes: Int, walks: [Walk], hub: Str, a: Str, b: Str) -> Bool {
+  (every walk in walks {
+    if joins(walk.path, hub, a, b) { minutes == walk.minutes }
+  }) and (minutes == assumed_walk or any walk in walks { joins(walk.path, hub, a, b) })
+}
+
+// Whether a meeting has what this transfer's riders find: the arrivals of the line and direction
+// that they come on, the walk between the two platforms, and the departures that they go on by.
+pub spec fn is_meeting(
+  meeting: Meeting,
+  network: Network,
+  timetable: [Timing],
+  transfer: Transfer,
+) -> Bool {
+  timetable.size == network.lines.size and any feeder, from in network.lines {
+    any onward, to in network.lines {
+      any off, getting_off in from.stops {
+        any on, getting_on in to.stops {
+          (from.id, to.id) == (transfer.from.line, transfer.to.line)
+            and getting_off.place == transfer.hub
+            and getting_on.place == transfer.hub
+            and meeting.arrivals.headway == from.headway
+            and meeting.arrivals.time
+              == arrival(from, timetable[feeder], transfer.from.direction, off)
+            and is_walk(
+              meeting.walk, network.walks, transfer.hub, getting_off.platform, getting_on.platform,
+            )
+            and meeting.departures.headway == to.headway
+            and meeting.departures.time
+              == departure(to, timetable[onward], transfer.to.direction, on)
+        }
+      }
+    }
+  }
 }

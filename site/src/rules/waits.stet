@@ -1,6 +1,7 @@
 // What a timetable costs its riders. Time is counted in seconds here, since the average of an
 // hour's waits is always a whole number of them.
 import ./clock { Connection, Pattern }
+import ./defined
 import ./line { Direction, Line, Timing }
 import ./network { Network, Service, Transfer }
 
@@ -11,6 +12,11 @@ pub const cost_of_a_minute = 4 * 60
 pub data Meeting { arrivals: Pattern, walk: Int, departures: Pattern }
 
 pub fn meeting(network: Network, timetable: [Timing], transfer: Transfer) -> Meeting {
+  proved require defined.is_sound(network) and timetable.size == network.lines.size
+  proved require defined.is_served(network.lines, transfer)
+  claim never panics
+  claim defined.is_meeting(result, network, timetable, transfer)
+
   find_meeting(network, timetable, transfer) else panic("the network doesn't serve this transfer")
 }
 
@@ -55,6 +61,8 @@ pub fn minutes_held(line: Line, timing: Timing) -> Int {
 // What the search tries to lower: the rider-seconds lost in four hours to waits, to missed
 // connections and to holds.
 pub fn cost(network: Network, timetable: [Timing]) -> Int {
+  proved require defined.is_sound(network) and timetable.size == network.lines.size
+
   var total = 0
   for transfer in network.transfers {
     total += transfer.riders * meeting(network, timetable, transfer).cost(network)

@@ -3,6 +3,7 @@
 //
 // Nothing here is trusted, since a Plan checks each timetable that it's offered.
 import random
+import ../rules/defined
 import ../rules/line { Line, Timing }
 import ../rules/network { Network }
 import ./model { Model, Times, times_of }
@@ -36,6 +37,8 @@ pub type Search {
 
 // `start` has to keep the limits, since no step is ever taken outside them.
 pub fn Search.new(network: Network, start: [Timing], seed: Int) -> Search {
+  proved require defined.is_sound(network)
+
   model = Model(network)
   var free = List<Size>()
   for at, line in network.lines {

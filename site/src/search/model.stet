@@ -4,6 +4,7 @@
 // A line's round trip is a ring of legs, first those out and then those back. Its timing is the
 // minute at which each leg begins, so a hold is just a gap between two legs.
 import ../rules/clock { Headway, Pattern }
+import ../rules/defined
 import ../rules/limits
 import ../rules/line { Direction, Line, Timing, Trip }
 import ../rules/network { Network, Service, Transfer }
@@ -34,6 +35,8 @@ pub data Link { from: LegId, to: LegId, costs: List<Int> }
 pub data Model { rings: List<Ring>, links: List<Link>, fleet: Int }
 
 pub fn Model.new(network: Network) -> Model {
+  proved require defined.is_sound(network)
+
   var rings = network.lines.map(line => ring_of(network, line))
   links = network.transfers.map(transfer => link_of(network, rings, transfer))
   for at, link in links {
@@ -73,6 +76,8 @@ fn ring_of(network: Network, line: Line) -> Ring {
 }
 
 fn link_of(network: Network, rings: [Ring], transfer: Transfer) -> Link {
+  proved require defined.is_sound(network) and defined.is_served(network.lines, transfer)
+
   boarded = leg_from(network, transfer.to, transfer.hub)
   after_arrival = leg_from(network, transfer.from, transfer.hub)
   left = LegId { ..after_arrival, leg: after_arrival.leg - 1 }

@@ -2,13 +2,14 @@
 import ../rules/clock { Connection }
 import ../rules/line { Line, Timing }
 import ../rules/network { Network, Transfer }
-import ../rules/waits
+import ../rules/report { Outcome }
 import ../rules/wording
 import ../tuning
+import ../workspace
 import ./face { Band, Lane }
 
-pub view Dial(network: Network, timetable: List<Timing>, hub: Str, transfer: Transfer?) {
-  live meeting = transfer.map(it => waits.meeting(network, timetable, it))
+pub view Dial(network: Network, timetable: List<Timing>, hub: Str, outcome: Outcome?) {
+  live meeting = outcome?.under(workspace.version)
   live connections = @meeting?.connections() else []
   live bands = face.bands(network, timetable, hub)
 
@@ -33,7 +34,7 @@ pub view Dial(network: Network, timetable: List<Timing>, hub: Str, transfer: Tra
     <Rim/>
     <Wedges connections={@connections}/>
     for band in @bands {
-      <Ring band={band} line={network.lines[band.position]} transfer={transfer}/>
+      <Ring band={band} line={network.lines[band.position]} transfer={outcome?.transfer}/>
     }
     for made in @connections key made.arrival {
       if made.fails_with(network.delay) { <Warning minute={made.departure()}/> }

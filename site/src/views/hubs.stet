@@ -34,12 +34,7 @@ view Hub(hub: Str) {
       <HubName hub={hub}/>
       for line in workspace.network.lines if line.stop_at(hub) is not none { <Badge line={line}/> }
     </header>
-    <Dial
-      network={workspace.network}
-      timetable={workspace.timetable}
-      hub={hub}
-      transfer={@shown?.transfer}
-    />
+    <Dial network={workspace.network} timetable={workspace.timetable} hub={hub} outcome={@shown}/>
     match @shown {
       some(outcome) => <Story outcome={outcome}/>
       none => <p class="moral muted">
