@@ -24,14 +24,14 @@ Page: the proposal's count at risk is today's
 
 Page: those that lose are counted as gaining
   in: views/summary.stet
-  was: {count(:gains)}
-  now: {count(:loses)}
+  was: {@verdicts.gains}
+  now: {@verdicts.loses}
   run: test tuning.tests --only "a later return"
 
 Page: those that gain are counted as the same
   in: views/summary.stet
-  was: {count(:same)}
-  now: {count(:gains)}
+  was: {@verdicts.same}
+  now: {@verdicts.gains}
   run: test tuning.tests --only "a later return"
 
 Page: a transfer names the wrong end of its feeder
@@ -60,6 +60,6 @@ Page: the steppers show the way out for both directions
 
 Page: the filter for risk looks at today
   in: views/transfer_table.stet
-  was: outcome.proposed.failures(network.delay)
-  now: outcome.today.failures(network.delay)
+  was: outcome.proposed.is_at_risk(network.delay)
+  now: outcome.today.is_at_risk(network.delay)
   run: test views/transfer_table.tests --only filter

@@ -46,9 +46,12 @@ pub fn Pattern.wait_from(self, ready: Int) -> Int {
   (@time - ready).floor_mod(@headway)
 }
 
+// A length of time that's under an hour.
+pub type Span = Int where 0 <= it <= 59
+
 // One arrival, and the departure that its riders catch. `wait` is spent on the platform, after the
 // walk.
-pub data Connection { arrival: Minute, walk: Int, wait: Int }
+pub data Connection { arrival: Minute, walk: Span, wait: Span }
 
 pub fn Connection.ready(self) -> Int { @arrival + @walk }
 
@@ -63,7 +66,7 @@ pub fn Connection.fails_with(self, delay: Int) -> Bool {
 }
 
 // The connection that each of an hour's arrivals makes.
-pub fn connections(arrivals: Pattern, walk: Int, departures: Pattern) -> List<Connection> {
+pub fn connections(arrivals: Pattern, walk: Span, departures: Pattern) -> List<Connection> {
   claim result.map(made => made.arrival) == arrivals.minutes()
 
   // The walk always fits, and ends at a departure that really runs.

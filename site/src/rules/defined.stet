@@ -48,6 +48,14 @@ pub spec fn departure(line: Line, timing: Timing, direction: Direction, stop: In
   arrival(line, timing, direction, stop) + hold(line, trip, stop)
 }
 
+// The rider-minutes in each hour that are spent aboard between arriving and leaving, both ways.
+pub spec fn held_aboard(line: Line, timing: Timing) -> Int {
+  line.stops[1..line.legs.size].sum(stop => {
+    stop.aboard * (timing.out.holds.get(stop.place) else 0)
+      + stop.aboard * (timing.back.holds.get(stop.place) else 0)
+  })
+}
+
 // When the trip next sets off, at this time or after it.
 pub spec fn next_start(line: Line, trip: Trip, ready: Int) -> Int {
   claim ready <= result < ready + line.headway
@@ -185,5 +193,38 @@ pub spec fn is_meeting(
         }
       }
     }
+  }
+}
+
+// The minutes that riders stand on the platform, if they arrive at this time.
+pub spec fn wait(meeting: Meeting, arrival: Int) -> Int {
+  spec leaves = meeting.departures
+  claim 0 <= result < leaves.headway and leaves.happens_at(arrival + meeting.walk + result)
+  claim every sooner in arrival + meeting.walk..arrival + meeting.walk + result {
+    not leaves.happens_at(sooner)
+  }
+
+  (meeting.departures.time - arrival - meeting.walk).floor_mod(meeting.departures.headway)
+}
+
+// The wait after each of an hour's arrivals.
+pub spec fn waits(meeting: Meeting) -> [Int] {
+  (first, headway) =
+    (meeting.arrivals.time.floor_mod(meeting.arrivals.headway), meeting.arrivals.headway)
+  range_list(0, 60 / headway).map(trip => wait(meeting, first + trip * headway))
+}
+
+// In seconds.
+pub spec fn average_wait(meeting: Meeting) -> Int {
+  60 * waits(meeting).sum() / (60 / meeting.arrivals.headway)
+}
+
+// Whether a departure ever goes while riders would have been there for it, but for the delay.
+pub spec fn is_at_risk(meeting: Meeting, delay: Int) -> Bool {
+  any arrival in 0..60 {
+    meeting.arrivals.happens_at(arrival)
+      and any leaves in arrival + meeting.walk..arrival + delay + meeting.walk {
+        meeting.departures.happens_at(leaves)
+      }
   }
 }

@@ -20,6 +20,7 @@ pub fn Plan.new(take network: Network) -> Plan {
 // The proposal, or today's timetable until there is one.
 pub fn Plan.timetable(self) -> List<Timing> {
   claim result.size == @network.lines.size
+  claim identical(result, @proposal else @network.lines.map(line => line.today))
 
   @proposal else limits.todays_timetable(@network)
 }

@@ -1,4 +1,5 @@
 // Today's timetable set beside the proposal, transfer by transfer and in total.
+import ./defined
 import ./limits
 import ./line { Timing }
 import ./network { Network, Transfer }
@@ -16,18 +17,48 @@ pub table Verdict | label: Str {
 pub data Outcome { key id: Int, transfer: Transfer, today: Meeting, proposed: Meeting }
 
 pub fn Outcome.under(self, version: Version) -> Meeting {
+  claim result == match version {
+    :today => @today
+    :proposed => @proposed
+  }
+
   if version == :today { @today } else { @proposed }
 }
 
 // The seconds that the proposal adds to the average wait. It's negative for a gain.
-pub fn Outcome.change(self) -> Int { @proposed.average_wait() - @today.average_wait() }
+pub fn Outcome.change(self) -> Int {
+  claim defined.average_wait(@today) + result == defined.average_wait(@proposed)
+
+  @proposed.average_wait() - @today.average_wait()
+}
 
 pub fn Outcome.verdict(self) -> Verdict {
+  claim (result == :gains) == (defined.average_wait(@proposed) < defined.average_wait(@today))
+  claim (result == :loses) == (defined.average_wait(@proposed) > defined.average_wait(@today))
+
   if @change() < 0 { :gains } else if @change() > 0 { :loses } else { :same }
 }
 
 // The busiest transfers come first.
 pub fn outcomes(plan: Plan) -> List<Outcome> {
+  claim is_permutation(result.map(it => it.transfer), plan.network.transfers)
+  claim every i in 1..result.size { result[i - 1].transfer.riders >= result[i].transfer.riders }
+  claim every it in result {
+    it.id == it.transfer.id
+      and defined.is_meeting(
+        it.today,
+        plan.network,
+        plan.network.lines.map(line => line.today),
+        it.transfer,
+      )
+      and defined.is_meeting(it.proposed, plan.network, plan.timetable(), it.transfer)
+  }
+
+  // Nothing is said to gain or lose until there's a proposal.
+  claim if plan.proposal is none {
+    every it in result { it.proposed == it.today }
+  }
+
   network = plan.network
   (today, proposed) = (limits.todays_timetable(network), plan.timetable())
   network.transfers.sorted_by(transfer => -transfer.riders).map(transfer => Outcome {
@@ -38,15 +69,36 @@ pub fn outcomes(plan: Plan) -> List<Outcome> {
   })
 }
 
+pub data Verdicts { gains: Int, loses: Int, same: Int }
+
+pub fn verdicts(outcomes: [Outcome]) -> Verdicts {
+  claim result.gains
+    == outcomes.count(it => defined.average_wait(it.proposed) < defined.average_wait(it.today))
+  claim result.loses
+    == outcomes.count(it => defined.average_wait(it.proposed) > defined.average_wait(it.today))
+  claim result.gains + result.loses + result.same == outcomes.size
+
+  Verdicts {
+    gains: outcomes.count(it => it.verdict() == :gains),
+    loses: outcomes.count(it => it.verdict() == :loses),
+    same: outcomes.count(it => it.verdict() == :same),
+  }
+}
+
 // An hour of some transfers. `waiting` is in rider-seconds, and `fragile` counts the transfers in
 // which a delay would break at least one connection.
 pub data Totals { riders: Int, waiting: Int, fragile: Int }
 
 pub fn totals(outcomes: [Outcome], version: Version, delay: Int) -> Totals {
+  claim result.riders == outcomes.sum(it => it.transfer.riders)
+  claim result.waiting
+    == outcomes.sum(it => it.transfer.riders * defined.average_wait(it.under(version)))
+  claim result.fragile == outcomes.count(it => defined.is_at_risk(it.under(version), delay))
+
   Totals {
     riders: outcomes.sum(it => it.transfer.riders),
     waiting: outcomes.sum(it => it.transfer.riders * it.under(version).average_wait()),
-    fragile: outcomes.count(it => it.under(version).failures(delay) > 0),
+    fragile: outcomes.count(it => it.under(version).is_at_risk(delay)),
   }
 }
 
@@ -56,9 +108,17 @@ pub fn Totals.average_wait(self) -> F64? {
   F64(@waiting) / F64(@riders) / 60.0
 }
 
-pub fn Totals.rider_minutes(self) -> Int { (@waiting + 30) / 60 }
+pub fn Totals.rider_minutes(self) -> Int {
+  claim if @waiting >= 0 { -30 < result * 60 - @waiting <= 30 }
+
+  (@waiting + 30) / 60
+}
 
 pub fn minutes_held(network: Network, timetable: [Timing]) -> Int {
+  require timetable.size == network.lines.size
+  claim result
+    == range_list(0, timetable.size).sum(i => defined.held_aboard(network.lines[i], timetable[i]))
+
   var total = 0
   for i, line in network.lines { total += waits.minutes_held(line, timetable[i]) }
   total

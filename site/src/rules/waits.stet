@@ -3,13 +3,13 @@
 import ./clock { Connection, Pattern }
 import ./defined
 import ./line { Direction, Line, Timing }
-import ./network { Network, Service, Transfer }
+import ./network { Network, Service, Transfer, WalkTime }
 
 // Costs are in seconds, and for four riders, so that one of the four can be late.
 pub const cost_of_a_minute = 4 * 60
 
 // The two sides of a transfer, under one timetable.
-pub data Meeting { arrivals: Pattern, walk: Int, departures: Pattern }
+pub data Meeting { arrivals: Pattern, walk: WalkTime, departures: Pattern }
 
 pub fn meeting(network: Network, timetable: [Timing], transfer: Transfer) -> Meeting {
   proved require defined.is_sound(network) and timetable.size == network.lines.size
@@ -31,17 +31,55 @@ fn find_meeting(network: Network, timetable: [Timing], transfer: Transfer) -> Me
 }
 
 pub fn Meeting.connections(self) -> List<Connection> {
+  claim result.map(made => made.arrival) == @arrivals.minutes()
+  claim every made in result {
+    made.walk == @walk and made.wait == defined.wait(self, made.arrival)
+  }
+
+  claim result.map(made => Int(made.wait)) == defined.waits(self)
+
   clock.connections(@arrivals, @walk, @departures)
 }
 
 // There are 60 / headway arrivals, so the headway turns their total minutes into average seconds.
 pub fn Meeting.average_wait(self) -> Int {
+  claim result == defined.average_wait(self)
+  claim 0 <= result < 60 * @departures.headway
+
   @connections().sum(made => made.wait) * @arrivals.headway
 }
 
 // How many of the hour's connections fail when the arrivals are this late.
 pub fn Meeting.failures(self, delay: Int) -> Int {
+  claim result == defined.waits(self).count(wait => wait < delay)
+
   @connections().count(made => made.fails_with(delay))
+}
+
+pub fn Meeting.is_at_risk(self, delay: Int) -> Bool {
+  claim result == defined.is_at_risk(self, delay)
+
+  spec waits = defined.waits(self)
+  spec first = @arrivals.time.floor_mod(@arrivals.headway)
+
+  // The hour's arrivals are just the minutes on the face at which one happens.
+  prove every arrival in 0..60 {
+    if @arrivals.happens_at(arrival) {
+      waits[arrival / @arrivals.headway] == defined.wait(self, arrival)
+    }
+  } by {
+    cases @arrivals.headway
+  }
+
+  prove every trip, wait in waits {
+    arrival = first + trip * @arrivals.headway
+    0 <= arrival < 60
+      and @arrivals.happens_at(arrival)
+      and wait == defined.wait(self, arrival)
+      and @departures.happens_at(arrival + @walk + wait)
+  }
+
+  @failures(delay) > 0
 }
 
 // The seconds that four riders lose between them, if as many are late as the planner expects. One
@@ -53,6 +91,8 @@ pub fn Meeting.cost(self, network: Network) -> Int {
 
 // The rider-minutes in each hour that are spent aboard this line while it's held.
 pub fn minutes_held(line: Line, timing: Timing) -> Int {
+  claim result == defined.held_aboard(line, timing)
+
   line.passed_stops().sum(stop => {
     stop.aboard * (timing.out.hold_at(stop.place) + timing.back.hold_at(stop.place))
   })

@@ -89,7 +89,7 @@ fn moral(network: Network, transfer: Transfer, meeting: Meeting) -> Text {
   var text = "Riders walk {meeting.walk} min"
   if wording.near_miss(meeting) is some(minutes) { text += ", miss one by {minutes} min" }
   text += " and wait {wording.wait_range(meeting)} min."
-  if meeting.failures(delay) > 0 {
+  if meeting.is_at_risk(delay) {
     text += " A {delay} min delay breaks {meeting.failures(delay)} of {meeting.connections().size}."
   }
 
@@ -116,7 +116,7 @@ view TransferRow(outcome: Outcome, is_shown: Bool, on.click) {
         </span>
         <small>{transfer.riders.with_noun("rider", "riders")}</small>
       </span>
-      if outcome.under(workspace.version).failures(network.delay) > 0 {
+      if outcome.under(workspace.version).is_at_risk(network.delay) {
         <span class="fragile" role="img" aria-label="Fails with a small delay">"!"</span>
       }
       <span class="minutes">

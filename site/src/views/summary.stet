@@ -1,6 +1,6 @@
 // The figures that a proposal is judged by, each beside today's.
 import ../rules/limits
-import ../rules/report { Totals, Verdict }
+import ../rules/report { Totals }
 import ../workspace
 import ./badge { Arrow }
 
@@ -8,6 +8,7 @@ pub view Summary() {
   live network = workspace.network
   live today = report.totals(workspace.outcomes, :today, @network.delay)
   live proposed = report.totals(workspace.outcomes, :proposed, @network.delay)
+  live verdicts = report.verdicts(workspace.outcomes)
   live timetable = workspace.plan.timetable()
   live held = report.minutes_held(@network, @timetable)
   live todays_timetable = limits.todays_timetable(@network)
@@ -28,10 +29,10 @@ pub view Summary() {
       <dt>"Transfers"</dt>
       if workspace.has_proposal {
         <dd class="value">
-          <b class="gains">{count(:gains)}</b><small>" gain "</small>
-          <b class="loses">{count(:loses)}</b><small>" lose"</small>
+          <b class="gains">{@verdicts.gains}</b><small>" gain "</small>
+          <b class="loses">{@verdicts.loses}</b><small>" lose"</small>
         </dd>
-        <dd class="note">"and {count(:same)} the same"</dd>
+        <dd class="note">"and {@verdicts.same} the same"</dd>
       } else {
         <dd class="value"><b>{workspace.outcomes.size}</b></dd>
         <dd class="note">"at {@network.hubs().size.with_noun("hub", "hubs")}"</dd>
@@ -51,8 +52,6 @@ pub view Summary() {
 }
 
 fn average(totals: Totals) -> Text { totals.average_wait()?.to_fixed(1) else "–" }
-
-fn count(verdict: Verdict) -> Int { workspace.outcomes.count(it => it.verdict() == verdict) }
 
 view Figure(label: Str, today: Str, proposed: Str, unit: Str = "", children: view()) {
   <div class="figure">

@@ -28,7 +28,6 @@ data Row {
 Row is fields.Fields
 
 fn row_of(network: Network, outcome: Outcome, is_comparing: Bool) -> Row {
-  failures = outcome.proposed.failures(network.delay)
   Row {
     id: outcome.id,
     name: wording.transfer_name(network, outcome.transfer),
@@ -39,8 +38,8 @@ fn row_of(network: Network, outcome: Outcome, is_comparing: Bool) -> Row {
     proposed: outcome.proposed.average_wait(),
     change: outcome.change(),
     result: if is_comparing { outcome.verdict().label } else { "" },
-    failures,
-    risk: if failures > 0 { "At risk" } else { "Safe" },
+    failures: outcome.proposed.failures(network.delay),
+    risk: if outcome.proposed.is_at_risk(network.delay) { "At risk" } else { "Safe" },
   }
 }
 
