@@ -17,6 +17,8 @@ pub live can_turn_rings =
   not searching.search.running and (workspace.version == :proposed or not workspace.has_proposal)
 
 pub fn adjust(line: Line, adjustment: Adjustment, minutes: Int) {
+  claim before workspace.keep(kept) { identical(kept.network, old workspace.network) }
+
   plan = adjusting.adjusted(workspace.plan, line.id, adjustment, minutes) catch refusal {
     return explain(line, refusal)
   }
@@ -30,6 +32,8 @@ pub fn grab(line: Line, minute: Int) {
 }
 
 pub fn turn_to(minute: Int) {
+  claim before workspace.try_out(tried) { identical(tried.network, old workspace.network) }
+
   Grip { line, minute: last } = copy @grip else return
   if minute == last or not @can_turn_rings { return }
   plan = adjusting.adjusted(workspace.plan, line.id, :whole_line, minute - last) catch refusal {

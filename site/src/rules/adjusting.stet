@@ -1,6 +1,6 @@
 // Changes that the planner makes to a proposal by hand. They keep the same limits as the search.
 import ./limits
-import ./line { Direction }
+import ./line { Direction, Line, Timing }
 import ./plan { Plan }
 
 // Each moves something later by a number of minutes, or earlier if that's negative.
@@ -8,7 +8,46 @@ pub type Adjustment = whole_line | start(Direction) | hold(Direction, place: Tex
 
 pub type Refusal = pinned | hold_out_of_range(limit: Int) | needs_a_train | needs_buses(count: Int)
 
+// Whether a timing has had just this one change.
+spec fn is_adjusted(
+  after: Timing,
+  before: Timing,
+  line: Line,
+  adjustment: Adjustment,
+  minutes: Int,
+) -> Bool {
+  every direction: Direction {
+    (now, was) = if direction == :out { (after.out, before.out) } else { (after.back, before.back) }
+    is_moved = adjustment == :whole_line or adjustment == :start(direction)
+    now.start == (if is_moved { (was.start + minutes).floor_mod(line.headway) } else { was.start })
+      and every place: Text {
+        now.hold_at(place)
+          == was.hold_at(place) + if adjustment == :hold(direction, place) { minutes } else { 0 }
+      }
+  }
+}
+
 pub fn adjusted(take plan: Plan, line_id: Int, adjustment: Adjustment, minutes: Int) -> Plan {
+  spec lines = old plan.network.lines
+  spec before = old plan.proposal else lines.map(limits.resting_timing)
+
+  // Each line's frequency, turnaround and pin, and the fleet, are all in the network.
+  claim if succeeds { identical(result.network, old plan.network) }
+
+  // The line takes the step that she asked for, and no other line moves.
+  claim if succeeds and lines.any(line => line.id == line_id) {
+    every i, line in lines {
+      if line.id == line_id {
+        line.pin is none
+          and is_adjusted(result.timetable()[i], before[i], line, adjustment, minutes)
+      } else {
+        result.timetable()[i] == before[i]
+      }
+    }
+  }
+
+  claim if fails Refusal.needs_buses(count) { count > old plan.network.fleet }
+
   network = plan.network
   at = network.position_of(line_id) else return plan
   line = network.lines[at]
@@ -30,6 +69,7 @@ pub fn adjusted(take plan: Plan, line_id: Int, adjustment: Adjustment, minutes: 
     }
   }
 
+  prove is_adjusted(timetable[at], before[at], line, adjustment, minutes)
   if not limits.may_run(network, line, timetable[at]) { fail Refusal.needs_a_train }
   if not plan.propose(timetable) {
     fail Refusal.needs_buses(limits.buses_needed(network, timetable))
@@ -37,5 +77,9 @@ pub fn adjusted(take plan: Plan, line_id: Int, adjustment: Adjustment, minutes: 
 
   // Once everything is back where it began, nothing is being proposed.
   if timetable == limits.todays_timetable(network) { plan.discard_proposal() }
+  prove plan.timetable() == timetable
+  prove every i in 0..lines.size { plan.timetable()[i] == timetable[i] }
+  prove every i in 0..lines.size { i == at or identical(timetable[i], before[i]) }
+  prove is_adjusted(plan.timetable()[at], before[at], line, adjustment, minutes)
   plan
 }

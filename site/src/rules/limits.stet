@@ -78,7 +78,11 @@ pub spec fn keeps_limits(network: Network, timetable: [Timing]) -> Bool {
 }
 
 // Where a line is when nothing has moved it.
-pub fn resting_timing(line: Line) -> Timing { line.pin else line.today }
+pub fn resting_timing(line: Line) -> Timing {
+  claim identical(result, if line.pin is some(pinned) { pinned } else { line.today })
+
+  line.pin else line.today
+}
 
 fn leanest_timing(line: Line) -> Timing {
   if line.pin is none and line.uses_buses() { line.leanest() } else { resting_timing(line) }

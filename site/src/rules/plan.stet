@@ -13,6 +13,7 @@ pub type Plan { pub readonly network: Network, pub readonly proposal: List<Timin
 
 pub fn Plan.new(take network: Network) -> Plan {
   require checks.flaw_in(network) is none
+  claim identical(result.network, network) and result.proposal is none
 
   Plan { network }
 }
@@ -28,8 +29,8 @@ pub fn Plan.timetable(self) -> List<Timing> {
 // Makes this the proposal, if it keeps within the limits.
 pub fn Plan.propose(edit self, take timetable: List<Timing>) -> Bool {
   claim result == limits.keeps_limits(old @network, timetable)
-  claim @network == old @network
-  claim @proposal == if result { some(timetable) } else { old @proposal }
+  claim identical(@network, old @network)
+  claim identical(@proposal, if result { some(timetable) } else { old @proposal })
 
   if not limits.is_allowed(@network, timetable) { return false }
   @proposal = timetable
@@ -38,7 +39,7 @@ pub fn Plan.propose(edit self, take timetable: List<Timing>) -> Bool {
 
 // Takes what a search has found, but only if it keeps the limits and is better for riders.
 pub fn Plan.improve(edit self, take found: List<Timing>) -> Bool {
-  claim @network == old @network
+  claim identical(@network, old @network)
   claim if not result { identical(self, old self) }
   claim if result {
     waits.cost(@network, @timetable()) < waits.cost(old @network, (old self).timetable())
@@ -49,13 +50,17 @@ pub fn Plan.improve(edit self, take found: List<Timing>) -> Bool {
     and @propose(found)
 }
 
-pub fn Plan.discard_proposal(edit self) { @proposal = none }
+pub fn Plan.discard_proposal(edit self) {
+  claim identical(@network, old @network) and @proposal is none
+
+  @proposal = none
+}
 
 // Edits the network. As much of the proposal as is still allowed carries over, but if the fleet
 // can't run what's left, all of it goes.
 pub fn Plan.revise(edit self, take network: Network) {
   proved require defined.is_sound(network)
-  claim @network == network
+  claim identical(@network, network)
 
   carried = @proposal.map(_ => network.lines.map(line => @carried_timing(network, line)))
   self = Plan { network }
