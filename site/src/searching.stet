@@ -14,6 +14,8 @@ var is_asked_to_stop = false
 pub action search() {
   skip if running
 
+  claim before workspace.keep(kept) { identical(kept.network, old workspace.network) }
+
   before = workspace.plan
   start = before.starting_point() else return explain_shortage(before)
   var best = copy before

@@ -329,6 +329,13 @@ pub fn Line.shifted(self, take timing: Timing, minutes: Int) -> Timing {
 // The same timing, written the one way that lets two be compared. Each start is the first in the
 // hour, and there's no hold at a place that the line doesn't pass.
 pub fn Line.tidied(self, take timing: Timing) -> Timing {
+  // It still leaves at the same minutes, and is held as long at each stop.
+  claim every direction: Direction {
+    (now, was) = (result.trip(direction), (old timing).trip(direction))
+    now.start == was.start % @headway
+      and every stop in @passed_stops() { now.hold_at(stop.place) == was.hold_at(stop.place) }
+  }
+
   timing.out.holds.retain((place, _) => @passes(place))
   timing.back.holds.retain((place, _) => @passes(place))
   @shifted(timing, 0)
@@ -338,6 +345,8 @@ pub fn Line.passes(self, place: Str) -> Bool { @passed_stops().any(stop => stop.
 
 // The shortest move, earlier or later, that takes the line's visits from one time to another.
 pub fn Line.shift_between(self, from: Int, to: Int) -> Int {
+  claim (from + result - to).floor_mod(@headway) == 0 and -@headway < 2 * result <= @headway
+
   later = (to - from).floor_mod(@headway)
   if later * 2 > @headway { later - @headway } else { later }
 }

@@ -1,6 +1,7 @@
 // The timetable as it would be printed: the minutes at which each line leaves each of its stops.
 import csv
 import ./clock { Pattern }
+import ./defined
 import ./line { Direction, Line, Timing }
 import ./plan { Plan }
 import ./wording
@@ -20,7 +21,33 @@ pub data Entry {
   layover: Int?,
 }
 
+// Whether an entry has the line's real times at one of its stops.
+spec fn is_entry(entry: Entry, line: Line, proposal: Timing?, stop: Int) -> Bool {
+  way = entry.direction
+  timing = proposal else line.today
+  leaves = defined.departure(line, timing, way, stop)
+  0 <= stop < line.stops.size
+    and (entry.line_id, entry.line, entry.place) == (line.id, line.name, line.stops[stop].place)
+    and entry.toward == line.stops[defined.last_stop(line, way)].place
+    and entry.today.headway == line.headway
+    and entry.today.time == defined.departure(line, line.today, way, stop)
+    and (if entry.proposed is some(it) { it.headway == line.headway and it.time == leaves })
+    and entry.hold == leaves - defined.arrival(line, timing, way, stop)
+    and entry.layover
+      == if stop == defined.last_stop(line, way) { some(line.layover(timing, way)) } else { none }
+}
+
 pub fn entries(plan: Plan) -> List<Entry> {
+  spec lines = plan.network.lines
+  claim result.size == lines.sum(line => 2 * line.stops.size)
+  claim every entry in result {
+    any at, line in lines {
+      any stop in 0..line.stops.size {
+        is_entry(entry, line, plan.proposal.map(it => it[at]), stop)
+      }
+    }
+  }
+
   // Today's times may need more buses than she has, so they're never passed off as a proposal.
   claim every entry in result { (entry.proposed is none) == (plan.proposal is none) }
 
@@ -34,6 +61,13 @@ pub fn entries(plan: Plan) -> List<Entry> {
 }
 
 fn trip_entries(line: Line, proposal: Timing?, direction: Direction) -> List<Entry> {
+  claim result.size == line.stops.size
+  claim every i, entry in result {
+    entry.direction == direction
+      and (entry.proposed is none) == (proposal is none)
+      and is_entry(entry, line, proposal, defined.stop_after(line, direction, i))
+  }
+
   timing = proposal else line.today
   (today, proposed) = (line.calls(line.today, direction), line.calls(timing, direction))
   List.filled_by(today.size, at => Entry {

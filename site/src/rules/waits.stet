@@ -85,6 +85,11 @@ pub fn Meeting.is_at_risk(self, delay: Int) -> Bool {
 // The seconds that four riders lose between them, if as many are late as the planner expects. One
 // who misses the connection loses a whole headway more.
 pub fn Meeting.cost(self, network: Network) -> Int {
+  spec waits = defined.waits(self)
+  spec missed_minutes = waits.count(wait => wait < network.delay) * @departures.headway
+  claim result * waits.size
+    == 60 * (4 * waits.sum() + network.caution.late_in_four * missed_minutes)
+
   missed = network.caution.late_in_four * @failures(network.delay)
   4 * @average_wait() + missed * @departures.headway * @arrivals.headway
 }
