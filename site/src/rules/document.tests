@@ -1,5 +1,12 @@
-import ./helpers { crossing }
+import random
+import ./adjusting { Adjustment }
+import ./clock
+import ./helpers { crossing, random_network }
+import ./line { Direction, Kind }
+import ./line_draft { LineDraft }
 import ./network { Transfer, Walk }
+import ./renaming
+import ./transfer_draft { TransferDraft }
 
 fn saved_with_proposal() -> Text {
   var plan = Plan(crossing())
@@ -76,4 +83,86 @@ test "a walk that's listed twice with one time is one walk, and is changed as on
 test "a plan in the browser keeps the time that it was using for a walk" {
   text = file_after(it => it.walks.push(Walk { path: backward, minutes: 9 }))
   expect read_saved(text)?.network == crossing()
+}
+
+type Edit =
+  | add_line
+  | edit_line
+  | remove_line
+  | add_transfer
+  | edit_transfer
+  | rename
+  | step
+  | pin
+  | limits
+
+// With so few names, what she types often clashes with what's there.
+const typed: List<Text> = ["L1", "l2 ", "Place 0", "place 1", " PLACE 2", "Quay", "quay", " "]
+
+// Makes an edit as the page would. It fails if the page would refuse it.
+fn edited(plan: Plan, kind: Edit, edit rng: random.Rng) -> Plan {
+  var network = plan.network
+  line = rng.choice(plan.network.lines) else return plan
+  place = line.stops[rng.below(line.stops.size)].place
+  way = Direction.all[rng.below(2)]
+  match kind {
+    :add_line | :edit_line => {
+      var draft = LineDraft.of(line)
+      if kind == :add_line { draft.id = none }
+      if kind == :add_line or rng.below(3) == 0 { draft.name = typed[rng.below(typed.size)] }
+      edit stop = draft.stops[rng.below(draft.stops.size)]
+      match rng.below(5) {
+        0 => stop.place = typed[rng.below(typed.size)]
+        1 => stop.platform = "{rng.below(3)}"
+        2 => stop.hold_out = rng.below(4)
+        3 => draft.headway = clock.headways[rng.below(clock.headways.size)]
+        else => draft.kind = Kind.all[rng.below(3)]
+      }
+
+      network.put_line(draft.line(plan.network))
+    }
+    :remove_line => network.remove_line(line.id)
+    :add_transfer | :edit_transfer => {
+      id = if kind == :edit_transfer { rng.choice(network.transfers)?.id } else { none }
+      var draft = TransferDraft { id, hub: place, riders: 10, walk: rng.below(9) }
+      (from, to) = (rng.choice(network.arriving_at(place)), rng.choice(network.leaving(place)))
+      draft.choose(network, place, from, to)
+      network = draft.added_to(network)
+    }
+    :rename => return renaming.with_hub_renamed(plan, place, typed[rng.below(typed.size)])
+    :step => {
+      steps: List<Adjustment> = [:whole_line, :start(way), :hold(way, line.stops[1].place)]
+      step = steps[rng.below(if line.stops.size > 2 { 3 } else { 2 })]
+      return adjusting.adjusted(plan, line.id, step, rng.between(-1, 2))
+    }
+    :pin => {
+      at = rng.below(network.lines.size)
+      network.lines[at].pin = if network.lines[at].pin is none {
+        some(plan.timetable()[at])
+      } else {
+        none
+      }
+    }
+    :limits => (network.fleet, network.max_hold) = (rng.between(10, 90), rng.below(4))
+  }
+
+  var revised = plan
+  revised.revise(network)
+  revised
+}
+
+test "whatever she does on the page, the plan that she downloads opens as it was" (seed: u16) {
+  set_time_limit(120s)
+  var rng = random.new(seed)
+  var plan = Plan(Network { ..random_network(seed, 4), fleet: 90 })
+  for _ in 0..25 {
+    plan = edited(plan, Edit.all[rng.below(Edit.all.size)], edit rng) catch _ { continue }
+    text = json.encode(Document.of(plan))
+    expect read(text).plan() == plan and read_saved(text)?.plan() == plan
+
+    // An edit that has nothing to do with the times leaves the proposal as it is.
+    var named = copy plan
+    named.revise(Network { ..plan.network, name: "Another name" })
+    expect named.proposal == plan.proposal
+  }
 }
