@@ -63,3 +63,205 @@ Page: the filter for risk looks at today
   was: outcome.proposed.is_at_risk(network.delay)
   now: outcome.today.is_at_risk(network.delay)
   run: test views/transfer_table.tests --only filter
+
+# Slips that once left every claim true.
+
+Proof: riders arrive in the direction that they leave in
+  in: rules/waits.stet
+  was: timetable[feeder], from.direction, hub
+  now: timetable[feeder], to.direction, hub
+  run: prove rules/waits.stet
+
+Proof: the walk starts from the wrong platform
+  in: rules/network.stet
+  was: Footpath.between(hub, off.platform, on.platform)
+  now: Footpath.between(hub, max(off.platform, on.platform), on.platform)
+  run: prove rules/waits.stet
+
+Proof: a held bus's departure is taken for its arrival
+  in: rules/line.stet
+  was: Pattern { time: call.arrival,
+  now: Pattern { time: call.departure,
+  run: prove rules/line.stet
+
+Proof: the way back has the running times out
+  in: rules/line.stet
+  was: @legs.reversed().map(leg => leg.back)
+  now: @legs.reversed().map(leg => leg.out)
+  run: prove rules/line.stet
+
+Proof: any stop is a hub
+  in: rules/network.stet
+  was: stop.place == place)) >= 2
+  now: stop.place == place)) >= 1
+  run: prove rules/network.stet
+
+Proof: a step by hand changes the fleet
+  in: rules/adjusting.stet
+  was: edit timing = timetable[at]
+  now: var other = network; other.fleet = 9999; plan.revise(other); edit timing = timetable[at]
+  run: prove rules/adjusting.stet
+
+Proof: renaming a hub drops the pins
+  in: rules/renaming.stet
+  was: pin: line.pin.map(pin => @timing(pin)),
+  now: pin: none,
+  run: prove rules/renaming.stet
+
+Proof: a removed line leaves its transfers
+  in: rules/network.stet
+  was: @transfers.filter(transfer => @serves(transfer))
+  now: @transfers.filter(transfer => transfer.riders > 0)
+  run: prove rules/network.stet
+
+Proof: a transfer that's the same is said to lose
+  in: rules/report.stet
+  was: else if @change() > 0
+  now: else if @change() >= 0
+  run: prove rules/report.stet
+
+Proof: a risk needs two broken connections
+  in: rules/waits.stet
+  was: @failures(delay) > 0
+  now: @failures(delay) > 1
+  run: prove rules/waits.stet
+
+# Slips in what's only tested.
+
+Page: undo during a search also undoes the change before it
+  in: workspace.stet
+  was: if @is_trying { return drop_trial() }
+  now: if @is_trying { drop_trial() }
+  run: test searching.tests --only undo
+
+Page: a saved plan isn't checked
+  in: workspace.stet
+  was: from_text: document.read_saved,
+  now: area: :local,
+  run: test files.tests
+
+Page: a search doesn't propose its lean start
+  in: searching.stet
+  was: if start != limits.todays_timetable(before.network) {
+  now: if start != start {
+  run: test searching.tests --only "fit the fleet"
+
+Page: the summary's holds are today's
+  in: views/summary.stet
+  was: report.minutes_held(@network, @timetable)
+  now: report.minutes_held(@network, @todays_timetable)
+  run: test tuning.tests --only "by hand"
+
+Page: a hub's list flags the proposal's risks while today is shown
+  in: views/hubs.stet
+  was: outcome.under(workspace.version).is_at_risk
+  now: outcome.proposed.is_at_risk
+  run: test tuning.tests --only "today shown"
+
+Page: a hub's list has the proposal's waits while today is shown
+  in: views/hubs.stet
+  was: outcome.under(workspace.version).average_wait()
+  now: outcome.proposed.average_wait()
+  run: test tuning.tests --only "today shown"
+
+Page: the clock's warnings ignore her delay
+  in: views/dial.stet
+  was: made.fails_with(network.delay)
+  now: made.fails_with(2)
+  run: test views/dial.tests
+
+Page: the table's red waits ignore her delay
+  in: views/transfer_table.stet
+  was: made.fails_with(workspace.network.delay)
+  now: made.fails_with(2)
+  run: test views/transfer_table.tests
+
+Page: a wait's tip leaves when the walk ends
+  in: views/transfer_table.stet
+  was: made.departure()
+  now: made.ready()
+  run: test views/transfer_table.tests
+
+Page: the longest hold that she enters is ignored
+  in: views/settings.stet
+  was: max_hold: value
+  now: max_hold: max(value, 3)
+  run: test changes.tests --only "shorter limit"
+
+Page: pinning at today's times pins the proposal's
+  in: views/line_list.stet
+  was: some(line.today) })
+  now: some(workspace.plan.timetable()[workspace.network.position_of(line.id) else 0]) })
+  run: test changes.tests --only "middle of a search"
+
+Page: pinning the trains moves a pin that she had set
+  in: changes.stet
+  was: line.kind != :bus and line.pin is none
+  now: line.kind != :bus
+  run: test changes.tests --only "pin of hers"
+
+Page: a moved school service isn't pointed out
+  in: rules/report.stet
+  was: line.kind != :bus and
+  now: line.kind == :train and
+  run: test changes.tests --only "pin of hers"
+
+Page: saving a line drops a pin that isn't at today's times
+  in: rules/line_draft.stet
+  was: line.pin = if pin == before.today { line.today } else { line.tidied(pin) }
+  now: line.pin = if pin == before.today { some(line.today) } else { none }
+  run: test rules/line_draft.tests
+
+Page: a line's form loses its holds on the way out
+  in: rules/line_draft.stet
+  was: hold_out: line.today.out.holds.get(stop.place),
+  now: hold_out: none,
+  run: test rules/line_draft.tests
+
+Page: a line's form ignores the turnaround that's typed
+  in: views/line_editor.stet
+  was: value={edit @draft.turnaround}
+  now: value={edit @draft.start_back}
+  run: test views/line_editor.tests
+
+Page: a dropped proposal in a file isn't mentioned
+  in: files.stet
+  was: opened.proposal is not none and plan.proposal is none
+  now: opened.proposal is none and plan.proposal is not none
+  run: test files.tests
+
+Page: a file's pin isn't tidied
+  in: rules/document.stet
+  was: line.pin.map(pinned => line.tidied(pinned))
+  now: line.pin.map(pinned => pinned)
+  run: test rules/document.tests
+
+Page: the CSV's Today column has the proposal
+  in: rules/timetable.stet
+  was: wording.minutes_text(entry.today),
+  now: wording.minutes_text(entry.proposed else entry.today),
+  run: test views/timetable_table.tests
+
+Page: the CSV's Proposed column has today when there's no proposal
+  in: rules/timetable.stet
+  was: entry.proposed.map(wording.minutes_text) else ""
+  now: wording.minutes_text(entry.proposed else entry.today)
+  run: test views/timetable_table.tests
+
+Page: editing a transfer adds a second one
+  in: rules/transfer_draft.stet
+  was: TransferDraft { id, hub, riders }
+  now: TransferDraft { id: id + 100, hub, riders }
+  run: test views/transfer_editor.tests
+
+Page: a correction to a line drops its proposed times
+  in: rules/plan.stet
+  was: if was_moved and limits.may_run
+  now: if was_moved and before.legs == line.legs and limits.may_run
+  run: test rules/plan.tests
+
+Page: the fewest buses are counted from today's times
+  in: searching.stet
+  was: limits.leanest_timetable(plan.network)
+  now: limits.todays_timetable(plan.network)
+  run: test changes.tests --only "smaller fleet"

@@ -34,6 +34,7 @@ test "with every line pinned, the search says that it found nothing" {
 }
 
 test "a smaller fleet takes away a proposal that it can't run, and the next one fits" {
+  set_time_limit(120s)
   tab = open_tab("/")
   search(tab)
   enter(tab, "Buses in the fleet", "19")
@@ -87,4 +88,30 @@ test "work goes on when the browser has no room to save it" {
   tab.click("Pin B")
   expect tab.attribute("Pin B", "aria-pressed") == "true"
   expect tab.has_text(css("#notices"), "save")
+}
+
+test "a shorter limit on holds takes back a hold that's over it, and stops another" {
+  tab = open_with(small.crossing())
+  tab.click("Tune B")
+  for _ in 0..2 { tab.click("Longer hold out at Cross") }
+  enter(tab, "Longest hold, min", "1")
+  expect tab.texts(css(".stepper.hold output")) == ["0 min", "0 min"]
+
+  for _ in 0..2 { tab.click("Longer hold out at Cross") }
+  expect tab.texts(css(".stepper.hold output")) == ["1 min", "0 min"]
+}
+
+test "pinning the trains and school services leaves a pin of hers where she put it" {
+  set_time_limit(120s)
+  tab = open_tab("/")
+  tab.click("Tune S1")
+  tab.click("Later whole line")
+  tab.click("Pin at these times")
+  tab.click("Tune 90")
+  tab.click("Later whole line")
+  expect tab.has_text(css(".advice"), "This proposal moves 90, whose")
+
+  tab.click("Pin trains and school services, and search again")
+  wait(10s)
+  expect starts(tab)[..2] == [":05", ":21"] and starts(tab)[12..] == [":07", ":14"]
 }

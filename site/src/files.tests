@@ -2,7 +2,7 @@ import json
 import test_tabs { css, open_tab, wait }
 import ./helpers { choose, figures, open_file, open_with }
 import ./rules/helpers as small
-import ./rules/network { Transfer }
+import ./rules/network { Network, Transfer }
 
 with test_tabs
 
@@ -83,4 +83,21 @@ test "a plan that's already saved with a transfer twice opens, with a warning un
   tab.click("Edit this transfer at Cross")
   tab.click("Remove transfer")
   expect tab.count(css(".alert")) == 0 and tab.is_visible("for 80 riders an hour")
+}
+
+test "a saved plan with a transfer that isn't served is reported, and never drawn" {
+  var network = small.crossing()
+  network.transfers[0].hub = "West"
+  tab = open_tab("/")
+  tab.store(:local, "plan", json.encode(Document { network }))
+  tab.reload()
+  expect tab.has_text(css(".alert"), "can't be read") and tab.count(css(".hub")) == 3
+}
+
+test "she's told when a file's proposal needs more buses than its fleet" {
+  network = Network { ..small.crossing(), fleet: 2 }
+  tab = open_tab("/")
+  open_file(tab, json.encode(Document { network, proposal: network.lines.map(line => line.today) }))
+  expect tab.is_visible("Opened the network, but not its proposal, which breaks its limits.")
+  expect tab.is_disabled("Proposed")
 }

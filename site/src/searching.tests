@@ -1,5 +1,6 @@
 import test_tabs { BrowserTab, css, open_tab, wait }
-import ./helpers { figures }
+import ./helpers { figures, open_with, search }
+import ./rules/helpers as small
 
 with test_tabs
 
@@ -27,4 +28,23 @@ test "a search that's stopped keeps what it had found" {
   tab.click("Stop searching")
   wait(30ms)
   expect tab.is_visible("Search again") and average_wait(tab) < 14.4
+}
+
+test "undo in the middle of a search just stops it" {
+  tab = open_tab("/")
+  tab.click("Pin 4")
+  tab.click("Find better times")
+  wait(30ms)
+  tab.click("Undo")
+  wait(5s)
+  expect tab.is_disabled("Proposed") and tab.attribute("Pin 4", "aria-pressed") == "true"
+}
+
+test "a search proposes times that fit the fleet, even if no rider gains by them" {
+  var network = small.crossing()
+  network.fleet = 2
+  for edit transfer in network.transfers { transfer.riders = 0 }
+  tab = open_with(network)
+  search(tab)
+  expect tab.texts(css(".summary .was")).last() == "3" and figures(tab).last() == "2"
 }

@@ -111,3 +111,15 @@ test "a later return saves a bus and a risk, and costs one transfer some minutes
   expect tab.is_visible("Every 15 min · 2 buses, was 3") and tab.is_visible("held 1 min")
   expect tab.texts(css(".stepper output"))[1..] == [":10", "0 min", ":09", "1 min"]
 }
+
+test "with today shown beside a proposal, each transfer has today's wait and risk" {
+  tab = open_with(small.crossing())
+  tab.click("Tune B")
+  tab.click("Later whole line")
+  at_risk = css(".transfer:has(.fragile) small")
+  expect tab.texts(css(".minutes b")) == ["0 min", "21.5 min"]
+    and tab.texts(at_risk) == ["60 riders"]
+
+  tab.click("Today")
+  expect tab.texts(css(".minutes")) == ["14 min", "7.5 min"] and tab.texts(at_risk) == ["20 riders"]
+}

@@ -166,3 +166,12 @@ test "whatever she does on the page, the plan that she downloads opens as it was
     expect named.proposal == plan.proposal
   }
 }
+
+test "a file's pin that's later in the hour still matches its proposal" {
+  var network = crossing()
+  var pin = network.lines[1].today
+  pin.out.start = 40
+  network.lines[1].pin = pin
+  text = json.encode(Document { network, proposal: [network.lines[0].today, pin] })
+  expect read(text).plan().proposal == crossing().lines.map(line => line.today)
+}

@@ -13,6 +13,8 @@ fn problem_after(change: fn(edit LineDraft)) -> Text {
 test "a line that's opened and saved is unchanged" {
   var network = sample_network()
   network.lines[1].today.back.set_hold("Market Square", 2)
+  network.lines[1].today.out.set_hold("Central Station", 1)
+  network.lines[2].pin = network.lines[2].shifted(network.lines[2].today, 4)
   for line in network.lines { expect LineDraft.of(line).line(network) == line }
 }
 

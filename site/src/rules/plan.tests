@@ -87,3 +87,14 @@ test "a line that the proposal left alone follows a correction to today's times"
   plan.revise(network)
   expect plan.timetable()[line_4].out.start == 4 and plan.timetable()[train].out.start == 7
 }
+
+test "a line keeps its proposed times when its running times are corrected" {
+  var plan = Plan(Network { ..sample_network(), fleet: 99 })
+  expect plan.propose(with_shift(plan, line_4, 2))
+  proposal = plan.proposal
+
+  var network = plan.network
+  network.lines[line_4].legs[0].out += 1
+  plan.revise(network)
+  expect plan.proposal == proposal
+}

@@ -1,5 +1,5 @@
 import test_tabs { css }
-import ../helpers { open_with }
+import ../helpers { enter, open_with }
 import ../rules/helpers as small
 
 with test_tabs
@@ -28,4 +28,15 @@ test "the clock draws each visit, walk, wait and warning where the timetable has
   tab.click("Today")
   expect tab.attribute(css(outbound), "style") == "rotate: 0deg;"
   expect tab.texts(css(".wait-figure")) == ["14"]
+}
+
+test "the clock warns of just the connections that her delay would break" {
+  tab = open_with(small.crossing())
+  tab.click("Tune B")
+  for _ in 0..2 { tab.click("Later start out") }
+
+  // Riders off the train now wait 1 minute.
+  expect tab.count(css(".breaks")) == 2
+  enter(tab, "Small delay, min", "1")
+  expect tab.count(css(".breaks")) == 0
 }

@@ -1,5 +1,6 @@
 import test_tabs { BrowserTab, css }
-import ../helpers { figures, open_with, search }
+import ../helpers { choose, figures, open_with, search }
+import ../rules/document
 import ../rules/helpers as small
 
 with test_tabs
@@ -66,4 +67,34 @@ test "Escape asks before it loses a half-typed line, which doesn't come back lat
   tab.click("Discard")
   tab.click("Add a line")
   expect tab.value("Name or number") == ""
+}
+
+test "each thing that she types for a line is saved as that thing" {
+  tab = open_with(small.crossing())
+  open_editor(tab, "B")
+  fields: List<(Text, Text)> = [
+    ("Name or number", "90"),
+    ("Kind", "School service"),
+    ("Runs every", "30 min"),
+    ("Least turnaround, min", "7"),
+    ("Riders aboard at stop 2", "25"),
+    ("Hold out at stop 2", "1"),
+    ("Hold back at stop 2", "2"),
+    ("Minutes out from stop 1", "11"),
+    ("Minutes back to stop 1", "12"),
+    ("Minutes out from stop 2", "13"),
+    ("Minutes back to stop 2", "14"),
+    ("Leaves the first stop at minute", "21"),
+    ("Leaves the last stop at minute", "22"),
+  ]
+  for (field, text) in fields { tab.type(field, text) }
+  tab.click("Save line")
+
+  choose(tab, "Download the plan")
+  line = document.read(tab.downloads()[0].text()).network.lines[1]
+  expect (line.name, line.kind, line.headway, line.turnaround) == ("90", :school, 30, 7)
+  expect line.stops.map(stop => stop.aboard) == [0, 25, 0]
+  expect line.legs.map(leg => (leg.out, leg.back)) == [(11, 12), (13, 14)]
+  expect (line.today.out.start, line.today.out.hold_at("Cross")) == (21, 1)
+  expect (line.today.back.start, line.today.back.hold_at("Cross")) == (22, 2)
 }

@@ -1,5 +1,5 @@
 import test_tabs { css, role }
-import ../helpers { open_with }
+import ../helpers { enter, open_with }
 import ../rules/helpers as small
 
 with test_tabs
@@ -49,4 +49,18 @@ test "with no proposal, the columns for one are blank even if she shows them" {
   for column in ["Proposed", "Change", "Result"] { tab.click(role(:checkbox, column)) }
   cells = tab.texts(css("tbody td"))
   expect cells[4..7] == ["14", "", ""] and cells[8].is_empty()
+}
+
+test "each wait names its arrival and departure, and is red by her own delay" {
+  tab = open_with(small.crossing())
+  tab.click("Transfers")
+  expect tab.attribute(css("tr:first-child .wait-chip:last-child"), "data-tip")
+    == "Arrives :58, leaves :15"
+
+  tab.click("Tune B")
+  for _ in 0..4 { tab.click("Earlier start back") }
+  enter(tab, "Small delay, min", "4")
+  expect tab.texts(css(".wait-chip")) == ["14", "14", "4", "19", "4", "19"]
+  enter(tab, "Small delay, min", "5")
+  expect tab.texts(css(".wait-chip")) == ["14", "14", "4!", "19", "4!", "19"]
 }
