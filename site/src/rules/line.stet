@@ -227,7 +227,13 @@ pub fn Line.leanest(self) -> Timing {
 
   start = @today.out.start % @headway
   turned = start + @running_time(:out) + @turnaround
-  Timing { out: Trip { start }, back: Trip { start: turned.floor_mod(@headway) } }
+  timing = Timing { out: Trip { start }, back: Trip { start: turned.floor_mod(@headway) } }
+
+  // It's never held and wastes no time at the far end, so less than a headway is spare in all.
+  prove @time_held(timing.out) == 0 and @time_held(timing.back) == 0
+  prove @layover(timing, :out) == @turnaround
+  prove @round_trip(timing) < @shortest_round_trip() + @headway
+  timing
 }
 
 // One trip's visit to a stop. At either end of the line, the two times are the same.

@@ -67,8 +67,6 @@ pub fn Meeting.is_at_risk(self, delay: Int) -> Bool {
     if @arrivals.happens_at(arrival) {
       waits[arrival / @arrivals.headway] == defined.wait(self, arrival)
     }
-  } by {
-    cases @arrivals.headway
   }
 
   prove every trip, wait in waits {

@@ -60,16 +60,20 @@ proof fn line_may_still_run(
   claim limits.buses_on(line, timing) == limits.buses_on(old_line, before)
 
   same_times_need_the_same(line, timing, old_line, before)
+
+  // A train is still compared with the same count of trains today.
   same_times_need_the_same(line, line.today, old_line, old_line.today)
+
+  // A pinned line still has its pin's holds, and a train still has today's.
   spec (resting, rested) = (limits.resting_timing(line), limits.resting_timing(old_line))
   equal_holds_stay_equal(renaming, timing.out, resting.out, before.out, rested.out)
   equal_holds_stay_equal(renaming, timing.back, resting.back, before.back, rested.back)
+
+  // A bus's holds are still within their limits.
   holds_stay_short(renaming, now, timing.out, line.today.out, was, before.out, old_line.today.out)
   holds_stay_short(
     renaming, now, timing.back, line.today.back, was, before.back, old_line.today.back,
   )
-  prove if line.pin is not none { limits.may_run(now, line, timing) }
-  prove if line.pin is none and line.kind == :train { limits.may_run(now, line, timing) }
 }
 
 proof fn keeps_the_limits(
