@@ -2,6 +2,7 @@
 // it. Each change goes through `keep`, and so is one step to undo.
 import storage
 import extra/undo
+import ./rules/checks
 import ./rules/document { Document }
 import ./rules/limits
 import ./rules/plan { Plan }
@@ -28,6 +29,7 @@ pub live has_proposal = @plan.proposal is not none
 pub live outcomes = report.outcomes(@plan)
 pub live is_trying = @trial is not none
 pub live is_unreadable = @store.is_unreadable
+pub live mistake = checks.entry_mistake(@kept.network)
 pub live can_undo = @history.can_undo()
 pub live can_redo = @history.can_redo()
 

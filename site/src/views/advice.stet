@@ -2,7 +2,6 @@
 import icons { Icon }
 import locale
 import ../changes
-import ../rules/checks
 import ../rules/limits
 import ../rules/network { assumed_walk }
 import ../rules/report
@@ -51,14 +50,13 @@ fn pin_and_search() {
 pub view Warnings() {
   live assumed = workspace.network.footpaths_in_use()
     .count((path, _) => workspace.network.entered_walk(path) is none)
-  live mistake = checks.entry_mistake(workspace.network)
 
   if workspace.is_unreadable {
     <p class="alert warning" role="alert">
       "The plan that was saved here can't be read, so this is the sample city."
     </p>
   }
-  if @mistake is some(reason) {
+  if workspace.mistake is some(reason) {
     <p class="alert warning" role="alert">"This plan needs mending: {reason}."</p>
   }
   if @assumed > 0 {
