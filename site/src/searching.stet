@@ -14,6 +14,7 @@ var is_asked_to_stop = false
 pub action search() {
   skip if running
 
+  claim before workspace.try_out(tried) { identical(tried.network, old workspace.network) }
   claim before workspace.keep(kept) { identical(kept.network, old workspace.network) }
 
   before = workspace.plan

@@ -76,8 +76,13 @@ pub fn adjusted(take plan: Plan, line_id: Int, adjustment: Adjustment, minutes: 
   }
 
   // Once everything is back where it began, nothing is being proposed.
-  if timetable == limits.todays_timetable(network) { plan.discard_proposal() }
-  prove plan.timetable() == timetable
+  today = limits.todays_timetable(network)
+  if today == timetable {
+    plan.discard_proposal()
+    prove identical(plan.timetable(), today)
+  }
+
+  // Either way, the timetable that's shown is the one that was adjusted.
   prove every i in 0..lines.size { plan.timetable()[i] == timetable[i] }
   prove every i in 0..lines.size { i == at or identical(timetable[i], before[i]) }
   prove is_adjusted(plan.timetable()[at], before[at], line, adjustment, minutes)

@@ -11,6 +11,8 @@ pub fn todays_timetable(network: Network) -> List<Timing> {
 }
 
 pub fn buses_on(line: Line, timing: Timing) -> Int {
+  claim result == if line.kind == :train { 0 } else { line.vehicles(timing) }
+
   if line.uses_buses() { line.vehicles(timing) } else { 0 }
 }
 

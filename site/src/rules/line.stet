@@ -115,7 +115,11 @@ pub fn Line.destination(self, direction: Direction) -> Text {
 }
 
 // The stops between the two ends, which are the only ones where it can be held.
-pub fn Line.passed_stops(self) -> [Stop] { @stops[1..@stops.size - 1] }
+pub fn Line.passed_stops(self) -> [Stop] {
+  claim [@stops[0]] + result + [@stops[@legs.size]] == @stops
+
+  @stops[1..@stops.size - 1]
+}
 
 pub fn Line.stop_at(self, place: Str) -> Stop? {
   claim (result is not none) == defined.calls_at(self, place)

@@ -40,9 +40,14 @@ pub fn Plan.propose(edit self, take timetable: List<Timing>) -> Bool {
 // Takes what a search has found, but only if it keeps the limits and is better for riders.
 pub fn Plan.improve(edit self, take found: List<Timing>) -> Bool {
   claim identical(@network, old @network)
-  claim if not result { identical(self, old self) }
+  claim if result { identical(@proposal, some(found)) } else { identical(self, old self) }
   claim if result {
     waits.cost(@network, @timetable()) < waits.cost(old @network, (old self).timetable())
+  }
+
+  // Nothing that's allowed and better is turned down.
+  claim if not result and limits.keeps_limits(@network, found) {
+    waits.cost(@network, found) >= waits.cost(@network, @timetable())
   }
 
   limits.is_allowed(@network, found)

@@ -12,6 +12,15 @@ part proofs/renaming
 pub fn with_hub_renamed(plan: Plan, hub: Str, typed: Str) -> Plan {
   spec was = plan.network
 
+  claim if succeeds {
+    every i, line in was.lines {
+      every at, stop in line.stops {
+        result.network.lines[i].stops[at].place
+          == if stop.place == hub { unicode.trim(typed) } else { stop.place }
+      }
+    }
+  }
+
   // The fleet and the other limits are as she entered them.
   claim if succeeds {
     now = result.network
