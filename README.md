@@ -4,10 +4,11 @@ A web page for a transport planner whose lines keep just missing each other. It 
 
 It's written in Stet, whose pages are experimental. It has only been tried in Chromium.
 
-    stet run --watch    # serves it at http://127.0.0.1:8080, and needs Node 22.15 or later
-    stet test           # runs the tests
-    stet prove          # proves the claims
-    stet release        # writes the site to site/dist
+    stet run --watch        # serves it at http://127.0.0.1:8080, and needs Node 22.15 or later
+    stet test               # runs the tests
+    stet prove              # proves the claims
+    slow/plant_mistakes.py  # checks that the tests and proofs catch mistakes, in about 10 minutes
+    stet release            # writes the site to site/dist
 
 ## Using it
 
@@ -22,17 +23,24 @@ For your own network, choose **More → Start a new network**. Add the lines, th
 
 ## The rules, and what's proved
 
-These are proved, in site/src/rules:
+These are proved. The claims take a time, a hub or a walk to mean what site/src/rules/defined.stet says, which works from the numbers that she entered and calls none of the code.
 
-- **A connection counts only when the walk fits.** Given a transfer's arrivals, walk and departures, each arrival is matched with the first departure that its riders can reach, including across the top of the hour. A delay is said to break it just when the walk would no longer fit. Looking up those times and that walk for a transfer is only tested.
-- **Every line keeps its frequency.** Its times at each stop repeat at its own headway, evenly round the hour, and follow from its running times and holds.
-- **Every line keeps its turnaround.** A vehicle stands at least that long at each end, and the count of vehicles covers the whole round trip, holds included.
-- **No proposal needs more buses than the fleet,** whether it comes from the search, from a hand or from a file. None moves a pinned line. On the other lines, none needs another train, and any hold that's longer than today's is at a hub and within the limit. Which places are hubs is only tested.
+- **A connection counts only when the walk fits.** A transfer gets the arrivals of the line and direction that its riders come on, the walk between those two platforms, and the departures that they go on by. Each arrival is matched with the first departure that its riders can reach, including across the top of the hour.
+- **Every line keeps its frequency.** Its times at each stop repeat at its own headway, evenly round the hour, and follow from its running times and holds. The timetable's rows have those times, and have no proposed time until there's a proposal. Writing the rows out, on the page or as CSV, is only tested.
+- **Every line keeps its turnaround.** A vehicle stands at least that long at each end, and takes the first trip back after that. The count of vehicles is just what that round trip needs, holds included.
+- **No proposal needs more buses than the fleet,** whether it comes from the search, from a hand or from a file. None moves a pinned line. On the other lines, none needs another train or changes a train's holds, and any hold that's longer than today's is at a hub and within the limit.
+- **Tuning changes nothing that she entered.** A search, a step or a drag leaves the network as it was, with each frequency, turnaround and pin, and the fleet. A step that's taken moves just what she asked, by as much as she asked. That a step which fits isn't refused is only tested.
+- **Renaming a hub** keeps the limits, the transfers' riders, and each line's frequency, turnaround, pin and times. It never loses the proposal or moves its times. That the walks follow the name, and which names are refused, are only tested.
+- **A transfer gains or loses** just when its average wait is shorter or longer than today's. It's at risk just when the delay would make riders miss a departure that they catch when on time. The report has each transfer once, and its counts and its totals of riders, waiting and time held aboard add up from those. Dividing them for the overall average is only tested.
+- **A plan never has a transfer that its lines don't serve,** so looking one up can't fail. Nor has it two lines or two transfers with one id, a line that calls at a place twice, or a walk with two times. Each edit on the page is proved to keep that so. A network from a file, from the browser's storage or from the sample is checked for it at run time, by a check that's proved.
+- **Neither a file nor a form can list a transfer twice, or give two lines one name.** That a file is also refused for a blank name or a place that's spelled in two ways is only tested, as is that a good file or form is accepted.
 - **A search is refused for want of buses only if no timetable fits** the fleet, the pins and the limit on holds.
 
-The search itself isn't proved. It sets out from the proposal or from today's times, or from the timetable with the fewest buses if those don't fit the fleet. Each timetable that it finds is checked against those rules, and taken only if it costs riders less than the one before. It's simulated annealing, so it may miss the best timetable, and searching again can find a better one. Tests compare it with trying every timetable of a two-line network.
+What's proved of the page's own handlers rests on Stet's model of a page, which is experimental. A claim says nothing about a call that panics, as on running out of memory.
 
-The totals, the cost, the forms, saving, undo and all that's drawn are only tested, mostly against a small network that's worked out by hand. The count of buses is also compared with a simulated depot.
+The search itself isn't proved. It sets out from the proposal or from today's times, or from the timetable with the fewest buses if those don't fit the fleet. Each timetable that it finds is checked at run time against those rules, and taken just when it keeps them and costs riders less than the one before. One transfer's cost and one line's holds are proved, and adding them up is only tested. It's simulated annealing, so it may miss the best timetable, and searching again can find a better one. Tests compare it with trying every timetable of a two-line network.
+
+These are only tested, mostly against a small network that's worked out by hand: that the forms save what's typed, how much of a proposal outlasts an edit, saving, undo, and all that's drawn. So no proof says that a view shows the right one of the proved figures. The count of buses is also compared with a simulated depot, and a plan is saved and opened again after each of a generated run of edits. slow/mistakes.txt lists the mistakes that have been planted, each with the test or proof that catches it.
 
 ## What it assumes
 
@@ -46,10 +54,12 @@ The brief leaves these open, so they're decisions that the owner may want to cha
 - **A pin holds a line at today's times,** or where it is now with "Pin at these times". The search moves an unpinned train only as a whole, and never changes its holds. A bus's hold in today's timetable may be kept or shortened.
 - **An edit keeps as much of the proposal as is still allowed.** If the fleet can't run what's left, the proposal goes, and the page says so.
 - **A walk that hasn't been entered counts as 5 minutes,** with a warning. That happens when a line changes platform.
+- **A file has to pass the checks that the forms make,** or it's refused with the reason. A plan that the browser saved before that was so still opens, with a warning until she mends it. If it has two times for a walk, it keeps the first, which is the one that it was using.
+- **With no proposal, a Proposed column is blank,** in the CSV too. The holds and layovers beside it are then today's.
 
 ## The code
 
-- site/src/rules has the timetable's arithmetic, the limits and the checks on what's entered. Start with clock.stet, line.stet and plan.stet.
+- site/src/rules has the timetable's arithmetic, the limits and the checks on what's entered. Start with clock.stet, line.stet and plan.stet, and read defined.stet for the claims.
 - site/src/search has the search, and the quick model of the network that it works on.
 - site/src/views draws the page, and the files beside app.stet hold its state.
 
