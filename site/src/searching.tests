@@ -1,6 +1,8 @@
 import test_tabs { BrowserTab, css, open_tab, wait }
 import ./helpers { figures, open_with, search }
 import ./rules/helpers as small
+import ./rules/line { Line, Stop }
+import ./rules/network { Network }
 
 with test_tabs
 
@@ -47,4 +49,19 @@ test "a search proposes times that fit the fleet, even if no rider gains by them
   tab = open_with(network)
   search(tab)
   expect tab.texts(css(".summary .was")).last() == "3" and figures(tab).last() == "2"
+}
+
+test "lines that meet no other keep their times, and aren't given spare buses" {
+  var network = Network { ..small.crossing(), fleet: 99 }
+  var bus = copy network.lines[1]
+  bus.today.back.start = 9
+  for id in 3..=5 {
+    stops = bus.stops.map(stop => Stop { place: "{stop.place} {id}", platform: "" })
+    network.lines.push(Line { ..bus, id, name: "X{id}", stops })
+  }
+
+  tab = open_with(network)
+  search(tab)
+  expect tab.texts(css(".start b"))[4..] == [":10", ":09", ":10", ":09", ":10", ":09"]
+  expect tab.texts(css(".summary .was")).last() == "9" and figures(tab).last() == "9"
 }
