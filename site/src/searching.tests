@@ -1,8 +1,10 @@
 import test_tabs { BrowserTab, css, open_tab, wait }
-import ./helpers { figures, open_with, search }
+import ./helpers { choose, figures, open_with, search }
+import ./rules/document
 import ./rules/helpers as small
-import ./rules/line { Line, Stop }
+import ./rules/line { Direction, Line, Stop, Timing }
 import ./rules/network { Network }
+import ./rules/waits
 
 with test_tabs
 
@@ -64,4 +66,54 @@ test "lines that meet no other keep their times, and aren't given spare buses" {
   search(tab)
   expect tab.texts(css(".start b"))[4..] == [":10", ":09", ":10", ":09", ":10", ":09"]
   expect tab.texts(css(".summary .was")).last() == "9" and figures(tab).last() == "9"
+}
+
+// Each way to put back all of a line's changes, one direction's, one start or one hold.
+fn put_back(line: Line, timing: Timing) -> List<Timing> {
+  var ways: List<Timing> = [line.today]
+  for direction in Direction.all {
+    today = line.today.trip(direction)
+    var whole = copy timing, start = copy timing
+    whole.trip(direction) = today
+    start.trip(direction).start = today.start
+    ways += [whole, start]
+    for stop in line.passed_stops() {
+      var hold = copy timing
+      hold.trip(direction).set_hold(stop.place, today.hold_at(stop.place))
+      ways.push(hold)
+    }
+  }
+
+  ways.filter(way => way != timing)
+}
+
+test "every change that a search proposes is needed, even if it's stopped early" {
+  set_time_limit(180s)
+  seed = each(0..12)
+
+  // With few transfers, spare buses and nobody aboard, many timetables cost the same.
+  var network = small.random_network(seed, 5)
+  network.transfers.truncate(3)
+  network.fleet += 5
+  for edit line in network.lines {
+    for edit stop in line.stops { stop.aboard = 0 }
+  }
+
+  tab = open_with(network)
+  tab.click("Find better times")
+  if seed % 2 == 0 { tab.click("Stop searching") }
+  wait(10s)
+  choose(tab, "Download the plan")
+  proposal = document.read(tab.downloads()[0].text()).plan().timetable()
+
+  buses = max(limits.buses_needed(network, proposal), network.fleet - 5)
+  for at, line in network.lines {
+    for timing in put_back(line, proposal[at]) {
+      var plainer = copy proposal
+      plainer[at] = timing
+      expect not limits.is_allowed(network, plainer)
+        or waits.cost(network, plainer) > waits.cost(network, proposal)
+        or limits.buses_needed(network, plainer) > buses
+    }
+  }
 }

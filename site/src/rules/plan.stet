@@ -50,6 +50,15 @@ pub fn Plan.improve(edit self, take found: List<Timing>) -> Bool {
     waits.cost(@network, found) >= waits.cost(@network, @timetable())
   }
 
+  // She's never left with extra buses when it was offered the same for riders with fewer.
+  claim if limits.keeps_limits(@network, found)
+      and waits.cost(@network, found) == waits.cost(@network, @timetable()) {
+    limits.buses_needed(@network, @timetable()) <= max(
+      limits.buses_needed(@network, found),
+      limits.buses_needed(@network, limits.todays_timetable(@network)),
+    )
+  }
+
   limits.is_allowed(@network, found)
     and waits.cost(@network, found) < waits.cost(@network, @timetable())
     and @propose(found)
