@@ -38,7 +38,7 @@ These are proved. The claims take a time, a hub or a walk to mean what site/src/
 
 What's proved of the page's own handlers rests on Stet's model of a page, which is experimental. A claim says nothing about a call that panics, as on running out of memory.
 
-The search itself isn't proved. It sets out from the proposal or from today's times, or from the timetable with the fewest buses if those don't fit the fleet. Each timetable that it finds is checked at run time against those rules, and taken just when it keeps them and costs riders less than the one before. One transfer's cost and one line's holds are proved, and adding them up is only tested. It's simulated annealing, so it may miss the best timetable, and searching again can find a better one. Tests compare it with trying every timetable of a two-line network.
+The search itself isn't proved. It sets out from the proposal or from today's times, or from the timetable with the fewest buses if those don't fit the fleet. Each timetable that it finds is checked at run time against those rules, and is never taken if it costs riders more than the one before. It's always taken if it costs them less, or the same with fewer buses beyond today's. One transfer's cost and one line's holds are proved, and adding them up is only tested. It's simulated annealing, so it may miss the best timetable, and searching again can find a better one. Tests compare it with trying every timetable of a two-line network.
 
 These are only tested, mostly against a small network that's worked out by hand: that the forms save what's typed, how much of a proposal outlasts an edit, saving, undo, and all that's drawn. So no proof says that a view shows the right one of the proved figures. The count of buses is also compared with a simulated depot, and a plan is saved and opened again after each of a generated run of edits. slow/mistakes.txt lists the mistakes that have been planted, each with the test or proof that catches it.
 
@@ -50,7 +50,7 @@ The brief leaves these open, so they're decisions that the owner may want to cha
 - **One hour repeats.** A line runs out and back along the same stops, every 5, 6, 10, 12, 15, 20, 30 or 60 minutes. There are no loops or branches, and a line has one platform at each stop.
 - **A wait begins after the walk.** Someone who reaches the platform in the minute of a departure catches it. A transfer's riders are spread evenly over the arrivals.
 - **A delay makes only the arrival late.** The other line doesn't wait for it.
-- **The search lowers the minutes that riders lose** to waiting, to being held aboard, and to missed connections on the share of trips that's expected to be late. So it often leaves a minute or two in hand, and one transfer may lose so that busier ones gain.
+- **The search lowers the minutes that riders lose** to waiting, to being held aboard, and to missed connections on the share of trips that's expected to be late. So it often leaves a minute or two in hand, and one transfer may lose so that busier ones gain. Where riders lose the same, it prefers no more buses than today, and then the fewest changed starts and holds. It ends by putting back any line, direction or hold whose change helps nobody.
 - **A pin holds a line at today's times,** or where it is now with "Pin at these times". The search moves an unpinned train only as a whole, and never changes its holds. A bus's hold in today's timetable may be kept or shortened.
 - **An edit keeps as much of the proposal as is still allowed.** If the fleet can't run what's left, the proposal goes, and the page says so.
 - **A walk that hasn't been entered counts as 5 minutes,** with a warning. That happens when a line changes platform.

@@ -35,6 +35,8 @@ pub action search() {
     if not workspace.is_trying { return }
   }
 
+  search.settle()
+  _ = best.improve(search.best_timetable())
   workspace.keep(best)
   if best == before { toasts.show(nothing_better(before)) }
 }

@@ -68,9 +68,11 @@ test "lines that meet no other keep their times, and aren't given spare buses" {
   expect tab.texts(css(".summary .was")).last() == "9" and figures(tab).last() == "9"
 }
 
-// Each way to put back all of a line's changes, one direction's, one start or one hold.
+// Each way to put back all of a line's changes, one direction's, one start or one hold. The
+// search only moves a train as a whole.
 fn put_back(line: Line, timing: Timing) -> List<Timing> {
   var ways: List<Timing> = [line.today]
+  if line.kind == :train { return ways.filter(way => way != timing) }
   for direction in Direction.all {
     today = line.today.trip(direction)
     var whole = copy timing, start = copy timing

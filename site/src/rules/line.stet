@@ -329,6 +329,15 @@ pub fn Line.departures(self, timing: Timing, direction: Direction, place: Str) -
   Pattern { time: call.departure, headway: @headway }
 }
 
+// How many of a timing's starts and holds aren't today's.
+pub fn Line.changes_in(self, timing: Timing) -> Int {
+  Direction.all.sum(direction => {
+    (trip, today) = (timing.trip(direction), @today.trip(direction))
+    holds = @passed_stops().count(stop => trip.hold_at(stop.place) != today.hold_at(stop.place))
+    if trip.start == today.start { holds } else { holds + 1 }
+  })
+}
+
 // The same timing, with both directions this many minutes later.
 pub fn Line.shifted(self, take timing: Timing, minutes: Int) -> Timing {
   timing.out.start = (timing.out.start + minutes).floor_mod(@headway)

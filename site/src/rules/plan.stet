@@ -37,13 +37,11 @@ pub fn Plan.propose(edit self, take timetable: List<Timing>) -> Bool {
   true
 }
 
-// Takes what a search has found, but only if it keeps the limits and is better for riders.
+// Takes what a search has found, but only if it keeps the limits and ranks higher.
 pub fn Plan.improve(edit self, take found: List<Timing>) -> Bool {
   claim identical(@network, old @network)
   claim if result { identical(@proposal, some(found)) } else { identical(self, old self) }
-  claim if result {
-    waits.cost(@network, @timetable()) < waits.cost(old @network, (old self).timetable())
-  }
+  claim waits.cost(@network, @timetable()) <= waits.cost(old @network, (old self).timetable())
 
   // Nothing that's allowed and better is turned down.
   claim if not result and limits.keeps_limits(@network, found) {
@@ -60,8 +58,20 @@ pub fn Plan.improve(edit self, take found: List<Timing>) -> Bool {
   }
 
   limits.is_allowed(@network, found)
-    and waits.cost(@network, found) < waits.cost(@network, @timetable())
+    and drawbacks(@network, found) < drawbacks(@network, @timetable())
     and @propose(found)
+}
+
+// What timetables are ranked by, in order: the cost to riders, the buses needed beyond today's,
+// and the starts and holds that change.
+fn drawbacks(network: Network, timetable: [Timing]) -> (Int, Int, Int) {
+  proved require defined.is_sound(network) and timetable.size == network.lines.size
+
+  buses_today = limits.buses_needed(network, limits.todays_timetable(network))
+  extra_buses = max(limits.buses_needed(network, timetable) - buses_today, 0)
+  var changes = 0
+  for at, line in network.lines { changes += line.changes_in(timetable[at]) }
+  (waits.cost(network, timetable), extra_buses, changes)
 }
 
 pub fn Plan.discard_proposal(edit self) {

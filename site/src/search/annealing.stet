@@ -4,7 +4,7 @@
 // Nothing here is trusted, since a Plan checks each timetable that it's offered.
 import random
 import ../rules/defined
-import ../rules/line { Line, Timing }
+import ../rules/line { Direction, Line, Timing, Trip }
 import ../rules/network { Network }
 import ./model { Model, Times, times_of }
 
@@ -15,9 +15,10 @@ const steps_for_each_cut = 500
 const coldest = 0.008
 const cooling_share = 0.85
 
-// Costs are multiplied by this, so that the counts of moved legs and of buses only break ties.
+// Costs are multiplied by this, so that extra buses and changed times only break ties. A Plan ranks
+// them in that order, so one bus outweighs every start and hold of the longest line.
 const tie_scale = 10_000
-const tie_for_a_moved_leg = 3
+const tie_for_an_extra_bus = 200
 
 // `free` has the lines that aren't pinned. `energy` and `buses` are those of `times`.
 pub type Search {
@@ -92,6 +93,60 @@ pub fn Search.advance(edit self, steps: Int) {
   }
 }
 
+// Ends the search by taking back the changes that help nobody. The best timetable is often found
+// while it's hot, when whatever makes no difference to riders is still moving at random.
+pub fn Search.settle(edit self) {
+  @return_to_best()
+  loop {
+    for at in copy @free {
+      timing = @model.rings[at].timing(@lines[at], @times[at])
+      for other in alternatives(@lines[at], timing) { @keep_if_better(at, other) }
+    }
+
+    if @energy == @best_energy { return }
+    (@best, @best_energy) = (@times, @energy)
+  }
+}
+
+// The timing with all or part of it put back as it is today, or with one direction starting at
+// another minute, which may save a bus. Each keeps the limit on holds.
+fn alternatives(line: Line, timing: Timing) -> List<Timing> {
+  var timings: List<Timing> = [line.today]
+  if not line.uses_buses() { return timings }
+  for direction in Direction.all {
+    (trip, today) = (timing.trip(direction), line.today.trip(direction))
+    var trips = List.filled_by(line.headway, start => Trip { ..trip, start })
+    trips.push(today)
+    for stop in line.passed_stops() {
+      var restored = trip
+      restored.set_hold(stop.place, today.hold_at(stop.place))
+      if restored != trip { trips.push(restored) }
+    }
+
+    for other in take trips {
+      var changed = timing
+      changed.trip(direction) = other
+      timings.push(changed)
+    }
+  }
+
+  timings
+}
+
+fn Search.keep_if_better(edit self, at: Size, timing: Timing) {
+  (energy_before, buses_before) = (@energy_around(at), @model.rings[at].buses(@times[at]))
+  times_before = replace(edit @times[at], times_of(@lines[at], timing))
+
+  buses = @buses - buses_before + @model.rings[at].buses(@times[at])
+  rise = @energy_around(at) - energy_before + @bus_energy(buses) - @bus_energy(@buses)
+  if buses <= @model.fleet and rise < 0 {
+    @energy += rise
+    @buses = buses
+  } else {
+    @times[at] = times_before
+  }
+}
+
 fn Search.return_to_best(edit self) {
   @times = @best
   @energy = @model.links.sum(link => link.cost(@times)) * tie_scale
@@ -100,6 +155,8 @@ fn Search.return_to_best(edit self) {
     @energy += @own_energy(at)
     @buses += ring.buses(@times[at])
   }
+
+  @energy += @bus_energy(@buses)
 }
 
 // Every other round is hot enough to start afresh, and those between only loosen the best so far.
@@ -113,12 +170,14 @@ fn Search.temperature(self) -> F64 {
 // A line's part of the energy, apart from its transfers.
 fn Search.own_energy(self, at: Size) -> Int {
   (ring, times) = (@model.rings[at], @times[at])
-  ring.hold_cost(times) * tie_scale
-    + ring.legs_moved(times) * tie_for_a_moved_leg
-    + ring.buses(times)
+  ring.hold_cost(times) * tie_scale + ring.changes(times)
 }
 
-// All the energy that moving this line can change.
+fn Search.bus_energy(self, buses: Int) -> Int {
+  max(buses - @model.buses_today, 0) * tie_for_an_extra_bus
+}
+
+// All the energy that moving this line can change, apart from that of the buses.
 fn Search.energy_around(self, at: Size) -> Int {
   transfers = @model.rings[at].links.sum(link => @model.links[link].cost(@times))
   transfers * tie_scale + @own_energy(at)
@@ -175,7 +234,7 @@ fn Search.try_moving_legs(edit self, at: Size) {
 
   buses = @buses - buses_before + @model.rings[at].buses(@times[at])
   if buses <= @model.fleet and @may_hold(at, from) and @may_hold(at, to) {
-    rise = @energy_around(at) - energy_before
+    rise = @energy_around(at) - energy_before + @bus_energy(buses) - @bus_energy(@buses)
     if @accepts(rise) {
       @energy += rise
       @buses = buses

@@ -85,9 +85,13 @@ test "on any network, it keeps the limits and its running totals stay true" (
   start = Plan(network).starting_point() else return
   var search = Search(network, start, seed)
   search.advance(1500)
+  var settled = copy search
+  settled.settle()
 
-  found = search.best_timetable()
-  expect limits.is_allowed(network, found)
-  expect waits.cost(network, found) <= waits.cost(network, start)
-  expect search.best_energy / tie_scale == waits.cost(network, found)
+  for it in [search, settled] {
+    found = it.best_timetable()
+    expect limits.is_allowed(network, found)
+    expect waits.cost(network, found) <= waits.cost(network, start)
+    expect it.best_energy / tie_scale == waits.cost(network, found)
+  }
 }

@@ -32,7 +32,7 @@ pub data LegId { ring: Size, leg: Size }
 // number of minutes between their two starts.
 pub data Link { from: LegId, to: LegId, costs: List<Int> }
 
-pub data Model { rings: List<Ring>, links: List<Link>, fleet: Int }
+pub data Model { rings: List<Ring>, links: List<Link>, fleet: Int, buses_today: Int }
 
 pub fn Model.new(network: Network) -> Model {
   proved require defined.is_sound(network)
@@ -44,7 +44,8 @@ pub fn Model.new(network: Network) -> Model {
     rings[link.to.ring].links.push(at)
   }
 
-  Model { rings, links, fleet: network.fleet }
+  buses_today = limits.buses_needed(network, limits.todays_timetable(network))
+  Model { rings, links, fleet: network.fleet, buses_today }
 }
 
 fn ring_of(network: Network, line: Line) -> Ring {
@@ -148,14 +149,15 @@ pub fn Ring.hold_cost(self, times: Times) -> Int {
   cost
 }
 
-// How many of its legs begin at another minute than they do today.
-pub fn Ring.legs_moved(self, times: Times) -> Int {
-  var moved = 0
+// How many of its starts and holds aren't today's.
+pub fn Ring.changes(self, times: Times) -> Int {
+  var changes = 0
   for leg, time in times {
-    if (time - @today[leg]) % @headway != 0 { moved += 1 }
+    if @starts_a_trip(leg) and (time - @today[leg]) % @headway != 0 { changes += 1 }
+    if @hold_before(leg, times) != @hold_before(leg, @today) { changes += 1 }
   }
 
-  moved
+  changes
 }
 
 pub fn Link.cost(self, times: [Times]) -> Int {
