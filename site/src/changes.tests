@@ -115,3 +115,27 @@ test "pinning the trains and school services leaves a pin of hers where she put 
   wait(10s)
   expect starts(tab)[..2] == [":05", ":21"] and starts(tab)[12..] == [":07", ":14"]
 }
+
+test "a shorter limit on holds leaves the starts that she tuned, and says what it changed" {
+  tab = open_with(small.crossing())
+  tab.click("Tune B")
+  for _ in 0..3 { tab.click("Later whole line") }
+  for _ in 0..2 { tab.click("Longer hold out at Cross") }
+  enter(tab, "Longest hold, min", "1")
+  expect starts(tab)[2..] == [":13", ":06"]
+  expect tab.is_visible("That changes the proposed times of B.")
+}
+
+test "a train that's pinned at other times gets a hold that she enters for it" {
+  tab = open_with(small.crossing())
+  tab.click("Tune T")
+  tab.click("Later whole line")
+  tab.click("Pin at these times")
+  tab.click("Edit line")
+  tab.type("Hold back at stop 2", "2")
+  tab.click("Save line")
+
+  // It leaves South at :05, takes 8 minutes to the Cross, and stands there for 2.
+  tab.click(css(".transfer", showing: "20 riders"))
+  expect tab.texts(css(".story dd"))[1] == ":15 :45"
+}

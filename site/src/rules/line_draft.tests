@@ -50,3 +50,14 @@ test "a pin at today's times follows them" {
   network.lines[1].pin = network.lines[1].today
   expect LineDraft { ..bus_draft(), start_out: 12 }.line(network).pin?.out.start == 12
 }
+
+test "a pinned line keeps its hold at a stop whose name is corrected" {
+  var network = crossing()
+  edit bus = network.lines[1]
+  bus.today.out.set_hold("Cross", 3)
+  bus.pin = bus.shifted(copy bus.today, 1)
+
+  var draft = LineDraft.of(bus)
+  draft.stops[1].place = "Crossways"
+  expect draft.line(network).pin?.out.hold_at("Crossways") == 3
+}
