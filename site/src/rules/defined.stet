@@ -105,6 +105,29 @@ pub spec fn keeps_hold_limit(network: Network, today: Trip, trip: Trip) -> Bool 
   }
 }
 
+// The line `was` has been corrected. Whether each hold that `before` had left as today's is still
+// today's in `timing`.
+pub spec fn follows_todays_holds(line: Line, timing: Timing, was: Line, before: Timing) -> Bool {
+  every stop in line.stops[1..line.legs.size] {
+    (if has_same_hold(before.out, was.today.out, stop.place) {
+      has_same_hold(timing.out, line.today.out, stop.place)
+    })
+      and if has_same_hold(before.back, was.today.back, stop.place) {
+        has_same_hold(timing.back, line.today.back, stop.place)
+      }
+  }
+}
+
+pub spec fn has_same_hold(a: Trip, b: Trip, place: Str) -> Bool {
+  a.holds.get(place) == b.holds.get(place)
+}
+
+// Whether the line still sets off, each way, at the minute that it did before.
+pub spec fn has_same_starts(line: Line, timing: Timing, before: Timing) -> Bool {
+  timing.out.start == before.out.start % line.headway
+    and timing.back.start == before.back.start % line.headway
+}
+
 // Riders can get off anywhere but where the trip starts, and get on anywhere but where it ends.
 pub spec fn sets_down(lines: [Line], service: Service, place: Str) -> Bool {
   any line in lines {

@@ -1,6 +1,7 @@
 // A line as it's being typed in, when any field may be blank or wrong.
 import unicode
 import ./clock { Headway, Minute }
+import ./defined
 import ./line { Color, Kind, Leg, Line, Riders, RunTime, Stop, Timing, Trip, Turnaround }
 import ./line { color_count, longest_hold, most_stops }
 import ./network { Network }
@@ -103,6 +104,17 @@ pub fn LineDraft.line(self, network: Network) -> Line {
     every other in network.lines {
       other.id == result.id or unicode.name_key(other.name) != unicode.name_key(result.name)
     }
+  }
+
+  // A pin stays where she put it, and what it had left as today's follows her corrections.
+  claim if succeeds and network.line(result.id) is some(was) and was.pin is some(before) {
+    result.pin is some(pin)
+      and defined.follows_todays_holds(result, pin, was, before)
+      and if before == was.today {
+        pin == result.today
+      } else {
+        defined.has_same_starts(result, pin, before)
+      }
   }
 
   id = @id else network.next_line_id()

@@ -86,6 +86,19 @@ pub fn Plan.revise(edit self, take network: Network) {
   proved require defined.is_sound(network)
   claim identical(@network, network)
 
+  // What the proposal left alone follows her corrections, and no bus loses its tuned starts.
+  claim every i, line in network.lines {
+    every j, was in old @network.lines {
+      if @proposal is not none and line.id == was.id and line.pin is none {
+        (now, before) = (@timetable()[i], (old self).timetable()[j])
+        defined.follows_todays_holds(line, now, was, before)
+          and if line.kind != :train and before != was.today {
+            defined.has_same_starts(line, now, before)
+          }
+      }
+    }
+  }
+
   carried = @proposal.map(_ => network.lines.map(line => @carried_timing(network, line)))
   self = Plan { network }
   if carried is some(timetable) { _ = @propose(timetable) }
