@@ -52,7 +52,7 @@ The brief leaves these open, so they're decisions that the owner may want to cha
 - **A delay makes only the arrival late.** The other line doesn't wait for it.
 - **The search lowers the minutes that riders lose** to waiting, to being held aboard, and to missed connections on the share of trips that's expected to be late. So it often leaves a minute or two in hand, and one transfer may lose so that busier ones gain. Where riders lose the same, it prefers no more buses than today, and then the fewest changed starts and holds. It ends by putting back any line, direction or hold whose change helps nobody.
 - **A pin holds a line at today's times,** or where it is now with "Pin at these times". The search moves an unpinned train only as a whole, and never changes its holds. A bus's hold in today's timetable may be kept or shortened.
-- **An edit keeps as much of the proposal as is still allowed.** If the fleet can't run what's left, the proposal goes, and the page says so.
+- **An edit keeps as much of the proposal as is still allowed.** A hold that's now too long is cut to the limit. One that was left as today's follows her corrections, on a pinned line too. An unpinned train that would need another train goes back to today's times. If the fleet can't run what's left, the proposal goes. The page says so, or names the tuned lines that changed.
 - **A walk that hasn't been entered counts as 5 minutes,** with a warning. That happens when a line changes platform.
 - **A file has to pass the checks that the forms make,** or it's refused with the reason. A plan that the browser saved before that was so still opens, with a warning until she mends it. If it has two times for a walk, it keeps the first, which is the one that it was using.
 - **With no proposal, a Proposed column is blank,** in the CSV too. The holds and layovers beside it are then today's.

@@ -208,7 +208,7 @@ Page: a moved school service isn't pointed out
 
 Page: saving a line drops a pin that isn't at today's times
   in: rules/line_draft.stet
-  was: line.pin = if pin == before.today { line.today } else { line.tidied(pin) }
+  was: line.pin = if pin == before.today { line.today } else { line.carried(before, pin) }
   now: line.pin = if pin == before.today { some(line.today) } else { none }
   run: test rules/line_draft.tests
 

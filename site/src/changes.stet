@@ -1,10 +1,12 @@
 // The planner's edits to her network. Each one is saved, and can be undone.
+import locale
 import widgets/toasts
 import ./rules/defined
 import ./rules/line { Line, Timing }
 import ./rules/network { Footpath, Network, WalkTime }
 import ./rules/plan { Plan }
 import ./rules/renaming
+import ./rules/report
 import ./workspace
 
 var plan_when_offered: Plan? = none
@@ -24,17 +26,20 @@ task withdraw_offer {
   if @plan_when_offered != workspace.plan { offer_undo.stop() }
 }
 
-// She's told `news` if there is any, and always if the edit costs her the proposal.
+// She's told `news` if there is any, and always if the edit costs her any of the proposal.
 pub fn revise(take network: Network, news: Str = "") {
   proved require defined.is_sound(network)
 
   var plan = copy workspace.plan
   plan.revise(network)
   is_proposal_lost = workspace.has_proposal and plan.proposal is none
+  retimed = report.retimed_lines(workspace.plan, plan)
   workspace.keep(plan)
 
   if is_proposal_lost {
     offer_undo("{news} The proposal no longer fits the fleet, so search again.".trim())
+  } else if not retimed.is_empty() {
+    offer_undo("{news} That changes the proposed times of {locale.list(retimed)}.".trim())
   } else if not news.is_empty() {
     offer_undo(news)
   }

@@ -90,12 +90,12 @@ test "work goes on when the browser has no room to save it" {
   expect tab.has_text(css("#notices"), "save")
 }
 
-test "a shorter limit on holds takes back a hold that's over it, and stops another" {
+test "a shorter limit on holds cuts a hold that's over it, and stops another" {
   tab = open_with(small.crossing())
   tab.click("Tune B")
   for _ in 0..2 { tab.click("Longer hold out at Cross") }
   enter(tab, "Longest hold, min", "1")
-  expect tab.texts(css(".stepper.hold output")) == ["0 min", "0 min"]
+  expect tab.texts(css(".stepper.hold output")) == ["1 min", "0 min"]
 
   for _ in 0..2 { tab.click("Longer hold out at Cross") }
   expect tab.texts(css(".stepper.hold output")) == ["1 min", "0 min"]

@@ -31,6 +31,21 @@ pub fn hold_limit(network: Network, today: Trip, place: Str) -> Int {
   max(today.hold_at(place), if network.is_hub(place) { network.max_hold } else { 0 })
 }
 
+// The trip, with each hold that's too long cut to its limit.
+pub fn with_short_holds(network: Network, today: Trip, trip: Trip) -> Trip {
+  claim result.start == trip.start
+  claim every place: Text {
+    result.hold_at(place) == min(trip.hold_at(place), hold_limit(network, today, place))
+  }
+
+  var short = Trip { start: trip.start }
+  for place, minutes in trip.holds {
+    short.set_hold(place, min(minutes, hold_limit(network, today, place)))
+  }
+
+  short
+}
+
 fn has_short_holds(network: Network, today: Trip, trip: Trip) -> Bool {
   trip.holds.all((place, minutes) => minutes <= hold_limit(network, today, place))
 }

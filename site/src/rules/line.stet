@@ -360,6 +360,42 @@ pub fn Line.tidied(self, take timing: Timing) -> Timing {
   @shifted(timing, 0)
 }
 
+// A timing of the line as it `was`, for the line as it is now. Each hold that hadn't been tuned
+// follows today's.
+pub fn Line.carried(self, was: Line, timing: Timing) -> Timing {
+  claim defined.has_same_starts(self, result, timing)
+  claim defined.follows_todays_holds(self, result, was, timing)
+
+  Timing {
+    out: @carried_trip(timing.out, was.today.out, @today.out),
+    back: @carried_trip(timing.back, was.today.back, @today.back),
+  }
+}
+
+fn Line.carried_trip(self, trip: Trip, was_today: Trip, today: Trip) -> Trip {
+  claim result.start == trip.start % @headway
+  claim every stop in @passed_stops() {
+    is_tuned = not defined.has_same_hold(trip, was_today, stop.place)
+    defined.has_same_hold(result, if is_tuned { trip } else { today }, stop.place)
+  }
+
+  var carried = Trip { ..today, start: trip.start % @headway }
+  stops = @passed_stops()
+  for at, stop in stops {
+    invariant carried.start == trip.start % @headway
+    invariant every place: Text {
+      is_tuned = not defined.has_same_hold(trip, was_today, place)
+      is_done = any done in 0..at { stops[done].place == place }
+      defined.has_same_hold(carried, if is_tuned and is_done { trip } else { today }, place)
+    }
+
+    hold = trip.hold_at(stop.place)
+    if hold != was_today.hold_at(stop.place) { carried.set_hold(stop.place, hold) }
+  }
+
+  carried
+}
+
 pub fn Line.passes(self, place: Str) -> Bool { @passed_stops().any(stop => stop.place == place) }
 
 // The shortest move, earlier or later, that takes the line's visits from one time to another.

@@ -150,7 +150,7 @@ pub fn LineDraft.line(self, network: Network) -> Line {
 
   // A pin at today's times follows them when they're corrected.
   if network.line(id) is some(before) and before.pin is some(pin) {
-    line.pin = if pin == before.today { line.today } else { line.tidied(pin) }
+    line.pin = if pin == before.today { line.today } else { line.carried(before, pin) }
   }
 
   line

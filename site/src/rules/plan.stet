@@ -86,29 +86,53 @@ pub fn Plan.revise(edit self, take network: Network) {
   proved require defined.is_sound(network)
   claim identical(@network, network)
 
-  // What the proposal left alone follows her corrections, and no bus loses its tuned starts.
-  claim every i, line in network.lines {
-    every j, was in old @network.lines {
-      if @proposal is not none and line.id == was.id and line.pin is none {
-        (now, before) = (@timetable()[i], (old self).timetable()[j])
-        defined.follows_todays_holds(line, now, was, before)
-          and if line.kind != :train and before != was.today {
-            defined.has_same_starts(line, now, before)
-          }
-      }
+  claim if @proposal is some(timetable) { (old self).carries_over_to(network, timetable) }
+  claim if old @proposal is none { @proposal is none }
+
+  // Nothing but the fleet costs her the proposal.
+  claim if old @proposal is not none and @proposal is none {
+    any timetable: List<Timing> {
+      (old self).carries_over_to(network, timetable)
+        and range_list(0, timetable.size).sum(i => limits.buses_on(network.lines[i], timetable[i]))
+          > network.fleet
     }
   }
 
   carried = @proposal.map(_ => network.lines.map(line => @carried_timing(network, line)))
+  prove if carried is some(timetable) { @carries_over_to(network, timetable) }
   self = Plan { network }
   if carried is some(timetable) { _ = @propose(timetable) }
 }
 
+spec fn Plan.carries_over_to(self, network: Network, timetable: [Timing]) -> Bool {
+  timetable.size == network.lines.size
+    and every i, line in network.lines { @is_carried(line, timetable[i]) }
+}
+
+// What the proposal left alone follows her corrections, and no bus loses its tuned starts.
+spec fn Plan.is_carried(self, line: Line, timing: Timing) -> Bool {
+  every at, was in @network.lines {
+    if line.id == was.id and line.pin is none {
+      before = @timetable()[at]
+      defined.follows_todays_holds(line, timing, was, before)
+        and if line.kind != :train and before != was.today {
+          defined.has_same_starts(line, timing, before)
+        }
+    }
+  }
+}
+
 fn Plan.carried_timing(self, network: Network, line: Line) -> Timing {
+  claim limits.may_run(network, line, result) and @is_carried(line, result)
+
   resting = limits.resting_timing(line)
   at = @network.position_of(line.id) else return resting
   before = @network.lines[at]
-  proposed = line.tidied(@timetable()[at])
+  carried = line.carried(before, @timetable()[at])
+  proposed = Timing {
+    out: limits.with_short_holds(network, line.today.out, carried.out),
+    back: limits.with_short_holds(network, line.today.back, carried.back),
+  }
 
   // A line that the proposal left alone follows any correction to today's times.
   was_moved = @timetable()[at] != before.today

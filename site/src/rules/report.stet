@@ -1,7 +1,7 @@
 // Today's timetable set beside the proposal, transfer by transfer and in total.
 import ./defined
 import ./limits
-import ./line { Timing }
+import ./line { Line, Timing }
 import ./network { Network, Transfer }
 import ./plan { Plan }
 import ./waits { Meeting }
@@ -135,4 +135,23 @@ pub fn moved_trains_and_school_services(plan: Plan) -> List<Text> {
   }
 
   names
+}
+
+// The names of the lines whose tuned times an edit has changed, other than by pinning them.
+pub fn retimed_lines(before: Plan, after: Plan) -> List<Text> {
+  (old_timetable, timetable) = (before.timetable(), after.timetable())
+  var names = List<Text>()
+  for at, line in after.network.lines {
+    old_at = before.network.position_of(line.id) else continue
+    (was, tuned) = (before.network.lines[old_at], old_timetable[old_at])
+    if tuned == was.today or (was.pin is none and line.pin is not none) { continue }
+    if outline(line, timetable[at]) != outline(was, tuned) { names.push(line.name) }
+  }
+
+  names
+}
+
+// Each direction's start and time held. Unlike a Timing, that's the same when a stop is renamed.
+fn outline(line: Line, timing: Timing) -> List<Int> {
+  [timing.out.start, line.time_held(timing.out), timing.back.start, line.time_held(timing.back)]
 }
