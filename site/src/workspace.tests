@@ -1,5 +1,5 @@
 import json
-import test_tabs { css, open_tab }
+import test_tabs { css, open_tab, wait }
 import ./helpers { open_with }
 import ./rules/helpers as small
 import ./rules/network { Network }
@@ -32,4 +32,49 @@ test "a tab that was frozen while another saved doesn't erase that when it wakes
   tab.click("Pin B")
   expect tab.value("Buses in the fleet") == "50"
   expect tab.has_text(css(".toasts"), "Another tab has changed the plan")
+}
+
+// The last press of each saves something.
+const ways_to_save: List<List<Text>> = [
+  ["Pin B"],
+  ["Find better times"],
+  ["Tune B", "Later whole line"],
+  ["Tune B", "Later whole line", "More", "Discard the proposal"],
+  ["Pin B", "Undo"],
+  ["Pin B", "Undo", "Redo"],
+  ["Tune B", "Edit line", "Save line"],
+  ["Tune B", "Edit line", "Remove line"],
+  ["Edit this transfer at Cross", "Save transfer"],
+  ["Edit this transfer at Cross", "Remove transfer"],
+]
+
+test "no press erases what another tab has just saved, whether or not this one has heard" {
+  set_time_limit(180s)
+  (presses, is_heard) = (ways_to_save[each(0..ways_to_save.size)], each(true, false))
+  var newer = Network { ..small.crossing(), fleet: 50 }
+  newer.lines[1].turnaround = 9
+  newer.transfers[1].riders = 77
+  newer.walks[0].minutes = 8
+
+  tab = open_with(small.crossing())
+  for at, press in presses {
+    if at == presses.size - 1 {
+      proposal = limits.leanest_timetable(newer)
+      tab.store(
+        :local,
+        "plan",
+        json.encode(Document { network: newer, proposal }),
+        is_heard: is_heard,
+      )
+    }
+
+    // A tab that has heard has nothing left to undo or redo.
+    if not (press is "Undo" | "Redo" and tab.is_disabled(press)) { tab.click(press) }
+  }
+
+  wait(5s)
+  var saved = document.read(tab.stored(:local, "plan") else "").network
+  saved.lines[1].pin = none
+  expect saved == newer
+  expect not tab.is_visible("Take it back")
 }
