@@ -34,7 +34,7 @@ pub fn revise(take network: Network, news: Str = "") {
   plan.revise(network)
   is_proposal_lost = workspace.has_proposal and plan.proposal is none
   retimed = report.retimed_lines(workspace.plan, plan)
-  workspace.keep(plan)
+  if not workspace.keep(plan) { return }
 
   if is_proposal_lost {
     offer_undo("{news} The proposal no longer fits the fleet, so search again.".trim())
@@ -51,7 +51,8 @@ pub fn set_pin(line_id: Int, take pin: Timing?) {
   revise(network)
 }
 
-pub fn pin_trains_and_school_services() {
+// It's false if that couldn't be saved.
+pub fn pin_trains_and_school_services() -> Bool {
   var network = workspace.network
   for edit line in network.lines {
     if line.kind != :bus and line.pin is none { line.pin = line.today }
@@ -66,8 +67,7 @@ pub fn pin_trains_and_school_services() {
 pub fn discard_proposal() {
   var plan = copy workspace.plan
   plan.discard_proposal()
-  workspace.keep(plan)
-  offer_undo("Discarded the proposal.")
+  if workspace.keep(plan) { offer_undo("Discarded the proposal.") }
 }
 
 pub fn put_line(take line: Line) {
@@ -114,5 +114,6 @@ pub fn set_walk(path: Footpath, minutes: WalkTime) {
 }
 
 pub fn rename_hub(hub: Str, name: Str) {
+  workspace.catch_up()
   workspace.keep(renaming.with_hub_renamed(workspace.plan, hub, name))
 }

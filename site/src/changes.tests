@@ -85,8 +85,8 @@ test "the offer to take something back goes when there's a later change" {
 test "work goes on when the browser has no room to save it" {
   tab = open_with(small.crossing())
   tab.set_storage_full(true)
-  tab.click("Pin B")
-  expect tab.attribute("Pin B", "aria-pressed") == "true"
+  for pin in ["Pin B", "Pin T"] { tab.click(pin) }
+  expect tab.count(css(".pin[aria-pressed=true]")) == 2
   expect tab.has_text(css("#notices"), "save")
 }
 

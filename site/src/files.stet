@@ -40,8 +40,7 @@ pub fn open_sample() {
 
 fn replace_plan(plan: Plan, news: Str) {
   if plan == workspace.plan { return toasts.show("That's the plan that is already open.") }
-  workspace.keep(plan)
-  changes.offer_undo(news)
+  if workspace.keep(plan) { changes.offer_undo(news) }
 }
 
 pub fn download_plan() {

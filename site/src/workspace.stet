@@ -2,6 +2,7 @@
 // it. Each change goes through `keep`, and so is one step to undo.
 import storage
 import extra/undo
+import widgets/toasts
 import ./rules/checks
 import ./rules/document { Document }
 import ./rules/limits
@@ -13,11 +14,15 @@ live store = storage.slot(
   "plan",
   Document { network: sample.sample_network() },
   from_text: document.read_saved,
-  on.outside_change: forget_history(),
+  on.outside_change: follow_other_tab(),
 )
 
 live kept = @store.value.plan()
 var history = undo.History<Plan>.new(100)
+
+// The saved text, as this tab last knew it. A tab that's frozen doesn't hear of another's saves.
+var known_text = saved_text()
+var is_behind = false
 
 // What a search or a drag has got to. It's shown in place of the plan, but isn't saved yet.
 var trial: Plan? = none
@@ -50,30 +55,63 @@ pub fn try_out(take plan: Plan) {
 
 pub fn drop_trial() { @trial = none }
 
-// Saves a plan in place of the one that's shown.
-pub fn keep(plan: Plan) {
+// Saves a plan in place of the one that's shown, unless that turns out not to be the latest.
+pub fn keep(plan: Plan) -> ignorable Bool {
   @trial = none
-  if plan == @kept { return }
+  if plan == @kept { return true }
+  if refuses_stale_change() { return false }
   @history.record(@kept)
-  @store.set(Document.of(plan))
+  save(plan)
+  true
 }
 
 // A search that's still running is the latest thing to undo, so that just stops it.
 pub fn undo() {
   if @is_trying { return drop_trial() }
+  if refuses_stale_change() { return }
   var restored = copy @kept
-  if @history.undo(edit restored) { @store.set(Document.of(restored)) }
+  if @history.undo(edit restored) { save(restored) }
 }
 
 pub fn redo() {
+  if refuses_stale_change() { return }
   var restored = copy @kept
   if not @history.redo(edit restored) { return }
   @trial = none
-  @store.set(Document.of(restored))
+  save(restored)
+}
+
+fn save(plan: Plan) {
+  @store.set(Document.of(plan))
+  @known_text = saved_text()
+}
+
+fn saved_text() -> Text? { Storage.get(:local, "plan") }
+
+fn refuses_stale_change() -> Bool {
+  @is_behind = saved_text() != @known_text
+  @is_behind
+}
+
+task explain_refusal {
+  run while @is_behind
+
+  toasts.show(
+    "Another tab has changed the plan, so that wasn't done. This is the latest.",
+    kind: :warning,
+    duration: 12s,
+  )
+  catch_up()
+}
+
+pub fn catch_up() {
+  @store.read_again()
+  (@known_text, @is_behind) = (saved_text(), false)
 }
 
 // Another tab has saved. To undo from here, or to finish a search, would erase its work.
-fn forget_history() {
+fn follow_other_tab() {
+  @known_text = saved_text()
   @history.clear()
   @trial = none
 }

@@ -37,7 +37,7 @@ test "a tab that was frozen while another saved doesn't erase that when it wakes
 // The last press of each saves something.
 const ways_to_save: List<List<Text>> = [
   ["Pin B"],
-  ["Find better times"],
+  [css(".search")],
   ["Tune B", "Later whole line"],
   ["Tune B", "Later whole line", "More", "Discard the proposal"],
   ["Pin B", "Undo"],
@@ -76,5 +76,7 @@ test "no press erases what another tab has just saved, whether or not this one h
   var saved = document.read(tab.stored(:local, "plan") else "").network
   saved.lines[1].pin = none
   expect saved == newer
-  expect not tab.is_visible("Take it back")
+
+  // She may discard a proposal that she can see. Nothing that was refused is said to be done.
+  expect tab.is_visible("Take it back") == (is_heard and presses.has("Discard the proposal"))
 }

@@ -42,8 +42,7 @@ pub view Advice() {
 }
 
 fn pin_and_search() {
-  changes.pin_trains_and_school_services()
-  searching.search()
+  if changes.pin_trains_and_school_services() { searching.search() }
 }
 
 // Anything that makes the figures below less than they seem.

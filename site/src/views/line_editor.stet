@@ -6,14 +6,18 @@ import ../rules/line { Kind, color_count }
 import ../rules/line_draft { LineDraft }
 import ../rules/wording
 import ../workspace
+import ./forms
 import ./stop_fields { StopFields }
 
 var opened: LineDraft? = none
 
-pub fn add_line() { @opened = LineDraft.blank(workspace.network) }
+pub fn add_line() { open(LineDraft.blank(workspace.network)) }
 
-pub fn edit_line(id: Int) {
-  @opened = LineDraft.of(workspace.network.line(id) else return)
+pub fn edit_line(id: Int) { open(LineDraft.of(workspace.network.line(id) else return)) }
+
+fn open(take draft: LineDraft) {
+  forms.begin()
+  @opened = draft
 }
 
 pub view LineEditor() {
@@ -26,16 +30,13 @@ view LineForm(first_draft: LineDraft) {
   live title = if first_draft.id is none { "Add a line" } else { "Edit line {first_draft.name}" }
 
   fn save() {
-    line = @draft.line(workspace.network) catch e {
-      @problem = e.message
-      return
-    }
-
-    changes.put_line(line)
+    forms.check_unchanged()
+    changes.put_line(@draft.line(workspace.network))
     @opened = none
   }
 
   fn remove(id: Int) {
+    forms.check_unchanged()
     changes.remove_line(id)
     @opened = none
   }
@@ -55,7 +56,7 @@ view LineForm(first_draft: LineDraft) {
   }
 
   <dialog.AlertDialog class="editor" aria-label={@title} on.close={leave()}>
-    <form on.submit={save()}>
+    <form on.submit={save() catch e { @problem = e.message }}>
       <h2>{@title}</h2>
       <Basics draft={edit @draft}/>
       <StopFields draft={edit @draft}/>
@@ -63,7 +64,11 @@ view LineForm(first_draft: LineDraft) {
       if @problem is some(message) { <p class="alert danger" role="alert">{message}</p> }
       <footer>
         if first_draft.id is some(id) {
-          <button type="button" class="ghost danger remove" on.click={remove(id)}>
+          <button
+            type="button"
+            class="ghost danger remove"
+            on.click={remove(id) catch e { @problem = e.message }}
+          >
             "Remove line"
           </button>
         }

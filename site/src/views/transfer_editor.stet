@@ -5,14 +5,20 @@ import ../rules/network { Service }
 import ../rules/transfer_draft { TransferDraft }
 import ../rules/wording
 import ../workspace
+import ./forms
 
 var opened: TransferDraft? = none
 
-pub fn add_transfer(hub: Str) { @opened = TransferDraft { hub } }
+pub fn add_transfer(hub: Str) { open(TransferDraft { hub }) }
 
 pub fn edit_transfer(id: Int) {
   transfer = workspace.network.transfers.first_where(transfer => transfer.id == id) else return
-  @opened = TransferDraft.of(workspace.network, transfer)
+  open(TransferDraft.of(workspace.network, transfer))
+}
+
+fn open(take draft: TransferDraft) {
+  forms.begin()
+  @opened = draft
 }
 
 pub view TransferEditor() {
@@ -28,22 +34,19 @@ view TransferForm(first_draft: TransferDraft) {
   fn choose(hub: Text, from: Service?, to: Service?) { @draft.choose(@network, hub, from, to) }
 
   fn save() {
-    changed = @draft.added_to(@network) catch e {
-      @problem = e.message
-      return
-    }
-
-    changes.revise(changed)
+    forms.check_unchanged()
+    changes.revise(@draft.added_to(@network))
     @opened = none
   }
 
   fn remove(id: Int) {
+    forms.check_unchanged()
     changes.remove_transfer(id)
     @opened = none
   }
 
   <dialog.AlertDialog aria-label={@title} on.close={@opened = none}>
-    <form on.submit={save()}>
+    <form on.submit={save() catch e { @problem = e.message }}>
       <h2>{@title}</h2>
       <label>
         "Hub"
@@ -74,7 +77,11 @@ view TransferForm(first_draft: TransferDraft) {
       if @problem is some(message) { <p class="alert danger" role="alert">{message}</p> }
       <footer>
         if first_draft.id is some(id) {
-          <button type="button" class="ghost danger remove" on.click={remove(id)}>
+          <button
+            type="button"
+            class="ghost danger remove"
+            on.click={remove(id) catch e { @problem = e.message }}
+          >
             "Remove transfer"
           </button>
         }

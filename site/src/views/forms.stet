@@ -1,0 +1,20 @@
+// What the dialogs for editing share.
+import ../rules/line_draft { Problem }
+import ../rules/network { Network }
+import ../workspace
+
+// The network as it was when the form opened, or when she was last warned.
+var seen = Network {}
+
+pub fn begin() { @seen = workspace.network }
+
+// A form saves all its fields, even those that still hold what they did when it opened. So this
+// fails once for each change to the network since then.
+pub fn check_unchanged() {
+  workspace.catch_up()
+  if workspace.network == @seen { return }
+  @seen = workspace.network
+  fail Problem {
+    message: "The network has changed since you opened this, perhaps in another tab. Going on may overwrite that. Press again to go on, or cancel to see it.",
+  }
+}
