@@ -101,3 +101,12 @@ test "she's told when a file's proposal needs more buses than its fleet" {
   expect tab.is_visible("Opened the network, but not its proposal, which breaks its limits.")
   expect tab.is_disabled("Proposed")
 }
+
+test "a look at the sample city doesn't cost her the lines that she has entered" {
+  var network = small.crossing()
+  network.remove_line(1)
+  tab = open_with(network)
+  tab.click("See the sample city")
+  tab.reload()
+  expect tab.texts(css(".lines .line-badge")) == ["B"]
+}
