@@ -1,5 +1,5 @@
 import json
-import test_tabs { css, open_tab, wait }
+import test_tabs { BrowserTab, css, open_tab, role, wait }
 import ./helpers { choose, figures, open_file, open_with }
 import ./rules/helpers as small
 import ./rules/network { Network, Transfer }
@@ -109,4 +109,35 @@ test "a look at the sample city doesn't cost her the lines that she has entered"
   tab.click("See the sample city")
   tab.reload()
   expect tab.texts(css(".lines .line-badge")) == ["B"]
+}
+
+fn still_has_her_line(tab: BrowserTab) -> Bool {
+  tab.reload()
+  tab.is_visible("Tune B")
+}
+
+test "no single button, menu item or file loses her lines" {
+  set_time_limit(180s)
+  var network = small.crossing()
+  network.remove_line(1)
+  tab = open_with(network)
+  tab.reload()
+
+  for label in tab.texts(css("button:enabled")) {
+    if label.is_empty() { continue }
+    tab.click(css("button", text: label))
+    expect still_has_her_line(tab)
+  }
+
+  tab.click("More")
+  items = tab.texts(role(:menuitem)).filter(item => tab.is_enabled(item))
+  tab.press("escape")
+  expect items.has("Start a new network")
+  for item in items {
+    choose(tab, item)
+    expect still_has_her_line(tab)
+  }
+
+  open_file(tab, json.encode(Document { network: Network {} }))
+  expect still_has_her_line(tab)
 }
