@@ -19,7 +19,7 @@ It opens on a made-up city. Each hub is a clock face with a ring for each line. 
 3. To tune by hand, drag a ring, or open a line in the list and step it a minute at a time.
 4. Download the result from **Timetable**, or the whole plan from **More**.
 
-For your own network, choose **More → Start a new network**. Add the lines, then the transfers at each hub, and enter your fleet. Every change can be undone.
+For your own network, choose **More → Start a new network**. Add the lines, then the transfers at each hub, and enter your fleet. The last 100 changes can be undone, until the page is reloaded or another tab saves. The browser keeps one plan, and the page asks before it replaces yours.
 
 ## The rules, and what's proved
 

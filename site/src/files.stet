@@ -1,6 +1,7 @@
 // Opening and downloading files, and starting over.
 import browser
 import json
+import widgets/dialog
 import widgets/toasts
 import ./changes
 import ./rules/document { Document }
@@ -38,9 +39,25 @@ pub fn open_sample() {
   replace_plan(Plan(sample.sample_network()), "Opened the sample city.")
 }
 
-fn replace_plan(plan: Plan, news: Str) {
+action replace_plan(plan: Plan, news: Text) {
+  restart if running
+
   if plan == workspace.plan { return toasts.show("That's the plan that is already open.") }
+  if has_her_work(workspace.plan) and not await agrees_to_replace() { return }
   if workspace.keep(plan) { changes.offer_undo(news) }
+}
+
+fn has_her_work(plan: Plan) -> Bool {
+  not plan.network.lines.is_empty() and plan != Plan(sample.sample_network())
+}
+
+fn agrees_to_replace() -> Bool {
+  await dialog.confirm(
+    "Replace the plan that's open?",
+    detail: "This browser keeps just one plan, and Undo doesn't outlast a reload. To keep a copy, first choose More, and Download the plan.",
+    accept: "Replace it",
+    is_destructive: true,
+  )
 }
 
 pub fn download_plan() {

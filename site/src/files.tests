@@ -1,6 +1,6 @@
 import json
 import test_tabs { BrowserTab, css, open_tab, role, wait }
-import ./helpers { choose, figures, open_file, open_with }
+import ./helpers { choose, figures, open_file, open_with, start_over }
 import ./rules/helpers as small
 import ./rules/network { Network, Transfer }
 
@@ -19,7 +19,7 @@ test "a downloaded plan opens again with its proposal" {
   wait(5s)
   proposed = figures(tab)
   choose(tab, "Download the plan")
-  choose(tab, "Start a new network")
+  start_over(tab, "Start a new network")
   expect figures(tab) == ["–", "0", "0", "0", "0"]
 
   open_file(tab, tab.downloads()[0].text())
@@ -35,7 +35,7 @@ test "a file that isn't a plan changes nothing" {
 
 test "starting over can be taken back, undone and redone" {
   tab = open_with(small.crossing())
-  choose(tab, "Start a new network")
+  start_over(tab, "Start a new network")
   tab.click("Take it back")
   expect tab.texts(css(".hub h2")) == ["Cross"]
   tab.press("ctrl+z")
@@ -46,7 +46,7 @@ test "starting over can be taken back, undone and redone" {
 
 test "another tab's change ends a search here, and can't be undone from here" {
   first = open_with(small.crossing())
-  choose(first, "Open the sample city")
+  start_over(first, "Open the sample city")
   second = open_tab("/")
   first.click("Find better times")
   choose(second, "Start a new network")

@@ -32,3 +32,9 @@ pub fn search(tab: BrowserTab) {
   tab.click(css(".search"))
   wait(10s)
 }
+
+// Chooses something that replaces her plan, and agrees to that.
+pub fn start_over(tab: BrowserTab, item: Str) {
+  choose(tab, item)
+  tab.click("Replace it")
+}
