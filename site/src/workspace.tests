@@ -80,3 +80,16 @@ test "no press erases what another tab has just saved, whether or not this one h
   // She may discard a proposal that she can see. Nothing that was refused is said to be done.
   expect tab.is_visible("Take it back") == (is_heard and presses.has("Discard the proposal"))
 }
+
+test "the browser asks before a reload just when that would change the plan that's shown" {
+  set_time_limit(180s)
+  tab = open_tab("/")
+  tab.set_storage_full(each(false, true))
+  tab.click(each("Find better times", "Pin 4"))
+  wait(each(30ms, 10s))
+
+  starts_and_pins = css(".start, .pin[aria-pressed=true]")
+  shown = tab.texts(starts_and_pins)
+  tab.reload()
+  expect tab.browser_messages().has("Leave site?") == (tab.texts(starts_and_pins) != shown)
+}
