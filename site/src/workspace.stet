@@ -1,5 +1,6 @@
 // The plan that's being worked on, which is saved in the browser, and what the page derives from
 // it. Each change goes through `keep`, and so is one step to undo.
+import router
 import storage
 import extra/undo
 import widgets/toasts
@@ -44,6 +45,12 @@ pub live version = if @has_proposal { @chosen_version } else { Version.today }
 pub live timetable = match @version {
   :today => limits.todays_timetable(@network)
   :proposed => @plan.timetable()
+}
+
+task ask_before_leaving {
+  run while @is_trying or @store.has_failed
+
+  await router.ask_before_leaving("Leave without the changes that aren't saved?")
 }
 
 pub fn show(version: Version) { @chosen_version = version }

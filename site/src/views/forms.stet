@@ -1,4 +1,6 @@
 // What the dialogs for editing share.
+import router
+import widgets/dialog
 import ../rules/line_draft { Problem }
 import ../rules/network { Network }
 import ../workspace
@@ -17,4 +19,28 @@ pub fn check_unchanged() {
   fail Problem {
     message: "The network has changed since you opened this, perhaps in another tab. Going on may overwrite that. Press again to go on, or cancel to see it.",
   }
+}
+
+// A dialog that asks before Escape, a reload or a closed tab loses what's typed in it.
+pub view FormDialog(has_typing: Bool, on.close, children: view(), ...dialog) {
+  task ask_before_leaving {
+    run while has_typing
+
+    await router.ask_before_leaving("Discard what you've typed?")
+  }
+
+  action leave() {
+    skip if running
+
+    if not has_typing
+        or await dialog.confirm(
+          "Discard what you've typed?",
+          accept: "Discard",
+          decline: "Keep editing",
+        ) {
+      await on.close()
+    }
+  }
+
+  <dialog.AlertDialog ... on.close={leave()}>children()</dialog.AlertDialog>
 }

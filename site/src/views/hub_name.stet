@@ -1,6 +1,6 @@
 // A hub's heading, which opens a dialog to rename it.
-import widgets/dialog
 import ../changes
+import ./forms { FormDialog }
 
 pub view HubName(hub: Str) {
   var is_renaming = false
@@ -24,7 +24,7 @@ view RenameForm(hub: Str, on.close) {
     on.close()
   }
 
-  <dialog.Dialog aria-label="Rename {hub}" on.close={on.close()}>
+  <FormDialog aria-label="Rename {hub}" has_typing={@name != hub} on.close={on.close()}>
     <form on.submit={save()}>
       <label>"Name of the hub" <input autofocus value={edit @name}/></label>
       if @problem is some(message) { <p class="alert danger" role="alert">{message}</p> }
@@ -33,5 +33,5 @@ view RenameForm(hub: Str, on.close) {
         <button class="primary">"Rename"</button>
       </footer>
     </form>
-  </dialog.Dialog>
+  </FormDialog>
 }

@@ -1,12 +1,11 @@
 // The dialog in which a line is entered or corrected.
-import widgets/dialog
 import ../changes
 import ../rules/clock
 import ../rules/line { Kind, color_count }
 import ../rules/line_draft { LineDraft }
 import ../rules/wording
 import ../workspace
-import ./forms
+import ./forms { FormDialog }
 import ./stop_fields { StopFields }
 
 var opened: LineDraft? = none
@@ -41,21 +40,12 @@ view LineForm(first_draft: LineDraft) {
     @opened = none
   }
 
-  // Escape is easily pressed once too often, and a line takes a while to type.
-  action leave() {
-    skip if running
-
-    if @draft == first_draft
-        or await dialog.confirm(
-          "Discard what you've typed?",
-          accept: "Discard",
-          decline: "Keep editing",
-        ) {
-      @opened = none
-    }
-  }
-
-  <dialog.AlertDialog class="editor" aria-label={@title} on.close={leave()}>
+  <FormDialog
+    class="editor"
+    aria-label={@title}
+    has_typing={@draft != first_draft}
+    on.close={@opened = none}
+  >
     <form on.submit={save() catch e { @problem = e.message }}>
       <h2>{@title}</h2>
       <Basics draft={edit @draft}/>
@@ -76,7 +66,7 @@ view LineForm(first_draft: LineDraft) {
         <button class="primary">"Save line"</button>
       </footer>
     </form>
-  </dialog.AlertDialog>
+  </FormDialog>
 }
 
 view Basics(edit draft: LineDraft) {

@@ -1,11 +1,10 @@
 // The dialog in which a transfer is entered or corrected.
-import widgets/dialog
 import ../changes
 import ../rules/network { Service }
 import ../rules/transfer_draft { TransferDraft }
 import ../rules/wording
 import ../workspace
-import ./forms
+import ./forms { FormDialog }
 
 var opened: TransferDraft? = none
 
@@ -45,7 +44,7 @@ view TransferForm(first_draft: TransferDraft) {
     @opened = none
   }
 
-  <dialog.AlertDialog aria-label={@title} on.close={@opened = none}>
+  <FormDialog aria-label={@title} has_typing={@draft != first_draft} on.close={@opened = none}>
     <form on.submit={save() catch e { @problem = e.message }}>
       <h2>{@title}</h2>
       <label>
@@ -89,7 +88,7 @@ view TransferForm(first_draft: TransferDraft) {
         <button class="primary">"Save transfer"</button>
       </footer>
     </form>
-  </dialog.AlertDialog>
+  </FormDialog>
 }
 
 view ServiceField(
