@@ -93,3 +93,14 @@ test "the browser asks before a reload just when that would change the plan that
   tab.reload()
   expect tab.browser_messages().has("Leave site?") == (tab.texts(starts_and_pins) != shown)
 }
+
+// A test can't kill its browser, so this looks in the one area that outlasts that.
+test "her next change saves a plan where a crash can't undo it, even one from an earlier version" {
+  tab = open_tab("/")
+  tab.store(:local, "plan", json.encode(Document { network: small.crossing() }))
+  tab.reload()
+  tab.click("Pin B")
+  expect document.read_saved(tab.stored(:unsent, "plan") else "")?.network.name == "Crossing"
+  tab.reload()
+  expect tab.attribute("Pin B", "aria-pressed") == "true"
+}
