@@ -135,9 +135,9 @@ Page: undo during a search also undoes the change before it
   run: test searching.tests --only undo
 
 Page: a saved plan isn't checked
-  in: workspace.stet
-  was: from_text: document.read_saved,
-  now: area: :local,
+  in: rules/document.stet
+  was: if checks.flaw_in(document.network) is none {
+  now: if document.network.fleet >= 0 {
   run: test files.tests
 
 Page: a search doesn't propose its lean start

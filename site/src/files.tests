@@ -1,5 +1,5 @@
 import json
-import test_tabs { BrowserTab, css, open_tab, role, wait }
+import test_tabs { BrowserTab, TabStorageArea, css, open_tab, role, wait }
 import ./helpers { choose, figures, open_file, open_with, start_over }
 import ./rules/helpers as small
 import ./rules/network { Network, Transfer }
@@ -57,7 +57,7 @@ test "another tab's change ends a search here, and can't be undone from here" {
 
 test "saved text that can't be read is reported" {
   tab = open_tab("/")
-  tab.store(:local, "plan", "\{")
+  tab.store(each(TabStorageArea.unsent, :local), "plan", "\{")
   tab.reload()
   expect tab.has_text(css(".alert"), "can't be read") and tab.count(css(".hub")) == 3
 }
@@ -77,7 +77,7 @@ test "a file that lists a transfer twice changes nothing" {
 
 test "a plan that's already saved with a transfer twice opens, with a warning until it's mended" {
   tab = open_tab("/")
-  tab.store(:local, "plan", with_a_twin())
+  tab.store(each(TabStorageArea.unsent, :local), "plan", with_a_twin())
   tab.reload()
   expect tab.has_text(css(".alert"), "This plan needs mending: a transfer at Cross is listed twice")
   tab.click("Edit this transfer at Cross")
@@ -89,7 +89,7 @@ test "a saved plan with a transfer that isn't served is reported, and never draw
   var network = small.crossing()
   network.transfers[0].hub = "West"
   tab = open_tab("/")
-  tab.store(:local, "plan", json.encode(Document { network }))
+  tab.store(each(TabStorageArea.unsent, :local), "plan", json.encode(Document { network }))
   tab.reload()
   expect tab.has_text(css(".alert"), "can't be read") and tab.count(css(".hub")) == 3
 }

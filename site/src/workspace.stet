@@ -11,14 +11,25 @@ import ./rules/plan { Plan }
 import ./rules/report { Version }
 import ./rules/sample
 
+// This is the one area whose saves outlast a crash of the browser.
 live store = storage.slot(
+  "plan",
+  Document { network: sample.sample_network() },
+  from_text: document.read_saved,
+  area: :unsent,
+  on.outside_change: follow_other_tab(),
+)
+
+// Earlier versions saved here. It's never written, and is only used until `store` has a plan.
+live old_store = storage.slot(
   "plan",
   Document { network: sample.sample_network() },
   from_text: document.read_saved,
   on.outside_change: follow_other_tab(),
 )
 
-live kept = @store.value.plan()
+live uses_old_store = @store.found is none and not @store.is_unreadable
+live kept = if @uses_old_store { @old_store.value.plan() } else { @store.value.plan() }
 var history = undo.History<Plan>.new(100)
 
 // The saved text, as this tab last knew it. A tab that's frozen doesn't hear of another's saves.
@@ -34,7 +45,13 @@ pub live network = @plan.network
 pub live has_proposal = @plan.proposal is not none
 pub live outcomes = report.outcomes(@plan)
 pub live is_trying = @trial is not none
-pub live is_unreadable = @store.is_unreadable
+
+pub live is_unreadable = if @uses_old_store {
+  @old_store.is_unreadable
+} else {
+  @store.is_unreadable
+}
+
 pub live mistake = checks.entry_mistake(@kept.network)
 pub live can_undo = @history.can_undo()
 pub live can_redo = @history.can_redo()
@@ -93,7 +110,7 @@ fn save(plan: Plan) {
   @known_text = saved_text()
 }
 
-fn saved_text() -> Text? { Storage.get(:local, "plan") }
+fn saved_text() -> Text? { Storage.get(:unsent, "plan") }
 
 fn refuses_stale_change() -> Bool {
   @is_behind = saved_text() != @known_text

@@ -28,7 +28,7 @@ test "a form that was left open doesn't put back what another tab has corrected"
 test "a tab that was frozen while another saved doesn't erase that when it wakes" {
   tab = open_with(small.crossing())
   newer = json.encode(Document { network: Network { ..small.crossing(), fleet: 50 } })
-  tab.store(:local, "plan", newer, is_heard: false)
+  tab.store(:unsent, "plan", newer, is_heard: false)
   tab.click("Pin B")
   expect tab.value("Buses in the fleet") == "50"
   expect tab.has_text(css(".toasts"), "Another tab has changed the plan")
@@ -61,7 +61,7 @@ test "no press erases what another tab has just saved, whether or not this one h
     if at == presses.size - 1 {
       proposal = limits.leanest_timetable(newer)
       tab.store(
-        :local,
+        :unsent,
         "plan",
         json.encode(Document { network: newer, proposal }),
         is_heard: is_heard,
@@ -73,7 +73,7 @@ test "no press erases what another tab has just saved, whether or not this one h
   }
 
   wait(5s)
-  var saved = document.read(tab.stored(:local, "plan") else "").network
+  var saved = document.read(tab.stored(:unsent, "plan") else "").network
   saved.lines[1].pin = none
   expect saved == newer
 
