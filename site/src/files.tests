@@ -141,3 +141,13 @@ test "no single button, menu item or file loses her lines" {
   open_file(tab, json.encode(Document { network: Network {} }))
   expect still_has_her_line(tab)
 }
+
+test "she can get back a saved plan that can't be read, even after she has made a change" {
+  tab = open_tab("/")
+  damaged = json.encode(Document { network: small.crossing() }).replace(":15,", ":14,")
+  tab.store(each(TabStorageArea.unsent, :local), "plan", damaged)
+  for _ in 0..each(0..3) { tab.click("Pin 4") }
+  tab.reload()
+  choose(tab, "Download the plan that can't be read")
+  expect tab.downloads()[0].text() == damaged
+}
