@@ -64,6 +64,10 @@ pub fn download_plan() {
   Files.download(File([json.pretty(json.encode(Document.of(workspace.plan)))], "connections.json"))
 }
 
+pub fn download_unreadable_plan() {
+  Files.download(File([workspace.unreadable_text() else return], "unreadable.json"))
+}
+
 pub fn download_timetable() {
   Files.download(File([timetable.as_csv(workspace.plan)], "timetable.csv"))
 }

@@ -36,6 +36,8 @@ var history = undo.History<Plan>.new(100)
 var known_text = saved_text()
 var is_behind = false
 
+var had_unreadable_text = unreadable_text() is not none
+
 // What a search or a drag has got to. It's shown in place of the plan, but isn't saved yet.
 var trial: Plan? = none
 var chosen_version = Version.proposed
@@ -52,6 +54,7 @@ pub live is_unreadable = if @uses_old_store {
   @store.is_unreadable
 }
 
+pub live has_unreadable_text = @is_unreadable or @had_unreadable_text
 pub live mistake = checks.entry_mistake(@kept.network)
 pub live can_undo = @history.can_undo()
 pub live can_redo = @history.can_redo()
@@ -106,11 +109,18 @@ pub fn redo() {
 }
 
 fn save(plan: Plan) {
+  @had_unreadable_text = @has_unreadable_text
   @store.set(Document.of(plan))
   @known_text = saved_text()
 }
 
 fn saved_text() -> Text? { Storage.get(:unsent, "plan") }
+
+// The text of a saved plan that couldn't be read. A save moves it to "plan.unread".
+pub fn unreadable_text() -> Text? {
+  texts = [saved_text(), Storage.get(:unsent, "plan.unread"), Storage.get(:local, "plan"), Storage.get(:local, "plan.unread")]
+  texts.filter_map(text => text).first_where(text => document.read_saved(text) is none)
+}
 
 fn refuses_stale_change() -> Bool {
   @is_behind = saved_text() != @known_text
