@@ -175,3 +175,11 @@ test "a file's pin that's later in the hour still matches its proposal" {
   text = json.encode(Document { network, proposal: [network.lines[0].today, pin] })
   expect read(text).plan().proposal == crossing().lines.map(line => line.today)
 }
+
+test "a file with a misspelled field is refused, and isn't opened without it" {
+  field = each("transfers", "walks", "holds", "max_hold", "proposal")
+  expect reason_after("\"{field}\"", "\"{field}_\"").contains("{field}_")
+
+  // The plan in the browser may be from a later version, with more fields.
+  expect read_saved(saved_with_proposal().replace(field, "{field}_")) is not none
+}
