@@ -54,7 +54,7 @@ The brief leaves these open, so they're decisions that the owner may want to cha
 - **A pin holds a line at today's times,** or where it is now with "Pin at these times". The search moves an unpinned train only as a whole, and never changes its holds. A bus's hold in today's timetable may be kept or shortened.
 - **An edit keeps as much of the proposal as is still allowed.** A hold that's now too long is cut to the limit. One that was left as today's follows her corrections, on a pinned line too. An unpinned train that would need another train goes back to today's times. If the fleet can't run what's left, the proposal goes. The page says so, or names the tuned lines that changed.
 - **A walk that hasn't been entered counts as 5 minutes,** with a warning. That happens when a line changes platform.
-- **A file has to pass the checks that the forms make,** or it's refused with the reason. A plan that the browser saved before that was so still opens, with a warning until she mends it. If it has two times for a walk, it keeps the first, which is the one that it was using.
+- **A file has to pass the checks that the forms make,** and have no field that the page doesn't know, or it's refused with the reason. A plan that the browser saved before that was so still opens, with a warning until she mends it. If it has two times for a walk, it keeps the first, which is the one that it was using.
 - **A plan that an earlier version saved still opens,** and moves to storage that outlasts a crash at her next change. That version doesn't see it there, so download the plan before going back to it.
 - **Tabs share one plan.** A form warns once before it saves over a network that has changed since it opened. A tab that missed another's save drops its own next change, says so, and shows the latest.
 - **With no proposal, a Proposed column is blank,** in the CSV too. The holds and layovers beside it are then today's.

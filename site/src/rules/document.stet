@@ -28,7 +28,8 @@ pub fn read(text: Str) -> Document {
     defined.is_sound(result.network) and checks.lists_nothing_twice(result.network)
   }
 
-  document = decoded(text)
+  var document = json.decode_strict<Document>(text) catch e { fail Unreadable { reason: "{e}" } }
+  document.tidy()
   if checks.flaw_in(document.network) is some(reason) { fail Unreadable { reason } }
   if checks.entry_mistake(document.network) is some(reason) { fail Unreadable { reason } }
   document
@@ -39,18 +40,13 @@ pub fn read(text: Str) -> Document {
 pub fn read_saved(text: Str) -> Document? {
   claim if result is some(document) { defined.is_sound(document.network) }
 
-  var document = decoded(text) catch _ { return none }
+  var document = try json.try_decode<Document>(text)
+  document.tidy()
 
   // A walk's second time was never used or shown.
   network = document.network
   document.network.walks = network.walks.filter(it => it.minutes == network.walk_time(it.path))
   if checks.flaw_in(document.network) is none { document } else { none }
-}
-
-fn decoded(text: Str) -> Document {
-  var document = json.decode<Document>(text) catch e { fail Unreadable { reason: "{e}" } }
-  document.tidy()
-  document
 }
 
 // Writes timings and footpaths the one way that lets them be compared.
