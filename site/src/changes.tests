@@ -1,6 +1,7 @@
 import test_tabs { BrowserTab, css, open_tab, wait }
 import ./helpers { choose, enter, figures, open_with, search }
 import ./rules/helpers as small
+import ./rules/sample
 
 with test_tabs
 
@@ -138,4 +139,19 @@ test "a train that's pinned at other times gets a hold that she enters for it" {
   // It leaves South at :05, takes 8 minutes to the Cross, and stands there for 2.
   tab.click(css(".transfer", showing: "20 riders"))
   expect tab.texts(css(".story dd"))[1] == ":15 :45"
+}
+
+test "a removed transfer can be taken back while a search runs" {
+  set_time_limit(120s)
+  var network = sample.sample_network()
+  network.transfers[0].riders = 0
+  tab = open_with(network)
+  search(tab)
+  tab.click(css(`[aria-label="Central Station"] li:last-child .transfer`))
+  tab.click("Edit this transfer at Central Station")
+  tab.click("Remove transfer")
+  tab.click("Search again")
+  tab.click("Take it back")
+  wait(10s)
+  expect tab.count(css(".transfer")) == 18
 }
