@@ -155,3 +155,19 @@ test "a removed transfer can be taken back while a search runs" {
   wait(10s)
   expect tab.count(css(".transfer")) == 18
 }
+
+test "taking a change back shows just what was there before it, with or without a search" {
+  set_time_limit(180s)
+  tab = open_tab("/")
+  tab.click("Find better times")
+  wait(each(15ms, 10s))
+
+  (opener, press) =
+    each(("More", "Discard the proposal"), ("Edit this transfer at Northgate", "Remove transfer"))
+  tab.click(opener)
+  before = starts(tab) + figures(tab)
+  tab.click(press)
+  tab.click("Take it back")
+  wait(10s)
+  expect starts(tab) + figures(tab) == before
+}
