@@ -16,7 +16,9 @@ pub action offer_undo(news: Text) {
   restart if running
 
   @plan_when_offered = workspace.plan
-  if await toasts.show_with_button(news, "Take it back") { workspace.undo() }
+  if not await toasts.show_with_button(news, "Take it back") { return }
+  workspace.drop_trial()
+  workspace.undo()
 }
 
 // Once the plan has changed again, that button would undo something else.

@@ -37,6 +37,9 @@ pub action search() {
 
   search.settle()
   _ = best.improve(search.best_timetable())
+
+  // Showing it first makes the whole search one step to undo.
+  workspace.try_out(copy best)
   workspace.keep(best)
   if best == before { toasts.show(nothing_better(before)) }
 }

@@ -32,6 +32,8 @@ test "a search that's stopped keeps what it had found" {
   tab.click("Stop searching")
   wait(30ms)
   expect tab.is_visible("Search again") and average_wait(tab) < 14.4
+  tab.click("Undo")
+  expect tab.is_disabled("Proposed") and tab.is_disabled("Undo")
 }
 
 test "undo in the middle of a search just stops it" {

@@ -84,10 +84,13 @@ pub fn drop_trial() { @trial = none }
 
 // Saves a plan in place of the one that's shown, unless that turns out not to be the latest.
 pub fn keep(plan: Plan) -> ignorable Bool {
-  @trial = none
-  if plan == @kept { return true }
+  shown = @trial.take() else copy @kept
+  if plan == shown and shown == @kept { return true }
   if refuses_stale_change() { return false }
-  @history.record(@kept)
+
+  // What a search had found is a step of its own, apart from the edit that cuts it short.
+  if shown != @kept { @history.record(@kept) }
+  if plan != shown { @history.record(shown) }
   save(plan)
   true
 }
@@ -118,7 +121,10 @@ fn saved_text() -> Text? { Storage.get(:unsent, "plan") }
 
 // The text of a saved plan that couldn't be read. A save moves it to "plan.unread".
 pub fn unreadable_text() -> Text? {
-  texts = [saved_text(), Storage.get(:unsent, "plan.unread"), Storage.get(:local, "plan"), Storage.get(:local, "plan.unread")]
+  texts = [
+    saved_text(), Storage.get(:unsent, "plan.unread"), Storage.get(:local, "plan"),
+    Storage.get(:local, "plan.unread"),
+  ]
   texts.filter_map(text => text).first_where(text => document.read_saved(text) is none)
 }
 

@@ -55,7 +55,9 @@ view FileMenu() {
     view label() { "More" <Icon name={icons.chevron_down}/> }
     <menus.MenuItem on.click={files.download_plan()}>"Download the plan"</menus.MenuItem>
     if workspace.has_unreadable_text {
-      <menus.MenuItem on.click={files.download_unreadable_plan()}>"Download the plan that can't be read"</menus.MenuItem>
+      <menus.MenuItem on.click={files.download_unreadable_plan()}>
+        "Download the plan that can't be read"
+      </menus.MenuItem>
     }
     <menus.MenuItem disabled={not workspace.has_proposal} on.click={changes.discard_proposal()}>
       "Discard the proposal"
