@@ -121,3 +121,13 @@ test "every change that a search proposes is needed, even if it's stopped early"
     }
   }
 }
+
+test "when the page tells her to search for times that fit the fleet, she can" {
+  var network = Network { ..small.crossing(), fleet: 2 }
+  network.transfers.truncate(each(0..=2))
+  tab = open_with(network)
+  expect tab.has_text(css(".advice"), "search for times that fit it")
+  expect tab.is_enabled("Find better times")
+  search(tab)
+  expect figures(tab).last() == "2"
+}
