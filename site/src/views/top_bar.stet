@@ -73,7 +73,7 @@ view SearchButton() {
   <button
     class="search"
     style.--progress="{if @is_running { searching.progress * 100.0 } else { 100.0 }}%"
-    disabled={workspace.network.transfers.is_empty()}
+    disabled={workspace.network.lines.is_empty()}
     on.click={if @is_running { searching.finish() } else { searching.search() }}
   >
     if @is_running {
