@@ -61,3 +61,15 @@ test "a pinned line keeps its hold at a stop whose name is corrected" {
   draft.stops[1].place = "Crossways"
   expect draft.line(network).pin?.out.hold_at("Crossways") == 3
 }
+
+// The form does this at each key. Comparing each place with every other is over the time limit.
+test "a line is checked quickly in a network with very many stops" {
+  var network = Network {}
+  for id in 0..1500 {
+    stops = List.filled_by(100, at => Stop { place: "Stop {id}-{at}", platform: "" })
+    legs = List.filled(99, Leg { out: 1, back: 1 })
+    network.lines.push(Line { ..crossing().lines[1], id, name: "{id}", stops, legs })
+  }
+
+  expect LineDraft.of(network.lines[0]).line(network) == network.lines[0]
+}
