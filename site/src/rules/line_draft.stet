@@ -161,6 +161,7 @@ fn LineDraft.checked_stops(self, known_places: [Text]) -> List<Stop> {
   claim if succeeds { result.all_distinct(stop => stop.place) }
 
   if @stops.size > most_stops { refuse("A line can have up to {most_stops} stops.") }
+  spellings = Map.of(known_places, place => (unicode.name_key(place), place))
   var stops = List<Stop>(), seen = Set<Text>()
   for at, stop in @stops {
     invariant every listed in stops { seen.has(unicode.name_key(listed.place)) }
@@ -177,7 +178,7 @@ fn LineDraft.checked_stops(self, known_places: [Text]) -> List<Stop> {
     is_passed = 0 < at < @stops.size - 1
     aboard = Riders.of(if is_passed { stop.aboard else 0 } else { 0 })
       else refuse("The riders aboard at {typed} have to be 0 to 100,000.")
-    place: Text = known_places.first_where(known => unicode.name_key(known) == key) else typed
+    place: Text = spellings.get(key) else typed
     stops.push(Stop { place, platform: unicode.trim(stop.platform), aboard })
   }
 

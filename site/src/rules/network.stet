@@ -73,14 +73,24 @@ pub fn Network.places(self) -> List<Text> {
     result.has(place) == any line in @lines { defined.calls_at(line, place) }
   }
 
-  var places = List<Text>()
-  for line in @lines {
-    for stop in line.stops {
-      if not places.has(stop.place) { places.push(stop.place) }
+  var places = Set<Text>()
+  for at, line in @lines {
+    invariant every place: Text {
+      places.has(place) == any done in 0..at { defined.calls_at(@lines[done], place) }
+    }
+
+    spec before = places
+    for next, stop in line.stops {
+      invariant every place: Text {
+        places.has(place)
+          == (before.has(place) or any done in 0..next { line.stops[done].place == place })
+      }
+
+      places.add(stop.place)
     }
   }
 
-  places
+  places.keys()
 }
 
 // A hub is any place where two lines meet.
