@@ -11,31 +11,30 @@ import ./rules/plan { Plan }
 import ./rules/report { Version }
 import ./rules/sample
 
-// This is the one area whose saves outlast a crash of the browser.
-live store = storage.slot(
-  "plan",
-  Document { network: sample.sample_network() },
-  from_text: document.read_saved,
-  area: :unsent,
-  on.outside_change: follow_other_tab(),
-)
-
 // Earlier versions saved here. It's never written, and is only used until `store` has a plan.
 live old_store = storage.slot(
   "plan",
   Document { network: sample.sample_network() },
   from_text: document.read_saved,
+)
+
+// This is the one area whose saves outlast a crash of the browser.
+live store = storage.slot(
+  "plan",
+  @old_store.value,
+  from_text: document.read_saved,
+  area: :unsent,
   on.outside_change: follow_other_tab(),
 )
 
-live uses_old_store = @store.found is none and not @store.is_unreadable
-live kept = if @uses_old_store { @old_store.value.plan() } else { @store.value.plan() }
+live kept = @store.value.plan()
 var history = undo.History<Plan>.new(100)
 
 // The saved text, as this tab last knew it. A tab that's frozen doesn't hear of another's saves.
 var known_text = saved_text()
 var is_behind = false
 
+// A plan that couldn't be read is still there to download once a save has taken its place.
 var had_unreadable_text = unreadable_text() is not none
 
 // What a search or a drag has got to. It's shown in place of the plan, but isn't saved yet.
@@ -47,13 +46,7 @@ pub live network = @plan.network
 pub live has_proposal = @plan.proposal is not none
 pub live outcomes = report.outcomes(@plan)
 pub live is_trying = @trial is not none
-
-pub live is_unreadable = if @uses_old_store {
-  @old_store.is_unreadable
-} else {
-  @store.is_unreadable
-}
-
+pub live is_unreadable = @store.is_unreadable or (@store.found is none and @old_store.is_unreadable)
 pub live has_unreadable_text = @is_unreadable or @had_unreadable_text
 pub live mistake = checks.entry_mistake(@kept.network)
 pub live can_undo = @history.can_undo()

@@ -52,7 +52,7 @@ pub view Warnings() {
 
   if workspace.is_unreadable {
     <p class="alert warning" role="alert">
-      "The plan that was saved here can't be read, so this is the sample city. You can download yours from More."
+      "The plan that was saved here can't be read, so this is the sample city or an older plan. You can download yours from More."
     </p>
   }
   if workspace.mistake is some(reason) {
