@@ -47,6 +47,9 @@ pub fn adjusted(take plan: Plan, line_id: Int, adjustment: Adjustment, minutes: 
   }
 
   claim if fails Refusal.needs_buses(count) { count > old plan.network.fleet }
+  claim if fails Refusal.pinned {
+    lines.any(line => line.id == line_id and line.pin is not none)
+  }
 
   network = plan.network
   at = network.position_of(line_id) else return plan

@@ -2,6 +2,7 @@
 import json { Json }
 import ./checks
 import ./defined
+import ./limits
 import ./line { Timing }
 import ./network { Footpath, Network }
 import ./plan { Plan }
@@ -12,11 +13,19 @@ pub Document is Json
 pub data Unreadable { reason: Text }
 
 pub fn Document.of(plan: Plan) -> Document {
+  claim identical(result.network, plan.network) and identical(result.proposal, plan.proposal)
+
   Document { network: plan.network, proposal: plan.proposal }
 }
 
 // A proposal that breaks the limits is left out.
 pub fn Document.plan(self) -> Plan {
+  claim identical(result.network, @network)
+  claim identical(
+    result.proposal,
+    if @proposal is some(timetable) and limits.keeps_limits(@network, timetable) { @proposal } else { none },
+  )
+
   var plan = Plan(@network)
   if @proposal is some(timetable) { _ = plan.propose(timetable) }
   plan

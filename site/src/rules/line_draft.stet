@@ -106,6 +106,11 @@ pub fn LineDraft.line(self, network: Network) -> Line {
     }
   }
 
+  // The frequency and the turnaround that every proposal keeps are the ones that she typed.
+  claim if succeeds {
+    result.kind == @kind and result.headway == @headway and Int(result.turnaround) == @turnaround
+  }
+
   // A pin stays where she put it, and what it had left as today's follows her corrections.
   claim if succeeds and network.line(result.id) is some(was) and was.pin is some(before) {
     result.pin is some(pin)

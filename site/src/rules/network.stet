@@ -184,6 +184,7 @@ pub fn Network.set_walk(edit self, path: Footpath, minutes: WalkTime) {
 
 // Adds a line, or replaces the one that has its id. Transfers that it no longer serves go.
 pub fn Network.put_line(edit self, take line: Line) {
+  claim identical(self, Network { ..old self, lines: @lines, transfers: @transfers })
   claim @lines.has(line)
   claim every other in old @lines { other.id == line.id or @lines.has(other) }
   claim @transfers == (old @transfers).filter(transfer => defined.is_served(@lines, transfer))
@@ -196,6 +197,7 @@ pub fn Network.put_line(edit self, take line: Line) {
 }
 
 pub fn Network.remove_line(edit self, id: Int) {
+  claim identical(self, Network { ..old self, lines: @lines, transfers: @transfers })
   claim identical(@lines, (old @lines).filter(line => line.id != id))
   claim @transfers == (old @transfers).filter(transfer => defined.is_served(@lines, transfer))
   claim if defined.is_sound(old self) { defined.is_sound(self) }
@@ -213,6 +215,7 @@ fn Network.drop_unserved_transfers(edit self) {
 
 // Adds a transfer, or replaces the one that has its id.
 pub fn Network.put_transfer(edit self, take transfer: Transfer) {
+  claim identical(self, Network { ..old self, transfers: @transfers })
   claim @transfers.has(transfer)
   claim every other in old @transfers { other.id == transfer.id or @transfers.has(other) }
   claim if defined.is_sound(old self) and defined.is_served(@lines, transfer) {
@@ -226,6 +229,7 @@ pub fn Network.put_transfer(edit self, take transfer: Transfer) {
 }
 
 pub fn Network.remove_transfer(edit self, id: Int) {
+  claim identical(self, Network { ..old self, transfers: @transfers })
   claim @transfers == (old @transfers).filter(transfer => transfer.id != id)
   claim if defined.is_sound(old self) { defined.is_sound(self) }
 

@@ -47,6 +47,21 @@ pub fn TransferDraft.choose(edit self, network: Network, hub: Str, from: Service
 pub fn TransferDraft.added_to(self, take network: Network) -> Network {
   claim if succeeds and defined.is_sound(old network) { defined.is_sound(result) }
 
+  // What she typed is saved, and the lines and the limits are left alone.
+  claim if succeeds {
+    any it in result.transfers {
+      it.hub == @hub and it.from == @from and it.to == @to and Int(it.riders) == @riders
+    }
+  }
+
+  claim if succeeds and @footpath(old network) is some(path) {
+    result.entered_walk(path) is some(minutes) and Int(minutes) == @walk
+  }
+
+  claim if succeeds {
+    identical(result, Network { ..old network, transfers: result.transfers, walks: result.walks })
+  }
+
   // Nobody is counted twice.
   claim if succeeds
       and defined.is_sound(old network)
