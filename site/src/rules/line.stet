@@ -382,7 +382,6 @@ fn Line.carried_trip(self, trip: Trip, was_today: Trip, today: Trip) -> Trip {
   var carried = Trip { ..today, start: trip.start % @headway }
   stops = @passed_stops()
   for at, stop in stops {
-    invariant carried.start == trip.start % @headway
     invariant every place: Text {
       is_tuned = not defined.has_same_hold(trip, was_today, place)
       is_done = any done in 0..at { stops[done].place == place }

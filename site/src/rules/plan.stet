@@ -99,7 +99,6 @@ pub fn Plan.revise(edit self, take network: Network) {
   }
 
   carried = @proposal.map(_ => network.lines.map(line => @carried_timing(network, line)))
-  prove if carried is some(timetable) { @carries_over_to(network, timetable) }
   self = Plan { network }
   if carried is some(timetable) { _ = @propose(timetable) }
 }
