@@ -10,6 +10,17 @@ It's written in Stet, whose pages are experimental. It has only been tried in Ch
     slow/plant_mistakes.py  # checks that the tests and proofs catch mistakes, in about 10 minutes
     stet release            # writes the site to site/dist
 
+## Questions for the owner
+
+Each of these can mislead a planner with every proof still true, so settle them before a release.
+
+1. **Should a walk that hasn't been entered stop the search?** It counts as 5 minutes, so a connection can be counted that the real walk doesn't fit. The page warns of that, but the CSV doesn't.
+2. **May the search shorten today's holds?** It may on a bus, even away from a hub, so a timing point or a driver's change can vanish. They could be fixed, or be a minimum.
+3. **May it use spare buses?** It may use the whole fleet, for however small a gain to riders, and may give a school service's bus to another line. It could be held to today's count, overall or on each line.
+4. **Should discarding a proposal clear "Pin at these times"?** The pin stays, so the line shows today's times, and then jumps to its pin at the next search or at a step on any other line.
+5. **Should changing a route keep the times at its other stops?** Removing a stop drops its hold, and a new first stop takes the old starting minute, so later times move. Adding a stop blanks the running times that it splits, even if she removes it again.
+6. **Is one saved plan enough?** Once she has agreed to replace it and has reloaded, only a download brings it back.
+
 ## Using it
 
 It opens on a made-up city. Each hub is a clock face with a ring for each line. Pick a transfer under a clock to see its walk in gray and its wait in yellow.
@@ -29,7 +40,9 @@ These are proved. The claims take a time, a hub or a walk to mean what site/src/
 - **Every line keeps its frequency.** Its times at each stop repeat at its own headway, evenly round the hour, and follow from its running times and holds. The timetable's rows have those times, and have no proposed time until there's a proposal. Writing the rows out, on the page or as CSV, is only tested.
 - **Every line keeps its turnaround.** A vehicle stands at least that long at each end, and takes the first trip back after that. The count of vehicles is just what that round trip needs, holds included.
 - **No proposal needs more buses than the fleet,** whether it comes from the search, from a hand or from a file. None moves a pinned line. On the other lines, none needs another train or changes a train's holds, and any hold that's longer than today's is at a hub and within the limit.
-- **Tuning changes nothing that she entered.** A search, a step or a drag leaves the network as it was, with each frequency, turnaround and pin, and the fleet. A step that's taken moves just what she asked, by as much as she asked. That a step which fits isn't refused is only tested.
+- **Tuning changes nothing that she entered.** A search, a step or a drag leaves the network as it was, with each frequency, turnaround and pin, and the fleet. A step that's taken moves just what she asked, by as much as she asked, except that the first step of a proposal also puts pinned lines at their pins. That a step which fits isn't refused is only tested.
+- **An edit loses the proposal only for want of buses.** Otherwise each unpinned bus that was tuned keeps its starts, and a hold that was left as today's is still today's. The line's form does the same for a pin. How long a tuned hold is afterward, and so how many buses what's left needs, is only tested.
+- **The forms save** a line's kind, frequency and turnaround, and a transfer's services, riders and walk, as she typed them. Adding, replacing or removing a line or a transfer leaves the fleet and the other limits alone.
 - **Renaming a hub** keeps the limits, the transfers' riders, and each line's frequency, turnaround, pin and times. It never loses the proposal or moves its times. That the walks follow the name, and which names are refused, are only tested.
 - **A transfer gains or loses** just when its average wait is shorter or longer than today's. It's at risk just when the delay would make riders miss a departure that they catch when on time. The report has each transfer once, and its counts and its totals of riders, waiting and time held aboard add up from those. Dividing them for the overall average is only tested.
 - **A plan never has a transfer that its lines don't serve,** so looking one up can't fail. Nor has it two lines or two transfers with one id, a line that calls at a place twice, or a walk with two times. Each edit on the page is proved to keep that so. A network from a file, from the browser's storage or from the sample is checked for it at run time, by a check that's proved.
@@ -38,9 +51,9 @@ These are proved. The claims take a time, a hub or a walk to mean what site/src/
 
 What's proved of the page's own handlers rests on Stet's model of a page, which is experimental. A claim says nothing about a call that panics, as on running out of memory.
 
-The search itself isn't proved. It sets out from the proposal or from today's times, or from the timetable with the fewest buses if those don't fit the fleet. Each timetable that it finds is checked at run time against those rules, and is never taken if it costs riders more than the one before. It's always taken if it costs them less, or the same with fewer buses beyond today's. One transfer's cost and one line's holds are proved, and adding them up is only tested. It's simulated annealing, so it may miss the best timetable, and searching again can find a better one. Tests compare it with trying every timetable of a two-line network.
+The search itself isn't proved. It sets out from the proposal or from today's times, or from the timetable with the fewest buses if those don't fit the fleet. Each timetable that it finds is checked at run time against those rules, and is never taken if it costs riders more than the one before. It's always taken if it costs them less, or the same with fewer buses beyond today's. One transfer's cost and one line's holds are proved, and adding them up is only tested. It's simulated annealing, so it may miss the best timetable, and searching again can find a better one. Tests compare it with trying every timetable of a two-line network, and check that each change that it proposes is needed. On made-up networks of 30 lines, runs differed by up to about 2% in cost. In Chromium, 30 lines took about 15 seconds, and 100 took over a minute. It can be stopped early.
 
-These are only tested, mostly against a small network that's worked out by hand: that the forms save what's typed, how much of a proposal outlasts an edit, saving, undo, and all that's drawn. So no proof says that a view shows the right one of the proved figures. The count of buses is also compared with a simulated depot, and a plan is saved and opened again after each of a generated run of edits. slow/mistakes.txt lists the mistakes that have been planted, each with the test or proof that catches it.
+These are only tested, mostly against a small network that's worked out by hand: that the forms' fields reach those rules, that a line's stops and times are saved as typed, storage, undo, working in two tabs, asking before work is lost, and all that's drawn. So no proof says that a view shows the right one of the proved figures. The count of buses is also compared with a simulated depot, and a plan is saved and opened again after each of a generated run of edits. slow/mistakes.txt lists the mistakes that have been planted, each with the test or proof that catches it.
 
 ## What it assumes
 
@@ -56,6 +69,8 @@ The brief leaves these open, so they're decisions that the owner may want to cha
 - **A walk that hasn't been entered counts as 5 minutes,** with a warning. That happens when a line changes platform.
 - **A file has to pass the checks that the forms make,** and have no field that the page doesn't know, or it's refused with the reason. A plan that the browser saved before that was so still opens, with a warning until she mends it. If it has two times for a walk, it keeps the first, which is the one that it was using.
 - **A plan that an earlier version saved still opens,** and moves to storage that outlasts a crash at her next change. That version doesn't see it there, so download the plan before going back to it.
+- **The browser asks before a reload** loses what's typed in a dialog, a running search, or changes that it had no room to save. A field outside a dialog is saved only at Enter or when she leaves it.
+- **A saved plan that can't be read** can be downloaded from **More**, to be mended and opened.
 - **Tabs share one plan.** A form warns once before it saves over a network that has changed since it opened. A tab that missed another's save drops its own next change, says so, and shows the latest.
 - **With no proposal, a Proposed column is blank,** in the CSV too. The holds and layovers beside it are then today's.
 
