@@ -23,7 +23,11 @@ pub fn Document.plan(self) -> Plan {
   claim identical(result.network, @network)
   claim identical(
     result.proposal,
-    if @proposal is some(timetable) and limits.keeps_limits(@network, timetable) { @proposal } else { none },
+    if @proposal is some(timetable) and limits.keeps_limits(@network, timetable) {
+      @proposal
+    } else {
+      none
+    },
   )
 
   var plan = Plan(@network)
