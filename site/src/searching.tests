@@ -2,7 +2,7 @@ import test_tabs { BrowserTab, css, open_tab, wait }
 import ./helpers { choose, figures, open_with, search }
 import ./rules/document
 import ./rules/helpers as small
-import ./rules/line { Direction, Line, Stop, Timing }
+import ./rules/line { Direction, Kind, Line, Stop, Timing }
 import ./rules/network { Network }
 import ./rules/waits
 
@@ -130,4 +130,28 @@ test "when the page tells her to search for times that fit the fleet, she can" {
   expect tab.is_enabled("Find better times")
   search(tab)
   expect figures(tab).last() == "2"
+}
+
+test "a search keeps a hold that isn't at a hub, and moves the start instead" {
+  var network = small.town()
+  network.lines[0].kind = each(Kind.bus, :school)
+  tab = open_with(network)
+  expect tab.texts(css(".minutes")) == ["29 min"]
+  search(tab)
+  expect tab.texts(css(".minutes b")) == ["2 min"] and figures(tab).last() == "3"
+
+  tab.click("Timetable")
+  expect tab.texts(css("tbody td"))[..24] == [
+    "1 to Central", "West", ":00 :30", ":27 :57", "3 earlier", "",
+    "1 to Central", "Depot", ":14 :44", ":11 :41", "3 earlier", "Held 4 min",
+    "1 to Central", "Central", ":28 :58", ":25 :55", "3 earlier", "Ends, 10 min layover",
+    "1 to West", "Central", ":05 :35", ":05 :35", "", "",
+  ]
+}
+
+test "a hold that isn't at a hub counts toward the least fleet" {
+  tab = open_with(Network { ..small.town(), fleet: 2 })
+  search(tab)
+  expect tab.is_disabled("Proposed")
+  expect tab.has_text(css(".toasts"), "the lines need at least 3 buses.")
 }

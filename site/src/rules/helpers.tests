@@ -53,6 +53,42 @@ fn through_the_cross(first: Str, platform: Str, last: Str, aboard: Int = 0) -> L
   ]
 }
 
+// Bus 1 is held 4 minutes at the Depot, where no other line calls. It reaches Central at :28 and
+// :58, so its 60 riders walk 3 minutes, just miss the pinned train, and wait 29.
+pub fn town() -> Network {
+  var bus = half_hourly(1, "1", ["West", "Depot", "Central"], [10, 14], back: 5)
+  bus.stops[1].aboard = 40
+  bus.stops[2].platform = "A"
+  bus.today.out.set_hold("Depot", 4)
+
+  var train = Line { ..half_hourly(2, "R", ["Central", "East"], [20]), kind: :train }
+  train.stops[0].platform = "B"
+  train.pin = train.today
+
+  var network = Network { name: "Town", lines: [bus, train], fleet: 3 }
+  network.set_walk(Footpath.between("Central", "A", "B"), 3)
+  network.transfers = [
+    Transfer { id: 1, hub: "Central", from: going(1, :out), to: going(2, :out), riders: 60 },
+  ]
+
+  network
+}
+
+// A bus that leaves its first stop at :00, and takes as long each way.
+pub fn half_hourly(id: Int, name: Str, places: [Str], runs: [Int], back: Int = 0) -> Line {
+  Line {
+    id,
+    name,
+    kind: :bus,
+    color: id % 10,
+    headway: 30,
+    turnaround: 5,
+    stops: places.map(place => Stop { place, platform: "" }),
+    legs: runs.map(run => Leg { out: run, back: run }),
+    today: Timing { out: Trip { start: 0 }, back: Trip { start: back } },
+  }
+}
+
 // A made-up city with every kind of line and frequency, some holds today and some pins. Its fleet
 // is what today needs.
 pub fn random_network(seed: Int, line_count: Int) -> Network {
