@@ -187,6 +187,16 @@ pub proof fn every_proposal_can_be_run(plan: Plan) {
     }
   }
 
+  // Away from the hubs, a line that she hasn't pinned is held just as she entered, each way.
+  claim every i, line in lines {
+    every place: Text {
+      if line.pin is none and not defined.is_hub(plan.network, place) {
+        defined.has_same_hold(timetable[i].out, line.today.out, place)
+          and defined.has_same_hold(timetable[i].back, line.today.back, place)
+      }
+    }
+  }
+
   // Any other hold that's longer than today's is at a hub, and within her limit.
   claim every i, line in lines {
     every direction: Direction {
