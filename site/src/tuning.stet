@@ -57,7 +57,8 @@ pub fn cancel() {
 fn explain(line: Line, refusal: Refusal) {
   reason = match refusal {
     :pinned => "{line.name} is pinned. Unpin it to move it."
-    :hold_out_of_range(limit) => "A hold there has to be from 0 to {limit} min."
+    :hold_out_of_range(range) =>
+      "A hold there has to be from {range.shortest} to {range.longest} min."
     :needs_a_train => "{line.name} would need another train."
     :needs_buses(count) => "That would need {count.with_noun("bus", "buses")}, and the fleet is {workspace.network.fleet}."
   }

@@ -123,3 +123,17 @@ test "with today shown beside a proposal, each transfer has today's wait and ris
   tab.click("Today")
   expect tab.texts(css(".minutes")) == ["14 min", "7.5 min"] and tab.texts(at_risk) == ["20 riders"]
 }
+
+test "a hold that isn't at a hub is listed with no buttons, and only Edit line changes it" {
+  tab = open_with(small.town())
+  search(tab)
+  tab.click("Tune 1")
+  expect tab.texts(css(".stepper.hold > *")) == ["Held at Depot", "4 min"]
+  expect tab.count(css(".stepper.hold button")) == 0
+
+  tab.click("Edit line")
+  tab.type("Hold out at stop 2", "2")
+  tab.click("Save line")
+  expect tab.texts(css(".stepper output"))[1..] == [":27", "2 min", ":05"]
+  expect tab.texts(css(".minutes b")) == ["4 min"]
+}

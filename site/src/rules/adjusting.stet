@@ -1,12 +1,12 @@
 // Changes that the planner makes to a proposal by hand. They keep the same limits as the search.
-import ./limits
+import ./limits { HoldRange }
 import ./line { Direction, Line, Timing }
 import ./plan { Plan }
 
 // Each moves something later by a number of minutes, or earlier if that's negative.
 pub type Adjustment = whole_line | start(Direction) | hold(Direction, place: Text)
 
-pub type Refusal = pinned | hold_out_of_range(limit: Int) | needs_a_train | needs_buses(count: Int)
+pub type Refusal = pinned | hold_out_of_range(HoldRange) | needs_a_train | needs_buses(count: Int)
 
 // Whether a timing has had just this one change.
 spec fn is_adjusted(
@@ -66,8 +66,8 @@ pub fn adjusted(take plan: Plan, line_id: Int, adjustment: Adjustment, minutes: 
     }
     :hold(direction, place) => {
       hold = timing.trip(direction).hold_at(place) + minutes
-      limit = limits.hold_limit(network, line.today.trip(direction), place)
-      if hold < 0 or hold > limit { fail Refusal.hold_out_of_range(limit) }
+      range = limits.hold_range(network, line.today.trip(direction), place)
+      if not range.has(hold) { fail Refusal.hold_out_of_range(range) }
       timing.trip(direction).set_hold(place, hold)
     }
   }

@@ -97,12 +97,19 @@ pub spec fn is_hub(network: Network, place: Str) -> Bool {
   }
 }
 
-// Each hold is no longer than today's, or else is at a hub and within her limit.
-pub spec fn keeps_hold_limit(network: Network, today: Trip, trip: Trip) -> Bool {
-  every place, minutes in trip.holds {
-    minutes <= (today.holds.get(place) else 0)
-      or (is_hub(network, place) and minutes <= network.max_hold)
+// Each hold is today's, or else is at a hub, and is shorter than today's or within her limit.
+pub spec fn keeps_hold_limits(network: Network, today: Trip, trip: Trip) -> Bool {
+  every place: Text {
+    (minutes, entered) = (trip.holds.get(place) else 0, today.holds.get(place) else 0)
+    minutes == entered
+      or (is_hub(network, place) and (minutes < entered or minutes <= network.max_hold))
   }
+}
+
+// What's left of a trip's hold under those limits.
+pub spec fn allowed_hold(network: Network, today: Trip, trip: Trip, place: Str) -> Int {
+  (minutes, entered) = (trip.holds.get(place) else 0, today.holds.get(place) else 0)
+  if is_hub(network, place) { min(minutes, max(entered, network.max_hold)) } else { entered }
 }
 
 // The line `was` has been corrected. Whether each hold that `before` had left as today's is still

@@ -1,7 +1,7 @@
 import random
 import ./clock
 import ./limits
-import ./line { Kind, Leg, Line, Stop, Timing, Trip }
+import ./line { Direction, Kind, Leg, Line, Stop, Timing, Trip }
 import ./network { Caution, Footpath, Network, Service, Transfer }
 
 // A network that's small enough to work out by hand. At the Cross, where the walk is 3 minutes:
@@ -43,7 +43,7 @@ pub fn crossing() -> Network {
   network
 }
 
-pub fn going(line: Int, direction: line.Direction) -> Service { Service { line, direction } }
+pub fn going(line: Int, direction: Direction) -> Service { Service { line, direction } }
 
 fn through_the_cross(first: Str, platform: Str, last: Str, aboard: Int = 0) -> List<Stop> {
   [
@@ -89,8 +89,8 @@ pub fn half_hourly(id: Int, name: Str, places: [Str], runs: [Int], back: Int = 0
   }
 }
 
-// A made-up city with every kind of line and frequency, some holds today and some pins. Its fleet
-// is what today needs.
+// A made-up city with every kind of line and frequency, some pins, and some holds today, at hubs
+// and away from them. Its fleet is what today needs.
 pub fn random_network(seed: Int, line_count: Int) -> Network {
   var rng = random.new(seed)
   var network = Network {
@@ -118,9 +118,15 @@ pub fn random_network(seed: Int, line_count: Int) -> Network {
 }
 
 fn random_line(edit rng: random.Rng, id: Int, places: [Text]) -> Line {
-  stops = rng.sample(places, rng.between(2, 4)).map(place => {
+  var stops = rng.sample(places, rng.between(2, 4)).map(place => {
     Stop { place, platform: "{rng.below(3)}", aboard: rng.below(60) }
   })
+
+  // No other line calls here.
+  depot = "Depot {id}"
+  if rng.below(2) == 0 {
+    stops.insert(rng.between(1, stops.size - 1), Stop { place: depot, platform: "", aboard: 40 })
+  }
 
   var line = Line {
     id,
@@ -140,6 +146,8 @@ fn random_line(edit rng: random.Rng, id: Int, places: [Text]) -> Line {
   if rng.below(3) == 0 {
     line.today.back.set_hold(line.stops[1].place, rng.between(1, 5))
   }
+
+  for direction in Direction.all { line.today.trip(direction).set_hold(depot, rng.below(6)) }
 
   line.today = line.tidied(copy line.today)
   if rng.below(5) == 0 { line.pin = line.today }

@@ -25,29 +25,65 @@ pub fn buses_needed(network: Network, timetable: [Timing]) -> Int {
   buses
 }
 
-// The longest that a bus may be held at a place. New holds are only for hubs, but one that's in
-// today's trip may stay wherever it is.
-pub fn hold_limit(network: Network, today: Trip, place: Str) -> Int {
-  max(today.hold_at(place), if network.is_hub(place) { network.max_hold } else { 0 })
+pub data HoldRange { shortest: Int, longest: Int }
+
+pub fn HoldRange.has(self, minutes: Int) -> Bool { @shortest <= minutes <= @longest }
+
+pub fn HoldRange.has_a_choice(self) -> Bool { @shortest < @longest }
+
+// How long a bus may be held at a place. Holds are only chosen at hubs, since one that she entered
+// anywhere else is a timing point or a change of driver.
+pub fn hold_range(network: Network, today: Trip, place: Str) -> HoldRange {
+  entered = today.hold_at(place)
+  if network.is_hub(place) {
+    HoldRange { shortest: 0, longest: max(entered, network.max_hold) }
+  } else {
+    HoldRange { shortest: entered, longest: entered }
+  }
 }
 
-// The trip, with each hold that's too long cut to its limit.
-pub fn with_short_holds(network: Network, today: Trip, trip: Trip) -> Trip {
+// The trip, with each hold brought into its range.
+pub fn with_allowed_holds(network: Network, today: Trip, trip: Trip) -> Trip {
   claim result.start == trip.start
   claim every place: Text {
-    result.hold_at(place) == min(trip.hold_at(place), hold_limit(network, today, place))
+    result.hold_at(place) == defined.allowed_hold(network, today, trip, place)
   }
 
-  var short = Trip { start: trip.start }
-  for place, minutes in trip.holds {
-    short.set_hold(place, min(minutes, hold_limit(network, today, place)))
+  var allowed = Trip { ..today, start: trip.start }
+  places = changed_holds(today, trip)
+  for at, place in places {
+    invariant allowed.start == trip.start and every other: Text {
+      allowed.hold_at(other)
+        == if places[..at].has(other) {
+          defined.allowed_hold(network, today, trip, other)
+        } else {
+          today.hold_at(other)
+        }
+    }
+
+    range = hold_range(network, today, place)
+    allowed.set_hold(place, trip.hold_at(place).clamp(range.shortest, range.longest))
   }
 
-  short
+  allowed
 }
 
-fn has_short_holds(network: Network, today: Trip, trip: Trip) -> Bool {
-  trip.holds.all((place, minutes) => minutes <= hold_limit(network, today, place))
+fn has_allowed_holds(network: Network, today: Trip, trip: Trip) -> Bool {
+  claim result == defined.keeps_hold_limits(network, today, trip)
+
+  changed_holds(today, trip)
+    .all(place => hold_range(network, today, place).has(trip.hold_at(place)))
+}
+
+// The places where the trip isn't held as it is today. A place may be listed twice.
+fn changed_holds(today: Trip, trip: Trip) -> List<Text> {
+  claim every place: Text {
+    result.has(place) == not defined.has_same_hold(trip, today, place)
+  }
+
+  (today.holds.keys() + trip.holds.keys()).filter(
+    place => trip.hold_at(place) != today.hold_at(place)
+  )
 }
 
 // Trains aren't in the fleet, so they may only move in ways that need no more of them.
@@ -61,14 +97,14 @@ pub fn may_run(network: Network, line: Line, timing: Timing) -> Bool {
         and timing.back.holds == line.today.back.holds
         and line.vehicles(timing) <= line.vehicles(line.today)
     } else {
-      defined.keeps_hold_limit(network, line.today.out, timing.out)
-        and defined.keeps_hold_limit(network, line.today.back, timing.back)
+      defined.keeps_hold_limits(network, line.today.out, timing.out)
+        and defined.keeps_hold_limits(network, line.today.back, timing.back)
     }
 
   if line.pin is some(pinned) { return timing == pinned }
   if line.uses_buses() {
-    has_short_holds(network, line.today.out, timing.out)
-      and has_short_holds(network, line.today.back, timing.back)
+    has_allowed_holds(network, line.today.out, timing.out)
+      and has_allowed_holds(network, line.today.back, timing.back)
   } else {
     timing.out.holds == line.today.out.holds
       and timing.back.holds == line.today.back.holds
@@ -101,16 +137,38 @@ pub fn resting_timing(line: Line) -> Timing {
   line.pin else line.today
 }
 
-fn leanest_timing(line: Line) -> Timing {
-  if line.pin is none and line.uses_buses() { line.leanest() } else { resting_timing(line) }
+fn leanest_timing(network: Network, line: Line) -> Timing {
+  if line.pin is not none or not line.uses_buses() { return resting_timing(line) }
+  line.leanest(least_held(network, line.today.out), least_held(network, line.today.back))
 }
 
-// The timetable that needs the fewest buses, given the pins.
-pub fn leanest_timetable(network: Network) -> List<Timing> { network.lines.map(leanest_timing) }
+// Today's trip, with just the holds that can't be shortened.
+fn least_held(network: Network, today: Trip) -> Trip {
+  with_allowed_holds(network, today, Trip { start: today.start })
+}
 
-// One vehicle fewer than the leanest timing has couldn't even drive the route and turn around.
-proof fn no_timing_is_leaner(line: Line, timing: Timing) {
-  claim line.vehicles(line.leanest()) <= line.vehicles(timing)
+// The timetable that needs the fewest buses, given the pins and the holds away from hubs.
+pub fn leanest_timetable(network: Network) -> List<Timing> {
+  network.lines.map(line => leanest_timing(network, line))
+}
+
+// One vehicle fewer than the leanest timing has couldn't even drive the route, stand where it has
+// to, and turn around.
+proof fn no_timing_is_leaner(network: Network, line: Line, timing: Timing) {
+  require line.pin is none and line.uses_buses() and may_run(network, line, timing)
+  claim line.vehicles(leanest_timing(network, line)) <= line.vehicles(timing)
+
+  no_trip_is_held_less(network, line, line.today.out, timing.out)
+  no_trip_is_held_less(network, line, line.today.back, timing.back)
+}
+
+proof fn no_trip_is_held_less(network: Network, line: Line, today: Trip, trip: Trip) {
+  require defined.keeps_hold_limits(network, today, trip)
+
+  spec least = least_held(network, today)
+  claim line.time_held(least) <= line.time_held(trip)
+
+  sum_le(line.passed_stops(), stop => least.hold_at(stop.place), stop => trip.hold_at(stop.place))
 }
 
 // Two timings can be equal and still list their holds in a different order.
@@ -143,7 +201,10 @@ pub proof fn leanest_fits_if_any_does(network: Network, timetable: [Timing]) {
       and buses_on(lines[i], leanest[i]) <= buses_on(lines[i], timetable[i])
   } by {
     // A line that's free to move can't beat its leanest timing, and a pinned one can't move.
-    no_timing_is_leaner(lines[i], timetable[i])
+    if lines[i].pin is none and lines[i].uses_buses() {
+      no_timing_is_leaner(network, lines[i], timetable[i])
+    }
+
     if timetable[i] == leanest[i] {
       equal_timings_need_the_same(lines[i], timetable[i], leanest[i])
     }

@@ -223,20 +223,23 @@ proof fn whole_headways_change_no_wait(wait: Int, later: Int, headway: Headway) 
   claim (wait - later).floor_mod(headway) == wait.floor_mod(headway)
 }
 
-// A timing that needs as few vehicles as any can.
-pub fn Line.leanest(self) -> Timing {
+// A timing that needs as few vehicles as any can that has these trips' holds.
+pub fn Line.leanest(self, out: Trip, back: Trip) -> Timing {
   claim never panics
-  claim (@vehicles(result) - 1) * @headway < @shortest_round_trip()
-  claim result.out.holds.is_empty() and result.back.holds.is_empty()
+  claim (@vehicles(result) - 1) * @headway
+    < @shortest_round_trip() + @time_held(out) + @time_held(back)
+  claim identical(result.out.holds, out.holds) and identical(result.back.holds, back.holds)
 
-  start = @today.out.start % @headway
-  turned = start + @running_time(:out) + @turnaround
-  timing = Timing { out: Trip { start }, back: Trip { start: turned.floor_mod(@headway) } }
+  start = out.start % @headway
+  turned = start + @running_time(:out) + @time_held(out) + @turnaround
+  timing = Timing {
+    out: Trip { ..out, start },
+    back: Trip { ..back, start: turned.floor_mod(@headway) },
+  }
 
-  // It's never held and wastes no time at the far end, so less than a headway is spare in all.
-  prove @time_held(timing.out) == 0 and @time_held(timing.back) == 0
+  // It wastes no time at the far end, so less than a headway is spare in all.
+  prove @time_held(timing.out) == @time_held(out) and @time_held(timing.back) == @time_held(back)
   prove @layover(timing, :out) == @turnaround
-  prove @round_trip(timing) < @shortest_round_trip() + @headway
   timing
 }
 

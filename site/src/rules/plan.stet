@@ -129,8 +129,8 @@ fn Plan.carried_timing(self, network: Network, line: Line) -> Timing {
   before = @network.lines[at]
   carried = line.carried(before, @timetable()[at])
   proposed = Timing {
-    out: limits.with_short_holds(network, line.today.out, carried.out),
-    back: limits.with_short_holds(network, line.today.back, carried.back),
+    out: limits.with_allowed_holds(network, line.today.out, carried.out),
+    back: limits.with_allowed_holds(network, line.today.back, carried.back),
   }
 
   // A line that the proposal left alone follows any correction to today's times.

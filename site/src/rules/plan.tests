@@ -1,4 +1,5 @@
 import ./helpers
+import ./line { Hold, Turnaround }
 import ./sample { sample_network }
 
 // These are positions among the sample's lines.
@@ -97,4 +98,22 @@ test "a line keeps its proposed times when its running times are corrected" {
   network.lines[line_4].legs[0].out += 1
   plan.revise(network)
   expect plan.proposal == proposal
+}
+
+test "the least fleet counts the holds away from hubs, both ways" (
+  out: Hold,
+  back: Hold,
+  turnaround: Turnaround,
+) {
+  var network = Network { ..helpers.town(), fleet: 0 }
+  edit bus = network.lines[0]
+  bus.turnaround = turnaround
+  bus.today.out.set_hold("Depot", out)
+  bus.today.back.set_hold("Depot", back)
+
+  // It drives for 24 minutes each way, and leaves every 30.
+  fewest = (48 + out + back + 2 * turnaround).ceil_div(30)
+  expect limits.buses_needed(network, limits.leanest_timetable(network)) == fewest
+  expect Plan(Network { ..network, fleet: fewest }).starting_point() is not none
+  expect Plan(Network { ..network, fleet: fewest - 1 }).starting_point() is none
 }

@@ -1,4 +1,4 @@
-import ../rules/helpers { crossing, going, random_network }
+import ../rules/helpers { crossing, going, random_network, town }
 import ../rules/limits
 import ../rules/line { Trip }
 import ../rules/network { Caution, Transfer }
@@ -93,5 +93,16 @@ test "on any network, it keeps the limits and its running totals stay true" (
     expect limits.is_allowed(network, found)
     expect waits.cost(network, found) <= waits.cost(network, start)
     expect it.best_energy / tie_scale == waits.cost(network, found)
+  }
+}
+
+test "whatever its seed, it makes Town's connection by moving just one start" {
+  var best = limits.todays_timetable(town())
+  best[0].out.start = 27
+  for seed in 0..10 {
+    var search = Search(town(), limits.todays_timetable(town()), seed)
+    while not search.is_done() { search.advance(1000) }
+    search.settle()
+    expect search.best_timetable() == best
   }
 }

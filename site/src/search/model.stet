@@ -5,7 +5,7 @@
 // minute at which each leg begins, so a hold is just a gap between two legs.
 import ../rules/clock { Headway, Pattern }
 import ../rules/defined
-import ../rules/limits
+import ../rules/limits { HoldRange }
 import ../rules/line { Direction, Line, Timing, Trip }
 import ../rules/network { Network, Service, Transfer }
 import ../rules/waits { Meeting }
@@ -13,7 +13,7 @@ import ../rules/waits { Meeting }
 pub type Times = List<Int>
 
 // The hold is the one before the leg begins. `hold_cost` is what each minute of it costs.
-pub data Leg { run: Int, hold_limit: Int, hold_cost: Int }
+pub data Leg { run: Int, hold_range: HoldRange, hold_cost: Int }
 
 // `cuts` are the legs that can move apart from the one before. `links` are positions in the model.
 pub data Ring {
@@ -53,14 +53,13 @@ fn ring_of(network: Network, line: Line) -> Ring {
   for direction in Direction.all {
     route = line.route(direction)
     for i, run in line.runs(direction) {
-      can_hold = i > 0 and line.uses_buses()
-      limit = limits.hold_limit(network, line.today.trip(direction), route[i].place)
+      hold_range = limits.hold_range(network, line.today.trip(direction), route[i].place)
 
       // A train only moves as a whole, which can't change its holds or its number of trains.
-      if line.uses_buses() and (i == 0 or limit > 0) { cuts.push(legs.size) }
+      if line.uses_buses() and (i == 0 or hold_range.has_a_choice()) { cuts.push(legs.size) }
       legs.push(Leg {
         run,
-        hold_limit: if can_hold { limit } else { 0 },
+        hold_range,
         hold_cost: if i > 0 { route[i].aboard * waits.cost_of_a_minute } else { 0 },
       })
     }
@@ -130,7 +129,7 @@ pub fn Ring.hold_before(self, leg: Size, times: Times) -> Int {
 }
 
 pub fn Ring.may_hold_before(self, leg: Size, times: Times) -> Bool {
-  0 <= @hold_before(leg, times) <= @legs[leg].hold_limit
+  @starts_a_trip(leg) or @legs[leg].hold_range.has(@hold_before(leg, times))
 }
 
 pub fn Ring.buses(self, times: Times) -> Int {

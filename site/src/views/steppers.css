@@ -4,3 +4,6 @@
 .hold span { padding-inline-start: 0.6rem; font-weight: 400 }
 output { width: 3rem; font-variant-numeric: tabular-nums; text-align: center }
 .layover { margin: 0 0 0.2rem; padding-inline-start: 0.6rem; color: var(--muted-foreground) }
+
+/* With no buttons, it's padded by the width of one, to stay in the column. */
+.fixed { padding-block: 0.2rem; padding-inline-end: 1.75rem }

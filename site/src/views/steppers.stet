@@ -33,15 +33,21 @@ view TripSteppers(line: Line, timing: Timing, direction: Direction) {
     value={clock.minute_text(trip.start)}
   />
   for stop in line.route(direction) key stop.place {
-    limit = limits.hold_limit(workspace.network, line.today.trip(direction), stop.place)
-    if line.uses_buses() and line.passes(stop.place) and limit > 0 {
+    if not line.uses_buses() or not line.passes(stop.place) { continue }
+    range = limits.hold_range(workspace.network, line.today.trip(direction), stop.place)
+    hold = trip.hold_at(stop.place)
+    if range.has_a_choice() {
       <Stepper
         line={line}
         adjustment={:hold(direction, stop.place)}
         label="Held at {stop.place}"
         name="hold {direction.name} at {stop.place}"
-        value="{trip.hold_at(stop.place)} min"
+        value="{hold} min"
       />
+    } else if hold > 0 or range.longest > 0 {
+      <div class="stepper hold fixed">
+        <span>"Held at {stop.place}"</span><output>"{hold} min"</output>
+      </div>
     }
   }
   <p class="layover">

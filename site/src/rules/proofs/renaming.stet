@@ -28,7 +28,7 @@ proof fn equal_holds_stay_equal(renaming: Renaming, a: Trip, b: Trip, was_a: Tri
   claim if was_a.holds == was_b.holds { a.holds == b.holds }
 }
 
-proof fn holds_stay_short(
+proof fn holds_stay_allowed(
   renaming: Renaming,
   now: Network,
   trip: Trip,
@@ -39,8 +39,8 @@ proof fn holds_stay_short(
 ) {
   require renaming.keeps_hubs(now, was)
   require renaming.gives_trip(trip, before) and renaming.gives_trip(today, old_today)
-  claim if defined.keeps_hold_limit(was, old_today, before) {
-    defined.keeps_hold_limit(now, today, trip)
+  claim if defined.keeps_hold_limits(was, old_today, before) {
+    defined.keeps_hold_limits(now, today, trip)
   }
 }
 
@@ -70,8 +70,8 @@ proof fn line_may_still_run(
   equal_holds_stay_equal(renaming, timing.back, resting.back, before.back, rested.back)
 
   // A bus's holds are still within their limits.
-  holds_stay_short(renaming, now, timing.out, line.today.out, was, before.out, old_line.today.out)
-  holds_stay_short(
+  holds_stay_allowed(renaming, now, timing.out, line.today.out, was, before.out, old_line.today.out)
+  holds_stay_allowed(
     renaming, now, timing.back, line.today.back, was, before.back, old_line.today.back,
   )
 }
