@@ -1,6 +1,7 @@
 import test_tabs { BrowserTab, css, open_tab, wait }
 import ./helpers { choose, enter, figures, open_with, search }
 import ./rules/helpers as small
+import ./rules/network { Network }
 import ./rules/sample
 
 with test_tabs
@@ -170,4 +171,54 @@ test "taking a change back shows just what was there before it, with or without 
   tab.click("Take it back")
   wait(10s)
   expect starts(tab) + figures(tab) == before
+}
+
+// Bus 2 makes the Depot a hub, so a search may drop bus 1's hold there.
+fn town_searched_with_bus_2() -> BrowserTab {
+  var network = Network { ..small.town(), fleet: 4 }
+  network.put_line(small.half_hourly(3, "2", ["Depot", "North"], [10], back: 15))
+  tab = open_with(network)
+  search(tab)
+  tab.click("Tune 1")
+  tab
+}
+
+fn remove_bus_2(tab: BrowserTab) {
+  for press in ["Tune 2", "Edit line", "Remove line", "Tune 1"] { tab.click(press) }
+}
+
+// The open line's start and first hold on its way out, and then each transfer's wait.
+fn start_hold_and_wait(tab: BrowserTab) -> List<Text> {
+  tab.texts(css(".stepper output"))[1..3] + tab.texts(css(".minutes b"))
+}
+
+test "a hold that was cut at a hub comes back when the hub goes, and the start stays" {
+  tab = town_searched_with_bus_2()
+  expect start_hold_and_wait(tab) == [":01", "0 min", "2 min"]
+  remove_bus_2(tab)
+  expect start_hold_and_wait(tab) == [":01", "4 min", "28 min"]
+  expect tab.is_visible("Removed line 2. That changes the proposed times of 1.")
+}
+
+test "a pinned line keeps its holds when the hub goes, until it's unpinned" {
+  tab = town_searched_with_bus_2()
+  tab.click("Pin at these times")
+  remove_bus_2(tab)
+  expect start_hold_and_wait(tab) == [":01", "0 min", "2 min"] and tab.is_visible("Removed line 2.")
+
+  tab.click("Pin 1")
+  expect start_hold_and_wait(tab) == [":01", "4 min", "28 min"]
+  expect tab.is_visible("That changes the proposed times of 1.")
+}
+
+test "the proposal goes if the fleet can't run a hold that comes back" {
+  tab = town_searched_with_bus_2()
+  for _ in 0..5 { tab.click("Earlier start back") }
+  enter(tab, "Buses in the fleet", "3")
+  expect figures(tab).last() == "3" and tab.is_enabled("Proposed")
+
+  for press in ["Tune 2", "Edit line"] { tab.click(press) }
+  tab.type("Stop 1", "Garage")
+  tab.click("Save line")
+  expect tab.is_visible("The proposal no longer fits the fleet, so search again.")
 }
