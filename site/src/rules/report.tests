@@ -1,4 +1,4 @@
-import ./helpers { crossing }
+import ./helpers { crossing, half_hourly }
 
 // The bus is held at the Cross for 2 minutes on its way out, and comes back 4 minutes earlier.
 fn tuned() -> Plan {
@@ -41,4 +41,28 @@ test "the cost adds missed connections and holds to the waits" {
 
   // A quarter of the 60 riders from the train miss their bus, and lose 15 minutes.
   expect waits.cost(crossing(), timetable) == (290 + 20 + 15 * 15) * 240
+}
+
+// Bus 2 makes hubs of the Mill and the Park, and bus 1's hold has been moved from one to the other.
+fn with_a_hold_moved() -> Plan {
+  var bus = half_hourly(1, "1", ["Quay", "Mill", "Park", "Zoo"], [5, 5, 5])
+  bus.today.out.set_hold("Mill", 2)
+  var plan = Plan(Network { lines: [bus, half_hourly(2, "2", ["Mill", "Park"], [5])], fleet: 9 })
+  var timetable = plan.timetable()
+  timetable[0].out.set_hold("Mill", 0)
+  timetable[0].out.set_hold("Park", 2)
+  expect plan.propose(timetable)
+  plan
+}
+
+fn retimed_by(change: fn(edit Network)) -> List<Text> {
+  before = with_a_hold_moved()
+  var after = copy before, network = before.network
+  change(edit network)
+  after.revise(network)
+  retimed_lines(before, after)
+}
+
+test "a line is named when its holds go back to today's, even if they add up to the same" {
+  expect retimed_by(it => it.remove_line(2)) == ["1"]
 }
