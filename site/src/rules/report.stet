@@ -139,6 +139,16 @@ pub fn moved_trains_and_school_services(plan: Plan) -> List<Text> {
 
 // The names of the lines whose tuned times an edit has changed, other than by pinning them.
 pub fn retimed_lines(before: Plan, after: Plan) -> List<Text> {
+  // No tuned line's start moves unannounced, and nor does its hold at a stop that it still passes.
+  claim every at, line in after.network.lines {
+    every old_at, was in before.network.lines {
+      tuned = before.timetable()[old_at]
+      if line.id == was.id and line.pin is none and tuned != was.today {
+        result.has(line.name) or defined.keeps_times(line, after.timetable()[at], was, tuned)
+      }
+    }
+  }
+
   (old_timetable, timetable) = (before.timetable(), after.timetable())
   var names = List<Text>()
   for at, line in after.network.lines {
