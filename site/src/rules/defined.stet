@@ -135,15 +135,12 @@ pub spec fn has_same_starts(line: Line, timing: Timing, before: Timing) -> Bool 
     and timing.back.start == before.back.start % line.headway
 }
 
-// Whether the line starts as it did, and is held as long at each stop that it passed before.
-pub spec fn keeps_times(line: Line, timing: Timing, was: Line, before: Timing) -> Bool {
-  (timing.out.start, timing.back.start) == (before.out.start, before.back.start)
-    and every stop in line.stops[1..line.legs.size] {
-      if any passed in was.stops[1..was.legs.size] { passed.place == stop.place } {
-        has_same_hold(timing.out, before.out, stop.place)
-          and has_same_hold(timing.back, before.back, stop.place)
-      }
-    }
+// Whether a trip starts as it did, and is held as long at each stop that the line passed before.
+pub spec fn keeps_times(line: Line, trip: Trip, was: Line, before: Trip) -> Bool {
+  trip.start == before.start and every stop in line.stops[1..line.legs.size] {
+    has_same_hold(trip, before, stop.place)
+      or every passed in was.stops[1..was.legs.size] { passed.place != stop.place }
+  }
 }
 
 // Riders can get off anywhere but where the trip starts, and get on anywhere but where it ends.

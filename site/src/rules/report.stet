@@ -1,7 +1,7 @@
 // Today's timetable set beside the proposal, transfer by transfer and in total.
 import ./defined
 import ./limits
-import ./line { Line, Timing }
+import ./line { Line, Timing, Trip }
 import ./network { Network, Transfer }
 import ./plan { Plan }
 import ./waits { Meeting }
@@ -142,9 +142,11 @@ pub fn retimed_lines(before: Plan, after: Plan) -> List<Text> {
   // No tuned line's start moves unannounced, and nor does its hold at a stop that it still passes.
   claim every at, line in after.network.lines {
     every old_at, was in before.network.lines {
-      tuned = before.timetable()[old_at]
+      (timing, tuned) = (after.timetable()[at], before.timetable()[old_at])
       if line.id == was.id and line.pin is none and tuned != was.today {
-        result.has(line.name) or defined.keeps_times(line, after.timetable()[at], was, tuned)
+        result.has(line.name)
+          or (defined.keeps_times(line, timing.out, was, tuned.out)
+            and defined.keeps_times(line, timing.back, was, tuned.back))
       }
     }
   }
@@ -155,13 +157,29 @@ pub fn retimed_lines(before: Plan, after: Plan) -> List<Text> {
     old_at = before.network.position_of(line.id) else continue
     (was, tuned) = (before.network.lines[old_at], old_timetable[old_at])
     if tuned == was.today or (was.pin is none and line.pin is not none) { continue }
-    if outline(line, timetable[at]) != outline(was, tuned) { names.push(line.name) }
+    if is_retimed(line, timetable[at].out, was, tuned.out)
+        or is_retimed(line, timetable[at].back, was, tuned.back) {
+      names.push(line.name)
+    }
   }
 
   names
 }
 
-// Each direction's start and time held. Unlike a Timing, that's the same when a stop is renamed.
-fn outline(line: Line, timing: Timing) -> List<Int> {
-  [timing.out.start, line.time_held(timing.out), timing.back.start, line.time_held(timing.back)]
+fn is_retimed(line: Line, trip: Trip, was: Line, tuned: Trip) -> Bool {
+  claim result or defined.keeps_times(line, trip, was, tuned)
+
+  trip.start != tuned.start
+    or line.time_held(trip) != was.time_held(tuned)
+    or line.passed_stops().any(stop => {
+      former_name(line, was, stop.place) is some(place)
+        and trip.hold_at(stop.place) != tuned.hold_at(place)
+    })
+}
+
+// What one of the line's stops was called before an edit. It's none if the stop has been added.
+fn former_name(line: Line, was: Line, place: Str) -> Text? {
+  if was.stop_at(place) is not none { return place }
+  if was.stops.size != line.stops.size { return none }
+  was.stops[try line.stops.find_where(stop => stop.place == place)].place
 }

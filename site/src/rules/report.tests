@@ -1,4 +1,5 @@
 import ./helpers { crossing, half_hourly }
+import ./line_draft { LineDraft }
 
 // The bus is held at the Cross for 2 minutes on its way out, and comes back 4 minutes earlier.
 fn tuned() -> Plan {
@@ -65,4 +66,17 @@ fn retimed_by(change: fn(edit Network)) -> List<Text> {
 
 test "a line is named when its holds go back to today's, even if they add up to the same" {
   expect retimed_by(it => it.remove_line(2)) == ["1"]
+}
+
+fn retimed_by_form(change: fn(edit LineDraft)) -> List<Text> {
+  retimed_by(network => {
+    var draft = LineDraft.of(network.lines[0])
+    change(edit draft)
+    network.put_line(draft.line(network))
+  })
+}
+
+test "a renamed stop is still the same stop, when it comes to naming the line" {
+  expect retimed_by_form(it => (it.stops[1].place, it.stops[2].place) = ("Weir", "Lawn")) == ["1"]
+  expect retimed_by_form(it => it.stops[0].place = "Pier").is_empty()
 }

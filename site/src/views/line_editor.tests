@@ -98,3 +98,18 @@ test "each thing that she types for a line is saved as that thing" {
   expect (line.today.out.start, line.today.out.hold_at("Cross")) == (21, 1)
   expect (line.today.back.start, line.today.back.hold_at("Cross")) == (22, 2)
 }
+
+test "a tuned line isn't said to change when a stop with a hold is only renamed" {
+  tab = open_with(small.town())
+  search(tab)
+  open_editor(tab, "1")
+  tab.type("Stop 2", "Garage")
+  tab.click("Save line")
+  expect tab.texts(css(".stepper.hold > *")) == ["Held at Garage", "4 min"]
+  expect not tab.is_visible("That changes the proposed times of 1.")
+
+  tab.click("Edit line")
+  tab.type("Hold out at stop 2", "3")
+  tab.click("Save line")
+  expect tab.is_visible("That changes the proposed times of 1.")
+}
