@@ -1,7 +1,8 @@
 import json
 import test_tabs { BrowserTab, TabStorageArea, css, open_tab, role, wait }
-import ./helpers { choose, figures, open_file, open_with, start_over }
+import ./helpers { choose, figures, open_file, open_with, search, start_over }
 import ./rules/helpers as small
+import ./rules/line { Trip }
 import ./rules/network { Network, Transfer }
 
 with test_tabs
@@ -150,4 +151,35 @@ test "she can get back a saved plan that can't be read, even after she has made 
   tab.reload()
   choose(tab, "Download the plan that can't be read")
   expect tab.downloads()[0].text() == damaged
+}
+
+// An earlier version's search proposed this, with no hold at the Depot.
+fn town_with_its_hold_cut() -> Text {
+  var proposal = small.town().lines.map(line => line.today)
+  proposal[0].out = Trip { start: 1 }
+  json.encode(Document { network: small.town(), proposal })
+}
+
+fn shows_town_today(tab: BrowserTab) -> Bool {
+  tab.texts(css(".start b")) == [":00", ":05", ":00", ":00"]
+    and tab.texts(css(".minutes")) == ["29 min"]
+    and tab.is_disabled("Proposed")
+}
+
+test "a file whose proposal has cut a timing point opens without it, and the page says so" {
+  tab = if each(true, false) { open_tab("/") } else { open_with(small.town()) }
+  open_file(tab, town_with_its_hold_cut())
+  expect shows_town_today(tab)
+  expect tab.is_visible("Opened the network, but not its proposal, which breaks its limits.")
+}
+
+test "a saved plan whose proposal has cut a timing point says so too, until her next change" {
+  tab = open_tab("/")
+  tab.store(each(TabStorageArea.unsent, :local), "plan", town_with_its_hold_cut())
+  tab.reload()
+  expect shows_town_today(tab)
+  expect tab.texts(css(".alert")).any(text => text.contains("proposal was left out"))
+
+  search(tab)
+  expect tab.count(css(".alert")) == 0 and tab.texts(css(".start b"))[0] == ":27"
 }
