@@ -183,3 +183,37 @@ test "a saved plan whose proposal has cut a timing point says so too, until her 
   search(tab)
   expect tab.count(css(".alert")) == 0 and tab.texts(css(".start b"))[0] == ":27"
 }
+
+type Arrival = file | same_file_again | reload | another_tab
+type Offered = nothing | allowed | longer_hold | moved_pin | too_many_buses | too_few_lines
+
+test "however a plan arrives, the page says that its proposal is left out just when it is" {
+  set_time_limit(180s)
+  (arrival, offered) = (Arrival.all[each(0..4)], Offered.all[each(0..6)])
+  var network = small.town(), proposal = small.town().lines.map(line => line.today)
+  match offered {
+    :nothing | :allowed => proposal[0].out.start = 27
+    :longer_hold => proposal[0].back.set_hold("Depot", 1)
+    :moved_pin => proposal[1].out.start = 1
+    :too_many_buses => network.fleet = 2
+    :too_few_lines => proposal.truncate(1)
+  }
+
+  text = json.encode(Document {
+    network,
+    proposal: if offered == :nothing { none } else { some(proposal) },
+  })
+
+  tab = open_tab("/")
+  if arrival is :file | :same_file_again {
+    open_file(tab, text)
+  } else {
+    tab.store(:unsent, "plan", text)
+  }
+
+  if arrival is :reload | :same_file_again { tab.reload() }
+  if arrival == :same_file_again { open_file(tab, text) }
+
+  expect tab.is_enabled("Proposed") == (offered == :allowed)
+  expect tab.screen().contains("breaks its limits") == (offered is not (:nothing | :allowed))
+}
