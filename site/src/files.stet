@@ -17,14 +17,11 @@ pub action open(file: File) {
   text = await Files.read_text(file) else return refuse("it isn't text")
   opened = document.read(text) catch e { return refuse(e.reason) }
   plan = opened.plan()
-  replace_plan(
-    plan,
-    if opened.proposal is not none and plan.proposal is none {
-      "Opened the network, but not its proposal, which breaks its limits."
-    } else {
-      "Opened the file."
-    },
-  )
+  if not opened.is_proposal_left_out() { return replace_plan(plan, "Opened the file.") }
+
+  // She's told this even if the rest of the file is what's already open.
+  news = "Opened the network, but not its proposal, which breaks its limits."
+  if plan == workspace.plan { toasts.show(news, duration: 10s) } else { replace_plan(plan, news) }
 }
 
 fn refuse(reason: Str) {

@@ -48,6 +48,7 @@ pub live outcomes = report.outcomes(@plan)
 pub live is_trying = @trial is not none
 pub live is_unreadable = @store.is_unreadable or (@store.found is none and @old_store.is_unreadable)
 pub live has_unreadable_text = @is_unreadable or @had_unreadable_text
+pub live is_proposal_left_out = @store.value.is_proposal_left_out()
 pub live mistake = checks.entry_mistake(@kept.network)
 pub live can_undo = @history.can_undo()
 pub live can_redo = @history.can_redo()

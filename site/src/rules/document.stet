@@ -35,6 +35,10 @@ pub fn Document.plan(self) -> Plan {
   plan
 }
 
+pub fn Document.is_proposal_left_out(self) -> Bool {
+  @proposal is some(timetable) and not limits.is_allowed(@network, timetable)
+}
+
 // Reads a file, which has to pass the checks that the forms make.
 pub fn read(text: Str) -> Document {
   claim if succeeds {

@@ -55,6 +55,11 @@ pub view Warnings() {
       "The plan that was saved here can't be read, so this is the sample city or an older plan. You can download yours from More."
     </p>
   }
+  if workspace.is_proposal_left_out {
+    <p class="alert warning" role="alert">
+      "The saved plan's proposal was left out, since it breaks its limits or changes a hold that isn't at a hub. Search again for a new one."
+    </p>
+  }
   if workspace.mistake is some(reason) {
     <p class="alert warning" role="alert">"This plan needs mending: {reason}."</p>
   }
