@@ -217,3 +217,11 @@ test "however a plan arrives, the page says that its proposal is left out just w
   expect tab.is_enabled("Proposed") == (offered == :allowed)
   expect tab.screen().contains("breaks its limits") == (offered is not (:nothing | :allowed))
 }
+
+test "a file takes the place of her own plan, once she agrees" {
+  tab = open_with(small.crossing())
+  open_file(tab, town_with_its_hold_cut())
+  tab.click("Replace it")
+  expect shows_town_today(tab)
+  expect tab.is_visible("Opened the network, but not its proposal, which breaks its limits.")
+}
