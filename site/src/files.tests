@@ -225,3 +225,19 @@ test "a file takes the place of her own plan, once she agrees" {
   expect shows_town_today(tab)
   expect tab.is_visible("Opened the network, but not its proposal, which breaks its limits.")
 }
+
+test "every way to replace her plan asks first, and then does as she answers" {
+  set_time_limit(120s)
+  var network = small.crossing()
+  network.remove_line(1)
+  tab = open_with(network)
+  match each("Start a new network", "Open the sample city", "See the sample city", "Open") {
+    "Open" => open_file(tab, json.encode(Document { network: small.town() }))
+    "See the sample city" => tab.click("See the sample city")
+    item => choose(tab, item)
+  }
+
+  agrees = each(true, false)
+  tab.click(if agrees { "Replace it" } else { "Cancel" })
+  expect still_has_her_line(tab) == not agrees
+}
