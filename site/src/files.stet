@@ -11,6 +11,11 @@ import ./rules/sample
 import ./rules/timetable
 import ./workspace
 
+// A plan that's waiting to take the place of the open one, and what she's told if it does.
+data Replacement { plan: Plan, news: Text }
+
+var replacement: Replacement? = none
+
 pub action open(file: File) {
   restart if running
 
@@ -36,12 +41,18 @@ pub fn open_sample() {
   replace_plan(Plan(sample.sample_network()), "Opened the sample city.")
 }
 
-action replace_plan(plan: Plan, news: Text) {
-  restart if running
-
+fn replace_plan(plan: Plan, news: Text) {
   if plan == workspace.plan { return toasts.show("That's the plan that is already open.") }
-  if has_her_work(workspace.plan) and not await agrees_to_replace() { return }
-  if workspace.keep(plan) { changes.offer_undo(news) }
+  @replacement = Replacement { plan, news }
+}
+
+// A question that the file button's handler asked would be withdrawn at once, so a task asks it.
+task replace_if_agreed {
+  run while @replacement is not none
+
+  is_agreed = not has_her_work(workspace.plan) or await agrees_to_replace()
+  Replacement { plan, news } = @replacement.take() else return
+  if is_agreed and workspace.keep(plan) { changes.offer_undo(news) }
 }
 
 fn has_her_work(plan: Plan) -> Bool {
