@@ -69,7 +69,15 @@ pub fn pin_trains_and_school_services() -> Bool {
 pub fn discard_proposal() {
   var plan = copy workspace.plan
   plan.discard_proposal()
-  if workspace.keep(plan) { offer_undo("Discarded the proposal.") }
+  if not workspace.keep(plan) { return }
+
+  // A pin outlasts the proposal, though its line goes back to showing today's times.
+  pinned = report.pinned_at_other_times(plan.network)
+  if pinned.is_empty() { return offer_undo("Discarded the proposal.") }
+  (verb, pronoun) = if pinned.size == 1 { ("is", "it") } else { ("are", "them") }
+  offer_undo(
+    "Discarded the proposal. {locale.list(pinned)} {verb} still pinned at other times, and the next search or step puts {pronoun} there."
+  )
 }
 
 pub fn put_line(take line: Line) {

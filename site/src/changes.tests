@@ -74,6 +74,36 @@ test "discarding the proposal goes back to today" {
   search(tab)
   choose(tab, "Discard the proposal")
   expect starts(tab) == [":18", ":04", ":10", ":03"] and tab.is_disabled("Proposed")
+  expect tab.is_visible("Discarded the proposal.")
+}
+
+test "discarding names a line that's still pinned at other times, and a search puts it there" {
+  tab = open_with(small.town())
+  for press in ["Tune 1", "Later whole line", "Pin at these times"] { tab.click(press) }
+  choose(tab, "Discard the proposal")
+  expect starts(tab)[..2] == [":00", ":05"]
+  expect tab.is_visible(
+    "Discarded the proposal. 1 is still pinned at other times, and the next search or step puts it there."
+  )
+
+  search(tab)
+  expect starts(tab)[..2] == [":01", ":06"]
+}
+
+test "discarding names each such line, even if only a hold differs, and a step puts them there" {
+  var network = Network { ..small.crossing(), fleet: 9 }
+  network.put_line(small.half_hourly(3, "C", ["East", "Pier"], [5]))
+  tab = open_with(network)
+  for press in ["Tune T", "Later whole line", "Pin at these times"] { tab.click(press) }
+  for press in ["Tune B", "Longer hold out at Cross", "Pin at these times"] { tab.click(press) }
+  choose(tab, "Discard the proposal")
+  expect not tab.is_visible("held 1 min")
+  expect tab.is_visible(
+    "Discarded the proposal. T and B are still pinned at other times, and the next search or step puts them there."
+  )
+
+  for press in ["Tune C", "Later whole line"] { tab.click(press) }
+  expect starts(tab)[..2] == [":19", ":05"] and tab.is_visible("held 1 min")
 }
 
 test "the offer to take something back goes when there's a later change" {

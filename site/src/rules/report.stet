@@ -137,6 +137,11 @@ pub fn moved_trains_and_school_services(plan: Plan) -> List<Text> {
   names
 }
 
+// The names of the lines whose pins aren't at today's starts and holds.
+pub fn pinned_at_other_times(network: Network) -> List<Text> {
+  network.lines.filter(line => limits.resting_timing(line) != line.today).map(line => line.name)
+}
+
 // The names of the lines whose tuned times an edit has changed, other than by pinning them.
 pub fn retimed_lines(before: Plan, after: Plan) -> List<Text> {
   // No tuned line's start moves unannounced, and nor does its hold at a stop that it still passes.
