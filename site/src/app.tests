@@ -1,6 +1,9 @@
+import json
 import test_tabs { BrowserTab, css, open_tab, role }
-import ./helpers { choose, enter, figures, open_with, search }
+import ./helpers { choose, enter, figures, holds, open_file, open_with, search }
+import ./rules/document { Document }
 import ./rules/helpers as small
+import ./rules/sample
 
 with test_tabs
 
@@ -66,6 +69,27 @@ test "every view fits a phone" {
   tab.click("Tune 7")
   tab.click("Edit line")
   expect not tab.overflows_horizontally(css("dialog"))
+}
+
+// The sample, with a proposal that moves this many of its lines, which are made school services.
+fn open_with_moved_services(count: Int) -> BrowserTab {
+  var network = sample.sample_network(), proposal = network.lines.map(line => line.today)
+  network.fleet = 99
+  for at in 0..count {
+    edit line = network.lines[at]
+    (line.name, line.kind) = ("School run {line.name}", :school)
+    proposal[at] = line.shifted(line.today, 1)
+  }
+
+  tab = open_tab("/")
+  open_file(tab, json.encode(Document { network, proposal }))
+  tab
+}
+
+test "the advice's box holds its button when it names five services" {
+  tab = open_with_moved_services(5)
+  tab.resize(1280, 800)
+  expect holds(tab.bounding_box(css(".advice")), tab.bounding_box(css(".advice button")))
 }
 
 test "pressing and typing at random never breaks the page" {

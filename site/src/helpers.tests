@@ -1,5 +1,5 @@
 import json
-import test_tabs { BrowserTab, css, open_tab, wait }
+import test_tabs { BoundingBox, BrowserTab, css, open_tab, wait }
 import ./rules/document { Document }
 import ./rules/network { Network }
 
@@ -37,4 +37,12 @@ pub fn search(tab: BrowserTab) {
 pub fn start_over(tab: BrowserTab, item: Str) {
   choose(tab, item)
   tab.click("Replace it")
+}
+
+// Whether one box has all of another in it, but for rounding.
+pub fn holds(outer: BoundingBox, inner: BoundingBox) -> Bool {
+  inner.x > outer.x - 0.5
+    and inner.y > outer.y - 0.5
+    and inner.x + inner.width < outer.x + outer.width + 0.5
+    and inner.y + inner.height < outer.y + outer.height + 0.5
 }
