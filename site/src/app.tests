@@ -92,6 +92,20 @@ test "the advice's box holds its button when it names five services" {
   expect holds(tab.bounding_box(css(".advice")), tab.bounding_box(css(".advice button")))
 }
 
+test "at any width, each part of the page holds all that's in it" {
+  set_time_limit(180s)
+  tab = open_with_moved_services(each(1, 7))
+  for width in [320, 600, 895, 896, 1024, 1280, 1920] {
+    tab.resize(width, 600)
+    for part in ["main > *", "aside > *"] {
+      boxes = tab.bounding_boxes(css(part))
+      for inner in tab.bounding_boxes(css("{part} > *")) {
+        expect boxes.any(box => holds(box, inner))
+      }
+    }
+  }
+}
+
 test "pressing and typing at random never breaks the page" {
   set_time_limit(180s)
   tab = open_with(small.crossing())
