@@ -1,7 +1,15 @@
 .app { display: grid; grid-template: auto 1fr / 20rem minmax(0, 1fr); min-height: 100dvh }
 .app > :global(header) { grid-column: 1 / -1 }
 
-main { display: grid; grid-template-columns: minmax(0, 1fr); gap: 0.75rem; align-content: start; padding: 0.875rem 1.25rem 2rem }
+/* Rows that could shrink would be squeezed to their min-height once the window is full. */
+main {
+  display: grid;
+  grid-auto-rows: max-content;
+  grid-template-columns: minmax(0, 1fr);
+  gap: 0.75rem;
+  align-content: start;
+  padding: 0.875rem 1.25rem 2rem;
+}
 
 aside {
   display: grid;

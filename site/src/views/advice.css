@@ -12,5 +12,5 @@
   font-size: 0.875rem;
 }
 
-p { margin: 0 }
+p { margin: 0; overflow-wrap: anywhere }
 button { max-width: 100%; height: auto; min-height: 1.9rem; white-space: normal }
