@@ -1,5 +1,5 @@
-import test_tabs { BrowserTab, css }
-import ../helpers { choose, figures, open_with, search }
+import test_tabs { BrowserTab, css, open_tab }
+import ../helpers { choose, figures, holds, open_with, search }
 import ../rules/document
 import ../rules/helpers as small
 
@@ -112,4 +112,13 @@ test "a tuned line isn't said to change when a stop with a hold is only renamed"
   tab.type("Hold out at stop 2", "3")
   tab.click("Save line")
   expect tab.is_visible("That changes the proposed times of 1.")
+}
+
+test "Save line and Cancel are in view for the sample's line 4" {
+  tab = open_tab("/")
+  tab.resize(1280, 800)
+  open_editor(tab, "4")
+  for button in ["Save line", "Cancel"] {
+    expect holds(tab.bounding_box(css("dialog")), tab.bounding_box(button))
+  }
 }
