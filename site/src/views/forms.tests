@@ -1,6 +1,7 @@
-import test_tabs { css, role }
-import ../helpers { open_with }
+import test_tabs { BoundingBox, BrowserTab, css, role, wait }
+import ../helpers { holds, open_with }
 import ../rules/helpers as small
+import ../rules/line { Leg, Stop, most_stops }
 
 with test_tabs
 
@@ -34,5 +35,43 @@ test "every form asks before Escape or a reload closes it, just when she has typ
   } else {
     tab.reload()
     expect tab.browser_messages().has("Leave site?") == has_typed
+  }
+}
+
+fn is_in_view(tab: BrowserTab, target: Str, window: BoundingBox) -> Bool {
+  dialog = tab.bounding_box(css("dialog"))
+  holds(window, dialog) and tab.bounding_boxes(target).all(box => holds(dialog, box))
+}
+
+test "every form keeps its buttons, its message and the field that's typed in all in view" {
+  set_time_limit(180s)
+  (opener, field) = each(
+    ("Edit line", "Name or number"),
+    ("Edit line", "Minutes out from stop 50"),
+    ("Edit this transfer at Cross", "Riders an hour"),
+    ("Cross", "Name of the hub"),
+  )
+  var network = small.crossing()
+  edit bus = network.lines[1]
+  added = List.filled_by(most_stops - 3, at => Stop { place: "Halt {at}", platform: "" })
+  (bus.stops, bus.legs) = (bus.stops + added, bus.legs + added.map(_ => Leg { out: 1, back: 1 }))
+
+  tab = open_with(network)
+  tab.click("Tune B")
+  for (width, height) in [(1280, 800), (360, 640), (740, 360)] {
+    window = BoundingBox { x: 0.0, y: 0.0, width: F64(width), height: F64(height) }
+    tab.resize(width, height)
+    tab.click(role(:button, opener))
+    expect is_in_view(tab, css("dialog footer button"), window)
+
+    tab.type(field, "")
+    tab.press("enter")
+    expect is_in_view(tab, css("dialog :is(footer button, .alert)"), window)
+
+    tab.focus("Cancel")
+    tab.focus(field)
+    expect is_in_view(tab, field, window)
+    expect not tab.bounding_box(field).overlaps(tab.bounding_box(css("dialog .alert")))
+    tab.click("Cancel")
   }
 }
