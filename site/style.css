@@ -95,10 +95,28 @@ body { background: var(--desk) }
 .same { color: var(--muted-foreground) }
 .change { font-size: 0.92em; font-weight: 600; white-space: nowrap }
 
-/* The forms in dialogs. */
-dialog form { display: grid; grid-template-columns: minmax(0, 1fr); gap: 0.625rem }
-dialog form > :is(h2, h3, p, label, div, footer) { margin-block: 0 }
-dialog form > h3 { margin-top: 0.375rem; font-size: 1rem }
+/* The forms in dialogs. Only the body scrolls, so the buttons and any message stay in view. */
+dialog[open]:has(> form), dialog form { display: flex; flex-direction: column }
+dialog form { gap: 0.625rem; min-height: 0 }
+dialog form > :is(h2, p, label, footer), dialog .form-body > * { margin-block: 0 }
+dialog form > .alert { overflow-wrap: anywhere }
+
+/* Its padding leaves room for the ring round a field that has the focus. */
+.form-body {
+  display: grid;
+  grid-auto-rows: max-content;
+  grid-template-columns: minmax(0, 1fr);
+  gap: 0.625rem;
+  margin: -0.25rem -0.5rem;
+  padding: 0.25rem 0.5rem;
+  overflow-y: auto;
+}
+
+dialog .form-body > h3 { margin-top: 0.375rem; font-size: 1rem }
+
+/* At the bottom of the window, a toast would cover a long form's buttons. */
+body:has(dialog[open]) .toasts { --toasts-inset: 1rem 1rem auto auto }
+
 dialog footer .remove { margin-inline-end: auto }
 .fields { display: grid; grid-template-columns: repeat(auto-fit, minmax(8.75rem, 1fr)); gap: 0.625rem; align-items: end }
 .fields > label { min-width: 0; margin: 0; font-size: 0.875rem }

@@ -48,9 +48,11 @@ view LineForm(first_draft: LineDraft) {
   >
     <form on.submit={save() catch e { @problem = e.message }}>
       <h2>{@title}</h2>
-      <Basics draft={edit @draft}/>
-      <StopFields draft={edit @draft}/>
-      <Starts draft={edit @draft}/>
+      <div class="form-body">
+        <Basics draft={edit @draft}/>
+        <StopFields draft={edit @draft}/>
+        <Starts draft={edit @draft}/>
+      </div>
       if @problem is some(message) { <p class="alert danger" role="alert">{message}</p> }
       <footer>
         if first_draft.id is some(id) {

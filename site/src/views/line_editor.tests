@@ -2,6 +2,7 @@ import test_tabs { BrowserTab, css, open_tab }
 import ../helpers { choose, figures, holds, open_with, search }
 import ../rules/document
 import ../rules/helpers as small
+import ../rules/sample
 
 with test_tabs
 
@@ -121,4 +122,12 @@ test "Save line and Cancel are in view for the sample's line 4" {
   for button in ["Save line", "Cancel"] {
     expect holds(tab.bounding_box(css("dialog")), tab.bounding_box(button))
   }
+}
+
+test "a toast doesn't cover Save line" {
+  tab = open_with(sample.sample_network())
+  tab.resize(1280, 800)
+  open_editor(tab, "4")
+  expect tab.is_visible("That's the plan that is already open.")
+  expect not tab.bounding_box(css(".toasts")).overlaps(tab.bounding_box("Save line"))
 }

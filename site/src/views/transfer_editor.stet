@@ -47,32 +47,36 @@ view TransferForm(first_draft: TransferDraft) {
   <FormDialog aria-label={@title} has_typing={@draft != first_draft} on.close={@opened = none}>
     <form on.submit={save() catch e { @problem = e.message }}>
       <h2>{@title}</h2>
-      <label>
-        "Hub"
-        <select value={@draft.hub} on.change={choose(value, @draft.from, @draft.to)}>
-          for hub in @network.hubs() { <option value={hub}>{hub}</option> }
-        </select>
-      </label>
-      <ServiceField
-        label="Arriving on"
-        choices={@network.arriving_at(@draft.hub)
-          .map(it => (it, wording.coming_from(@network, it)))}
-        chosen={@draft.from}
-        on.choose={choose(@draft.hub, value, @draft.to)}
-      />
-      <ServiceField
-        label="Leaving on"
-        choices={@draft.onward_choices(@network).map(it => (it, wording.going_to(@network, it)))}
-        chosen={@draft.to}
-        on.choose={choose(@draft.hub, @draft.from, value)}
-      />
-      <div class="fields">
-        <label>"Riders an hour" <input type="number" value={edit @draft.riders}/></label>
-        <label>"Walk, min" <input type="number" value={edit @draft.walk}/></label>
+      <div class="form-body">
+        <label>
+          "Hub"
+          <select value={@draft.hub} on.change={choose(value, @draft.from, @draft.to)}>
+            for hub in @network.hubs() { <option value={hub}>{hub}</option> }
+          </select>
+        </label>
+        <ServiceField
+          label="Arriving on"
+          choices={@network.arriving_at(@draft.hub)
+            .map(it => (it, wording.coming_from(@network, it)))}
+          chosen={@draft.from}
+          on.choose={choose(@draft.hub, value, @draft.to)}
+        />
+        <ServiceField
+          label="Leaving on"
+          choices={@draft.onward_choices(@network).map(it => (it, wording.going_to(@network, it)))}
+          chosen={@draft.to}
+          on.choose={choose(@draft.hub, @draft.from, value)}
+        />
+        <div class="fields">
+          <label>"Riders an hour" <input type="number" value={edit @draft.riders}/></label>
+          <label>"Walk, min" <input type="number" value={edit @draft.walk}/></label>
+        </div>
+        if @draft.footpath(@network) is some(path) {
+          <p class="muted">
+            <small>"Every transfer {wording.footpath(path)} has this walk."</small>
+          </p>
+        }
       </div>
-      if @draft.footpath(@network) is some(path) {
-        <p class="muted"><small>"Every transfer {wording.footpath(path)} has this walk."</small></p>
-      }
       if @problem is some(message) { <p class="alert danger" role="alert">{message}</p> }
       <footer>
         if first_draft.id is some(id) {
