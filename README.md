@@ -10,17 +10,6 @@ It's written in Stet, whose pages are experimental. It has only been tried in Ch
     slow/plant_mistakes.py  # checks that the tests and proofs catch mistakes, in about 10 minutes
     stet release            # writes the site to site/dist
 
-## Questions for the owner
-
-Each of these can mislead a planner with every proof still true, so settle them before a release.
-
-1. **Should a walk that hasn't been entered stop the search?** It counts as 5 minutes, so a connection can be counted that the real walk doesn't fit. The page warns of that, but the CSV doesn't.
-2. **May the search shorten today's holds?** It may on a bus, even away from a hub, so a timing point or a driver's change can vanish. They could be fixed, or be a minimum.
-3. **May it use spare buses?** It may use the whole fleet, for however small a gain to riders, and may give a school service's bus to another line. It could be held to today's count, overall or on each line.
-4. **Should discarding a proposal clear "Pin at these times"?** The pin stays, so the line shows today's times, and then jumps to its pin at the next search or at a step on any other line.
-5. **Should changing a route keep the times at its other stops?** Removing a stop drops its hold, and a new first stop takes the old starting minute, so later times move. Adding a stop blanks the running times that it splits, even if she removes it again.
-6. **Is one saved plan enough?** Once she has agreed to replace it and has reloaded, only a download brings it back.
-
 ## Using it
 
 It opens on a made-up city. Each hub is a clock face with a ring for each line. Pick a transfer under a clock to see its walk in gray and its wait in yellow.
@@ -40,38 +29,46 @@ These are proved. The claims take a time, a hub or a walk to mean what site/src/
 - **Every line keeps its frequency.** Its times at each stop repeat at its own headway, evenly round the hour, and follow from its running times and holds. The timetable's rows have those times, and have no proposed time until there's a proposal. Writing the rows out, on the page or as CSV, is only tested.
 - **Every line keeps its turnaround.** A vehicle stands at least that long at each end, and takes the first trip back after that. The count of vehicles is just what that round trip needs, holds included.
 - **No proposal needs more buses than the fleet,** whether it comes from the search, from a hand or from a file. None moves a pinned line. On the other lines, none needs another train or changes a train's holds, and any hold that's longer than today's is at a hub and within the limit.
+- **On a line that isn't pinned, a proposal's holds away from hubs are exactly today's,** in each direction, after any search, step, drag, edit or file. They're in its count of buses.
 - **Tuning changes nothing that she entered.** A search, a step or a drag leaves the network as it was, with each frequency, turnaround and pin, and the fleet. A step that's taken moves just what she asked, by as much as she asked, except that the first step of a proposal also puts pinned lines at their pins. That a step which fits isn't refused is only tested.
-- **An edit loses the proposal only for want of buses.** Otherwise each unpinned bus that was tuned keeps its starts, and a hold that was left as today's is still today's. The line's form does the same for a pin. How long a tuned hold is afterward, and so how many buses what's left needs, is only tested.
+- **An edit loses the proposal only for want of buses.** Otherwise each unpinned bus that was tuned keeps its starts, and a hold that was left as today's is still today's. The line's form does the same for a pin. How long a tuned hold at a hub is afterward, and so how many buses what's left needs, is only tested.
+- **An edit's list of changed lines** has each tuned, unpinned line whose start has moved, or whose hold has changed at a stop that it still passes under the same name. That it has no others, and that the page shows it, are only tested.
 - **The forms save** a line's kind, frequency and turnaround, and a transfer's services, riders and walk, as she typed them. Adding, replacing or removing a line or a transfer leaves the fleet and the other limits alone.
 - **Renaming a hub** keeps the limits, the transfers' riders, and each line's frequency, turnaround, pin and times. It never loses the proposal or moves its times. That the walks follow the name, and which names are refused, are only tested.
 - **A transfer gains or loses** just when its average wait is shorter or longer than today's. It's at risk just when the delay would make riders miss a departure that they catch when on time. The report has each transfer once, and its counts and its totals of riders, waiting and time held aboard add up from those. Dividing them for the overall average is only tested.
 - **A plan never has a transfer that its lines don't serve,** so looking one up can't fail. Nor has it two lines or two transfers with one id, a line that calls at a place twice, or a walk with two times. Each edit on the page is proved to keep that so. A network from a file, from the browser's storage or from the sample is checked for it at run time, by a check that's proved.
 - **Neither a file nor a form can list a transfer twice, or give two lines one name.** That a file is also refused for a blank name or a place that's spelled in two ways is only tested, as is that a good file or form is accepted.
-- **A search is refused for want of buses only if no timetable fits** the fleet, the pins and the limit on holds.
+- **A search is refused for want of buses only if no timetable fits** the fleet, the pins, the holds away from hubs and the limit on the others. The least fleet that the page then names is only tested.
 
 What's proved of the page's own handlers rests on Stet's model of a page, which is experimental. A claim says nothing about a call that panics, as on running out of memory.
 
 The search itself isn't proved. It sets out from the proposal or from today's times, or from the timetable with the fewest buses if those don't fit the fleet. Each timetable that it finds is checked at run time against those rules, and is never taken if it costs riders more than the one before. It's always taken if it costs them less, or the same with fewer buses beyond today's. One transfer's cost and one line's holds are proved, and adding them up is only tested. It's simulated annealing, so it may miss the best timetable, and searching again can find a better one. Tests compare it with trying every timetable of a two-line network, and check that each change that it proposes is needed. On made-up networks of 30 lines, runs differed by up to about 2% in cost. In Chromium, 30 lines took about 15 seconds, and 100 took over a minute. It can be stopped early.
 
-These are only tested, mostly against a small network that's worked out by hand: that the forms' fields reach those rules, that a line's stops and times are saved as typed, storage, undo, working in two tabs, asking before work is lost, and all that's drawn. So no proof says that a view shows the right one of the proved figures. The count of buses is also compared with a simulated depot, and a plan is saved and opened again after each of a generated run of edits. slow/mistakes.txt lists the mistakes that have been planted, each with the test or proof that catches it.
+These are only tested, mostly against a small network that's worked out by hand: that the forms' fields reach those rules, that a line's stops and times are saved as typed, storage, undo, working in two tabs, asking before work is lost, the messages about a proposal that's discarded or left out, and all that's drawn. So no proof says that a view shows the right one of the proved figures. The count of buses is also compared with a simulated depot, and a plan is saved and opened again after each of a generated run of edits. slow/mistakes.txt lists the mistakes that have been planted, each with the test or proof that catches it.
 
-## What it assumes
+## Its other rules
 
-The brief leaves these open, so they're decisions that the owner may want to change.
+The brief leaves these open, and the owner has settled them.
 
-- **The fleet is one pool.** A proposal may move a bus from one line to another, or use a spare one. School services count toward it, and trains don't. A bus stays on one line all day.
+- **The page chooses holds at hubs only.** A hold that she entered anywhere else is a timing point or a change of driver. The line's list shows it, and only Edit line changes it. At a hub, a bus's hold may be kept, shortened, or lengthened within the limit.
+- **The fleet is one pool, and the search may use all of it.** A proposal may move a bus from one line to another, or use a spare one. To prevent that, she can enter a smaller fleet or pin a line. School services count toward it, and trains don't. A bus stays on one line all day.
 - **One hour repeats.** A line runs out and back along the same stops, every 5, 6, 10, 12, 15, 20, 30 or 60 minutes. There are no loops or branches, and a line has one platform at each stop.
 - **A wait begins after the walk.** Someone who reaches the platform in the minute of a departure catches it. A transfer's riders are spread evenly over the arrivals.
 - **A delay makes only the arrival late.** The other line doesn't wait for it.
 - **The search lowers the minutes that riders lose** to waiting, to being held aboard, and to missed connections on the share of trips that's expected to be late. So it often leaves a minute or two in hand, and one transfer may lose so that busier ones gain. Where riders lose the same, it prefers no more buses than today, and then the fewest changed starts and holds. It ends by putting back any line, direction or hold whose change helps nobody.
-- **A pin holds a line at today's times,** or where it is now with "Pin at these times". The search moves an unpinned train only as a whole, and never changes its holds. A bus's hold in today's timetable may be kept or shortened.
-- **An edit keeps as much of the proposal as is still allowed.** A hold that's now too long is cut to the limit. One that was left as today's follows her corrections, on a pinned line too. An unpinned train that would need another train goes back to today's times. If the fleet can't run what's left, the proposal goes. The page says so, or names the tuned lines that changed.
-- **A walk that hasn't been entered counts as 5 minutes,** with a warning. That happens when a line changes platform.
+- **A pin holds a line at today's times,** or where it is now with "Pin at these times". That includes its holds, even at a place that stops being a hub. The search moves an unpinned train only as a whole, and never changes its holds.
+- **A pin outlasts a discarded proposal.** The line shows today's times until the next search or step puts it at its pin. The message for the discarded proposal says so, and names each such line.
+- **An edit keeps as much of the proposal as is still allowed.** A hold that's now too long is cut to the limit. Where a place stops being a hub, each proposed hold there goes back to today's, as does one away from a hub when its line is unpinned, and the lines keep their tuned starts. A hold that was left as today's follows her corrections, on a pinned line too. An unpinned train that would need another train goes back to today's times. If the fleet can't run what's left, the proposal goes. The page says so, or names the tuned lines that changed.
+- **A walk that hasn't been entered counts as 5 minutes,** with a warning. That happens when a line changes platform. The CSV names no connections, so it has no warning.
+- **Changing a route can move the times at its other stops.** Removing a stop drops its hold, and a new first stop takes the old starting minute. Adding a stop blanks the running times that it splits.
 - **A file has to pass the checks that the forms make,** and have no field that the page doesn't know, or it's refused with the reason. A plan that the browser saved before that was so still opens, with a warning until she mends it. If it has two times for a walk, it keeps the first, which is the one that it was using.
+- **A proposal that breaks the limits is left out,** as one is that has cut a hold away from a hub. The file or the saved plan opens at today's times, and the page says so. For a saved plan, the warning stays until her next change.
+- **The browser keeps one plan.** Once she has agreed to replace it and has reloaded, only a download brings it back.
 - **A plan that an earlier version saved still opens,** and moves to storage that outlasts a crash at her next change. That version doesn't see it there, so download the plan before going back to it.
 - **The browser asks before a reload** loses what's typed in a dialog, a running search, or changes that it had no room to save. A field outside a dialog is saved only at Enter or when she leaves it.
 - **A saved plan that can't be read** can be downloaded from **More**, to be mended and opened.
 - **Tabs share one plan.** A form warns once before it saves over a network that has changed since it opened. A tab that missed another's save drops its own next change, says so, and shows the latest.
+- **A form's buttons and its message stay in view,** and only its fields scroll.
 - **With no proposal, a Proposed column is blank,** in the CSV too. The holds and layovers beside it are then today's.
 
 ## The code
