@@ -226,8 +226,8 @@ Page: a line's form ignores the turnaround that's typed
 
 Page: a dropped proposal in a file isn't mentioned
   in: files.stet
-  was: opened.proposal is not none and plan.proposal is none
-  now: opened.proposal is none and plan.proposal is not none
+  was: if not opened.is_proposal_left_out() {
+  now: if opened.network.fleet >= 0 {
   run: test files.tests
 
 Page: a file's pin isn't tidied
@@ -265,3 +265,29 @@ Page: the fewest buses are counted from today's times
   was: limits.leanest_timetable(plan.network)
   now: limits.todays_timetable(plan.network)
   run: test changes.tests --only "smaller fleet"
+
+# Slips in the holds away from hubs.
+
+Proof: a timing point may be shortened
+  in: rules/limits.stet
+  was: shortest: entered, longest: entered
+  now: shortest: 0, longest: entered
+  run: prove rules/limits.stet
+
+Page: the least fleet leaves out the timing points on the way back
+  in: rules/limits.stet
+  was: least_held(network, line.today.back))
+  now: Trip { start: 0 })
+  run: test rules/plan.tests --only "least fleet"
+
+Page: a timing point has buttons
+  in: views/steppers.stet
+  was: if range.has_a_choice() {
+  now: if range.longest > 0 {
+  run: test tuning.tests --only "no buttons"
+
+Page: discarding names a line that's pinned at today's times
+  in: rules/report.stet
+  was: limits.resting_timing(line) != line.today
+  now: line.pin is not none
+  run: test changes.tests --only discarding
