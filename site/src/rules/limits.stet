@@ -158,7 +158,10 @@ proof fn no_timing_is_leaner(network: Network, line: Line, timing: Timing) {
   require line.pin is none and line.uses_buses() and may_run(network, line, timing)
   claim line.vehicles(leanest_timing(network, line)) <= line.vehicles(timing)
 
+  // It's held for at least as long on the way out,
   no_trip_is_held_less(network, line, line.today.out, timing.out)
+
+  // and on the way back.
   no_trip_is_held_less(network, line, line.today.back, timing.back)
 }
 

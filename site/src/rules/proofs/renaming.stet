@@ -64,8 +64,9 @@ proof fn line_may_still_run(
   // A train is still compared with the same count of trains today.
   same_times_need_the_same(line, line.today, old_line, old_line.today)
 
-  // A pinned line still has its pin's holds, and a train still has today's.
   spec (resting, rested) = (limits.resting_timing(line), limits.resting_timing(old_line))
+
+  // A pinned line still has its pin's holds, and a train still has today's.
   equal_holds_stay_equal(renaming, timing.out, resting.out, before.out, rested.out)
   equal_holds_stay_equal(renaming, timing.back, resting.back, before.back, rested.back)
 
