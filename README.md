@@ -12,12 +12,13 @@ It's written in Stet, whose pages are experimental. It has only been tried in Ch
 
 ## Using it
 
-It opens on a made-up city. Each hub is a clock face with a ring for each line. Pick a transfer under a clock to see its walk in gray and its wait in yellow.
+It opens on a made-up city. Each hub is a clock face with a ring for each line. Pick a transfer under a clock to see its walk in gray and its wait in yellow. Its two rings stand out, each with its line's name.
 
 1. Press **Find better times**. Each transfer then says what it gains or loses, and a red **!** marks one that a small delay would break.
 2. **Pin** the trains, the school services or any other line, and search again.
 3. To tune by hand, drag a ring, or open a line in the list and step it a minute at a time.
-4. Download the result from **Timetable**, or the whole plan from **More**.
+4. To **promise** a connection, edit its transfer and enter a least or a longest wait.
+5. Download the result from **Timetable**, or the whole plan from **More**.
 
 For your own network, choose **More → Start a new network**. Add the lines, then the transfers at each hub, and enter your fleet. The last 100 changes can be undone, until the page is reloaded or another tab saves. The browser keeps one plan, and the page asks before it replaces yours.
 
@@ -46,6 +47,19 @@ The search itself isn't proved. It sets out from the proposal or from today's ti
 
 These are only tested, mostly against a small network that's worked out by hand: that the forms' fields reach those rules, that a line's stops and times are saved as typed, storage, undo, working in two tabs, asking before work is lost, the messages about a proposal that's discarded or left out, and all that's drawn. So no proof says that a view shows the right one of the proved figures. The count of buses is also compared with a simulated depot, and a plan is saved and opened again after each of a generated run of edits. slow/mistakes.txt lists the mistakes that have been planted, each with the test or proof that catches it.
 
+## Promises
+
+A transfer's form takes a least and a longest wait, in whole minutes from 0 to 59. A blank sets no limit on that side, and two blanks mean no promise. Promises are saved, downloaded and undone with the plan, and an older plan opens with none.
+
+- **A promise is kept when every wait that counts is in its range,** ends included. Where several arrivals are matched with one departure, only the last of them counts. Riders make no difference, even 0.
+- **The fleet, the pins and the rules on holds come before a promise.**
+- **A search, a step or a drag keeps every promise that's kept where it sets out.** That's the proposal, or else today's times with pinned lines at their pins. If those times don't fit the fleet, it owes them nothing.
+- **Beyond that, a search keeps as many as it can,** and only then lowers the cost to riders.
+- **A step or a drag that would break one is refused,** and the page names the transfer. A drag is judged against where it began. While the pointer is at a minute that would break one, the ring is back where it began, so letting go there changes nothing. She can drag on to a minute that keeps it.
+- **A promise never blocks an edit, a pin, a discard or a file,** and never costs her the proposal or moves its times. The page names each kept promise that an edit, a pin or a discard breaks.
+- **The clocks follow the Today and Proposed switch,** and the summary counts both. Transfers, the advice and those messages go by the proposal, or by today's times if there's none.
+- **A broken promise shows the waits that count.** The page says that no times can keep it only if the two frequencies rule it out, or both lines are pinned at times that break it. If both are so, it names the frequencies, since unpinning wouldn't help.
+
 ## Its other rules
 
 The brief leaves these open, and the owner has settled them.
@@ -55,9 +69,9 @@ The brief leaves these open, and the owner has settled them.
 - **One hour repeats.** A line runs out and back along the same stops, every 5, 6, 10, 12, 15, 20, 30 or 60 minutes. There are no loops or branches, and a line has one platform at each stop.
 - **A wait begins after the walk.** Someone who reaches the platform in the minute of a departure catches it. A transfer's riders are spread evenly over the arrivals.
 - **A delay makes only the arrival late.** The other line doesn't wait for it.
-- **The search lowers the minutes that riders lose** to waiting, to being held aboard, and to missed connections on the share of trips that's expected to be late. So it often leaves a minute or two in hand, and one transfer may lose so that busier ones gain. Where riders lose the same, it prefers no more buses than today, and then the fewest changed starts and holds. It ends by putting back any line, direction or hold whose change helps nobody.
+- **The search lowers the minutes that riders lose** to waiting, to being held aboard, and to missed connections on the share of trips that's expected to be late. So it often leaves a minute or two in hand, and one transfer may lose so that busier ones gain. Where riders lose the same, it prefers no more buses than today, and then the fewest changed starts and holds. It ends by putting back any line, direction or hold whose change helps nobody and keeps no promise.
 - **A pin holds a line at today's times,** or where it is now with "Pin at these times". That includes its holds, even at a place that stops being a hub. The search moves an unpinned train only as a whole, and never changes its holds.
-- **A pin outlasts a discarded proposal.** The line shows today's times until the next search or step puts it at its pin. The message for the discarded proposal says so, and names each such line.
+- **A pin outlasts a discarded proposal.** The line shows today's times until the next search or step puts it at its pin. The message for a proposal that's discarded, or lost for want of buses, says so, and names each such line.
 - **An edit keeps as much of the proposal as is still allowed.** A hold that's now too long is cut to the limit. Where a place stops being a hub, each proposed hold there goes back to today's, as does one away from a hub when its line is unpinned, and the lines keep their tuned starts. A hold that was left as today's follows her corrections, on a pinned line too. An unpinned train that would need another train goes back to today's times. If the fleet can't run what's left, the proposal goes. The page says so, or names the tuned lines that changed.
 - **A walk that hasn't been entered counts as 5 minutes,** with a warning. That happens when a line changes platform. The CSV names no connections, so it has no warning.
 - **Changing a route can move the times at its other stops.** Removing a stop drops its hold, and a new first stop takes the old starting minute. Adding a stop blanks the running times that it splits.
