@@ -4,7 +4,7 @@
 // Nothing here is built, and nothing here may call the code. A slip in a function that they shared
 // would change a claim along with what it checks.
 import ./line { Direction, Line, Timing, Trip }
-import ./network { Footpath, Network, Service, Transfer, Walk, assumed_walk }
+import ./network { Footpath, Network, Promise, Service, Transfer, Walk, assumed_walk }
 import ./waits { Meeting }
 
 // In this file a stop is known by its position in `line.stops`, whichever way the line is going.
@@ -264,5 +264,24 @@ pub spec fn is_at_risk(meeting: Meeting, delay: Int) -> Bool {
       and any leaves in arrival + meeting.walk..arrival + delay + meeting.walk {
         meeting.departures.happens_at(leaves)
       }
+  }
+}
+
+// Whether the arrival at this time is the last of those that are matched with its departure.
+pub spec fn counts(meeting: Meeting, arrival: Int) -> Bool {
+  next = arrival + meeting.arrivals.headway
+  meeting.arrivals.happens_at(arrival)
+    and next + wait(meeting, next) != arrival + wait(meeting, arrival)
+}
+
+pub spec fn is_in_range(minutes: Int, promise: Promise) -> Bool {
+  (if promise.least is some(least) { least <= minutes })
+    and if promise.longest is some(longest) { minutes <= longest }
+}
+
+// Whether every wait that counts, in any hour, is in the promise's range.
+pub spec fn keeps(meeting: Meeting, promise: Promise) -> Bool {
+  every arrival: Int {
+    if counts(meeting, arrival) { is_in_range(wait(meeting, arrival), promise) }
   }
 }

@@ -1,7 +1,7 @@
 import random
 import ./adjusting { Adjustment }
 import ./clock
-import ./helpers { crossing, random_network }
+import ./helpers { crossing, random_network, town_promising }
 import ./line { Direction, Kind }
 import ./line_draft { LineDraft }
 import ./network { Transfer, Walk }
@@ -182,4 +182,32 @@ test "a file with a misspelled field is refused, and isn't opened without it" {
 
   // The plan in the browser may be from a later version, with more fields.
   expect read_saved(saved_with_proposal().replace(field, "{field}_")) is not none
+}
+
+fn refusal_of_promise(promise: Str) -> Text {
+  text = json.encode(Document { network: town_promising(5, 8) })
+  _ = read(text.replace(`{"least":5,"longest":8}`, promise)) catch e { return e.reason }
+  "none"
+}
+
+test "a file's promise is refused, with the reason, unless it's whole minutes in order" {
+  expect refusal_of_promise(`{"least":9,"longest":8}`).contains("least wait above its longest")
+  side = each("least", "longest")
+  reasons =
+    ["0", "59", "-1", "60", "2.5"].map(minutes => refusal_of_promise("\{\"{side}\":{minutes}}"))
+  field = "\"network.transfers[0].promise.{side}\""
+  expect reasons == [
+    "none",
+    "none",
+    "{field}: must be 0 to 59 minutes",
+    "{field}: must be 0 to 59 minutes",
+    "{field}: must be a whole number",
+  ]
+}
+
+test "a plan from before promises opens with none" {
+  text = json.encode(Document { network: town_promising(5, 8) })
+    .replace(`,"promise":{"least":5,"longest":8}`, "")
+  expect not text.contains("promise")
+  expect read(text).network == town_promising(none, none) and read_saved(text) == read(text)
 }

@@ -2,7 +2,7 @@ import random
 import ./clock
 import ./limits
 import ./line { Direction, Kind, Leg, Line, Stop, Timing, Trip }
-import ./network { Caution, Footpath, Network, Service, Transfer }
+import ./network { Caution, Footpath, Network, Promise, PromisedWait, Service, Transfer }
 
 // A network that's small enough to work out by hand. At the Cross, where the walk is 3 minutes:
 //   the train comes out at :58 and :28, and goes back at :12 and :42,
@@ -71,6 +71,17 @@ pub fn town() -> Network {
     Transfer { id: 1, hub: "Central", from: going(1, :out), to: going(2, :out), riders: 60 },
   ]
 
+  network
+}
+
+pub fn promised(least: PromisedWait?, longest: PromisedWait?) -> Promise {
+  Promise { least, longest }
+}
+
+// Town, with a promise from 1 to R.
+pub fn town_promising(least: PromisedWait?, longest: PromisedWait?) -> Network {
+  var network = town()
+  network.transfers[0].promise = promised(least, longest)
   network
 }
 

@@ -7,6 +7,7 @@ import ./line { Direction, Line, Name, Riders, longest_hold }
 pub const assumed_walk = 5
 
 pub type WalkTime = Int where 0 <= it <= 30, "must be 0 to 30 minutes"
+pub type PromisedWait = Int where 0 <= it <= 59, "must be 0 to 59 minutes"
 pub type Fleet = Int where 0 <= it <= 9999, "must be 0 to 9,999 buses"
 pub type HoldLimit = Int where 0 <= it <= longest_hold, "must be 0 to 15 minutes"
 pub type Delay = Int where 1 <= it <= 5, "must be 1 to 5 minutes"
@@ -21,8 +22,26 @@ pub table Caution | label: Str    | late_in_four: Int {
 // One direction of a line, which is named by its id.
 pub data Service { line: Int, direction: Direction }
 
+// The waits that riders are promised, ends included. A blank sets no limit on that side.
+pub data Promise { least: PromisedWait? = none, longest: PromisedWait? = none }
+  where (least else 0) <= (longest else 59), "can't have its least wait above its longest"
+
+// Two blanks promise nothing.
+pub fn Promise.is_made(self) -> Bool {
+  claim result == not (@least is none and @longest is none)
+
+  @least is not none or @longest is not none
+}
+
 // `riders` make this change every hour, spread evenly over the arrivals.
-pub data Transfer { key id: Int, hub: Name, from: Service, to: Service, riders: Riders }
+pub data Transfer {
+  key id: Int,
+  hub: Name,
+  from: Service,
+  to: Service,
+  riders: Riders,
+  promise: Promise = Promise {},
+}
 
 // Two platforms at a hub, in alphabetical order, since the walk takes as long each way.
 pub data Footpath { hub: Name, first: Text, second: Text }

@@ -34,8 +34,8 @@ pub fn with_hub_renamed(plan: Plan, hub: Str, typed: Str) -> Plan {
   }
 
   claim if succeeds {
-    result.network.transfers.map(it => (it.id, it.from, it.to, it.riders))
-      == was.transfers.map(it => (it.id, it.from, it.to, it.riders))
+    result.network.transfers.map(it => (it.id, it.from, it.to, it.riders, it.promise))
+      == was.transfers.map(it => (it.id, it.from, it.to, it.riders, it.promise))
   }
 
   // The proposal is never lost, and none of its times moves.

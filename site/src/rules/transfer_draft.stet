@@ -15,7 +15,7 @@ pub data TransferDraft {
 }
 
 pub fn TransferDraft.of(network: Network, transfer: Transfer) -> TransferDraft {
-  Transfer { id, hub, from, to, riders } = transfer
+  Transfer { id, hub, from, to, riders, .. } = transfer
   var draft = TransferDraft { id, hub, riders }
   draft.choose(network, hub, from, to)
   draft
