@@ -46,3 +46,11 @@ pub fn holds(outer: BoundingBox, inner: BoundingBox) -> Bool {
     and inner.x + inner.width < outer.x + outer.width + 0.5
     and inner.y + inner.height < outer.y + outer.height + 0.5
 }
+
+// Saves a promise on the transfer that's on Central's clock.
+pub fn promise(tab: BrowserTab, least: Str, longest: Str) {
+  tab.click("Edit this transfer at Central")
+  tab.type("Least wait, min", least)
+  tab.type("Longest wait, min", longest)
+  tab.click("Save transfer")
+}

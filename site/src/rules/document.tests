@@ -99,6 +99,8 @@ type Edit =
 // With so few names, what she types often clashes with what's there.
 const typed: List<Text> = ["L1", "l2 ", "Place 0", "place 1", " PLACE 2", "Quay", "quay", " "]
 
+const typed_waits: List<Text> = ["", "", "0", "3", " 12 ", "59"]
+
 // Makes an edit as the page would. It fails if the page would refuse it.
 fn edited(plan: Plan, kind: Edit, edit rng: random.Rng) -> Plan {
   var network = plan.network
@@ -125,6 +127,8 @@ fn edited(plan: Plan, kind: Edit, edit rng: random.Rng) -> Plan {
     :add_transfer | :edit_transfer => {
       id = if kind == :edit_transfer { rng.choice(network.transfers)?.id } else { none }
       var draft = TransferDraft { id, hub: place, riders: 10, walk: rng.below(9) }
+      draft.least_wait = typed_waits[rng.below(typed_waits.size)]
+      draft.longest_wait = typed_waits[rng.below(typed_waits.size)]
       (from, to) = (rng.choice(network.arriving_at(place)), rng.choice(network.leaving(place)))
       draft.choose(network, place, from, to)
       network = draft.added_to(network)

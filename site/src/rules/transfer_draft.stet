@@ -2,9 +2,10 @@
 import ./defined
 import ./line { Riders }
 import ./line_draft { Problem }
-import ./network { Footpath, Network, Service, Transfer, WalkTime }
+import ./network { Footpath, Network, Promise, PromisedWait, Service, Transfer, WalkTime }
 
-// `id` is none for a new transfer.
+// `id` is none for a new transfer. The promise is kept as text, so that what isn't a whole number
+// can't be taken for a blank.
 pub data TransferDraft {
   id: Int? = none,
   hub: Text,
@@ -12,11 +13,15 @@ pub data TransferDraft {
   to: Service? = none,
   riders: Int? = none,
   walk: Int? = none,
+  least_wait: Text = "",
+  longest_wait: Text = "",
 }
 
 pub fn TransferDraft.of(network: Network, transfer: Transfer) -> TransferDraft {
-  Transfer { id, hub, from, to, riders, .. } = transfer
+  Transfer { id, hub, from, to, riders, promise } = transfer
   var draft = TransferDraft { id, hub, riders }
+  if promise.least is some(minutes) { draft.least_wait = "{minutes}" }
+  if promise.longest is some(minutes) { draft.longest_wait = "{minutes}" }
   draft.choose(network, hub, from, to)
   draft
 }
@@ -43,6 +48,32 @@ pub fn TransferDraft.choose(edit self, network: Network, hub: Str, from: Service
   if path is some(known) and @walk is none { @walk = network.entered_walk(known) }
 }
 
+spec fn is_typed(wait: PromisedWait?, typed: Str) -> Bool {
+  if wait is some(minutes) { typed.trim().to_int() == Int(minutes) } else { typed.trim().is_empty() }
+}
+
+fn promised_wait(typed: Str, side: Str) -> PromisedWait? {
+  claim if succeeds { is_typed(result, typed) }
+
+  if typed.trim().is_empty() { return none }
+  minutes = PromisedWait.of(typed.trim().to_int() else -1)
+    else fail Problem { message: "Enter the {side} wait as 0 to 59 whole minutes, or leave it blank." }
+  minutes
+}
+
+fn TransferDraft.promise(self) -> Promise {
+  claim if succeeds {
+    is_typed(result.least, @least_wait) and is_typed(result.longest, @longest_wait)
+  }
+
+  (least, longest) = (promised_wait(@least_wait, "least"), promised_wait(@longest_wait, "longest"))
+  if least is some(low) and longest is some(high) and low > high {
+    fail Problem { message: "The least wait can't be above the longest." }
+  }
+
+  Promise { least, longest }
+}
+
 // The network with this transfer in it. It fails with the first thing that needs mending.
 pub fn TransferDraft.added_to(self, take network: Network) -> Network {
   claim if succeeds and defined.is_sound(old network) { defined.is_sound(result) }
@@ -51,6 +82,7 @@ pub fn TransferDraft.added_to(self, take network: Network) -> Network {
   claim if succeeds {
     any it in result.transfers {
       it.hub == @hub and it.from == @from and it.to == @to and Int(it.riders) == @riders
+        and is_typed(it.promise.least, @least_wait) and is_typed(it.promise.longest, @longest_wait)
     }
   }
 
@@ -76,7 +108,8 @@ pub fn TransferDraft.added_to(self, take network: Network) -> Network {
   walk = WalkTime.of(@walk else -1)
     else fail Problem { message: "Enter the walk, as 0 to 30 minutes." }
 
-  transfer = Transfer { id: @id else network.next_transfer_id(), hub: @hub, from, to, riders }
+  id = @id else network.next_transfer_id()
+  transfer = Transfer { id, hub: @hub, from, to, riders, promise: @promise() }
   if not network.serves(transfer) {
     fail Problem { message: "Those lines no longer meet at {@hub}." }
   }

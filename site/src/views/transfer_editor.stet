@@ -76,6 +76,20 @@ view TransferForm(first_draft: TransferDraft) {
             <small>"Every transfer {wording.footpath(path)} has this walk."</small>
           </p>
         }
+        <h3>"Promise a wait"</h3>
+        <div class="fields">
+          <label>
+            "Least wait, min" <input inputmode="numeric" value={edit @draft.least_wait}/>
+          </label>
+          <label>
+            "Longest wait, min" <input inputmode="numeric" value={edit @draft.longest_wait}/>
+          </label>
+        </div>
+        <p class="muted">
+          <small>
+            "Waits begin after the walk. A blank sets no limit, and two blanks promise nothing."
+          </small>
+        </p>
       </div>
       if @problem is some(message) { <p class="alert danger" role="alert">{message}</p> }
       <footer>

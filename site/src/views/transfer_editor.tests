@@ -1,5 +1,5 @@
-import test_tabs { BrowserTab, css, open_tab }
-import ../helpers { figures, open_with }
+import test_tabs { BrowserTab, css, open_tab, role }
+import ../helpers { enter, figures, open_with, promise }
 import ../rules/helpers as small
 
 with test_tabs
@@ -70,4 +70,51 @@ test "the transfer that's on the clock is the one that's removed" {
   tab.click("Edit this transfer at Cross")
   tab.click("Remove transfer")
   expect tab.texts(css(".minutes")) == ["14 min"]
+}
+
+fn promise_in_form(tab: BrowserTab) -> (Text, Text) {
+  tab.click("Edit this transfer at Central")
+  typed = (tab.value("Least wait, min"), tab.value("Longest wait, min"))
+  tab.click("Cancel")
+  typed
+}
+
+test "a promise is refused, with the reason, unless it's whole minutes in order" {
+  tab = open_with(small.town())
+  promise(tab, "9", "8")
+  expect tab.texts(css("dialog .alert")) == ["The least wait can't be above the longest."]
+  tab.click("Cancel")
+
+  for typed in ["60", "-1", "2.5", "soon"] {
+    for (least, longest, side) in [(typed, "", "least"), ("", typed, "longest")] {
+      promise(tab, least, longest)
+      expect tab.texts(css("dialog .alert"))
+        == ["Enter the {side} wait as 0 to 59 whole minutes, or leave it blank."]
+      tab.click("Cancel")
+    }
+  }
+
+  expect promise_in_form(tab) == ("", "")
+}
+
+test "a promise is saved as it's typed, can be undone, and outlasts a reload" {
+  (least, longest) = each(("2", ""), ("", "0"), ("0", "59"), ("7", "7"), ("", ""))
+  tab = open_with(small.town_promising(5, 8))
+  promise(tab, least, longest)
+  tab.click("Undo")
+  expect promise_in_form(tab) == ("5", "8")
+  tab.click("Redo")
+  tab.reload()
+  expect promise_in_form(tab) == (least, longest)
+}
+
+test "a promise outlasts a new name for its hub" {
+  tab = open_with(small.town_promising(5, 8))
+  for (was, name) in [("Central", "Middle"), ("Middle", "Central")] {
+    tab.click(role(:button, was))
+    enter(tab, "Name of the hub", name)
+    expect tab.texts(css(".hub h2")) == [name]
+  }
+
+  expect promise_in_form(tab) == ("5", "8")
 }
