@@ -285,3 +285,15 @@ pub spec fn keeps(meeting: Meeting, promise: Promise) -> Bool {
     if counts(meeting, arrival) { is_in_range(wait(meeting, arrival), promise) }
   }
 }
+
+pub spec fn is_kept(network: Network, timetable: [Timing], transfer: Transfer) -> Bool {
+  any meeting: Meeting {
+    is_meeting(meeting, network, timetable, transfer) and keeps(meeting, transfer.promise)
+  }
+}
+
+pub spec fn joins_pinned_lines(lines: [Line], transfer: Transfer) -> Bool {
+  every line in lines {
+    if line.id == transfer.from.line or line.id == transfer.to.line { line.pin is not none }
+  }
+}

@@ -161,6 +161,12 @@ pub fn Network.serves(self, transfer: Transfer) -> Bool {
     and @leaving(transfer.hub).has(transfer.to)
 }
 
+pub fn Network.joins_pinned_lines(self, transfer: Transfer) -> Bool {
+  claim result == defined.joins_pinned_lines(@lines, transfer)
+
+  @lines.all(line => line.pin is not none or (line.id != transfer.from.line and line.id != transfer.to.line))
+}
+
 // The platforms that riders walk between, to change from one line to another.
 pub fn Network.footpath(self, hub: Name, from: Service, to: Service) -> Footpath? {
   off = try (try @line(from.line)).stop_at(hub)

@@ -1,5 +1,5 @@
 import ./clock { Headway, Minute, Pattern }
-import ./helpers { promised, town }
+import ./helpers { promised, town, town_promising }
 import ./limits
 import ./network { PromisedWait, WalkTime }
 
@@ -62,4 +62,38 @@ test "a promise is kept just when someone watching the platform would say so" (
       expect keeps(meeting, promised(least, longest)) == seen.all(wait => least <= wait <= longest)
     }
   }
+}
+
+test "the frequencies rule a promise out just when no starting minute keeps it" (
+  feeder: Headway,
+  onward: Headway,
+  least: u8,
+  width: u8,
+) {
+  var network = town_promising(Int(least % 16), Int(least % 16 + width % 32))
+  (network.lines[0].headway, network.lines[1].headway) = (feeder, onward)
+  var timetable = limits.todays_timetable(network), can_be_kept = false
+  for start in 0..60 {
+    timetable[0].out.start = start
+    if is_kept(network, timetable, network.transfers[0]) { can_be_kept = true }
+  }
+
+  expect obstacle(network, network.transfers[0])
+    == if can_be_kept { none } else { some(:frequencies) }
+}
+
+test "two pins rule a promise out by where they are, and not by today's times" {
+  var network = town_promising(5, 8), pin = network.lines[0].today
+  expect obstacle(network, network.transfers[0]) is none
+  network.lines[0].pin = pin
+  expect obstacle(network, network.transfers[0]) == :pins
+
+  pin.out.start = 24
+  network.lines[0].pin = pin
+  expect obstacle(network, network.transfers[0]) is none
+  expect obstacle(network, Transfer { ..network.transfers[0], promise: promised(29, 29) }) == :pins
+
+  // Unpinning wouldn't help with this one.
+  expect obstacle(network, Transfer { ..network.transfers[0], promise: promised(30, none) })
+    == :frequencies
 }

@@ -93,12 +93,7 @@ fn moral(network: Network, transfer: Transfer, meeting: Meeting) -> Text {
     text += " A {delay} min delay breaks {meeting.failures(delay)} of {meeting.connections().size}."
   }
 
-  if [transfer.from, transfer.to].all(
-    service => wording.line_of(network, service).pin is not none
-  ) {
-    text += " Both lines are pinned."
-  }
-
+  if network.joins_pinned_lines(transfer) { text += " Both lines are pinned." }
   text
 }
 
