@@ -54,3 +54,6 @@ pub fn promise(tab: BrowserTab, least: Str, longest: Str) {
   tab.type("Longest wait, min", longest)
   tab.click("Save transfer")
 }
+
+// Each sentence about a promise, under the clocks or in the table.
+pub fn promise_notes(tab: BrowserTab) -> List<Text> { tab.texts(css(".promise > *")) }

@@ -1,7 +1,7 @@
 import random
 import ./clock
 import ./limits
-import ./line { Direction, Kind, Leg, Line, Stop, Timing, Trip }
+import ./line { Direction, Kind, Leg, Line, Riders, Stop, Timing, Trip }
 import ./network { Caution, Footpath, Network, Promise, PromisedWait, Service, Transfer }
 
 // A network that's small enough to work out by hand. At the Cross, where the walk is 3 minutes:
@@ -82,6 +82,19 @@ pub fn promised(least: PromisedWait?, longest: PromisedWait?) -> Promise {
 pub fn town_promising(least: PromisedWait?, longest: PromisedWait?) -> Network {
   var network = town()
   network.transfers[0].promise = promised(least, longest)
+  network
+}
+
+// Adds pinned train Q, which leaves Central at :15, so riders from bus 1 wait 14 minutes for it.
+pub fn with_train_q(take network: Network, riders: Riders, promise: Promise = Promise {}) -> Network {
+  var train = Line { ..half_hourly(3, "Q", ["Central", "South"], [20], back: 15), kind: :train }
+  train.stops[0].platform = "B"
+  train.today.out.start = 15
+  train.pin = train.today
+  network.put_line(train)
+  network.put_transfer(
+    Transfer { id: 2, hub: "Central", from: going(1, :out), to: going(3, :out), riders, promise }
+  )
   network
 }
 

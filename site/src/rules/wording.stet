@@ -1,7 +1,7 @@
 // How the page names services, and writes times and waits.
 import ./clock { Pattern }
 import ./line { Line }
-import ./network { Footpath, Network, Service, Transfer }
+import ./network { Footpath, Network, Promise, Service, Transfer }
 import ./waits { Meeting }
 
 pub fn line_of(network: Network, service: Service) -> read Line {
@@ -34,6 +34,16 @@ pub fn wait_range(meeting: Meeting) -> Text {
   waits = meeting.connections().map(made => made.wait).sorted()
   (shortest, longest) = (waits[0], waits[waits.size - 1])
   if shortest == longest { "{shortest}" } else { "{shortest} to {longest}" }
+}
+
+pub fn promised_range(promise: Promise) -> Text {
+  match (promise.least, promise.longest) {
+    (some(least), some(longest)) if least == longest => "exactly {least} min"
+    (some(least), some(longest)) => "{least} to {longest} min"
+    (some(least), none) => "at least {least} min"
+    (none, some(longest)) => "at most {longest} min"
+    (none, none) => "any wait"
+  }
 }
 
 // By how little riders miss the departure before the one that they catch, if it's by very little.

@@ -46,6 +46,8 @@ header { display: flex; flex-wrap: wrap; gap: 0.2rem; align-items: center; font-
   text-align: start;
 }
 
+.transfer:has(:global(.promise)) { flex-wrap: wrap; row-gap: 0.125rem }
+.transfer :global(.promise) { flex-basis: 100% }
 .transfer:hover { background: var(--muted) }
 .transfer[aria-pressed="true"] { background: var(--chosen) }
 .pair { display: flex; flex: none; gap: 0.125rem; align-items: center }

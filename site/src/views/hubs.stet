@@ -9,6 +9,7 @@ import ./badge { Arrow, Badge, Change }
 import ./dial { Dial }
 import ./first_steps { FirstSteps }
 import ./hub_name { HubName }
+import ./promise_note { PromiseNote }
 import ./transfer_editor
 
 pub view Hubs() {
@@ -118,6 +119,7 @@ view TransferRow(outcome: Outcome, is_shown: Bool, on.click) {
         <b>"{wording.in_minutes(outcome.under(workspace.version).average_wait())} min"</b>
         if workspace.version == :proposed { <Change outcome={outcome}/> }
       </span>
+      <PromiseNote transfer={transfer} meeting={outcome.under(workspace.version)}/>
     </button>
   </li>
 }

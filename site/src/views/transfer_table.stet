@@ -4,10 +4,12 @@ import icons { Icon }
 import extra/data_table { DataTable }
 import ../rules/clock { Connection }
 import ../rules/network { Network }
+import ../rules/promises
 import ../rules/report { Outcome }
 import ../rules/wording
 import ../workspace
 import ./badge { Badge, Change }
+import ./promise_note { PromiseNote }
 import ./transfer_editor
 
 // This has what the table sorts and searches by. Waits are in seconds.
@@ -23,6 +25,7 @@ data Row {
   result: Text,
   failures: Int,
   risk: Text,
+  promise: Text,
 }
 
 Row is fields.Fields
@@ -40,11 +43,19 @@ fn row_of(network: Network, outcome: Outcome, is_comparing: Bool) -> Row {
     result: if is_comparing { outcome.verdict().label } else { "" },
     failures: outcome.proposed.failures(network.delay),
     risk: if outcome.proposed.is_at_risk(network.delay) { "At risk" } else { "Safe" },
+    promise: promise_status(outcome),
   }
+}
+
+fn promise_status(outcome: Outcome) -> Text {
+  promise = outcome.transfer.promise
+  if not promise.is_made() { return "None" }
+  if promises.keeps(outcome.proposed, promise) { "Kept" } else { "Broken" }
 }
 
 pub view TransferTable() {
   live is_comparing = workspace.has_proposal
+  live has_promises = workspace.network.transfers.any(transfer => transfer.promise.is_made())
   live rows = workspace.outcomes.map(outcome => row_of(workspace.network, outcome, @is_comparing))
   live columns = [
     data_table.column("name", "Transfer"),
@@ -57,6 +68,7 @@ pub view TransferTable() {
     data_table.column("failures", "Each wait", searchable: false),
     data_table.column("result", "Result", filter: true, hidden: true),
     data_table.column("risk", "Risk", filter: true, hidden: true),
+    data_table.column("promise", "Promise", filter: true, hidden: not @has_promises),
     data_table.actions_column("Edit"),
   ]
   live table = data_table.table(@rows, row => "{row.id}", @columns)
@@ -93,6 +105,7 @@ view Cell(row: Row, field: Str) {
     </span>
     "result" => "{row.result}"
     "risk" => "{row.risk}"
+    "promise" => <PromiseNote transfer={outcome.transfer} meeting={outcome.proposed}/>
     else => <button
       class="ghost icon small"
       aria-label="Edit {row.name} at {row.hub}"
