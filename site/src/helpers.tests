@@ -57,3 +57,8 @@ pub fn promise(tab: BrowserTab, least: Str, longest: Str) {
 
 // Each sentence about a promise, under the clocks or in the table.
 pub fn promise_notes(tab: BrowserTab) -> List<Text> { tab.texts(css(".promise > *")) }
+
+// The summary's promises kept today, then in the proposal if there is one, and of how many.
+pub fn promises_kept(tab: BrowserTab) -> List<Text> {
+  tab.texts(css(".figure:nth-child(6) :is(.was, b, .note)"))
+}

@@ -1,9 +1,10 @@
-// One sentence about where the work stands, and what to do next.
+// Where the work stands, and what to do next.
 import icons { Icon }
 import locale
 import ../changes
 import ../rules/limits
 import ../rules/network { assumed_walk }
+import ../rules/promises
 import ../rules/report
 import ../searching
 import ../workspace
@@ -12,8 +13,15 @@ pub view Advice() {
   live network = workspace.network
   live needed_today = limits.buses_needed(@network, limits.todays_timetable(@network))
   live moved = report.moved_trains_and_school_services(workspace.plan)
+  live broken = promises.tally(@network, workspace.plan.timetable()).broken
 
   <div class="advice" role="status">
+    if @broken > 0 {
+      <p class="loses broken">
+        "{@broken.with_noun("promise is", "promises are")} broken "
+        if workspace.has_proposal { "in this proposal." } else { "at today's times." }
+      </p>
+    }
     if searching.search.running {
       <p>"Trying starting minutes and holds at every hub…"</p>
     } else if not @moved.is_empty() {

@@ -1,5 +1,5 @@
 import test_tabs { BrowserTab, css, role }
-import ../helpers { open_with, promise, promise_notes }
+import ../helpers { open_with, promise, promise_notes, promises_kept }
 import ../rules/clock { Headway }
 import ../rules/helpers as small
 import ../rules/network { Network, Transfer }
@@ -82,4 +82,23 @@ test "the table can be filtered to the promises that are broken" {
 
   for press in ["Tune 1", "Earlier whole line"] { tab.click(press) }
   expect tab.count(css(".name")) == 0
+}
+
+test "the summary counts the promises kept, and the advice those that are broken" {
+  broken = css(".advice .broken")
+  tab = open_with(small.with_train_q(small.town(), 0))
+  expect not tab.is_visible("Promises kept") and tab.count(broken) == 0
+  promise(tab, "29", "")
+  expect tab.is_visible("Promises kept") and promises_kept(tab) == ["1", "of 1"]
+  expect tab.count(broken) == 0
+
+  promise(tab, "", "0")
+  tab.click(css(".transfer", showing: "South"))
+  promise(tab, "16", "")
+  expect promises_kept(tab) == ["0", "of 2"]
+  expect tab.texts(broken) == ["2 promises are broken at today's times."]
+
+  for press in ["Tune 1", "Earlier whole line", "Today"] { tab.click(press) }
+  expect promises_kept(tab) == ["0", "1", "of 2"]
+  expect tab.texts(broken) == ["1 promise is broken in this proposal."]
 }

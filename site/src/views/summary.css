@@ -17,7 +17,7 @@ dd { margin: 0 }
 @media (width < 34rem) {
   .summary { grid-template-columns: repeat(6, 1fr); gap: 0.5rem }
   .figure { grid-column: span 2 }
-  .figure:nth-child(-n + 2) { grid-column: span 3 }
+  .figure:nth-child(-n + 2), .summary:has(> :nth-child(6)) .figure { grid-column: span 3 }
   .value { font-size: 1.3rem; white-space: normal }
   .was { font-size: 0.95rem }
   dt, .note { font-size: 0.75rem; line-height: 1.3 }

@@ -1,5 +1,6 @@
 // The figures that a proposal is judged by, each beside today's.
 import ../rules/limits
+import ../rules/promises
 import ../rules/report { Totals }
 import ../workspace
 import ./badge { Arrow }
@@ -12,6 +13,7 @@ pub view Summary() {
   live timetable = workspace.plan.timetable()
   live held = report.minutes_held(@network, @timetable)
   live todays_timetable = limits.todays_timetable(@network)
+  live promised = promises.tally(@network, @timetable)
 
   <dl class="summary">
     <Figure label="Average wait" today={average(@today)} proposed={average(@proposed)} unit="min">
@@ -48,6 +50,15 @@ pub view Summary() {
     >
       "from a fleet of {@network.fleet}"
     </Figure>
+    if @promised.made() > 0 {
+      <Figure
+        label="Promises kept"
+        today="{promises.tally(@network, @todays_timetable).kept}"
+        proposed="{@promised.kept}"
+      >
+        "of {@promised.made()}"
+      </Figure>
+    }
   </dl>
 }
 
