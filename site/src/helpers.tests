@@ -10,6 +10,15 @@ pub fn open_with(network: Network) -> BrowserTab {
   tab
 }
 
+// Opens Town with a proposal in which bus 1 leaves West at this minute, and is otherwise as today.
+pub fn open_with_bus_at(start: Int, town: Network) -> BrowserTab {
+  var proposal = town.lines.map(line => line.today)
+  proposal[0].out.start = start
+  tab = open_tab("/")
+  open_file(tab, json.encode(Document { network: town, proposal }))
+  tab
+}
+
 pub fn open_file(tab: BrowserTab, text: Str) {
   tab.add_file("plan.json", "application/json", text.bytes)
   tab.type(css("input[type=file]"), "plan.json")

@@ -2,11 +2,13 @@
 import widgets/toasts
 import ./rules/adjusting { Adjustment, Refusal }
 import ./rules/line { Line }
+import ./rules/wording
 import ./searching
 import ./workspace
 
-// The line whose ring is held, and the minute on the face that the pointer was last at.
-data Grip { line: Line, minute: Int }
+// The line whose ring is held, the minutes on the face that the pointer began at and was last at,
+// and whether that last one would break a promise.
+data Grip { line: Line, began: Int, minute: Int, is_refused: Bool = false }
 
 var grip: Grip? = none
 
@@ -18,6 +20,7 @@ pub live can_turn_rings =
 
 pub fn adjust(line: Line, adjustment: Adjustment, minutes: Int) {
   claim before workspace.keep(kept) { identical(kept.network, old workspace.network) }
+  claim before workspace.keep(kept) { (old workspace.plan).is_honored_by(kept.timetable()) }
 
   plan = adjusting.adjusted(workspace.plan, line.id, adjustment, minutes) catch refusal {
     return explain(line, refusal)
@@ -28,20 +31,35 @@ pub fn adjust(line: Line, adjustment: Adjustment, minutes: Int) {
 }
 
 pub fn grab(line: Line, minute: Int) {
-  if @can_turn_rings { @grip = Grip { line, minute } }
+  if @can_turn_rings { @grip = Grip { line, began: minute, minute } }
 }
 
+// Each minute is judged against the saved plan, so those that the ring has passed make no
+// difference.
 pub fn turn_to(minute: Int) {
-  claim before workspace.try_out(tried) { identical(tried.network, old workspace.network) }
+  claim before workspace.try_out(tried) { identical(tried.network, old workspace.kept.network) }
+  claim before workspace.try_out(tried) { (old workspace.kept).is_honored_by(tried.timetable()) }
 
-  Grip { line, minute: last } = copy @grip else return
-  if minute == last or not @can_turn_rings { return }
-  plan = adjusting.adjusted(workspace.plan, line.id, :whole_line, minute - last) catch refusal {
-    @grip = none
-    return explain(line, refusal)
+  last = copy @grip else return
+  if minute == last.minute or not @can_turn_rings { return }
+
+  // If a change has saved or dropped the drag so far, it begins again from there.
+  began = if workspace.is_trying or last.is_refused { last.began } else { last.minute }
+  line = last.line
+  plan = adjusting.adjusted(workspace.kept, line.id, :whole_line, minute - began) catch refusal {
+    // A later minute may keep the promise, so she still has hold of the ring.
+    @grip = if refusal is :breaks_promises(_) {
+      Grip { line, began, minute, is_refused: true }
+    } else {
+      none
+    }
+
+    workspace.drop_trial()
+    if not last.is_refused { explain(line, refusal) }
+    return
   }
 
-  @grip = Grip { line, minute }
+  @grip = Grip { line, began, minute }
   workspace.try_out(plan)
 }
 
@@ -61,6 +79,8 @@ fn explain(line: Line, refusal: Refusal) {
       "A hold there has to be from {range.shortest} to {range.longest} min."
     :needs_a_train => "{line.name} would need another train."
     :needs_buses(count) => "That would need {count.with_noun("bus", "buses")}, and the fleet is {workspace.network.fleet}."
+    :breaks_promises(transfers) =>
+      "That would break {wording.promises_for(workspace.network, transfers)}."
   }
 
   toasts.show(reason, kind: :warning)

@@ -1,6 +1,7 @@
-import test_tabs { BrowserTab, css }
-import ./helpers { enter, figures, open_with, search }
+import test_tabs { BrowserTab, css, wait }
+import ./helpers { enter, figures, open_with, open_with_bus_at, promise_notes, search }
 import ./rules/helpers as small
+import ./rules/network { Network }
 
 with test_tabs
 
@@ -136,4 +137,83 @@ test "a hold that isn't at a hub is listed with no buttons, and only Edit line c
   tab.click("Save line")
   expect tab.texts(css(".stepper output"))[1..] == [":27", "2 min", ":05"]
   expect tab.texts(css(".minutes b")) == ["4 min"]
+}
+
+const refusal = "That would break the promise for 1 from West → R to East at Central."
+
+fn shown_wait(tab: BrowserTab) -> Text { tab.texts(css(".minutes b"))[0] }
+
+test "a step that would break a kept promise is refused, and names the transfer" {
+  (later, earlier) =
+    each(("Later whole line", "Earlier whole line"), ("Later start out", "Earlier start out"))
+  tab = open_with_bus_at(24, small.town_promising(5, 8))
+  for press in ["Tune 1", later] { tab.click(press) }
+  expect tab.is_visible(refusal) and shown_wait(tab) == "5 min"
+
+  wait(20s)
+  for minutes in 6..=8 {
+    tab.click(earlier)
+    expect shown_wait(tab) == "{minutes} min" and not tab.is_visible(refusal)
+  }
+
+  tab.click(earlier)
+  expect tab.is_visible(refusal) and shown_wait(tab) == "8 min"
+}
+
+test "a first step is judged with the pinned lines at their pins" {
+  var network = small.town()
+  network.lines[1].pin = network.lines[1].shifted(network.lines[1].today, -1)
+  network.transfers[0].promise = each(small.promised(28, 28), small.promised(29, 29))
+  tab = open_with(network)
+  for press in ["Tune 1", "Later whole line"] { tab.click(press) }
+
+  // Riders wait 29 today, 28 with R at its pin, and 27 after the step.
+  expect tab.is_visible(refusal) == (network.transfers[0].promise.least == 28)
+  expect shown_wait(tab) == if tab.is_visible(refusal) { "29 min" } else { "27 min" }
+}
+
+test "a step owes nothing to times that don't fit the fleet" {
+  // Today's buses miss their trips back by a minute, so it needs four.
+  fleet = each(3, 4)
+  var network = Network { ..small.town_promising(29, 29), fleet }
+  network.lines[0].today.back.start = 2
+  tab = open_with(network)
+  for press in ["Tune 1", "Earlier start out"] { tab.click(press) }
+  expect shown_wait(tab) == if fleet == 3 { "0 min" } else { "29 min" }
+}
+
+// Town's bus has the outer ring.
+const town_bus_radius = 123.0
+
+test "a drag that would break a kept promise changes nothing, but she can drag back" {
+  tab = open_with_bus_at(21, small.town_promising(5, 8))
+  turn(tab, town_bus_radius, 10, 16)
+  expect tab.count(css(".toasts *", text: refusal)) == 1 and shown_wait(tab) == "8 min"
+
+  is_dragged_back = each(true, false)
+  if is_dragged_back { point_at_minute(tab, 13, town_bus_radius) }
+  tab.pointer_up()
+  tab.reload()
+  expect tab.browser_messages().is_empty()
+  expect shown_wait(tab) == if is_dragged_back { "5 min" } else { "8 min" }
+}
+
+test "a drag may pass through times that keep a promise which was broken where it began" {
+  tab = open_with_bus_at(19, small.town_promising(5, 8))
+  turn(tab, town_bus_radius, 10, 14)
+  expect promise_notes(tab) == ["Promised 5 to 8 min: kept"]
+  point_at_minute(tab, 17, town_bus_radius)
+  tab.pointer_up()
+  expect shown_wait(tab) == "3 min" and not tab.is_visible(refusal)
+}
+
+test "a drag may pass through times that break a promise, to others that keep it" {
+  var network = small.town_promising(5, 6)
+  network.lines[1].headway = 10
+  tab = open_with_bus_at(4, network)
+  turn(tab, town_bus_radius, 10, 19)
+  tab.pointer_up()
+  expect starts(tab)[0] == ":13" and promise_notes(tab) == ["Promised 5 to 6 min: kept"]
+  tab.click("Undo")
+  expect starts(tab)[0] == ":04"
 }

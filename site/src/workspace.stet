@@ -27,7 +27,7 @@ live store = storage.slot(
   on.outside_change: follow_other_tab(),
 )
 
-live kept = @store.value.plan()
+pub live kept = @store.value.plan()
 var history = undo.History<Plan>.new(100)
 
 // The saved text, as this tab last knew it. A tab that's frozen doesn't hear of another's saves.

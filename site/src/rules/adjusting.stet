@@ -1,12 +1,20 @@
-// Changes that the planner makes to a proposal by hand. They keep the same limits as the search.
+// Changes that the planner makes to a proposal by hand. They keep the same limits and
+// promises as the search.
 import ./limits { HoldRange }
 import ./line { Direction, Line, Timing }
+import ./network { Transfer }
 import ./plan { Plan }
+import ./promises
 
 // Each moves something later by a number of minutes, or earlier if that's negative.
 pub type Adjustment = whole_line | start(Direction) | hold(Direction, place: Text)
 
-pub type Refusal = pinned | hold_out_of_range(HoldRange) | needs_a_train | needs_buses(count: Int)
+pub type Refusal =
+  | pinned
+  | hold_out_of_range(HoldRange)
+  | needs_a_train
+  | needs_buses(count: Int)
+  | breaks_promises(List<Transfer>)
 
 // Whether a timing has had just this one change.
 spec fn is_adjusted(
@@ -46,6 +54,13 @@ pub fn adjusted(take plan: Plan, line_id: Int, adjustment: Adjustment, minutes: 
     }
   }
 
+  claim if succeeds { (old plan).is_honored_by(result.timetable()) }
+
+  // A promise that's already broken, or whose times don't fit the fleet, never stops a step.
+  claim if fails Refusal.breaks_promises(broken) {
+    not broken.is_empty() and every transfer in broken { (old plan).owes(transfer) }
+  }
+
   claim if fails Refusal.needs_buses(count) { count > old plan.network.fleet }
   claim if fails Refusal.pinned {
     lines.any(line => line.id == line_id and line.pin is not none)
@@ -56,6 +71,7 @@ pub fn adjusted(take plan: Plan, line_id: Int, adjustment: Adjustment, minutes: 
   line = network.lines[at]
   if line.pin is not none { fail Refusal.pinned }
 
+  owed = plan.owed_promises()
   var timetable = plan.proposal else network.lines.map(limits.resting_timing)
   edit timing = timetable[at]
   match adjustment {
@@ -84,6 +100,10 @@ pub fn adjusted(take plan: Plan, line_id: Int, adjustment: Adjustment, minutes: 
     plan.discard_proposal()
     prove identical(plan.timetable(), today)
   }
+
+  shown = plan.timetable()
+  broken = owed.filter(transfer => not promises.is_kept(network, shown, transfer))
+  if not broken.is_empty() { fail Refusal.breaks_promises(broken) }
 
   // Either way, the timetable that's shown is the one that was adjusted.
   prove every i in 0..lines.size { plan.timetable()[i] == timetable[i] }

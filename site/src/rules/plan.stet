@@ -4,7 +4,8 @@ import ./checks
 import ./defined
 import ./limits
 import ./line { Direction, Line, Timing }
-import ./network { Network }
+import ./network { Network, Transfer }
+import ./promises
 import ./waits
 
 pub type Plan { pub readonly network: Network, pub readonly proposal: List<Timing>? = none }
@@ -24,6 +25,28 @@ pub fn Plan.timetable(self) -> List<Timing> {
   claim identical(result, @proposal else @network.lines.map(line => line.today))
 
   @proposal else limits.todays_timetable(@network)
+}
+
+// Whether a search, a step or a drag that sets out from this plan has to keep a transfer's promise.
+pub spec fn Plan.owes(self, transfer: Transfer) -> Bool {
+  start = @proposal else @network.lines.map(limits.resting_timing)
+  transfer.promise.is_made()
+    and limits.keeps_limits(@network, start)
+    and defined.is_kept(@network, start, transfer)
+}
+
+pub spec fn Plan.is_honored_by(self, timetable: [Timing]) -> Bool {
+  every transfer in @network.transfers {
+    if @owes(transfer) { defined.is_kept(@network, timetable, transfer) }
+  }
+}
+
+pub fn Plan.owed_promises(self) -> List<Transfer> {
+  claim result == @network.transfers.filter(transfer => @owes(transfer))
+
+  start = @proposal else @network.lines.map(limits.resting_timing)
+  kept = @network.transfers.filter(it => it.promise.is_made() and promises.is_kept(@network, start, it))
+  if kept.is_empty() or limits.is_allowed(@network, start) { kept } else { [] }
 }
 
 // Makes this the proposal, if it keeps within the limits.

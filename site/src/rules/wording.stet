@@ -1,4 +1,5 @@
 // How the page names services, and writes times and waits.
+import locale
 import ./clock { Pattern }
 import ./line { Line }
 import ./network { Footpath, Network, Promise, Service, Transfer }
@@ -20,6 +21,12 @@ pub fn going_to(network: Network, service: Service) -> Text {
 
 pub fn transfer_name(network: Network, transfer: Transfer) -> Text {
   "{coming_from(network, transfer.from)} → {going_to(network, transfer.to)}"
+}
+
+pub fn promises_for(network: Network, transfers: [Transfer]) -> Text {
+  names = transfers.map(transfer => "{transfer_name(network, transfer)} at {transfer.hub}")
+  noun = if names.size == 1 { "promise" } else { "promises" }
+  "the {noun} for {locale.list(names)}"
 }
 
 pub fn minutes_text(pattern: Pattern) -> Text { pattern.minutes().map(clock.minute_text).join(" ") }
