@@ -16,17 +16,20 @@ pub action search() {
 
   claim before workspace.try_out(tried) { identical(tried.network, old workspace.network) }
   claim before workspace.keep(kept) { identical(kept.network, old workspace.network) }
+  claim before workspace.try_out(tried) { (old workspace.plan).is_honored_by(tried.timetable()) }
+  claim before workspace.keep(kept) { (old workspace.plan).is_honored_by(kept.timetable()) }
 
   before = workspace.plan
   start = before.starting_point() else return explain_shortage(before)
   var best = copy before
   if start != limits.todays_timetable(before.network) { _ = best.propose(start) }
 
-  var search = Search(before.network, start, Random.below(1 << 30))
+  owed = before.owed_promises()
+  var search = Search(before.network, start, owed, Random.below(1 << 30))
   (@progress, @is_asked_to_stop) = (0.0, false)
   while not search.is_done() and not @is_asked_to_stop {
     search.advance(steps_in_a_slice)
-    _ = best.improve(search.best_timetable())
+    _ = best.improve(search.best_timetable(), owed)
     workspace.try_out(copy best)
     @progress = search.progress()
     await sleep(10ms)
@@ -36,7 +39,7 @@ pub action search() {
   }
 
   search.settle()
-  _ = best.improve(search.best_timetable())
+  _ = best.improve(search.best_timetable(), owed)
 
   // Showing it first makes the whole search one step to undo.
   workspace.try_out(copy best)

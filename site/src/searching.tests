@@ -1,9 +1,13 @@
 import test_tabs { BrowserTab, css, open_tab, wait }
-import ./helpers { choose, figures, open_with, search }
+import ./helpers {
+  choose, enter, figures, open_file, open_with, promise, promise_notes, promises_kept, search,
+  start_over,
+}
 import ./rules/document
 import ./rules/helpers as small
 import ./rules/line { Direction, Kind, Line, Stop, Timing }
-import ./rules/network { Network }
+import ./rules/network { Network, Transfer }
+import ./rules/sample
 import ./rules/waits
 
 with test_tabs
@@ -154,4 +158,127 @@ test "a hold that isn't at a hub counts toward the least fleet" {
   search(tab)
   expect tab.is_disabled("Proposed")
   expect tab.has_text(css(".toasts"), "the lines need at least 3 buses.")
+}
+
+// When Town's bus leaves West and Central, and then each transfer's wait.
+fn starts_and_waits(tab: BrowserTab) -> List<Text> {
+  tab.texts(css(".start b"))[..2] + tab.texts(css(".minutes b"))
+}
+
+test "a search keeps a promise that's broken today, and both outlast a reload and a download" {
+  tab = open_with(small.town())
+  promise(tab, "5", "8")
+  expect promise_notes(tab) == ["Promised 5 to 8 min: broken", "The wait that counts is 29 min."]
+  search(tab)
+  if each(true, false) {
+    tab.reload()
+  } else {
+    choose(tab, "Download the plan")
+    start_over(tab, "Start a new network")
+    open_file(tab, tab.downloads()[0].text())
+  }
+
+  expect starts_and_waits(tab) == [":24", ":05", "5 min"]
+  expect promises_kept(tab) == ["0", "1", "of 1"]
+  expect promise_notes(tab) == ["Promised 5 to 8 min: kept"]
+}
+
+test "a search keeps a promise that only just suits the frequencies" {
+  var network = Network { ..small.town_promising(2, 12), fleet: 7 }
+  network.lines[0].headway = 20
+  tab = open_with(network)
+  search(tab)
+  tab.click("Transfers")
+  expect promise_notes(tab) == ["Promised 2 to 12 min: kept"]
+  expect tab.texts(css(".wait-chip")).sorted() == ["12", "2", "22"]
+}
+
+test "a promise to no riders leaves the proposal alone, and the next search keeps it at a cost" {
+  tab = open_with(small.with_train_q(small.town(), 0))
+  search(tab)
+  tab.click(css(".transfer", showing: "South"))
+  promise(tab, "2", "5")
+  expect starts_and_waits(tab) == [":27", ":05", "2 min", "17 min"]
+  expect promise_notes(tab) == ["Promised 2 to 5 min: broken", "The wait that counts is 17 min."]
+
+  search(tab)
+  expect starts_and_waits(tab) == [":12", ":05", "17 min", "2 min"]
+}
+
+test "a search doesn't trade a kept promise for one that would cost riders less" {
+  tab = open_with(small.with_train_q(small.town_promising(5, 8), 10, small.promised(2, 14)))
+  search(tab)
+  expect starts_and_waits(tab) == [":12", ":05", "17 min", "2 min"]
+  expect promise_notes(tab) == [
+    "Promised 5 to 8 min: broken",
+    "The wait that counts is 17 min.",
+    "Promised 2 to 14 min: kept",
+  ]
+}
+
+test "a search owes nothing to times that don't fit the fleet" {
+  // Today needs four buses, and it and the leanest timetable both keep the promise to Q.
+  var network = small.with_train_q(small.town_promising(5, 8), 10, small.promised(2, 14))
+  network.lines[0].today.back.start = 2
+  tab = open_with(network)
+  search(tab)
+  expect tab.texts(css(".minutes b")) == ["5 min", "20 min"] and figures(tab)[5] == "3"
+}
+
+test "the fleet comes before a promise" {
+  var network = small.town_promising(5, 5)
+  (from, to) = (small.going(2, :back), small.going(1, :back))
+  network.put_transfer(Transfer {
+    id: 2,
+    hub: "Central",
+    from,
+    to,
+    riders: 20,
+    promise: small.promised(3, 3),
+  })
+
+  tab = open_with(network)
+  search(tab)
+  expect starts_and_waits(tab) == [":27", ":26", "2 min", "3 min"]
+    and figures(tab)[5..] == ["3", "1"]
+
+  enter(tab, "Buses in the fleet", "4")
+  search(tab)
+  expect starts_and_waits(tab) == [":24", ":26", "5 min", "3 min"]
+    and figures(tab)[5..] == ["4", "2"]
+}
+
+test "pins come before a promise, and the page says that no times can keep it" {
+  tab = open_with(small.town())
+  promise(tab, "2", "")
+  expect promise_notes(tab) == ["Promised at least 2 min: kept"]
+  promise(tab, "5", "8")
+  tab.click("Pin 1")
+  search(tab)
+  expect starts_and_waits(tab) == [":00", ":05", "29 min"] and tab.is_disabled("Proposed")
+  expect promise_notes(tab) == [
+    "Promised 5 to 8 min: broken",
+    "The wait that counts is 29 min.",
+    "No times can keep it while both lines are pinned.",
+  ]
+}
+
+test "on the sample, a promise saves the margin from bus 4 to the train, even if it's stopped early" {
+  set_time_limit(120s)
+  var network = sample.sample_network()
+  for edit line in network.lines {
+    if line.kind != :bus { line.pin = line.today }
+  }
+
+  network.transfers[3].promise = small.promised(2, none)
+  tab = open_with(network)
+  tab.click("Find better times")
+  for _ in 0..8 {
+    wait(10ms)
+    expect promise_notes(tab) == ["Promised at least 2 min: kept"]
+  }
+
+  if each(true, false) { tab.click("Stop searching") }
+  wait(10s)
+  expect promises_kept(tab) == ["1", "1", "of 1"] and average_wait(tab) < 8.0
 }

@@ -45,7 +45,8 @@ pub fn Plan.owed_promises(self) -> List<Transfer> {
   claim result == @network.transfers.filter(transfer => @owes(transfer))
 
   start = @proposal else @network.lines.map(limits.resting_timing)
-  kept = @network.transfers.filter(it => it.promise.is_made() and promises.is_kept(@network, start, it))
+  kept =
+    @network.transfers.filter(it => it.promise.is_made() and promises.is_kept(@network, start, it))
   if kept.is_empty() or limits.is_allowed(@network, start) { kept } else { [] }
 }
 
@@ -60,20 +61,28 @@ pub fn Plan.propose(edit self, take timetable: List<Timing>) -> Bool {
   true
 }
 
-// Takes what a search has found, but only if it keeps the limits and ranks higher.
-pub fn Plan.improve(edit self, take found: List<Timing>) -> Bool {
-  claim identical(@network, old @network)
-  claim if result { identical(@proposal, some(found)) } else { identical(self, old self) }
-  claim waits.cost(@network, @timetable()) <= waits.cost(old @network, (old self).timetable())
+// Takes what a search has found, but only if it keeps the limits and the promises that the search
+// owes, and ranks higher.
+pub fn Plan.improve(edit self, take found: List<Timing>, owed: [Transfer]) -> Bool {
+  proved require every transfer in owed { @network.transfers.has(transfer) }
 
-  // Nothing that's allowed and better is turned down.
-  claim if not result and limits.keeps_limits(@network, found) {
-    waits.cost(@network, found) >= waits.cost(@network, @timetable())
+  spec is_eligible = limits.keeps_limits(old @network, old found)
+    and every transfer in owed { defined.is_kept(old @network, old found, transfer) }
+  claim identical(@network, old @network)
+  claim if result {
+    is_eligible and identical(@proposal, some(found))
+  } else {
+    identical(self, old self)
   }
 
+  // It never keeps fewer promises, and only costs riders more by keeping more.
+  claim harm(@network, @timetable()) <= harm(old @network, (old self).timetable())
+
+  // Nothing that's allowed and better is turned down.
+  claim if not result and is_eligible { harm(@network, found) >= harm(@network, @timetable()) }
+
   // She's never left with extra buses when it was offered the same for riders with fewer.
-  claim if limits.keeps_limits(@network, found)
-      and waits.cost(@network, found) == waits.cost(@network, @timetable()) {
+  claim if is_eligible and harm(@network, found) == harm(@network, @timetable()) {
     limits.buses_needed(@network, @timetable()) <= max(
       limits.buses_needed(@network, found),
       limits.buses_needed(@network, limits.todays_timetable(@network)),
@@ -81,20 +90,26 @@ pub fn Plan.improve(edit self, take found: List<Timing>) -> Bool {
   }
 
   limits.is_allowed(@network, found)
+    and owed.all(transfer => promises.is_kept(@network, found, transfer))
     and drawbacks(@network, found) < drawbacks(@network, @timetable())
     and @propose(found)
 }
 
-// What timetables are ranked by, in order: the cost to riders, the buses needed beyond today's,
-// and the starts and holds that change.
-fn drawbacks(network: Network, timetable: [Timing]) -> (Int, Int, Int) {
+// The promises that a timetable breaks, and then what it costs riders.
+spec fn harm(network: Network, timetable: [Timing]) -> (Int, Int) {
+  (promises.tally(network, timetable).broken, waits.cost(network, timetable))
+}
+
+// What timetables are ranked by, in order: the promises broken, the cost to riders, the buses
+// needed beyond today's, and the starts and holds that change.
+fn drawbacks(network: Network, timetable: [Timing]) -> (Int, Int, Int, Int) {
   proved require defined.is_sound(network) and timetable.size == network.lines.size
 
   buses_today = limits.buses_needed(network, limits.todays_timetable(network))
   extra_buses = max(limits.buses_needed(network, timetable) - buses_today, 0)
   var changes = 0
   for at, line in network.lines { changes += line.changes_in(timetable[at]) }
-  (waits.cost(network, timetable), extra_buses, changes)
+  (promises.tally(network, timetable).broken, waits.cost(network, timetable), extra_buses, changes)
 }
 
 pub fn Plan.discard_proposal(edit self) {

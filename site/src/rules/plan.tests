@@ -72,11 +72,11 @@ test "a search starts lean if today doesn't fit the fleet, and not at all if not
 
 test "a search's answer is taken only if it's both better and allowed" {
   var plan = Plan(helpers.crossing())
-  expect not plan.improve(plan.timetable())
-  expect not plan.improve(with_holds(plan, 1, "Cross", 4))
+  expect not plan.improve(plan.timetable(), [])
+  expect not plan.improve(with_holds(plan, 1, "Cross", 4), [])
   expect plan.proposal is none
-  expect plan.improve(with_holds(plan, 1, "Cross", 3))
-  expect not plan.improve(limits.todays_timetable(plan.network))
+  expect plan.improve(with_holds(plan, 1, "Cross", 3), [])
+  expect not plan.improve(limits.todays_timetable(plan.network), [])
 }
 
 test "a line that the proposal left alone follows a correction to today's times" {
@@ -116,4 +116,19 @@ test "the least fleet counts the holds away from hubs, both ways" (
   expect limits.buses_needed(network, limits.leanest_timetable(network)) == fewest
   expect Plan(Network { ..network, fleet: fewest }).starting_point() is not none
   expect Plan(Network { ..network, fleet: fewest - 1 }).starting_point() is none
+}
+
+test "a search's answer may cost more only by keeping more promises, and keeps those it owes" {
+  var plan = Plan(helpers.with_train_q(helpers.town_promising(5, 8), 10, helpers.promised(2, 14)))
+  owed = plan.owed_promises()
+  expect owed.map(transfer => transfer.id) == [2]
+
+  // Leaving at :24 keeps the promise to R instead, and costs less.
+  expect not plan.improve(with_shift(plan, 0, -6), owed)
+  expect plan.improve(with_shift(plan, 0, -6), [])
+
+  // Leaving at :27 costs less still, but keeps neither.
+  expect not plan.improve(with_shift(plan, 0, 3), [])
+  expect plan.propose(with_shift(plan, 0, 3))
+  expect plan.improve(with_shift(plan, 0, 15), [])
 }

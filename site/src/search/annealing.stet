@@ -5,7 +5,7 @@
 import random
 import ../rules/defined
 import ../rules/line { Direction, Line, Timing, Trip }
-import ../rules/network { Network }
+import ../rules/network { Network, Transfer }
 import ./model { Model, Times, times_of }
 
 const rounds = 24
@@ -20,7 +20,8 @@ const cooling_share = 0.85
 const tie_scale = 10_000
 const tie_for_an_extra_bus = 200
 
-// `free` has the lines that aren't pinned. `energy` and `buses` are those of `times`.
+// `free` has the lines that aren't pinned. `breach`, `energy` and `buses` are those of `times`. The
+// breach is the weight of the promises that are broken, and it comes before any energy.
 pub type Search {
   lines: List<Line>,
   model: Model,
@@ -30,17 +31,19 @@ pub type Search {
   hottest: F64,
   steps_taken: Int = 0,
   times: List<Times>,
+  breach: Int = 0,
   energy: Int = 0,
   buses: Int = 0,
   best: List<Times>,
-  best_energy: Int = 0,
+  best_score: (Int, Int) = (0, 0),
 }
 
-// `start` has to keep the limits, since no step is ever taken outside them.
-pub fn Search.new(network: Network, start: [Timing], seed: Int) -> Search {
+// `start` has to keep the limits, since no step is ever taken outside them. It also has to keep the
+// promises that are `owed`.
+pub fn Search.new(network: Network, start: [Timing], owed: [Transfer], seed: Int) -> Search {
   proved require defined.is_sound(network)
 
-  model = Model(network)
+  model = Model(network, owed)
   var free = List<Size>()
   for at, line in network.lines {
     if line.pin is none { free.push(at) }
@@ -59,7 +62,7 @@ pub fn Search.new(network: Network, start: [Timing], seed: Int) -> Search {
   }
 
   search.return_to_best()
-  search.best_energy = search.energy
+  search.best_score = search.score()
   search
 }
 
@@ -68,6 +71,8 @@ fn typical_stake(model: Model) -> F64 {
   stakes = model.links.sum(link => (link.costs.max() else 0) - (link.costs.min() else 0))
   F64(stakes) * F64(tie_scale) / F64(max(model.links.size, 1))
 }
+
+fn Search.score(self) -> (Int, Int) { (@breach, @energy) }
 
 pub fn Search.is_done(self) -> Bool { @steps_taken >= rounds * @round_length }
 
@@ -89,7 +94,7 @@ pub fn Search.advance(edit self, steps: Int) {
     if @steps_taken % @round_length == 0 { @return_to_best() }
     @take_step()
     @steps_taken += 1
-    if @energy < @best_energy { (@best, @best_energy) = (@times, @energy) }
+    if @score() < @best_score { (@best, @best_score) = (@times, @score()) }
   }
 }
 
@@ -103,8 +108,8 @@ pub fn Search.settle(edit self) {
       for other in alternatives(@lines[at], timing) { @keep_if_better(at, other) }
     }
 
-    if @energy == @best_energy { return }
-    (@best, @best_energy) = (@times, @energy)
+    if @score() == @best_score { return }
+    (@best, @best_score) = (@times, @score())
   }
 }
 
@@ -135,11 +140,14 @@ fn alternatives(line: Line, timing: Timing) -> List<Timing> {
 
 fn Search.keep_if_better(edit self, at: Size, timing: Timing) {
   (energy_before, buses_before) = (@energy_around(at), @model.rings[at].buses(@times[at]))
+  breach_before = @breach_around(at)
   times_before = replace(edit @times[at], times_of(@lines[at], timing))
 
   buses = @buses - buses_before + @model.rings[at].buses(@times[at])
   rise = @energy_around(at) - energy_before + @bus_energy(buses) - @bus_energy(@buses)
-  if buses <= @model.fleet and rise < 0 {
+  breach_rise = @breach_around(at) - breach_before
+  if buses <= @model.fleet and (breach_rise, rise) < (0, 0) {
+    @breach += breach_rise
     @energy += rise
     @buses = buses
   } else {
@@ -149,6 +157,7 @@ fn Search.keep_if_better(edit self, at: Size, timing: Timing) {
 
 fn Search.return_to_best(edit self) {
   @times = @best
+  @breach = @model.links.sum(link => link.breach(@times))
   @energy = @model.links.sum(link => link.cost(@times)) * tie_scale
   @buses = 0
   for at, ring in @model.rings {
@@ -183,7 +192,12 @@ fn Search.energy_around(self, at: Size) -> Int {
   transfers * tie_scale + @own_energy(at)
 }
 
-fn Search.accepts(edit self, rise: Int) -> Bool {
+fn Search.breach_around(self, at: Size) -> Int {
+  @model.rings[at].promised.sum(link => @model.links[link].breach(@times))
+}
+
+fn Search.accepts(edit self, breach_rise: Int, rise: Int) -> Bool {
+  if breach_rise != 0 { return breach_rise < 0 }
   rise <= 0 or F64(rise) < -@temperature() * (1.0 - @rng.float()).ln()
 }
 
@@ -215,10 +229,13 @@ fn Search.group_around(edit self, first: Size) -> List<Size> {
 fn Search.try_moving_lines(edit self, group: [Size]) {
   minutes = @random_minutes()
   before = group.sum(at => @energy_around(at))
+  breach_before = group.sum(at => @breach_around(at))
   for at in group { @shift(at, 0, 0, minutes) }
 
   rise = group.sum(at => @energy_around(at)) - before
-  if @accepts(rise) {
+  breach_rise = group.sum(at => @breach_around(at)) - breach_before
+  if @accepts(breach_rise, rise) {
+    @breach += breach_rise
     @energy += rise
   } else {
     for at in group { @shift(at, 0, 0, -minutes) }
@@ -230,12 +247,15 @@ fn Search.try_moving_legs(edit self, at: Size) {
   (from, to) = (@random_cut(at), @random_cut(at))
   minutes = @random_minutes()
   (energy_before, buses_before) = (@energy_around(at), @model.rings[at].buses(@times[at]))
+  breach_before = @breach_around(at)
   @shift(at, from, to, minutes)
 
   buses = @buses - buses_before + @model.rings[at].buses(@times[at])
   if buses <= @model.fleet and @may_hold(at, from) and @may_hold(at, to) {
     rise = @energy_around(at) - energy_before + @bus_energy(buses) - @bus_energy(@buses)
-    if @accepts(rise) {
+    breach_rise = @breach_around(at) - breach_before
+    if @accepts(breach_rise, rise) {
+      @breach += breach_rise
       @energy += rise
       @buses = buses
       return

@@ -7,7 +7,7 @@ import ../rules/waits
 
 fn searched(network: Network, seed: Int) -> List<Timing> {
   start = Plan(network).starting_point() else panic("the fleet is large enough")
-  var search = Search(network, start, seed)
+  var search = Search(network, start, Plan(network).owed_promises(), seed)
   while not search.is_done() { search.advance(1000) }
   expect search.progress() == 1.0
   expect limits.is_allowed(network, search.best_timetable())
@@ -83,7 +83,7 @@ test "on any network, it keeps the limits and its running totals stay true" (
   var network = random_network(seed, 1 + size % 6)
   network.fleet = max(network.fleet + Int(spare % 4) - 2, 0)
   start = Plan(network).starting_point() else return
-  var search = Search(network, start, seed)
+  var search = Search(network, start, Plan(network).owed_promises(), seed)
   search.advance(1500)
   var settled = copy search
   settled.settle()
@@ -92,7 +92,7 @@ test "on any network, it keeps the limits and its running totals stay true" (
     found = it.best_timetable()
     expect limits.is_allowed(network, found)
     expect waits.cost(network, found) <= waits.cost(network, start)
-    expect it.best_energy / tie_scale == waits.cost(network, found)
+    expect it.best_score.1 / tie_scale == waits.cost(network, found)
   }
 }
 
@@ -100,7 +100,7 @@ test "whatever its seed, it makes Town's connection by moving just one start" {
   var best = limits.todays_timetable(town())
   best[0].out.start = 27
   for seed in 0..10 {
-    var search = Search(town(), limits.todays_timetable(town()), seed)
+    var search = Search(town(), limits.todays_timetable(town()), [], seed)
     while not search.is_done() { search.advance(1000) }
     search.settle()
     expect search.best_timetable() == best

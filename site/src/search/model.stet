@@ -8,6 +8,7 @@ import ../rules/defined
 import ../rules/limits { HoldRange }
 import ../rules/line { Direction, Line, Timing, Trip }
 import ../rules/network { Network, Service, Transfer }
+import ../rules/promises
 import ../rules/waits { Meeting }
 
 pub type Times = List<Int>
@@ -15,7 +16,8 @@ pub type Times = List<Int>
 // The hold is the one before the leg begins. `hold_cost` is what each minute of it costs.
 pub data Leg { run: Int, hold_range: HoldRange, hold_cost: Int }
 
-// `cuts` are the legs that can move apart from the one before. `links` are positions in the model.
+// `cuts` are the legs that can move apart from the one before. `links` are positions in the model,
+// and `promised` has those with a promise that some times could keep.
 pub data Ring {
   legs: List<Leg>,
   headway: Headway,
@@ -24,24 +26,28 @@ pub data Ring {
   today: Times,
   cuts: List<Size>,
   links: List<Size> = [],
+  promised: List<Size> = [],
 }
 
 pub data LegId { ring: Size, leg: Size }
 
 // A transfer from the end of one leg to the start of another. `costs` has what it costs for each
-// number of minutes between their two starts.
-pub data Link { from: LegId, to: LegId, costs: List<Int> }
+// number of minutes between their two starts, and `keeps` whether that keeps its promise. `weight`
+// is what breaking that counts for, and is 0 if there's no promise that any times could keep.
+pub data Link { from: LegId, to: LegId, costs: List<Int>, keeps: List<Bool> = [], weight: Int = 0 }
 
 pub data Model { rings: List<Ring>, links: List<Link>, fleet: Int, buses_today: Int }
 
-pub fn Model.new(network: Network) -> Model {
+pub fn Model.new(network: Network, owed: [Transfer]) -> Model {
   proved require defined.is_sound(network)
 
   var rings = network.lines.map(line => ring_of(network, line))
-  links = network.transfers.map(transfer => link_of(network, rings, transfer))
+  links = network.transfers.map(transfer => link_of(network, rings, transfer, owed.has(transfer)))
   for at, link in links {
-    rings[link.from.ring].links.push(at)
-    rings[link.to.ring].links.push(at)
+    for end in [link.from, link.to] {
+      rings[end.ring].links.push(at)
+      if link.weight > 0 { rings[end.ring].promised.push(at) }
+    }
   }
 
   buses_today = limits.buses_needed(network, limits.todays_timetable(network))
@@ -75,7 +81,7 @@ fn ring_of(network: Network, line: Line) -> Ring {
   }
 }
 
-fn link_of(network: Network, rings: [Ring], transfer: Transfer) -> Link {
+fn link_of(network: Network, rings: [Ring], transfer: Transfer, is_owed: Bool) -> Link {
   proved require defined.is_sound(network) and defined.is_served(network.lines, transfer)
 
   boarded = leg_from(network, transfer.to, transfer.hub)
@@ -89,7 +95,18 @@ fn link_of(network: Network, rings: [Ring], transfer: Transfer) -> Link {
     transfer.riders * meeting.cost(network)
   })
 
-  Link { from: left, to: boarded, costs }
+  var link = Link { from: left, to: boarded, costs }
+  if transfer.promise.is_made() and promises.obstacle(network, transfer) is none {
+    link.keeps = List.filled_by(60, gap => {
+      meeting.departures.time = gap
+      promises.keeps(meeting, transfer.promise)
+    })
+
+    // A promise that's owed outweighs all those that aren't.
+    link.weight = if is_owed { network.transfers.size } else { 1 }
+  }
+
+  link
 }
 
 // The leg that begins at a place. At the end of the line, it's one past the direction's last.
@@ -159,7 +176,13 @@ pub fn Ring.changes(self, times: Times) -> Int {
   changes
 }
 
-pub fn Link.cost(self, times: [Times]) -> Int {
-  gap = times[@to.ring][@to.leg] - times[@from.ring][@from.leg]
-  @costs[gap.floor_mod(60)]
+fn Link.gap(self, times: [Times]) -> Int {
+  (times[@to.ring][@to.leg] - times[@from.ring][@from.leg]).floor_mod(60)
+}
+
+pub fn Link.cost(self, times: [Times]) -> Int { @costs[@gap(times)] }
+
+// Its weight if its promise is broken, and otherwise 0.
+pub fn Link.breach(self, times: [Times]) -> Int {
+  if @weight == 0 or @keeps[@gap(times)] { 0 } else { @weight }
 }

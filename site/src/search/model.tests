@@ -18,7 +18,7 @@ test "the model's costs and buses are the real ones, and its times read back" (
     timetable[at] = line.tidied(timing)
   }
 
-  model = Model(network)
+  model = Model(network, [])
   times = List.filled_by(timetable.size, at => times_of(network.lines[at], timetable[at]))
   var cost = model.links.sum(link => link.cost(times))
   for at, ring in model.rings {
