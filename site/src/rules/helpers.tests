@@ -86,15 +86,25 @@ pub fn town_promising(least: PromisedWait?, longest: PromisedWait?) -> Network {
 }
 
 // Adds pinned train Q, which leaves Central at :15, so riders from bus 1 wait 14 minutes for it.
-pub fn with_train_q(take network: Network, riders: Riders, promise: Promise = Promise {}) -> Network {
+pub fn with_train_q(
+  take network: Network,
+  riders: Riders,
+  promise: Promise = Promise {},
+) -> Network {
   var train = Line { ..half_hourly(3, "Q", ["Central", "South"], [20], back: 15), kind: :train }
   train.stops[0].platform = "B"
   train.today.out.start = 15
   train.pin = train.today
   network.put_line(train)
-  network.put_transfer(
-    Transfer { id: 2, hub: "Central", from: going(1, :out), to: going(3, :out), riders, promise }
-  )
+  network.put_transfer(Transfer {
+    id: 2,
+    hub: "Central",
+    from: going(1, :out),
+    to: going(3, :out),
+    riders,
+    promise,
+  })
+
   network
 }
 

@@ -164,7 +164,9 @@ pub fn Network.serves(self, transfer: Transfer) -> Bool {
 pub fn Network.joins_pinned_lines(self, transfer: Transfer) -> Bool {
   claim result == defined.joins_pinned_lines(@lines, transfer)
 
-  @lines.all(line => line.pin is not none or (line.id != transfer.from.line and line.id != transfer.to.line))
+  @lines.all(
+    line => line.pin is not none or (line.id != transfer.from.line and line.id != transfer.to.line)
+  )
 }
 
 // The platforms that riders walk between, to change from one line to another.

@@ -40,14 +40,18 @@ pub fn Tally.made(self) -> Int { @kept + @broken }
 
 pub fn tally(network: Network, timetable: [Timing]) -> Tally {
   proved require defined.is_sound(network) and timetable.size == network.lines.size
-  claim result.kept
-    == network.transfers.count(it => it.promise.is_made() and defined.is_kept(network, timetable, it))
-  claim result.broken
-    == network.transfers.count(it => it.promise.is_made() and not defined.is_kept(network, timetable, it))
+  claim result.kept == network.transfers.count(
+    it => it.promise.is_made() and defined.is_kept(network, timetable, it)
+  )
+  claim result.broken == network.transfers.count(
+    it => it.promise.is_made() and not defined.is_kept(network, timetable, it)
+  )
 
   Tally {
     kept: network.transfers.count(it => it.promise.is_made() and is_kept(network, timetable, it)),
-    broken: network.transfers.count(it => it.promise.is_made() and not is_kept(network, timetable, it)),
+    broken: network.transfers.count(
+      it => it.promise.is_made() and not is_kept(network, timetable, it)
+    ),
   }
 }
 

@@ -49,15 +49,21 @@ pub fn TransferDraft.choose(edit self, network: Network, hub: Str, from: Service
 }
 
 spec fn is_typed(wait: PromisedWait?, typed: Str) -> Bool {
-  if wait is some(minutes) { typed.trim().to_int() == Int(minutes) } else { typed.trim().is_empty() }
+  if wait is some(minutes) {
+    typed.trim().to_int() == Int(minutes)
+  } else {
+    typed.trim().is_empty()
+  }
 }
 
 fn promised_wait(typed: Str, side: Str) -> PromisedWait? {
   claim if succeeds { is_typed(result, typed) }
 
   if typed.trim().is_empty() { return none }
-  minutes = PromisedWait.of(typed.trim().to_int() else -1)
-    else fail Problem { message: "Enter the {side} wait as 0 to 59 whole minutes, or leave it blank." }
+  minutes = PromisedWait.of(typed.trim().to_int() else -1) else fail Problem {
+    message: "Enter the {side} wait as 0 to 59 whole minutes, or leave it blank.",
+  }
+
   minutes
 }
 
@@ -81,8 +87,12 @@ pub fn TransferDraft.added_to(self, take network: Network) -> Network {
   // What she typed is saved, and the lines and the limits are left alone.
   claim if succeeds {
     any it in result.transfers {
-      it.hub == @hub and it.from == @from and it.to == @to and Int(it.riders) == @riders
-        and is_typed(it.promise.least, @least_wait) and is_typed(it.promise.longest, @longest_wait)
+      it.hub == @hub
+        and it.from == @from
+        and it.to == @to
+        and Int(it.riders) == @riders
+        and is_typed(it.promise.least, @least_wait)
+        and is_typed(it.promise.longest, @longest_wait)
     }
   }
 

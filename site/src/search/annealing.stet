@@ -6,7 +6,9 @@ import random
 import ../rules/defined
 import ../rules/line { Direction, Line, Timing, Trip }
 import ../rules/network { Network, Transfer }
-import ./model { Model, Times, times_of }
+import ./model { LegId, Model, Times, times_of }
+
+part mending
 
 const rounds = 24
 const steps_for_each_cut = 500
@@ -168,11 +170,15 @@ fn Search.return_to_best(edit self) {
   @energy += @bus_energy(@buses)
 }
 
+fn Search.share_of_round(self) -> F64 { F64(@steps_taken % @round_length) / F64(@round_length) }
+
 // Every other round is hot enough to start afresh, and those between only loosen the best so far.
+fn Search.is_hot_round(self) -> Bool { @steps_taken / @round_length % 2 == 0 }
+
 fn Search.temperature(self) -> F64 {
-  cooled = F64(@steps_taken % @round_length) / F64(@round_length) / cooling_share
+  cooled = @share_of_round() / cooling_share
   if cooled >= 1.0 { return 0.0 }
-  first = if @steps_taken / @round_length % 2 == 0 { @hottest } else { @hottest / 4.0 }
+  first = if @is_hot_round() { @hottest } else { @hottest / 4.0 }
   first * coldest.pow(cooled)
 }
 
@@ -202,6 +208,11 @@ fn Search.accepts(edit self, breach_rise: Int, rise: Int) -> Bool {
 }
 
 fn Search.take_step(edit self) {
+  if not @model.promised.is_empty() {
+    if @is_mending() { return @try_mending() }
+    if @rng.below(steps_for_each_pull) == 0 { return @try_moving_promised() }
+  }
+
   at = @free[@rng.below(@free.size)]
   if @model.rings[at].cuts.is_empty() or @rng.below(3) == 0 {
     @try_moving_lines(@group_around(at))

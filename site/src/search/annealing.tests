@@ -1,8 +1,10 @@
-import ../rules/helpers { crossing, going, random_network, town }
+import ../rules/adjusting { Adjustment }
+import ../rules/helpers { crossing, going, promised, random_network, town }
 import ../rules/limits
 import ../rules/line { Trip }
 import ../rules/network { Caution, Transfer }
 import ../rules/plan { Plan }
+import ../rules/promises
 import ../rules/waits
 
 fn searched(network: Network, seed: Int) -> List<Timing> {
@@ -104,5 +106,108 @@ test "whatever its seed, it makes Town's connection by moving just one start" {
     while not search.is_done() { search.advance(1000) }
     search.settle()
     expect search.best_timetable() == best
+  }
+}
+
+// The promises that a timetable breaks and its cost, if it's one that a search may end at.
+fn rank(plan: Plan, timetable: [Timing]) -> (Int, Int)? {
+  network = plan.network
+  if not limits.is_allowed(network, timetable) { return none }
+  if not plan.owed_promises().all(it => promises.is_kept(network, timetable, it)) { return none }
+  (promises.tally(network, timetable).broken, waits.cost(network, timetable))
+}
+
+test "it keeps as many promises as trying every timetable does, and then costs as little" {
+  set_time_limit(120s)
+  seed = each(0..8)
+  var rng = random.new(seed), network = Network { ..crossing(), fleet: 2 + seed % 2, max_hold: 2 }
+  network.lines[0].pin = network.lines[0].today
+  network.transfers += [
+    Transfer { id: 3, hub: "Cross", from: going(2, :out), to: going(1, :out), riders: 0 },
+    Transfer { id: 4, hub: "Cross", from: going(1, :back), to: going(2, :back), riders: 90 },
+  ]
+
+  for edit transfer in network.transfers {
+    least = rng.below(12)
+    transfer.promise = promised(least, least + rng.below(7))
+  }
+
+  plan = Plan(network)
+  ranks = trips(2).flat_map(out => {
+    trips(2).filter_map(back => rank(plan, [network.lines[0].today, Timing { out, back }]))
+  })
+
+  expect rank(plan, searched(network, seed)) == ranks.min()
+}
+
+// A timetable that random steps by hand have led to. Trains move as a whole, as in a search.
+fn stepped_at_random(network: Network, edit rng: random.Rng) -> List<Timing> {
+  var plan = Plan(network)
+  _ = plan.propose(plan.starting_point() else panic("the fleet is large enough"))
+  for _ in 0..20 * network.lines.size {
+    line = network.lines[rng.below(network.lines.size)]
+    way = Direction.all[rng.below(2)]
+    var steps: List<(Adjustment, Int)> = [(:whole_line, rng.below(60))]
+    if line.uses_buses() {
+      steps.push((:start(way), rng.between(-9, 9)))
+      for stop in line.passed_stops() { steps.push((:hold(way, stop.place), rng.between(-1, 3))) }
+    }
+
+    (step, minutes) = steps[rng.below(steps.size)]
+    plan = adjusting.adjusted(plan, line.id, step, minutes) catch _ { continue }
+  }
+
+  plan.timetable()
+}
+
+// Promises the first ten transfers just the waits that some allowed timetable gives them.
+fn with_keepable_promises(network: Network, seed: Int) -> Network {
+  var rng = random.new(seed), promising = network
+  timetable = stepped_at_random(network, edit rng)
+  for at, edit transfer in promising.transfers {
+    counted = promises.counted_waits(waits.meeting(network, timetable, network.transfers[at]))
+    if at < 10 { transfer.promise = promised(counted.min(), counted.max()) }
+  }
+
+  promising
+}
+
+test "on a dozen lines, it keeps ten exact promises that can all be kept" {
+  set_time_limit(180s)
+  seed = each(0..8)
+  var network = random_network(seed, 12)
+
+  // Promises are hardest to keep between infrequent lines, and among a few, with no bus to spare.
+  for edit line in network.lines { line.headway = 30 }
+  network.transfers.sort_by(transfer => max(transfer.from.line, transfer.to.line))
+  network.fleet = limits.buses_needed(network, limits.leanest_timetable(network)) + seed % 2
+
+  network = with_keepable_promises(network, seed)
+  expect promises.tally(network, searched(network, seed)) == promises.Tally { kept: 10, broken: 0 }
+}
+
+test "with any promises, it keeps the limits and those it owes, and its totals stay true" (
+  seed: u16,
+  size: u8,
+) {
+  var network = with_keepable_promises(random_network(seed, 2 + size % 4), seed)
+  var rng = random.new(seed)
+  for edit transfer in network.transfers {
+    least = rng.below(8)
+    if rng.below(2) == 0 { transfer.promise = promised(least, least + rng.below(20)) }
+  }
+
+  (plan, start) = (Plan(network), limits.todays_timetable(network))
+  var search = Search(network, start, plan.owed_promises(), seed)
+  search.advance(1500)
+  expect search.breach == search.model.links.sum(link => link.breach(search.times))
+  var settled = copy search
+  settled.settle()
+
+  for it in [search, settled] {
+    found =
+      rank(plan, it.best_timetable()) else panic("it broke a limit, or a promise that it owes")
+    expect rank(plan, start) is some(first) and found <= first
+    expect it.best_score.1 / tie_scale == found.1
   }
 }

@@ -32,18 +32,27 @@ pub data Ring {
 pub data LegId { ring: Size, leg: Size }
 
 // A transfer from the end of one leg to the start of another. `costs` has what it costs for each
-// number of minutes between their two starts, and `keeps` whether that keeps its promise. `weight`
-// is what breaking that counts for, and is 0 if there's no promise that any times could keep.
-pub data Link { from: LegId, to: LegId, costs: List<Int>, keeps: List<Bool> = [], weight: Int = 0 }
+// number of minutes between their two starts, and `misses` how many minutes that is from keeping
+// its promise. `weight` is what breaking that counts for, and is 0 if no times could keep it, or
+// there's none.
+pub data Link { from: LegId, to: LegId, costs: List<Int>, misses: List<Int> = [], weight: Int = 0 }
 
-pub data Model { rings: List<Ring>, links: List<Link>, fleet: Int, buses_today: Int }
+pub data Model {
+  rings: List<Ring>,
+  links: List<Link>,
+  promised: List<Size>,
+  fleet: Int,
+  buses_today: Int,
+}
 
 pub fn Model.new(network: Network, owed: [Transfer]) -> Model {
   proved require defined.is_sound(network)
 
   var rings = network.lines.map(line => ring_of(network, line))
   links = network.transfers.map(transfer => link_of(network, rings, transfer, owed.has(transfer)))
+  var promised = List<Size>()
   for at, link in links {
+    if link.weight > 0 { promised.push(at) }
     for end in [link.from, link.to] {
       rings[end.ring].links.push(at)
       if link.weight > 0 { rings[end.ring].promised.push(at) }
@@ -51,7 +60,7 @@ pub fn Model.new(network: Network, owed: [Transfer]) -> Model {
   }
 
   buses_today = limits.buses_needed(network, limits.todays_timetable(network))
-  Model { rings, links, fleet: network.fleet, buses_today }
+  Model { rings, links, promised, fleet: network.fleet, buses_today }
 }
 
 fn ring_of(network: Network, line: Line) -> Ring {
@@ -97,16 +106,26 @@ fn link_of(network: Network, rings: [Ring], transfer: Transfer, is_owed: Bool) -
 
   var link = Link { from: left, to: boarded, costs }
   if transfer.promise.is_made() and promises.obstacle(network, transfer) is none {
-    link.keeps = List.filled_by(60, gap => {
+    keeps = List.filled_by(60, gap => {
       meeting.departures.time = gap
       promises.keeps(meeting, transfer.promise)
     })
+
+    link.misses = List.filled_by(60, gap => minutes_to_nearest(keeps, gap))
 
     // A promise that's owed outweighs all those that aren't.
     link.weight = if is_owed { network.transfers.size } else { 1 }
   }
 
   link
+}
+
+fn minutes_to_nearest(keeps: [Bool], gap: Int) -> Int {
+  for minutes in 0..=30 {
+    if keeps[(gap + minutes) % 60] or keeps[(gap + 60 - minutes) % 60] { return minutes }
+  }
+
+  panic("some times keep a promise that has no obstacle")
 }
 
 // The leg that begins at a place. At the end of the line, it's one past the direction's last.
@@ -182,7 +201,18 @@ fn Link.gap(self, times: [Times]) -> Int {
 
 pub fn Link.cost(self, times: [Times]) -> Int { @costs[@gap(times)] }
 
+// How far it would be from keeping its promise, if the departures were this many minutes later.
+pub fn Link.miss(self, times: [Times], later: Int = 0) -> Int {
+  @misses[(@gap(times) + later).floor_mod(60)]
+}
+
+// The fewest minutes later, or earlier if it's negative, that the departures could be to keep it.
+pub fn Link.remedy(self, times: [Times]) -> Int {
+  miss = @miss(times)
+  if @miss(times, later: miss) == 0 { miss } else { -miss }
+}
+
 // Its weight if its promise is broken, and otherwise 0.
 pub fn Link.breach(self, times: [Times]) -> Int {
-  if @weight == 0 or @keeps[@gap(times)] { 0 } else { @weight }
+  if @weight == 0 or @miss(times) == 0 { 0 } else { @weight }
 }
