@@ -7,6 +7,7 @@ import ./rules/network { Footpath, Network, WalkTime }
 import ./rules/plan { Plan }
 import ./rules/renaming
 import ./rules/report
+import ./rules/wording
 import ./workspace
 
 var plan_when_offered: Plan? = none
@@ -28,7 +29,8 @@ task withdraw_offer {
   if @plan_when_offered != workspace.plan { offer_undo.stop() }
 }
 
-// She's told `news` if there is any, and always if the edit costs her any of the proposal.
+// She's told `news` if there is any, and always if the edit costs her any of the proposal or breaks
+// a promise.
 pub fn revise(take network: Network, news: Str = "") {
   proved require defined.is_sound(network)
 
@@ -36,15 +38,28 @@ pub fn revise(take network: Network, news: Str = "") {
   plan.revise(network)
   is_proposal_lost = workspace.has_proposal and plan.proposal is none
   retimed = report.retimed_lines(workspace.plan, plan)
+  broken = broken_promises(plan)
   if not workspace.keep(plan) { return }
 
-  if is_proposal_lost {
-    offer_undo("{news} The proposal no longer fits the fleet, so search again.".trim())
+  effect = if is_proposal_lost {
+    "The proposal no longer fits the fleet, so search again."
   } else if not retimed.is_empty() {
-    offer_undo("{news} That changes the proposed times of {locale.list(retimed)}.".trim())
-  } else if not news.is_empty() {
-    offer_undo(news)
+    "That changes the proposed times of {locale.list(retimed)}."
+  } else {
+    ""
   }
+
+  message = joined([news, effect, broken])
+  if not message.is_empty() { offer_undo(message) }
+}
+
+fn joined(sentences: [Str]) -> Text { sentences.filter(it => not it.is_empty()).join(" ") }
+
+// Names the kept promises that would be broken if this plan took the place of the one that's shown.
+// It's empty if there are none.
+fn broken_promises(plan: Plan) -> Text {
+  broken = report.newly_broken(workspace.plan, plan)
+  if broken.is_empty() { "" } else { "That breaks {wording.promises_for(plan.network, broken)}." }
 }
 
 pub fn set_pin(line_id: Int, take pin: Timing?) {
@@ -63,20 +78,32 @@ pub fn pin_trains_and_school_services() -> Bool {
   // A search follows, so there's no need to say if the old proposal goes.
   var plan = copy workspace.plan
   plan.revise(network)
-  workspace.keep(plan)
+  broken = broken_promises(plan)
+  if not workspace.keep(plan) { return false }
+
+  // An offer to take it back would be withdrawn as soon as the search began.
+  if not broken.is_empty() {
+    toasts.show("{broken} The search will try to mend that.", kind: :warning, duration: 12s)
+  }
+
+  true
 }
 
 pub fn discard_proposal() {
   var plan = copy workspace.plan
   plan.discard_proposal()
+  broken = broken_promises(plan)
   if not workspace.keep(plan) { return }
 
   // A pin outlasts the proposal, though its line goes back to showing today's times.
   pinned = report.pinned_at_other_times(plan.network)
-  if pinned.is_empty() { return offer_undo("Discarded the proposal.") }
+  if pinned.is_empty() {
+    return offer_undo(joined(["Discarded the proposal.", broken]))
+  }
+
   (verb, pronoun) = if pinned.size == 1 { ("is", "it") } else { ("are", "them") }
   offer_undo(
-    "Discarded the proposal. {locale.list(pinned)} {verb} still pinned at other times, and the next search or step puts {pronoun} there."
+    "Discarded the proposal. {locale.list(pinned)} {verb} still pinned at other times, and the next search or step puts {pronoun} there. {broken}".trim()
   )
 }
 

@@ -4,6 +4,7 @@ import ./limits
 import ./line { Line, Timing, Trip }
 import ./network { Network, Transfer }
 import ./plan { Plan }
+import ./promises
 import ./waits { Meeting }
 
 pub type Version = today | proposed
@@ -140,6 +141,24 @@ pub fn moved_trains_and_school_services(plan: Plan) -> List<Text> {
 // The names of the lines whose pins aren't at today's starts and holds.
 pub fn pinned_at_other_times(network: Network) -> List<Text> {
   network.lines.filter(line => limits.resting_timing(line) != line.today).map(line => line.name)
+}
+
+// The transfers whose promise was kept before a change, and is broken after it.
+pub fn newly_broken(before: Plan, after: Plan) -> List<Transfer> {
+  claim result == after.network.transfers.filter(transfer => {
+    not defined.is_kept(after.network, after.timetable(), transfer)
+      and any was in before.network.transfers {
+        was.id == transfer.id and was.promise.is_made() and defined.is_kept(before.network, before.timetable(), was)
+      }
+  })
+
+  (old_timetable, timetable) = (before.timetable(), after.timetable())
+  after.network.transfers.filter(transfer => {
+    not promises.is_kept(after.network, timetable, transfer)
+      and before.network.transfers.any(was => {
+        was.id == transfer.id and was.promise.is_made() and promises.is_kept(before.network, old_timetable, was)
+      })
+  })
 }
 
 // The names of the lines whose tuned times an edit has changed, other than by pinning them.
