@@ -42,7 +42,7 @@ pub fn revise(take network: Network, news: Str = "") {
   if not workspace.keep(plan) { return }
 
   effect = if is_proposal_lost {
-    "The proposal no longer fits the fleet, so search again."
+    joined(["The proposal no longer fits the fleet, so search again.", lasting_pins(plan.network)])
   } else if not retimed.is_empty() {
     "That changes the proposed times of {locale.list(retimed)}."
   } else {
@@ -75,11 +75,17 @@ pub fn pin_trains_and_school_services() -> Bool {
     if line.kind != :bus and line.pin is none { line.pin = line.today }
   }
 
-  // A search follows, so there's no need to say if the old proposal goes.
   var plan = copy workspace.plan
   plan.revise(network)
+  is_proposal_lost = workspace.has_proposal and plan.proposal is none
   broken = broken_promises(plan)
   if not workspace.keep(plan) { return false }
+
+  // A search follows, so a lost proposal is only worth a word if it leaves pins behind.
+  pins = lasting_pins(plan.network)
+  if is_proposal_lost and not pins.is_empty() {
+    toasts.show("The proposal no longer fits the fleet. {pins}", duration: 12s)
+  }
 
   // An offer to take it back would be withdrawn as soon as the search began.
   if not broken.is_empty() {
@@ -94,17 +100,16 @@ pub fn discard_proposal() {
   plan.discard_proposal()
   broken = broken_promises(plan)
   if not workspace.keep(plan) { return }
+  offer_undo(joined(["Discarded the proposal.", lasting_pins(plan.network), broken]))
+}
 
-  // A pin outlasts the proposal, though its line goes back to showing today's times.
-  pinned = report.pinned_at_other_times(plan.network)
-  if pinned.is_empty() {
-    return offer_undo(joined(["Discarded the proposal.", broken]))
-  }
-
+// A pin outlasts the proposal, though its line goes back to showing today's times. This is empty if
+// every pin is at those.
+fn lasting_pins(network: Network) -> Text {
+  pinned = report.pinned_at_other_times(network)
+  if pinned.is_empty() { return "" }
   (verb, pronoun) = if pinned.size == 1 { ("is", "it") } else { ("are", "them") }
-  offer_undo(
-    "Discarded the proposal. {locale.list(pinned)} {verb} still pinned at other times, and the next search or step puts {pronoun} there. {broken}".trim()
-  )
+  "{locale.list(pinned)} {verb} still pinned at other times, and the next search or step puts {pronoun} there."
 }
 
 pub fn put_line(take line: Line) {

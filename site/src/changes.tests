@@ -324,3 +324,31 @@ test "pinning the trains and school services names a promise that it breaks" {
   tab.click("Pin trains and school services, and search again")
   expect tab.is_visible("{broken} The search will try to mend that.")
 }
+
+const lasting_pin = "R is still pinned at other times, and the next search or step puts it there."
+
+// Today needs four buses, and the proposal three. R is pinned a minute later than it runs today.
+fn town_with_a_bus_saved() -> BrowserTab {
+  var network = small.town()
+  network.lines[0].kind = :school
+  network.lines[0].today.back.start = 2
+  network.lines[1].pin = network.lines[1].shifted(network.lines[1].today, 1)
+  tab = open_with(network)
+  for press in ["Tune 1", "Earlier start out"] { tab.click(press) }
+  tab
+}
+
+test "a proposal that's lost for want of buses names the lines still pinned at other times" {
+  tab = town_with_a_bus_saved()
+  promise(tab, "1", "1")
+  enter(tab, "Buses in the fleet", "2")
+  expect tab.is_visible(
+    "The proposal no longer fits the fleet, so search again. {lasting_pin} {broken}"
+  )
+}
+
+test "so does one that's lost by pinning the trains and school services" {
+  tab = town_with_a_bus_saved()
+  tab.click("Pin trains and school services, and search again")
+  expect tab.is_visible("The proposal no longer fits the fleet. {lasting_pin}")
+}
