@@ -33,11 +33,22 @@ text {
 .grip { fill: none; stroke: var(--line); stroke-opacity: 0; pointer-events: stroke }
 .can-turn .ring:not(.pinned) { cursor: grab }
 .dial.turning, .dial.turning .ring { cursor: grabbing }
-.can-turn:not(.turning) .ring:not(.pinned):hover .grip, .held .grip { stroke-opacity: 0.14 }
+.can-turn:not(.turning) .ring:not(.pinned):hover .grip, .ring.held .grip { stroke-opacity: 0.22 }
 .lane path { fill: none; stroke-linecap: round }
 .visit { stroke: var(--line) }
 .hollow { stroke: var(--plate) }
 .faint { opacity: 0.45 }
+
+.picked .track { stroke-width: 2.5; stroke-opacity: 1 }
+.picked.pinned .track { stroke-dasharray: 3 3 }
+.picked .grip { stroke-opacity: 0.1 }
+.unpicked .track { stroke-width: 1; stroke-opacity: 0.25 }
+.unpicked .faint { opacity: 0.3 }
+.ring-name { font-size: 13px; pointer-events: none }
+.ring-name line { stroke: var(--line); stroke-width: 1.5 }
+.ring-name div { display: flex; justify-content: end }
+.ring-name.left div { justify-content: start }
+.ring-name :global(.line-badge) { max-width: 100% }
 
 @media (prefers-reduced-motion: no-preference) {
   .dial:not(.turning) .lane { transition: rotate 0.45s ease-out, opacity 0.2s }

@@ -6,6 +6,7 @@ import ../rules/report { Outcome }
 import ../rules/wording
 import ../tuning
 import ../workspace
+import ./badge { Badge }
 import ./face { Band, Lane }
 
 pub view Dial(network: Network, timetable: List<Timing>, hub: Str, outcome: Outcome?) {
@@ -35,6 +36,15 @@ pub view Dial(network: Network, timetable: List<Timing>, hub: Str, outcome: Outc
     <Wedges connections={@connections}/>
     for band in @bands {
       <Ring band={band} line={network.lines[band.position]} transfer={outcome?.transfer}/>
+    }
+    for band in @bands {
+      line = network.lines[band.position]
+      if line.id == outcome?.transfer.from.line {
+        <RingName band={band} line={line} is_left={true}/>
+      }
+      if line.id == outcome?.transfer.to.line {
+        <RingName band={band} line={line} is_left={false}/>
+      }
     }
     for made in @connections key made.arrival {
       if made.fails_with(network.delay) { <Warning minute={made.departure()}/> }
@@ -99,8 +109,15 @@ view Warning(minute: Int) {
 }
 
 view Ring(band: Band, line: Line, transfer: Transfer?) {
+  is_picked = line.id == transfer?.from.line or line.id == transfer?.to.line
+
+  // On a crowded clock, the picked visits would otherwise be lost in their own track.
+  least_size = if is_picked { 10.0 } else { 0.0 }
+
   <g
     class="ring color-{line.color}"
+    class.picked={is_picked}
+    class.unpicked={transfer is not none and not is_picked}
     class.pinned={line.pin is not none}
     class.held={tuning.held_line == line.id}
   >
@@ -112,10 +129,22 @@ view Ring(band: Band, line: Line, transfer: Transfer?) {
       <Visits
         lane={lane}
         line={line}
-        size={band.width * if is_faint { 0.4 } else { 0.56 }}
+        size={if is_faint { band.width * 0.4 } else { max(band.width * 0.56, least_size) }}
         is_faint={is_faint}
       />
     }
+  </g>
+}
+
+// A line's name in a top corner, where it hides no visit. Its pointer runs between two numerals.
+view RingName(band: Band, line: Line, is_left: Bool) {
+  (side, reach) = (if is_left { -1.0 } else { 1.0 }, band.radius / 2.0.sqrt())
+
+  <g class="ring-name color-{line.color}" class.left={is_left}>
+    <line x1={side * 160.0} y1="-160" x2={side * reach} y2={-reach}/>
+    <foreignObject x={if is_left { -172 } else { 16 }} y="-172" width="156" height="22">
+      <div><Badge line={line}/></div>
+    </foreignObject>
   </g>
 }
 

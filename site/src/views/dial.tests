@@ -1,6 +1,7 @@
 import test_tabs { css }
-import ../helpers { enter, open_with }
+import ../helpers { enter, holds, open_with }
 import ../rules/helpers as small
+import ../rules/network { Network, Transfer }
 
 with test_tabs
 
@@ -39,4 +40,49 @@ test "the clock warns of just the connections that her delay would break" {
   expect tab.count(css(".breaks")) == 2
   enter(tab, "Small delay, min", "1")
   expect tab.count(css(".breaks")) == 0
+}
+
+// Ten lines meet at the Interchange, and riders change between three pairs of them.
+fn ten_lines() -> Network {
+  var network = Network { fleet: 30 }
+  for id in 1..=10 {
+    name = if id == 10 { "Airport Express by way of the Old Harbor" } else { "L{id}" }
+    network.put_line(
+      small.half_hourly(id, name, ["From {id}", "Interchange", "To {id}"], [id * 2, 7])
+    )
+  }
+
+  for (id, from, to) in [(1, 5, 4), (2, 10, 1), (3, 2, 9)] {
+    network.put_transfer(Transfer {
+      id,
+      hub: "Interchange",
+      from: small.going(from, :out),
+      to: small.going(to, :back),
+      riders: 40 - id,
+    })
+  }
+
+  network
+}
+
+test "at a hub of ten lines, the picked transfer's two rings stand out, with their names" {
+  tab = open_with(ten_lines())
+  expect tab.texts(css(".ring-name.left")) == ["L5"]
+    and tab.texts(css(".ring-name:not(.left)")) == ["L4"]
+  expect tab.count(css(".picked:is(.color-5, .color-4)")) == 2 and tab.count(css(".unpicked")) == 8
+
+  tab.click(css(".transfer", showing: "38 riders"))
+  expect tab.texts(css(".ring-name")) == ["L1", "Airport Express by way of the Old Harbor"]
+  expect tab.count(css(".picked:is(.color-0, .color-1)")) == 2 and tab.count(css(".unpicked")) == 8
+
+  // The pointer ends on the outermost ring, 131.7 from the center.
+  expect tab.attribute(css(".ring-name:not(.left) line"), "x2")?.starts_with("93.1") == true
+  names = tab.bounding_boxes(css(".ring-name .line-badge"))
+  expect not names[0].overlaps(names[1])
+  expect names.all(name => holds(tab.bounding_box(css(".dial")), name))
+}
+
+test "with no transfer to pick, no ring is named or faded" {
+  tab = open_with(Network { ..ten_lines(), transfers: [] })
+  expect tab.count(css(".ring")) == 10 and tab.count(css(".ring-name, .picked, .unpicked")) == 0
 }
