@@ -114,6 +114,9 @@ dialog form > .alert { overflow-wrap: anywhere }
 
 dialog .form-body > h3 { margin-top: 0.375rem; font-size: 1rem }
 
+/* A toast may name dozens of promises. */
+.toast { max-height: 45dvh; overflow-y: auto; align-items: safe center }
+
 /* At the bottom of the window, a toast would cover a long form's buttons. */
 body:has(dialog[open]) .toasts { --toasts-inset: 1rem 1rem auto auto }
 

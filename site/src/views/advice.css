@@ -14,4 +14,5 @@
 
 p { margin: 0; overflow-wrap: anywhere }
 button { max-width: 100%; height: auto; min-height: 1.9rem; white-space: normal }
-.broken { flex-basis: 100%; font-weight: 600 }
+.broken { font-weight: 600 }
+.broken + p { margin-inline-end: auto }

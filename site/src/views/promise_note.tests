@@ -1,8 +1,13 @@
-import test_tabs { BrowserTab, css, role }
-import ../helpers { open_with, promise, promise_notes, promises_kept }
+import json
+import test_tabs { BoundingBox, BrowserTab, css, open_tab, role, wait }
+import ../helpers { choose, holds, open_file, open_with, promise, promise_notes, promises_kept }
 import ../rules/clock { Headway }
+import ../rules/document { Document }
 import ../rules/helpers as small
 import ../rules/network { Network, Transfer }
+import ../rules/plan { Plan }
+import ../rules/report
+import ../rules/sample
 
 with test_tabs
 
@@ -101,4 +106,39 @@ test "the summary counts the promises kept, and the advice those that are broken
   for press in ["Tune 1", "Earlier whole line", "Today"] { tab.click(press) }
   expect promises_kept(tab) == ["0", "1", "of 2"]
   expect tab.texts(broken) == ["1 promise is broken in this proposal."]
+}
+
+// The sample, with a proposal that moves every line, and each transfer promised the waits in that.
+fn open_promised_sample() -> BrowserTab {
+  var network = sample.sample_network(), plan = Plan(network)
+  expect plan.propose(network.lines.map(line => line.shifted(line.today, line.id)))
+  for outcome in report.outcomes(plan) {
+    waits = promises.counted_waits(outcome.proposed)
+    network.put_transfer(Transfer {
+      ..outcome.transfer,
+      promise: small.promised(waits.min(), waits.max()),
+    })
+  }
+
+  tab = open_tab("/")
+  open_file(tab, json.encode(Document { network, proposal: plan.proposal }))
+  tab
+}
+
+test "the summary, the table and a message about many promises all fit the window" {
+  set_time_limit(120s)
+  tab = open_promised_sample()
+  tab.resize(1280, 640)
+  tab.click("Transfers")
+  figures = tab.bounding_boxes(css(".figure"))
+  expect figures[0].y == figures[5].y
+  card = tab.bounding_box(css(".sheet-panel .card"))
+  expect tab.bounding_boxes(css("tbody :is(.promise, button)")).all(box => holds(card, box))
+
+  choose(tab, "Discard the proposal")
+  tab.resize(360, 640)
+  wait(1s)
+  window = BoundingBox { x: 0.0, y: 0.0, width: 360.0, height: 640.0 }
+  expect holds(window, tab.bounding_box(css(".toast", showing: "That breaks the promises")))
+  expect not tab.overflows_horizontally(css("html"))
 }

@@ -14,6 +14,11 @@ dd { margin: 0 }
 .value :global(.arrow) { width: 1rem; height: 1rem; margin-inline: 0.2rem; vertical-align: baseline }
 .was { color: var(--muted-foreground); font-size: 1.1rem }
 
+/* With promises there are six figures, and the later ones need less room. */
+@media (width >= 78rem) {
+  .summary:has(> :nth-child(6)) { grid-template-columns: repeat(6, auto) }
+}
+
 @media (width < 34rem) {
   .summary { grid-template-columns: repeat(6, 1fr); gap: 0.5rem }
   .figure { grid-column: span 2 }

@@ -55,7 +55,6 @@ fn promise_status(outcome: Outcome) -> Text {
 
 pub view TransferTable() {
   live is_comparing = workspace.has_proposal
-  live has_promises = workspace.network.transfers.any(transfer => transfer.promise.is_made())
   live rows = workspace.outcomes.map(outcome => row_of(workspace.network, outcome, @is_comparing))
   live columns = [
     data_table.column("name", "Transfer"),
@@ -68,7 +67,7 @@ pub view TransferTable() {
     data_table.column("failures", "Each wait", searchable: false),
     data_table.column("result", "Result", filter: true, hidden: true),
     data_table.column("risk", "Risk", filter: true, hidden: true),
-    data_table.column("promise", "Promise", filter: true, hidden: not @has_promises),
+    data_table.column("promise", "Promise", filter: true, hidden: true, searchable: false),
     data_table.actions_column("Edit"),
   ]
   live table = data_table.table(@rows, row => "{row.id}", @columns)
@@ -93,7 +92,10 @@ view Cell(row: Row, field: Str) {
   if field is "proposed" | "change" and not workspace.has_proposal { return }
 
   match field {
-    "name" => <Name outcome={outcome}/>
+    "name" => <div>
+      <Name outcome={outcome}/>
+      <PromiseNote transfer={outcome.transfer} meeting={outcome.proposed}/>
+    </div>
     "hub" => "{row.hub}"
     "riders" => "{row.riders.with_commas()}"
     "walk" => "{row.walk}"
@@ -105,7 +107,7 @@ view Cell(row: Row, field: Str) {
     </span>
     "result" => "{row.result}"
     "risk" => "{row.risk}"
-    "promise" => <PromiseNote transfer={outcome.transfer} meeting={outcome.proposed}/>
+    "promise" => "{row.promise}"
     else => <button
       class="ghost icon small"
       aria-label="Edit {row.name} at {row.hub}"
