@@ -13,6 +13,9 @@ part mending
 const rounds = 24
 const steps_for_each_cut = 500
 
+// Steps are slower when there are promises, so it takes fewer, to finish in about the same time.
+const steps_for_each_cut_with_promises = 400
+
 // A round cools to this share of its first temperature, and then only takes what helps.
 const coldest = 0.008
 const cooling_share = 0.85
@@ -52,10 +55,16 @@ pub fn Search.new(network: Network, start: [Timing], owed: [Transfer], seed: Int
   }
 
   times = List.filled_by(start.size, at => times_of(network.lines[at], start[at]))
+  steps = if model.promised.is_empty() {
+    steps_for_each_cut
+  } else {
+    steps_for_each_cut_with_promises
+  }
+
   var search = Search {
     lines: network.lines,
     rng: random.new(seed),
-    round_length: steps_for_each_cut * free.sum(at => model.rings[at].cuts.size + 1),
+    round_length: steps * free.sum(at => model.rings[at].cuts.size + 1),
     hottest: typical_stake(model) * 0.3,
     best: times,
     model,
