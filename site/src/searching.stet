@@ -2,6 +2,7 @@
 import widgets/toasts
 import ./rules/limits
 import ./rules/plan { Plan }
+import ./rules/promises
 import ./search/annealing { Search }
 import ./workspace
 
@@ -22,12 +23,20 @@ pub action search() {
   before = workspace.plan
   start = before.starting_point() else return explain_shortage(before)
   var best = copy before
-  if start != limits.todays_timetable(before.network) { _ = best.propose(start) }
+  today = limits.todays_timetable(before.network)
+  if start != today { _ = best.propose(start) }
+  proof if start == today {
+    promises.equal_timetables_keep_the_same(before.network, start, today)
+  }
+
+  prove before.is_honored_by(best.timetable())
 
   owed = before.owed_promises()
   var search = Search(before.network, start, owed, Random.below(1 << 30))
   (@progress, @is_asked_to_stop) = (0.0, false)
   while not search.is_done() and not @is_asked_to_stop {
+    invariant identical(best.network, before.network) and before.is_honored_by(best.timetable())
+
     search.advance(steps_in_a_slice)
     _ = best.improve(search.best_timetable(), owed)
     workspace.try_out(copy best)

@@ -20,7 +20,9 @@ pub live can_turn_rings =
 
 pub fn adjust(line: Line, adjustment: Adjustment, minutes: Int) {
   claim before workspace.keep(kept) { identical(kept.network, old workspace.network) }
-  claim before workspace.keep(kept) { (old workspace.plan).is_honored_by(kept.timetable()) }
+  claim before workspace.keep(kept) {
+    identical(kept, old workspace.plan) or (old workspace.plan).is_honored_by(kept.timetable())
+  }
 
   plan = adjusting.adjusted(workspace.plan, line.id, adjustment, minutes) catch refusal {
     return explain(line, refusal)
@@ -38,7 +40,9 @@ pub fn grab(line: Line, minute: Int) {
 // difference.
 pub fn turn_to(minute: Int) {
   claim before workspace.try_out(tried) { identical(tried.network, old workspace.kept.network) }
-  claim before workspace.try_out(tried) { (old workspace.kept).is_honored_by(tried.timetable()) }
+  claim before workspace.try_out(tried) {
+    identical(tried, old workspace.kept) or (old workspace.kept).is_honored_by(tried.timetable())
+  }
 
   last = copy @grip else return
   if minute == last.minute or not @can_turn_rings { return }

@@ -1,5 +1,6 @@
 // Changes that the planner makes to a proposal by hand. They keep the same limits and
 // promises as the search.
+import ./defined
 import ./limits { HoldRange }
 import ./line { Direction, Line, Timing }
 import ./network { Transfer }
@@ -54,7 +55,9 @@ pub fn adjusted(take plan: Plan, line_id: Int, adjustment: Adjustment, minutes: 
     }
   }
 
-  claim if succeeds { (old plan).is_honored_by(result.timetable()) }
+  claim if succeeds {
+    identical(result, old plan) or (old plan).is_honored_by(result.timetable())
+  }
 
   // A promise that's already broken, or whose times don't fit the fleet, never stops a step.
   claim if fails Refusal.breaks_promises(broken) {
@@ -72,6 +75,7 @@ pub fn adjusted(take plan: Plan, line_id: Int, adjustment: Adjustment, minutes: 
   if line.pin is not none { fail Refusal.pinned }
 
   owed = plan.owed_promises()
+  prove every transfer in owed { (old plan).owes(transfer) }
   var timetable = plan.proposal else network.lines.map(limits.resting_timing)
   edit timing = timetable[at]
   match adjustment {
@@ -101,13 +105,18 @@ pub fn adjusted(take plan: Plan, line_id: Int, adjustment: Adjustment, minutes: 
     prove identical(plan.timetable(), today)
   }
 
-  shown = plan.timetable()
-  broken = owed.filter(transfer => not promises.is_kept(network, shown, transfer))
-  if not broken.is_empty() { fail Refusal.breaks_promises(broken) }
-
   // Either way, the timetable that's shown is the one that was adjusted.
   prove every i in 0..lines.size { plan.timetable()[i] == timetable[i] }
   prove every i in 0..lines.size { i == at or identical(timetable[i], before[i]) }
   prove is_adjusted(plan.timetable()[at], before[at], line, adjustment, minutes)
+
+  shown = plan.timetable()
+  broken = owed.filter(transfer => not promises.is_kept(network, shown, transfer))
+  if not broken.is_empty() { fail Refusal.breaks_promises(broken) }
+  prove every transfer in owed { defined.is_kept(network, shown, transfer) }
+  prove every transfer in network.transfers {
+    if (old plan).owes(transfer) { owed.has(transfer) }
+  }
+
   plan
 }

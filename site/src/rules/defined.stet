@@ -269,6 +269,8 @@ pub spec fn is_at_risk(meeting: Meeting, delay: Int) -> Bool {
 
 // Whether the arrival at this time is the last of those that are matched with its departure.
 pub spec fn counts(meeting: Meeting, arrival: Int) -> Bool {
+  opaque
+
   next = arrival + meeting.arrivals.headway
   meeting.arrivals.happens_at(arrival)
     and next + wait(meeting, next) != arrival + wait(meeting, arrival)
@@ -279,14 +281,16 @@ pub spec fn is_in_range(minutes: Int, promise: Promise) -> Bool {
     and if promise.longest is some(longest) { minutes <= longest }
 }
 
-// Whether every wait that counts, in any hour, is in the promise's range.
+// Whether every wait that counts is in the promise's range.
 pub spec fn keeps(meeting: Meeting, promise: Promise) -> Bool {
-  every arrival: Int {
+  every arrival in 0..60 {
     if counts(meeting, arrival) { is_in_range(wait(meeting, arrival), promise) }
   }
 }
 
 pub spec fn is_kept(network: Network, timetable: [Timing], transfer: Transfer) -> Bool {
+  opaque
+
   any meeting: Meeting {
     is_meeting(meeting, network, timetable, transfer) and keeps(meeting, transfer.promise)
   }

@@ -146,19 +146,28 @@ pub fn pinned_at_other_times(network: Network) -> List<Text> {
 // The transfers whose promise was kept before a change, and is broken after it.
 pub fn newly_broken(before: Plan, after: Plan) -> List<Transfer> {
   claim result == after.network.transfers.filter(transfer => {
-    not defined.is_kept(after.network, after.timetable(), transfer)
-      and any was in before.network.transfers {
-        was.id == transfer.id and was.promise.is_made() and defined.is_kept(before.network, before.timetable(), was)
-      }
+    transfer.promise.is_made()
+      and not defined.is_kept(after.network, after.timetable(), transfer)
+      and keeps_promise(before, transfer.id)
   })
 
-  (old_timetable, timetable) = (before.timetable(), after.timetable())
+  timetable = after.timetable()
   after.network.transfers.filter(transfer => {
-    not promises.is_kept(after.network, timetable, transfer)
-      and before.network.transfers.any(was => {
-        was.id == transfer.id and was.promise.is_made() and promises.is_kept(before.network, old_timetable, was)
-      })
+    transfer.promise.is_made()
+      and not promises.is_kept(after.network, timetable, transfer)
+      and keeps_promise(before, transfer.id)
   })
+}
+
+fn keeps_promise(plan: Plan, transfer_id: Int) -> Bool {
+  claim result == any it in plan.network.transfers {
+    it.id == transfer_id
+      and it.promise.is_made()
+      and defined.is_kept(plan.network, plan.timetable(), it)
+  }
+
+  transfer = plan.network.transfers.first_where(it => it.id == transfer_id) else return false
+  transfer.promise.is_made() and promises.is_kept(plan.network, plan.timetable(), transfer)
 }
 
 // The names of the lines whose tuned times an edit has changed, other than by pinning them.

@@ -1,6 +1,7 @@
 // A transfer's promise, under its clock or in the table.
 import locale
 import ../rules/network { Transfer }
+import ../rules/plan { Plan }
 import ../rules/promises { Obstacle }
 import ../rules/waits { Meeting }
 import ../rules/wording
@@ -18,11 +19,18 @@ pub view PromiseNote(transfer: Transfer, meeting: Meeting) {
     </span>
     if not is_kept {
       <small>{counted(meeting)}</small>
-      if promises.obstacle(workspace.network, transfer) is some(obstacle) {
+      if obstacle_to(workspace.plan, transfer.id) is some(obstacle) {
         <small>{explanation(obstacle)}</small>
       }
     }
   </span>
+}
+
+fn obstacle_to(plan: Plan, transfer_id: Int) -> Obstacle? {
+  promises.obstacle(
+    plan.network,
+    try plan.network.transfers.first_where(it => it.id == transfer_id),
+  )
 }
 
 fn counted(meeting: Meeting) -> Text {
