@@ -45,9 +45,10 @@ pub fn Plan.owed_promises(self) -> List<Transfer> {
   claim result == @network.transfers.filter(transfer => @owes(transfer))
 
   start = @proposal else @network.lines.map(limits.resting_timing)
-  kept =
-    @network.transfers.filter(it => it.promise.is_made() and promises.is_kept(@network, start, it))
-  if kept.is_empty() or limits.is_allowed(@network, start) { kept } else { [] }
+  fits = @proposal is not none or limits.is_allowed(@network, start)
+  @network.transfers.filter(
+    it => it.promise.is_made() and fits and promises.is_kept(@network, start, it)
+  )
 }
 
 // Makes this the proposal, if it keeps within the limits.

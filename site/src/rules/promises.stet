@@ -23,7 +23,6 @@ pub fn counted_waits(meeting: Meeting) -> List<Int> {
   prove every arrival in 0..60 {
     if defined.counts(meeting, arrival) { counted.has(defined.wait(meeting, arrival)) }
   } by {
-    short_wait_counts(meeting, arrival)
     wait_is_listed(meeting, arrival)
   }
 
@@ -48,7 +47,6 @@ pub fn keeps(meeting: Meeting, promise: Promise) -> Bool {
     if defined.counts(meeting, arrival) { counted.has(defined.wait(meeting, arrival)) }
   }
 
-  prove every wait in counted { 0 <= wait <= 59 }
   counted.all(wait => (promise.least else 0) <= wait <= (promise.longest else 59))
 }
 

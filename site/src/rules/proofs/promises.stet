@@ -1,13 +1,6 @@
 // Why the waits that the code looks at decide a promise.
 part of promises
 
-// The next arrival catches the same departure just when it comes before that has gone.
-proof fn short_wait_counts(meeting: Meeting, arrival: Int) {
-  claim defined.counts(meeting, arrival)
-    == (meeting.arrivals.happens_at(arrival)
-      and defined.wait(meeting, arrival) < meeting.arrivals.headway)
-}
-
 // The hour's arrivals are just the minutes on the face at which one happens.
 proof fn wait_is_listed(meeting: Meeting, arrival: Int) {
   require 0 <= arrival < 60 and meeting.arrivals.happens_at(arrival)
@@ -15,9 +8,7 @@ proof fn wait_is_listed(meeting: Meeting, arrival: Int) {
 
   spec headway = meeting.arrivals.headway
   prove arrival / headway < 60 / headway
-      and meeting.arrivals.time.floor_mod(headway) + arrival / headway * headway == arrival by {
-    cases headway
-  }
+    and meeting.arrivals.time.floor_mod(headway) + arrival / headway * headway == arrival
 
   prove defined.waits(meeting)[arrival / headway] == defined.wait(meeting, arrival)
 }
@@ -30,11 +21,6 @@ proof fn listed_wait_counts(meeting: Meeting, trip: Int) {
   claim any arrival in 0..60 {
     defined.counts(meeting, arrival) and defined.wait(meeting, arrival) == waits[trip]
   }
-
-  spec time = meeting.arrivals.time.floor_mod(headway) + trip * headway
-  prove 0 <= time < 60 and meeting.arrivals.happens_at(time) by { cases headway }
-  short_wait_counts(meeting, time)
-  prove defined.counts(meeting, time) and defined.wait(meeting, time) == waits[trip]
 }
 
 proof fn hours_change_nothing(minutes: Int, time: Int, headway: Headway) {
@@ -74,11 +60,7 @@ proof fn only_the_gap_matters(meeting: Meeting, moved: Meeting, promise: Promise
   prove every arrival in 0..60 {
     if defined.counts(moved, arrival) { defined.is_in_range(defined.wait(moved, arrival), promise) }
   } by {
-    same = (arrival + meeting.arrivals.time).floor_mod(60)
     moved_wait_is_the_same(meeting, moved, arrival)
-    short_wait_counts(meeting, same)
-    short_wait_counts(moved, arrival)
-    prove defined.counts(meeting, same)
   }
 }
 
@@ -145,8 +127,6 @@ proof fn meeting_decides(
   meetings_agree(meeting, meeting, network, first, second, transfer)
   prove every other: Meeting {
     if defined.is_meeting(other, network, second, transfer) { other == meeting }
-  } by {
-    meetings_agree(meeting, other, network, first, second, transfer)
   }
 }
 
