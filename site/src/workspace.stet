@@ -8,6 +8,7 @@ import ./rules/checks
 import ./rules/document { Document }
 import ./rules/limits
 import ./rules/plan { Plan }
+import ./rules/promises
 import ./rules/report { Version }
 import ./rules/sample
 
@@ -45,6 +46,7 @@ pub live plan = @trial else @kept
 pub live network = @plan.network
 pub live has_proposal = @plan.proposal is not none
 pub live outcomes = report.outcomes(@plan)
+pub live promised = promises.tally(@plan.network, @plan.timetable())
 pub live is_trying = @trial is not none
 pub live is_unreadable = @store.is_unreadable or (@store.found is none and @old_store.is_unreadable)
 pub live has_unreadable_text = @is_unreadable or @had_unreadable_text

@@ -4,7 +4,6 @@ import locale
 import ../changes
 import ../rules/limits
 import ../rules/network { assumed_walk }
-import ../rules/promises
 import ../rules/report
 import ../searching
 import ../workspace
@@ -13,7 +12,7 @@ pub view Advice() {
   live network = workspace.network
   live needed_today = limits.buses_needed(@network, limits.todays_timetable(@network))
   live moved = report.moved_trains_and_school_services(workspace.plan)
-  live broken = promises.tally(@network, workspace.plan.timetable()).broken
+  live broken = workspace.promised.broken
 
   <div class="advice" role="status">
     if @broken > 0 {

@@ -13,7 +13,7 @@ pub view Summary() {
   live timetable = workspace.plan.timetable()
   live held = report.minutes_held(@network, @timetable)
   live todays_timetable = limits.todays_timetable(@network)
-  live promised = promises.tally(@network, @timetable)
+  live promised = workspace.promised
 
   <dl class="summary">
     <Figure label="Average wait" today={average(@today)} proposed={average(@proposed)} unit="min">
