@@ -217,3 +217,12 @@ test "a drag may pass through times that break a promise, to others that keep it
   tab.click("Undo")
   expect starts(tab)[0] == ":04"
 }
+
+test "a drag goes on from where an undo in the middle of it leaves the ring" {
+  tab = open_with(small.crossing())
+  turn(tab, bus_radius, 10, 13)
+  tab.press("ctrl+z")
+  point_at_minute(tab, 14, bus_radius)
+  tab.pointer_up()
+  expect starts(tab)[2..] == [":11", ":04"]
+}
