@@ -142,7 +142,7 @@ Page: a saved plan isn't checked
 
 Page: a search doesn't propose its lean start
   in: searching.stet
-  was: if start != limits.todays_timetable(before.network) {
+  was: if start != today {
   now: if start != start {
   run: test searching.tests --only "fit the fleet"
 
@@ -291,3 +291,77 @@ Page: discarding names a line that's pinned at today's times
   was: limits.resting_timing(line) != line.today
   now: line.pin is not none
   run: test changes.tests --only discarding
+
+# Slips in the promises.
+
+Promise proof: a wait counts though the next arrival catches the same departure
+  in: rules/promises.stet
+  was: filter(wait => wait < meeting.arrivals.headway)
+  now: filter(wait => wait <= meeting.arrivals.headway)
+  run: prove rules/promises.stet
+
+Promise proof: the frequencies are blamed without trying every gap
+  in: rules/promises.stet
+  was: for gap in 0..onward {
+  now: for gap in 1..onward {
+  run: prove rules/promises.stet
+
+Promise proof: one pin is enough to call it impossible
+  in: rules/promises.stet
+  was: if network.joins_pinned_lines(transfer) and not keeps(
+  now: if network.lines.any(it => it.pin is not none) and not keeps(
+  run: prove rules/promises.stet
+
+Promise proof: a search's answer needn't keep what's owed
+  in: searching.stet
+  was: owed = before.owed_promises()
+  now: owed = before.owed_promises().filter(it => it.riders > 0)
+  run: prove searching.stet
+
+Promise page: times that don't fit the fleet are owed their promises
+  in: rules/plan.stet
+  was: fits = @proposal is not none or limits.is_allowed(@network, start)
+  now: fits = @network.fleet >= 0
+  run: test tuning.tests --only "owes nothing"
+
+Promise page: a drag is judged against the minute before
+  in: tuning.stet
+  was: adjusted(workspace.kept, line.id, :whole_line, minute - began)
+  now: adjusted(workspace.plan, line.id, :whole_line, minute - last.minute)
+  run: test tuning.tests --only "may pass through"
+
+Promise page: a refused drag leaves the ring where it had got to
+  in: tuning.stet
+  was:     workspace.drop_trial()
+  now:     if not last.is_refused { workspace.show(:proposed) }
+  run: test tuning.tests --only "drag back"
+
+Promise page: the search never mends
+  in: search/annealing.stet
+  was: if @is_mending() { return
+  now: if @is_mending() and @steps_taken < 0 { return
+  run: test search/annealing.tests --only dozen
+
+Promise page: the search trades a promise that it owes
+  in: search/model.stet
+  was: if is_owed { network.transfers.size }
+  now: if is_owed { 1 }
+  run: test searching.tests --only trade
+
+Promise page: the clocks show the proposal's promises while today is shown
+  in: views/hubs.stet
+  was: meeting={outcome.under(workspace.version)}
+  now: meeting={outcome.proposed}
+  run: test views/promise_note.tests --only switch
+
+Promise page: the filter for broken promises looks at today
+  in: views/transfer_table.stet
+  was: promises.keeps(outcome.proposed, promise)
+  now: promises.keeps(outcome.today, promise)
+  run: test views/promise_note.tests --only filtered
+
+Promise page: the summary's promises today are the proposal's
+  in: views/summary.stet
+  was: promises.tally(@network, @todays_timetable)
+  now: promises.tally(@network, @timetable)
+  run: test views/promise_note.tests --only "summary counts"
