@@ -7,7 +7,7 @@ It's written in Stet, whose pages are experimental. It has only been tried in Ch
     stet run --watch        # serves it at http://127.0.0.1:8080, and needs Node 22.15 or later
     stet test               # runs the tests
     stet prove              # proves the claims
-    slow/plant_mistakes.py  # checks that the tests and proofs catch mistakes, in about 10 minutes
+    slow/plant_mistakes.py  # checks that the tests and proofs catch mistakes, in about 15 minutes
     stet release            # writes the site to site/dist
 
 ## Using it
@@ -29,13 +29,17 @@ These are proved. The claims take a time, a hub or a walk to mean what site/src/
 - **A connection counts only when the walk fits.** A transfer gets the arrivals of the line and direction that its riders come on, the walk between those two platforms, and the departures that they go on by. Each arrival is matched with the first departure that its riders can reach, including across the top of the hour.
 - **Every line keeps its frequency.** Its times at each stop repeat at its own headway, evenly round the hour, and follow from its running times and holds. The timetable's rows have those times, and have no proposed time until there's a proposal. Writing the rows out, on the page or as CSV, is only tested.
 - **Every line keeps its turnaround.** A vehicle stands at least that long at each end, and takes the first trip back after that. The count of vehicles is just what that round trip needs, holds included.
-- **No proposal needs more buses than the fleet,** whether it comes from the search, from a hand or from a file. None moves a pinned line. On the other lines, none needs another train or changes a train's holds, and any hold that's longer than today's is at a hub and within the limit.
+- **No proposal needs more buses than the fleet,** whether it comes from the search, from a hand or from a file, and whatever is promised. None moves a pinned line. On the other lines, none needs another train or changes a train's holds, and any hold that's longer than today's is at a hub and within the limit.
 - **On a line that isn't pinned, a proposal's holds away from hubs are exactly today's,** in each direction, after any search, step, drag, edit or file. They're in its count of buses.
 - **Tuning changes nothing that she entered.** A search, a step or a drag leaves the network as it was, with each frequency, turnaround and pin, and the fleet. A step that's taken moves just what she asked, by as much as she asked, except that the first step of a proposal also puts pinned lines at their pins. That a step which fits isn't refused is only tested.
+- **A promise is called kept just when every wait that counts is in its range.** The waits that are listed for a broken one are just those that count, and the counts of kept and broken promises add up from the same rule.
+- **No search, step or drag breaks a promise that's kept where it sets out,** if those times fit the fleet. That's checked on every timetable before it's shown or saved, and the check is proved. A promise that's broken there, or whose times don't fit the fleet, never stops a step. That the saved plan is where a drag began, and that letting go saves what's shown, are only tested.
+- **A promise is called impossible only when no timetable keeps it.** If the frequencies are blamed, no times at all do. If the pins are, both lines are pinned, and no timetable within the limits does. Two pins that break it are never overlooked. That the page names the frequencies whenever they rule it out is only tested.
+- **A change's list of broken promises** has just those that were kept before it and are broken after. That the page shows it after each edit, pin and discard is only tested, as is that saving a promise moves no proposed time.
 - **An edit loses the proposal only for want of buses.** Otherwise each unpinned bus that was tuned keeps its starts, and a hold that was left as today's is still today's. The line's form does the same for a pin. How long a tuned hold at a hub is afterward, and so how many buses what's left needs, is only tested.
 - **An edit's list of changed lines** has each tuned, unpinned line whose start has moved, or whose hold has changed at a stop that it still passes under the same name. That it has no others, and that the page shows it, are only tested.
-- **The forms save** a line's kind, frequency and turnaround, and a transfer's services, riders and walk, as she typed them. Adding, replacing or removing a line or a transfer leaves the fleet and the other limits alone.
-- **Renaming a hub** keeps the limits, the transfers' riders, and each line's frequency, turnaround, pin and times. It never loses the proposal or moves its times. That the walks follow the name, and which names are refused, are only tested.
+- **The forms save** a line's kind, frequency and turnaround, and a transfer's services, riders, walk and promise, as she typed them. Adding, replacing or removing a line or a transfer leaves the fleet and the other limits alone.
+- **Renaming a hub** keeps the limits, the transfers' riders and promises, and each line's frequency, turnaround, pin and times. It never loses the proposal or moves its times. That the walks follow the name, and which names are refused, are only tested.
 - **A transfer gains or loses** just when its average wait is shorter or longer than today's. It's at risk just when the delay would make riders miss a departure that they catch when on time. The report has each transfer once, and its counts and its totals of riders, waiting and time held aboard add up from those. Dividing them for the overall average is only tested.
 - **A plan never has a transfer that its lines don't serve,** so looking one up can't fail. Nor has it two lines or two transfers with one id, a line that calls at a place twice, or a walk with two times. Each edit on the page is proved to keep that so. A network from a file, from the browser's storage or from the sample is checked for it at run time, by a check that's proved.
 - **Neither a file nor a form can list a transfer twice, or give two lines one name.** That a file is also refused for a blank name or a place that's spelled in two ways is only tested, as is that a good file or form is accepted.
@@ -43,9 +47,9 @@ These are proved. The claims take a time, a hub or a walk to mean what site/src/
 
 What's proved of the page's own handlers rests on Stet's model of a page, which is experimental. A claim says nothing about a call that panics, as on running out of memory.
 
-The search itself isn't proved. It sets out from the proposal or from today's times, or from the timetable with the fewest buses if those don't fit the fleet. Each timetable that it finds is checked at run time against those rules, and is never taken if it costs riders more than the one before. It's always taken if it costs them less, or the same with fewer buses beyond today's. One transfer's cost and one line's holds are proved, and adding them up is only tested. It's simulated annealing, so it may miss the best timetable, and searching again can find a better one. Tests compare it with trying every timetable of a two-line network, and check that each change that it proposes is needed. On made-up networks of 30 lines, runs differed by up to about 2% in cost. In Chromium, 30 lines took about 15 seconds, and 100 took over a minute. It can be stopped early.
+The search itself isn't proved. It sets out from the proposal or from today's times, or from the timetable with the fewest buses if those don't fit the fleet. Each timetable that it finds is checked at run time against those rules, and is never taken if it keeps fewer promises than the one before, or as many at a higher cost to riders. It's always taken if it keeps more, or as many at a lower cost, or at the same cost with fewer buses beyond today's. One transfer's cost and one line's holds are proved, and adding them up is only tested. It's simulated annealing, so it may miss the best timetable, and searching again can find a better one. Tests compare it with trying every timetable of a two-line network, with promises and without, and check that each change that it proposes is needed. On made-up networks of 30 lines, runs differed by up to about 2% in cost. In Chromium, 30 lines took about 15 seconds, and 100 took over a minute. It can be stopped early. On made-up networks of a dozen lines with ten promises that could all be kept, it kept them all in 1,399 runs of 1,400, and took about a fifth longer than with none. Tight promises make the cheapest timetable harder to find: runs cost riders up to 3% more than a known one on average, and a third more at worst, so it's worth searching again.
 
-These are only tested, mostly against a small network that's worked out by hand: that the forms' fields reach those rules, that a line's stops and times are saved as typed, storage, undo, working in two tabs, asking before work is lost, the messages about a proposal that's discarded or left out, and all that's drawn. So no proof says that a view shows the right one of the proved figures. The count of buses is also compared with a simulated depot, and a plan is saved and opened again after each of a generated run of edits. slow/mistakes.txt lists the mistakes that have been planted, each with the test or proof that catches it.
+These are only tested, mostly against a small network that's worked out by hand: that the forms' fields reach those rules, that a line's stops and times are saved as typed, storage, undo, working in two tabs, asking before work is lost, the messages about a proposal that's discarded, lost or left out, which promises a form or a file is refused for, and all that's drawn. So no proof says that a view shows the right one of the proved figures. The count of buses is also compared with a simulated depot, and a plan is saved and opened again after each of a generated run of edits. slow/mistakes.txt lists the mistakes that have been planted, each with the test or proof that catches it.
 
 ## Promises
 
@@ -54,7 +58,7 @@ A transfer's form takes a least and a longest wait, in whole minutes from 0 to 5
 - **A promise is kept when every wait that counts is in its range,** ends included. Where several arrivals are matched with one departure, only the last of them counts. Riders make no difference, even 0.
 - **The fleet, the pins and the rules on holds come before a promise.**
 - **A search, a step or a drag keeps every promise that's kept where it sets out.** That's the proposal, or else today's times with pinned lines at their pins. If those times don't fit the fleet, it owes them nothing.
-- **Beyond that, a search keeps as many as it can,** and only then lowers the cost to riders.
+- **Beyond that, a search keeps as many as it can,** and only then lowers the cost to riders. It still moves a train only as a whole, so a promise that needs one direction of a train moved takes a step by hand.
 - **A step or a drag that would break one is refused,** and the page names the transfer. A drag is judged against where it began. While the pointer is at a minute that would break one, the ring is back where it began, so letting go there changes nothing. She can drag on to a minute that keeps it.
 - **A promise never blocks an edit, a pin, a discard or a file,** and never costs her the proposal or moves its times. The page names each kept promise that an edit, a pin or a discard breaks.
 - **The clocks follow the Today and Proposed switch,** and the summary counts both. Transfers, the advice and those messages go by the proposal, or by today's times if there's none.
@@ -87,7 +91,7 @@ The brief leaves these open, and the owner has settled them.
 
 ## The code
 
-- site/src/rules has the timetable's arithmetic, the limits and the checks on what's entered. Start with clock.stet, line.stet and plan.stet, and read defined.stet for the claims.
+- site/src/rules has the timetable's arithmetic, the limits and the checks on what's entered. Start with clock.stet, line.stet, plan.stet and promises.stet, and read defined.stet for the claims.
 - site/src/search has the search, and the quick model of the network that it works on.
 - site/src/views draws the page, and the files beside app.stet hold its state.
 
