@@ -340,7 +340,7 @@ Promise page: the search never mends
   in: search/annealing.stet
   was: if @is_mending() { return
   now: if @is_mending() and @steps_taken < 0 { return
-  run: test search/annealing.tests --only dozen
+  run: test search/annealing.tests --only "several holds"
 
 Promise page: the search trades a promise that it owes
   in: search/model.stet

@@ -1,8 +1,8 @@
 import ../rules/adjusting { Adjustment }
-import ../rules/helpers { crossing, going, promised, random_network, town }
+import ../rules/helpers { crossing, going, half_hourly, promised, random_network, town }
 import ../rules/limits
 import ../rules/line { Trip }
-import ../rules/network { Caution, Transfer }
+import ../rules/network { Caution, Footpath, Transfer }
 import ../rules/plan { Plan }
 import ../rules/promises
 import ../rules/waits
@@ -210,4 +210,31 @@ test "with any promises, it keeps the limits and those it owes, and its totals s
     expect rank(plan, start) is some(first) and found <= first
     expect it.best_score.1 / tie_scale == found.1
   }
+}
+
+test "it keeps a promise that takes several holds, though each alone only costs riders" {
+  places = ["North", "First", "A", "B", "C", "Last", "South"]
+  var train = Line { ..half_hourly(1, "T", places, [8; 6]), kind: :train, headway: 60 }
+  var bus = Line { ..half_hourly(2, "B", places, [5; 6]), headway: 60 }
+  train.pin = train.today
+  for edit stop in bus.stops { stop.aboard = 900 }
+
+  // The bus has to leave First with the train, and lose 9 of the 12 minutes that it gains by Last.
+  var network = Network { lines: [train, bus], fleet: 9 }
+  (by_train, by_bus) = (going(1, :out), going(2, :out))
+  network.transfers = [
+    Transfer {
+      id: 1,
+      hub: "First",
+      from: by_train,
+      to: by_bus,
+      riders: 1,
+      promise: promised(0, 0),
+    },
+    Transfer { id: 2, hub: "Last", from: by_bus, to: by_train, riders: 1, promise: promised(0, 3) },
+  ]
+  for hub in ["First", "Last"] { network.set_walk(Footpath.between(hub, "", ""), 0) }
+
+  found = searched(network, each(0..4))
+  expect promises.tally(network, found).kept == 2 and bus.time_held(found[1].out) == 9
 }
