@@ -74,8 +74,7 @@ pub fn adjusted(take plan: Plan, line_id: Int, adjustment: Adjustment, minutes: 
   line = network.lines[at]
   if line.pin is not none { fail Refusal.pinned }
 
-  owed = plan.owed_promises()
-  prove every transfer in owed { (old plan).owes(transfer) }
+  began = copy plan
   var timetable = plan.proposal else network.lines.map(limits.resting_timing)
   edit timing = timetable[at]
   match adjustment {
@@ -110,13 +109,24 @@ pub fn adjusted(take plan: Plan, line_id: Int, adjustment: Adjustment, minutes: 
   prove every i in 0..lines.size { i == at or identical(timetable[i], before[i]) }
   prove is_adjusted(plan.timetable()[at], before[at], line, adjustment, minutes)
 
-  shown = plan.timetable()
-  broken = owed.filter(transfer => not promises.is_kept(network, shown, transfer))
-  if not broken.is_empty() { fail Refusal.breaks_promises(broken) }
-  prove every transfer in owed { defined.is_kept(network, shown, transfer) }
-  prove every transfer in network.transfers {
-    if (old plan).owes(transfer) { owed.has(transfer) }
+  check_promises(began, plan)
+  plan
+}
+
+fn check_promises(began: Plan, ended: Plan) {
+  proved require identical(ended.network, began.network)
+  claim succeeds == began.is_honored_by(ended.timetable())
+  claim if fails {
+    fails Refusal.breaks_promises(broken)
+      and not broken.is_empty()
+      and every transfer in broken { began.owes(transfer) }
   }
 
-  plan
+  (owed, timetable) = (began.owed_promises(), ended.timetable())
+  broken = owed.filter(transfer => not promises.is_kept(began.network, timetable, transfer))
+  if not broken.is_empty() { fail Refusal.breaks_promises(broken) }
+  prove every transfer in owed { defined.is_kept(began.network, timetable, transfer) }
+  prove every transfer in began.network.transfers {
+    if began.owes(transfer) { owed.has(transfer) }
+  }
 }
