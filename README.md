@@ -16,7 +16,7 @@ It opens on a made-up city. Each hub is a clock face with a ring for each line. 
 
 1. Press **Find better times**. Each transfer then says what it gains or loses, and a red **!** marks one that a small delay would break.
 2. **Pin** the trains, the school services or any other line, and search again.
-3. To tune by hand, drag a ring, or open a line in the list and step it a minute at a time.
+3. To tune by hand, drag a ring, or open a line in the list and step it a minute at a time. **Back to today's times** there gives up that line's move.
 4. To **promise** a connection, edit its transfer and enter a least or a longest wait.
 5. Download the result from **Timetable**, or the whole plan from **More**.
 
@@ -63,6 +63,19 @@ A transfer's form takes a least and a longest wait, in whole minutes from 0 to 5
 - **A promise never blocks an edit, a pin, a discard or a file,** and never costs her the proposal or moves its times. The page names each kept promise that an edit, a pin or a discard breaks.
 - **The clocks follow the Today and Proposed switch,** and the summary counts both. Transfers, the advice and those messages go by the proposal, or by today's times if there's none.
 - **A broken promise shows the waits that count.** The page says that no times can keep it only if the two frequencies rule it out, or both lines are pinned at times that break it. If both are so, it names the frequencies, since unpinning wouldn't help.
+
+## Putting a line back
+
+**Back to today's times** gives one line today's starts and holds, in both directions, and leaves the rest of the proposal. It doesn't pin the line. It's disabled while the line is pinned, or is at today's times already.
+
+- **The page says what the move was worth,** in the summary's rider-minutes of waiting, and the clocks switch to Proposed. It's saved at once, and is one step to undo.
+- **Once every line is at today's times, there's no proposal,** even if those times need more buses than the fleet.
+- **During a search, it ends the search,** and works on the best times found so far. One undo brings those back.
+
+The ticket leaves these two open, and the owner hasn't settled them yet.
+
+- **It's refused if the proposal that's left would need more buses than the fleet,** as when another line has taken the bus that this one saved. The page says how many it would need, and no line moves. A search still ends there, and keeps what it had found.
+- **A promise doesn't block it,** just as one doesn't block a pin or a discard. The page names each kept promise that it breaks.
 
 ## Its other rules
 
