@@ -1,5 +1,5 @@
-// Changes that the planner makes to a proposal by hand. They keep the same limits and
-// promises as the search.
+// Changes that the planner makes to a proposal by hand. They keep the same limits as the search,
+// and a step keeps the same promises.
 import ./defined
 import ./limits { HoldRange }
 import ./line { Direction, Line, Timing }
@@ -129,4 +129,23 @@ fn check_promises(began: Plan, ended: Plan) {
   prove every transfer in began.network.transfers {
     if began.owes(transfer) { owed.has(transfer) }
   }
+}
+
+// Gives up one line's move. Like a discard, that may break a promise.
+pub fn with_line_put_back(take plan: Plan, line_id: Int) -> Plan {
+  network = plan.network
+  at = network.position_of(line_id) else return plan
+  if network.lines[at].pin is not none { fail Refusal.pinned }
+
+  var timetable = plan.timetable()
+  timetable[at] = network.lines[at].today
+
+  // Today's times aren't a proposal, so they needn't fit the fleet.
+  if timetable == limits.todays_timetable(network) {
+    plan.discard_proposal()
+  } else if not plan.propose(timetable) {
+    fail Refusal.needs_buses(limits.buses_needed(network, timetable))
+  }
+
+  plan
 }

@@ -1,3 +1,4 @@
+import random
 import ./helpers { random_network }
 import ./network { Network }
 
@@ -25,4 +26,42 @@ test "a step is refused just when it would break a limit" (seed: u16, is_later: 
 fn is_taken(network: Network, adjustment: Adjustment, minutes: Int) -> Bool {
   _ = adjusted(Plan(network), network.lines[0].id, adjustment, minutes) catch _ { return false }
   true
+}
+
+// A made-up plan whose lines have been moved at random, with no bus to spare.
+fn tuned_at_random(seed: Int) -> Plan {
+  var rng = random.new(seed), plan = Plan(Network { ..random_network(seed, 4), fleet: 999 })
+  for _ in 0..rng.below(10) {
+    (line, way) = (plan.network.lines[rng.below(4)], Direction.all[rng.below(2)])
+    steps: List<Adjustment> = [:whole_line, :start(way), :hold(way, line.stops[1].place)]
+    step = steps[rng.below(if line.stops.size > 2 { 3 } else { 2 })]
+    plan = adjusted(copy plan, line.id, step, rng.between(-5, 3)) catch _ { continue }
+  }
+
+  fleet = limits.buses_needed(plan.network, plan.timetable())
+  plan.revise(Network { ..plan.network, fleet })
+  plan
+}
+
+test "putting a line back gives the times that pinning it at today's would" (seed: u16) {
+  plan = tuned_at_random(seed)
+  for at, line in plan.network.lines {
+    if line.pin is not none {
+      expect with_line_put_back(plan, line.id) fails Refusal.pinned
+      continue
+    }
+
+    var network = Network { ..plan.network, fleet: 999 }, pinned = copy plan
+    network.lines[at].pin = line.today
+    pinned.revise(network)
+    is_today = pinned.timetable() == limits.todays_timetable(network)
+    buses = limits.buses_needed(network, pinned.timetable())
+    if buses > plan.network.fleet and not is_today {
+      expect with_line_put_back(plan, line.id) fails Refusal.needs_buses(count) and count == buses
+    } else {
+      after = with_line_put_back(plan, line.id)
+      expect after.network == plan.network and after.timetable() == pinned.timetable()
+      expect (after.proposal is none) == is_today
+    }
+  }
 }

@@ -93,6 +93,7 @@ type Edit =
   | edit_transfer
   | rename
   | step
+  | put_back
   | pin
   | limits
 
@@ -139,6 +140,7 @@ fn edited(plan: Plan, kind: Edit, edit rng: random.Rng) -> Plan {
       step = steps[rng.below(if line.stops.size > 2 { 3 } else { 2 })]
       return adjusting.adjusted(plan, line.id, step, rng.between(-1, 2))
     }
+    :put_back => return adjusting.with_line_put_back(plan, line.id)
     :pin => {
       at = rng.below(network.lines.size)
       network.lines[at].pin = if network.lines[at].pin is none {
