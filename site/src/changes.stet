@@ -1,6 +1,7 @@
 // The planner's edits to her network. Each one is saved, and can be undone.
 import locale
 import widgets/toasts
+import ./rules/adjusting
 import ./rules/defined
 import ./rules/line { Line, Timing }
 import ./rules/network { Footpath, Network, WalkTime }
@@ -8,6 +9,7 @@ import ./rules/plan { Plan }
 import ./rules/renaming
 import ./rules/report
 import ./rules/wording
+import ./tuning
 import ./workspace
 
 var plan_when_offered: Plan? = none
@@ -101,6 +103,30 @@ pub fn discard_proposal() {
   broken = broken_promises(plan)
   if not workspace.keep(plan) { return }
   offer_undo(joined(["Discarded the proposal.", lasting_pins(plan.network), broken]))
+}
+
+pub fn put_back(line: Line) {
+  plan = adjusting.with_line_put_back(workspace.plan, line.id) catch refusal {
+    // The press still ends a search, so that the refusal is about the times that she's left with.
+    if workspace.keep(workspace.plan) { tuning.explain(line, refusal) }
+    return
+  }
+
+  (worth, broken) = (change_in_waiting(plan), broken_promises(plan))
+  if not workspace.keep(plan) { return }
+  workspace.show(:proposed)
+  offer_undo(joined(["Put {line.name} back to today's times.", worth, broken]))
+}
+
+// What the summary's figure would do if this plan took the place of the one that's shown.
+fn change_in_waiting(plan: Plan) -> Text {
+  (before, after) = (waiting(workspace.plan), waiting(plan))
+  change = if before == after { "stay at {after}" } else { "go from {before} to {after}" }
+  "Rider-minutes of waiting {change}."
+}
+
+fn waiting(plan: Plan) -> Text {
+  report.totals(report.outcomes(plan), :proposed, plan.network.delay).rider_minutes().with_commas()
 }
 
 // A pin outlasts the proposal, though its line goes back to showing today's times. This is empty if

@@ -1,8 +1,10 @@
+import csv
 import test_tabs { BrowserTab, css, open_tab, wait }
 import ./helpers {
   choose, enter, figures, open_with, open_with_bus_at, promise, promise_notes, search,
 }
 import ./rules/helpers as small
+import ./rules/line { Kind }
 import ./rules/network { Network }
 import ./rules/sample
 
@@ -351,4 +353,101 @@ test "so does one that's lost by pinning the trains and school services" {
   tab = town_with_a_bus_saved()
   tab.click("Pin trains and school services, and search again")
   expect tab.is_visible("The proposal no longer fits the fleet. {lasting_pin}")
+}
+
+const back_to_today = "Back to today's times"
+
+// Bus 1's holds at the Depot, out and back, while it's open in the list.
+fn holds_at_depot(tab: BrowserTab) -> List<Text> { tab.texts(css(".stepper.hold output")) }
+
+// A search has moved bus 1, a step has moved bus 2, and then 1 has been put back.
+fn town_with_1_put_back() -> BrowserTab {
+  tab = open_with(small.town_with_bus_2())
+  search(tab)
+  for press in ["Tune 2", "Later whole line", "Tune 1"] { tab.click(press) }
+  expect starts(tab) == [":01", ":05", ":01", ":16", ":00", ":00"]
+  expect holds_at_depot(tab) == ["0 min", "0 min"] and tab.texts(css(".minutes b")) == ["2 min"]
+  tab.click(back_to_today)
+  tab
+}
+
+test "a line that's put back has today's starts and holds, and the page says what that cost" {
+  tab = town_with_1_put_back()
+  expect starts(tab) == [":00", ":05", ":01", ":16", ":00", ":00"]
+  expect holds_at_depot(tab) == ["4 min", "0 min"] and figures(tab)[1] == "1,740"
+  expect tab.is_visible(
+    "Put 1 back to today's times. Rider-minutes of waiting go from 120 to 1,740."
+  )
+}
+
+test "putting a line back is saved, and is one step to undo and redo" {
+  tab = town_with_1_put_back()
+  tab.click(each("Undo", "Take it back"))
+  expect starts(tab) == [":01", ":05", ":01", ":16", ":00", ":00"]
+  expect holds_at_depot(tab) == ["0 min", "0 min"]
+
+  tab.click("Redo")
+  expect starts(tab) == [":00", ":05", ":01", ":16", ":00", ":00"]
+  tab.reload()
+  tab.click("Tune 1")
+  expect starts(tab) == [":00", ":05", ":01", ":16", ":00", ":00"]
+  expect holds_at_depot(tab) == ["4 min", "0 min"]
+}
+
+test "once the last line that had moved is put back, there's no proposal" {
+  tab = town_with_1_put_back()
+  for press in ["Tune 2", back_to_today] { tab.click(press) }
+  expect tab.is_visible("Put 2 back to today's times. Rider-minutes of waiting stay at 1,740.")
+  expect tab.is_disabled("Proposed")
+
+  for press in ["Timetable", "Download CSV"] { tab.click(press) }
+  rows = csv.rows(tab.downloads()[0].text().replace("\u{feff}", ""), ',')
+  expect rows.size == 15 and rows[0][5] == "Proposed" and rows[1..].all(row => row[5].is_empty())
+}
+
+test "a line that's put back isn't pinned, so the next search moves it again" {
+  tab = town_with_1_put_back()
+  expect tab.attribute("Pin 1", "aria-pressed") == "false"
+  search(tab)
+  expect starts(tab)[0] == ":01" and holds_at_depot(tab) == ["0 min", "0 min"]
+}
+
+fn can_be_put_back(tab: BrowserTab, name: Str) -> Bool {
+  tab.click("Tune {name}")
+  is_enabled = tab.is_enabled(back_to_today)
+  tab.click("Tune {name}")
+  is_enabled
+}
+
+test "only a line that has moved and isn't pinned can be put back" {
+  tab = open_with(small.town_with_bus_2())
+  expect ["1", "2", "R"].map(name => can_be_put_back(tab, name)) == [false, false, false]
+  search(tab)
+  expect ["1", "2", "R"].map(name => can_be_put_back(tab, name)) == [true, false, false]
+
+  for press in ["Tune 1", "Pin at these times"] { tab.click(press) }
+  expect tab.is_disabled(back_to_today)
+  tab.click("Pin 1")
+  expect tab.is_enabled(back_to_today)
+}
+
+test "a line whose only change is a hold can be put back" {
+  var network = small.town_with_bus_2()
+  network.lines[0].kind = each(Kind.bus, :school)
+  tab = open_with(network)
+  for press in ["Tune 1", "Shorter hold out at Depot", back_to_today] { tab.click(press) }
+  expect holds_at_depot(tab) == ["4 min", "0 min"] and tab.is_disabled("Proposed")
+  expect tab.is_visible("Put 1 back to today's times. Rider-minutes of waiting go from 0 to 1,740.")
+}
+
+test "a train can be put back, and the clocks switch to the proposal" {
+  tab = open_with(small.town_with_bus_2())
+  for press in ["Pin R", "Tune R", "Later whole line", "Later whole line"] { tab.click(press) }
+  for press in ["Tune 1", "Earlier whole line", "Today", "Tune R", back_to_today] {
+    tab.click(press)
+  }
+
+  expect starts(tab) == [":29", ":04", ":00", ":15", ":00", ":00"]
+  expect tab.is_visible("Put R back to today's times. Rider-minutes of waiting go from 120 to 0.")
+  expect tab.attribute("Proposed", "aria-pressed") == "true"
 }

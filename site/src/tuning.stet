@@ -76,7 +76,7 @@ pub fn cancel() {
   if @grip.take() is not none and not searching.search.running { workspace.drop_trial() }
 }
 
-fn explain(line: Line, refusal: Refusal) {
+pub fn explain(line: Line, refusal: Refusal) {
   reason = match refusal {
     :pinned => "{line.name} is pinned. Unpin it to move it."
     :hold_out_of_range(range) =>

@@ -74,6 +74,13 @@ pub fn town() -> Network {
   network
 }
 
+// Town, with bus 2 from the Depot, which makes that a hub. Its lines are 1, 2 and R, in that order.
+pub fn town_with_bus_2() -> Network {
+  var network = Network { ..town(), fleet: 4 }
+  network.lines.insert(1, half_hourly(3, "2", ["Depot", "North"], [10], back: 15))
+  network
+}
+
 pub fn promised(least: PromisedWait?, longest: PromisedWait?) -> Promise {
   Promise { least, longest }
 }

@@ -77,6 +77,13 @@ view Details(line: Line, timing: Timing) {
     <div class="row">
       <button
         class="small"
+        disabled={line.pin is not none or timing == line.today}
+        on.click={changes.put_back(line)}
+      >
+        "Back to today's times"
+      </button>
+      <button
+        class="small"
         disabled={line.pin is not none}
         on.click={changes.set_pin(line.id, timing)}
       >
