@@ -40,6 +40,7 @@ const ways_to_save: List<List<Text>> = [
   [css(".search")],
   ["Tune B", "Later whole line"],
   ["Tune B", "Later whole line", "More", "Discard the proposal"],
+  ["Tune B", "Later whole line", "Back to today's times"],
   ["Pin B", "Undo"],
   ["Pin B", "Undo", "Redo"],
   ["Tune B", "Edit line", "Save line"],
@@ -77,8 +78,9 @@ test "no press erases what another tab has just saved, whether or not this one h
   saved.lines[1].pin = none
   expect saved == newer
 
-  // She may discard a proposal that she can see. Nothing that was refused is said to be done.
-  expect tab.is_visible("Take it back") == (is_heard and presses.has("Discard the proposal"))
+  // She may give up proposed times that she can see. Nothing that was refused is said to be done.
+  gives_up = presses.has("Discard the proposal") or presses.has("Back to today's times")
+  expect tab.is_visible("Take it back") == (is_heard and gives_up)
 }
 
 test "the browser asks before a reload just when that would change the plan that's shown" {
