@@ -106,16 +106,28 @@ pub fn discard_proposal() {
 }
 
 pub fn put_back(line: Line) {
+  if save_put_back(line) is some(news) { offer_undo(news) }
+}
+
+// Returns what to tell her, if it was done. The offer to undo stays outside, since a claim can't
+// follow an action.
+fn save_put_back(line: Line) -> Text? {
+  claim before workspace.keep(kept) { identical(kept.network, old workspace.network) }
+  claim before workspace.keep(kept) {
+    identical(kept, old workspace.plan)
+      or adjusting.is_put_back(kept.timetable(), old workspace.plan, line.id)
+  }
+
   plan = adjusting.with_line_put_back(workspace.plan, line.id) catch refusal {
     // The press still ends a search, so that the refusal is about the times that she's left with.
     if workspace.keep(workspace.plan) { tuning.explain(line, refusal) }
-    return
+    return none
   }
 
   (worth, broken) = (change_in_waiting(plan), broken_promises(plan))
-  if not workspace.keep(plan) { return }
+  if not workspace.keep(plan) { return none }
   workspace.show(:proposed)
-  offer_undo(joined(["Put {line.name} back to today's times.", worth, broken]))
+  joined(["Put {line.name} back to today's times.", worth, broken])
 }
 
 // What the summary's figure would do if this plan took the place of the one that's shown.

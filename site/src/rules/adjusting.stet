@@ -131,8 +131,32 @@ fn check_promises(began: Plan, ended: Plan) {
   }
 }
 
+// Whether one line has today's starts and holds, and each of the others has what it had before.
+pub spec fn is_put_back(after: [Timing], before: Plan, line_id: Int) -> Bool {
+  after.size == before.network.lines.size and every i, line in before.network.lines {
+    after[i] == if line.id == line_id { line.today } else { before.timetable()[i] }
+  }
+}
+
 // Gives up one line's move. Like a discard, that may break a promise.
 pub fn with_line_put_back(take plan: Plan, line_id: Int) -> Plan {
+  spec lines = old plan.network.lines
+  claim if succeeds { identical(result.network, old plan.network) }
+  claim if succeeds { is_put_back(result.timetable(), old plan, line_id) }
+  claim if succeeds and lines.any(line => line.id == line_id) {
+    (result.proposal is none) == every i, line in lines { result.timetable()[i] == line.today }
+  }
+
+  // Nothing stops it but the line's pin, or a proposal that the fleet couldn't run.
+  claim (fails Refusal.pinned) == lines.any(line => line.id == line_id and line.pin is not none)
+  claim if fails and not fails Refusal.pinned {
+    fails Refusal.needs_buses(count) and count > old plan.network.fleet and any left: List<Timing> {
+      is_put_back(left, old plan, line_id)
+        and (any i, line in lines { left[i] != line.today })
+        and count == range_list(0, lines.size).sum(i => limits.buses_on(lines[i], left[i]))
+    }
+  }
+
   network = plan.network
   at = network.position_of(line_id) else return plan
   if network.lines[at].pin is not none { fail Refusal.pinned }
