@@ -365,3 +365,47 @@ Promise page: the summary's promises today are the proposal's
   was: promises.tally(@network, @todays_timetable)
   now: promises.tally(@network, @timetable)
   run: test views/promise_note.tests --only "summary counts"
+
+# Slips in putting a line back.
+
+Back proof: only the way out is put back
+  in: rules/adjusting.stet
+  was: timetable[at] = network.lines[at].today
+  now: timetable[at].out = network.lines[at].today.out
+  run: prove rules/adjusting.stet
+
+Back proof: the whole proposal is given up when the fleet can't run what's left
+  in: rules/adjusting.stet
+  was: if timetable == limits.todays_timetable(network) {
+  now: if timetable == limits.todays_timetable(network) or not limits.is_allowed(network, timetable) {
+  run: prove rules/adjusting.stet
+
+Back page: the last line is refused when today's times don't fit the fleet
+  in: rules/adjusting.stet
+  was: if timetable == limits.todays_timetable(network) {
+  now: if timetable == limits.todays_timetable(network) and limits.is_allowed(network, timetable) {
+  run: test rules/adjusting.tests --only "pinning it"
+
+Back page: it works on the saved plan, and not on what the search has found
+  in: changes.stet
+  was: with_line_put_back(workspace.plan, line.id)
+  now: with_line_put_back(workspace.kept, line.id)
+  run: test changes.tests --only "ends a search"
+
+Back page: the first figure is from before the search
+  in: changes.stet
+  was: (waiting(workspace.plan), waiting(plan))
+  now: (waiting(workspace.kept), waiting(plan))
+  run: test changes.tests --only "ends a search"
+
+Back page: a refusal leaves the search running
+  in: changes.stet
+  was: if workspace.keep(workspace.plan) { tuning.explain(line, refusal) }
+  now: tuning.explain(line, refusal)
+  run: test changes.tests --only "ends a search"
+
+Back page: the button overlooks the holds
+  in: views/line_list.stet
+  was: or timing == line.today}
+  now: or (timing.out.start, timing.back.start) == (line.today.out.start, line.today.back.start)}
+  run: test changes.tests --only "only change is a hold"
