@@ -10,6 +10,13 @@ It's written in Stet, whose pages are experimental. It has only been tried in Ch
     slow/plant_mistakes.py  # checks that the tests and proofs catch mistakes, in about 15 minutes
     stet release            # writes the site to site/dist
 
+## Open questions
+
+The ticket for **Back to today's times** leaves these two open, and the owner hasn't settled them yet.
+
+- **It's refused if the proposal that's left would need more buses than the fleet,** as when another line has taken the bus that this one saved. No proposal may exceed the fleet, and no other line may move to make room. The page says how many it would need. A search still ends there, and keeps what it had found.
+- **A promise doesn't block it,** just as one doesn't block a pin or a discard, though a step is refused for one. The page names each kept promise that it breaks.
+
 ## Using it
 
 It opens on a made-up city. Each hub is a clock face with a ring for each line. Pick a transfer under a clock to see its walk in gray and its wait in yellow. Its two rings stand out, each with its line's name.
@@ -32,10 +39,11 @@ These are proved. The claims take a time, a hub or a walk to mean what site/src/
 - **No proposal needs more buses than the fleet,** whether it comes from the search, from a hand or from a file, and whatever is promised. None moves a pinned line. On the other lines, none needs another train or changes a train's holds, and any hold that's longer than today's is at a hub and within the limit.
 - **On a line that isn't pinned, a proposal's holds away from hubs are exactly today's,** in each direction, after any search, step, drag, edit or file. They're in its count of buses.
 - **Tuning changes nothing that she entered.** A search, a step or a drag leaves the network as it was, with each frequency, turnaround and pin, and the fleet. A step that's taken moves just what she asked, by as much as she asked, except that the first step of a proposal also puts pinned lines at their pins. That a step which fits isn't refused is only tested.
+- **A line that's put back has exactly today's starts and holds.** No other line moves, and nothing that she entered changes. No proposal is left just when every line is then at today's times. It's refused only for the line's pin, or for a proposal that the fleet couldn't run. That the button saves it, when the button is disabled, its message, and that it ends a search are only tested.
 - **A promise is called kept just when every wait that counts is in its range.** The waits that are listed for a broken one are just those that count, and the counts of kept and broken promises add up from the same rule.
 - **No search, step or drag breaks a promise that's kept where it sets out,** if those times fit the fleet. That's checked on every timetable before it's shown or saved, and the check is proved. A promise that's broken there, or whose times don't fit the fleet, never stops a step. That the saved plan is where a drag began, and that letting go saves what's shown, are only tested.
 - **A promise is called impossible only when no timetable keeps it.** If the frequencies are blamed, no times at all do. If the pins are, both lines are pinned, and no timetable within the limits does. Two pins that break it are never overlooked. That the page names the frequencies whenever they rule it out is only tested.
-- **A change's list of broken promises** has just those that were kept before it and are broken after. That the page shows it after each edit, pin and discard is only tested, as is that saving a promise moves no proposed time.
+- **A change's list of broken promises** has just those that were kept before it and are broken after. That the page shows it after each edit, pin, discard and line put back is only tested, as is that saving a promise moves no proposed time.
 - **An edit loses the proposal only for want of buses.** Otherwise each unpinned bus that was tuned keeps its starts, and a hold that was left as today's is still today's. The line's form does the same for a pin. How long a tuned hold at a hub is afterward, and so how many buses what's left needs, is only tested.
 - **An edit's list of changed lines** has each tuned, unpinned line whose start has moved, or whose hold has changed at a stop that it still passes under the same name. That it has no others, and that the page shows it, are only tested.
 - **The forms save** a line's kind, frequency and turnaround, and a transfer's services, riders, walk and promise, as she typed them. Adding, replacing or removing a line or a transfer leaves the fleet and the other limits alone.
@@ -71,11 +79,7 @@ A transfer's form takes a least and a longest wait, in whole minutes from 0 to 5
 - **The page says what the move was worth,** in the summary's rider-minutes of waiting, and the clocks switch to Proposed. It's saved at once, and is one step to undo.
 - **Once every line is at today's times, there's no proposal,** even if those times need more buses than the fleet.
 - **During a search, it ends the search,** and works on the best times found so far. One undo brings those back.
-
-The ticket leaves these two open, and the owner hasn't settled them yet.
-
-- **It's refused if the proposal that's left would need more buses than the fleet,** as when another line has taken the bus that this one saved. The page says how many it would need, and no line moves. A search still ends there, and keeps what it had found.
-- **A promise doesn't block it,** just as one doesn't block a pin or a discard. The page names each kept promise that it breaks.
+- **The fleet can stop it, and a promise can't,** as Open questions says above.
 
 ## Its other rules
 
