@@ -31,33 +31,61 @@ For your own network, choose **More → Start a new network**. Add the lines, th
 
 ## The rules, and what's proved
 
-These are proved. The claims take a time, a hub or a walk to mean what site/src/rules/defined.stet says, which works from the numbers that she entered and calls none of the code.
+The rules below are proved, apart from what each says is only tested. Two gaps apply to them all:
 
-- **A connection counts only when the walk fits.** A transfer gets the arrivals of the line and direction that its riders come on, the walk between those two platforms, and the departures that they go on by. Each arrival is matched with the first departure that its riders can reach, including across the top of the hour.
-- **Every line keeps its frequency.** Its times at each stop repeat at its own headway, evenly round the hour, and follow from its running times and holds. The timetable's rows have those times, and have no proposed time until there's a proposal. Writing the rows out, on the page or as CSV, is only tested.
+- **The proofs cover the rules, and not the screen.** It's only tested that each button and field reaches the right rule, that its result is saved, and that the right figure or message is shown. So is the CSV.
+- **They start from the numbers in the plan.** It's only tested that a line's stops and times are saved as she typed them, and that a file is read as it's written. REVIEWS.md has a file that isn't.
+
+site/src/rules/defined.stet says what the claims mean by a time, a hub or a walk. What's proved of a search, a step or a drag on the page rests on Stet's model of a page, which is experimental. A claim says nothing about a call that panics, as on running out of memory.
+
+### Times and waits
+
+- **A connection counts only when the walk fits.** Each arrival is matched with the first departure that its riders can reach after the walk between those two platforms, including across the top of the hour.
+- **Every line keeps its frequency.** Its times at each stop repeat evenly round the hour, and follow from its running times and holds. The timetable has those times, and has no proposed time until there's a proposal.
 - **Every line keeps its turnaround.** A vehicle stands at least that long at each end, and takes the first trip back after that. The count of vehicles is just what that round trip needs, holds included.
-- **No proposal needs more buses than the fleet,** whether it comes from the search, from a hand or from a file, and whatever is promised. None moves a pinned line. On the other lines, none needs another train or changes a train's holds, and any hold that's longer than today's is at a hub and within the limit.
-- **On a line that isn't pinned, a proposal's holds away from hubs are exactly today's,** in each direction, after any search, step, drag, edit or file. They're in its count of buses.
-- **Tuning changes nothing that she entered.** A search, a step or a drag leaves the network as it was, with each frequency, turnaround and pin, and the fleet. A step that's taken moves just what she asked, by as much as she asked, except that the first step of a proposal also puts pinned lines at their pins. That a step which fits isn't refused is only tested.
-- **A line that's put back has exactly today's starts and holds.** No other line moves, and nothing that she entered changes. No proposal is left just when every line is then at today's times. It's refused only for the line's pin, or for a proposal that the fleet couldn't run. That the button saves it, when the button is disabled, its message, and that it ends a search are only tested.
-- **A promise is called kept just when every wait that counts is in its range.** The waits that are listed for a broken one are just those that count, and the counts of kept and broken promises add up from the same rule.
-- **No search, step or drag breaks a promise that's kept where it sets out,** if those times fit the fleet. That's checked on every timetable before it's shown or saved, and the check is proved. A promise that's broken there, or whose times don't fit the fleet, never stops a step. That the saved plan is where a drag began, and that letting go saves what's shown, are only tested.
-- **A promise is called impossible only when no timetable keeps it.** If the frequencies are blamed, no times at all do. If the pins are, both lines are pinned, and no timetable within the limits does. Two pins that break it are never overlooked. That the page names the frequencies whenever they rule it out is only tested.
-- **A change's list of broken promises** has just those that were kept before it and are broken after. That the page shows it after each edit, pin, discard and line put back is only tested, as is that saving a promise moves no proposed time.
-- **An edit loses the proposal only for want of buses.** Otherwise each unpinned bus that was tuned keeps its starts, and a hold that was left as today's is still today's. The line's form does the same for a pin. How long a tuned hold at a hub is afterward, and so how many buses what's left needs, is only tested.
-- **An edit's list of changed lines** has each tuned, unpinned line whose start has moved, or whose hold has changed at a stop that it still passes under the same name. That it has no others, and that the page shows it, are only tested.
+- **A transfer gains or loses** just when its average wait is shorter or longer than today's. It's at risk just when the delay would make riders miss a departure that they catch when on time.
+- **The totals count each transfer once.** They add up the riders, the waiting and the time held aboard. Dividing them for the overall average is only tested.
+
+### Proposals
+
+- **No proposal needs more buses than the fleet,** whether it comes from a search, a step, a drag, an edit or a file, and whatever is promised.
+- **No proposal moves a pinned line.** On the other lines, none needs another train or changes a train's holds. Holds away from hubs are exactly today's, and any hold that's longer than today's is within the limit.
+- **A search is refused for want of buses only if no timetable fits** the fleet, the pins and the rules on holds. The least fleet that the page then names is only tested.
+- **A search, a step or a drag changes nothing that she entered,** such as a frequency, a turnaround, a pin or the fleet.
+- **A step moves just what she asked,** by as much as she asked. The first step of a proposal also puts pinned lines at their pins. That a step which fits isn't refused is only tested.
+- **A line that's put back has exactly today's starts and holds.** No other line moves, and nothing that she entered changes. The proposal ends just when every line is then at today's times. It's refused only if the line is pinned, or the fleet couldn't run the proposal that's left. That it ends a search is only tested.
+
+### Promised waits
+
+- **A promise is called kept just when every wait that counts is in its range.** Promises, below, says which waits count. The waits that are listed for a broken one, and the counts of kept and broken promises, follow the same rule.
+- **No search, step or drag breaks a promise that's kept where it sets out,** if those times fit the fleet. That's checked on every timetable before it's shown or saved, and the check is proved. No other promise stops a step. That a drag is judged from where it began is only tested.
+- **A promise is called impossible only when no timetable keeps it.** If the frequencies are blamed, no times at all do. If the pins are, both lines are pinned at times that break it, and two such pins are never overlooked. That the frequencies are named whenever they rule it out is only tested.
+- **The promises that a change is said to break** are just those that were kept before it and are broken after. That saving a promise moves no proposed time is only tested.
+
+### Edits and files
+
+- **If the proposal outlasts an edit,** each unpinned bus that was tuned keeps its starts, and an unpinned line's hold that was left as today's is still today's. The rest isn't proved: that the proposal is lost only when the fleet can't run what's left, that a line which wasn't tuned stays at today's starts, and what becomes of a tuned hold or a tuned train.
+- **An edit names each tuned, unpinned line that it changes,** whether in a start, or in a hold at a stop that the line still passes under the same name. That it names no others is only tested.
+- **Editing a pinned line keeps its pin.** A pin at today's times follows her corrections. Any other keeps its starts, and its holds that were left as today's follow her corrections.
 - **The forms save** a line's kind, frequency and turnaround, and a transfer's services, riders, walk and promise, as she typed them. Adding, replacing or removing a line or a transfer leaves the fleet and the other limits alone.
 - **Renaming a hub** keeps the limits, the transfers' riders and promises, and each line's frequency, turnaround, pin and times. It never loses the proposal or moves its times. That the walks follow the name, and which names are refused, are only tested.
-- **A transfer gains or loses** just when its average wait is shorter or longer than today's. It's at risk just when the delay would make riders miss a departure that they catch when on time. The report has each transfer once, and its counts and its totals of riders, waiting and time held aboard add up from those. Dividing them for the overall average is only tested.
-- **A plan never has a transfer that its lines don't serve,** so looking one up can't fail. Nor has it two lines or two transfers with one id, a line that calls at a place twice, or a walk with two times. Each edit on the page is proved to keep that so. A network from a file, from the browser's storage or from the sample is checked for it at run time, by a check that's proved.
-- **Neither a file nor a form can list a transfer twice, or give two lines one name.** That a file is also refused for a blank name or a place that's spelled in two ways is only tested, as is that a good file or form is accepted.
-- **A search is refused for want of buses only if no timetable fits** the fleet, the pins, the holds away from hubs and the limit on the others. The least fleet that the page then names is only tested.
+- **A plan never has a transfer that its lines don't serve.** Nor has it two lines or two transfers with one id, a line that calls at a place twice, or a walk with two times. Each edit is proved to keep that so. A file, a saved plan and the sample are checked as they're opened, and the check is proved.
+- **Neither a file nor a form can list a transfer twice, or give two lines one name.** That a file is also refused for a blank name or a stop that's spelled in two ways is only tested, as is that a good file or form is accepted.
 
-What's proved of the page's own handlers rests on Stet's model of a page, which is experimental. A claim says nothing about a call that panics, as on running out of memory.
+### What isn't proved
 
-The search itself isn't proved. It sets out from the proposal or from today's times, or from the timetable with the fewest buses if those don't fit the fleet. Each timetable that it finds is checked at run time against those rules, and is never taken if it keeps fewer promises than the one before, or as many at a higher cost to riders. It's always taken if it keeps more, or as many at a lower cost, or at the same cost with fewer buses beyond today's. One transfer's cost and one line's holds are proved, and adding them up is only tested. It's simulated annealing, so it may miss the best timetable, and searching again can find a better one. Tests compare it with trying every timetable of a two-line network, with promises and without, and check that each change that it proposes is needed. On made-up networks of 30 lines, runs differed by up to about 2% in cost. In Chromium, 30 lines took about 15 seconds, and 100 took over a minute. It can be stopped early. On made-up networks of a dozen lines with ten promises that could all be kept, it kept them all in 1,399 runs of 1,400, and took about a fifth longer than with none. Tight promises make the cheapest timetable harder to find: runs cost riders up to 3% more than a known one on average, and a third more at worst, so it's worth searching again.
+**The search isn't proved to find the best timetable.** It's simulated annealing, so searching again can find a better one. It sets out from the proposal, or from today's times with pinned lines at their pins, or from the timetable with the fewest buses if those don't fit the fleet. So a pin or a small fleet can make its proposal worse for riders than today.
 
-These are only tested, mostly against a small network that's worked out by hand: that the forms' fields reach those rules, that a line's stops and times are saved as typed, storage, undo, working in two tabs, asking before work is lost, the messages about a proposal that's discarded, lost or left out, which promises a form or a file is refused for, and all that's drawn. So no proof says that a view shows the right one of the proved figures. The count of buses is also compared with a simulated depot, and a plan is saved and opened again after each of a generated run of edits. slow/mistakes.txt lists the mistakes that have been planted, each with the test or proof that catches it.
+Each timetable that it finds is checked against the rules above. One that passes is taken if it keeps more promises than the best so far, or as many at a lower cost to riders, or at the same cost with fewer buses beyond today's. A worse one is never taken. One transfer's cost and one line's holds are proved, and adding them up is only tested.
+
+Tests compare the search with trying every timetable of a two-line network, with promises and without, and check that each change that it proposes is needed. These were measured on made-up networks:
+
+- In Chromium, with the tab in view, 30 lines took about 15 seconds, and 100 took over a minute. It can be stopped early.
+- On 30 lines, runs differed by up to about 2% in cost.
+- On a dozen lines with ten promises that could all be kept, it kept them all in 1,399 runs of 1,400, and took about a fifth longer than with none.
+- With tight promises, runs cost riders up to 3% more than a known timetable on average, and a third more at worst, so it's worth searching again.
+
+**These are only tested too,** mostly against a small network that's worked out by hand: storage, undo, working in two tabs, asking before work is lost, and which promises a form or a file is refused for. The count of buses is also compared with a simulated depot, and a plan is saved and opened again after each of a generated run of edits. slow/mistakes.txt lists the mistakes that have been planted, each with the test or proof that catches it.
 
 ## Promises
 
