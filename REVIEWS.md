@@ -29,4 +29,4 @@ The first two are README.md's open questions.
 
 - **The fleet's refusal to put a line back is met at once on the sample.** After **Find better times**, school service 90 couldn't be put back in 6 searches of 6: "That would need 23 buses, and the fleet is 22." The message doesn't say that line 7 has taken its bus, and pinning 90 instead loses the whole proposal. It's rarer on the made-up networks, at 8 presses in 94.
 - **Putting a line back can break a promise.** In Town, promise 2 to 5 minutes, search, and put 1 back. The wait goes to 29. The message names the promise, and one undo mends it.
-- **An edit can leave a "proposal" that's just today's times.** In Town, search and then pin 1. No line has moved, yet the page speaks of "This proposal" and saves one. Putting 1 back gives the same times with no proposal.
+- **An edit can leave a "proposal" that's just today's times.** In Town, search and then pin 1. No line has moved, yet the page speaks of "This proposal" and saves one. Putting 1 back, in place of pinning it, gives the same times with no proposal.
