@@ -10,13 +10,6 @@ It's written in Stet, whose pages are experimental. It has only been tried in Ch
     slow/plant_mistakes.py  # checks that the tests and proofs catch mistakes, in about 15 minutes
     stet release            # writes the site to site/dist
 
-## Open questions
-
-The ticket for **Back to today's times** leaves these two open, and the owner hasn't settled them yet.
-
-- **It's refused if the proposal that's left would need more buses than the fleet,** as when another line has taken the bus that this one saved. No proposal may exceed the fleet, and no other line may move to make room. The page says how many it would need. A search still ends there, and keeps what it had found.
-- **A promise doesn't block it,** just as one doesn't block a pin or a discard, though a step is refused for one. The page names each kept promise that it breaks.
-
 ## Using it
 
 It opens on a made-up city. Each hub is a clock face with a ring for each line. Pick a transfer under a clock to see its walk in gray and its wait in yellow. Its two rings stand out, each with its line's name.
@@ -107,7 +100,8 @@ A transfer's form takes a least and a longest wait, in whole minutes from 0 to 5
 - **The page says what the move was worth,** in the summary's rider-minutes of waiting, and the clocks switch to Proposed. It's saved at once, and is one step to undo.
 - **Once every line is at today's times, there's no proposal,** even if those times need more buses than the fleet.
 - **During a search, it ends the search,** and works on the best times found so far. One undo brings those back.
-- **The fleet can stop it, and a promise can't,** as Open questions says above.
+- **It's refused if the proposal that's left would need more buses than the fleet,** as when another line has taken the bus that this one saved. The page says how many it would need. A search still ends there, and keeps what it had found.
+- **A promise doesn't block it.** The page names each kept promise that it breaks.
 
 ## Its other rules
 
@@ -119,9 +113,13 @@ The brief leaves these open, and the owner has settled them.
 - **A wait begins after the walk.** Someone who reaches the platform in the minute of a departure catches it. A transfer's riders are spread evenly over the arrivals.
 - **A delay makes only the arrival late.** The other line doesn't wait for it.
 - **The search lowers the minutes that riders lose** to waiting, to being held aboard, and to missed connections on the share of trips that's expected to be late. So it often leaves a minute or two in hand, and one transfer may lose so that busier ones gain. Where riders lose the same, it prefers no more buses than today, and then the fewest changed starts and holds. It ends by putting back any line, direction or hold whose change helps nobody and keeps no promise.
+- **A search isn't sure to use the fewest buses** among timetables that cost riders the same.
+- **Undo during a search drops what it had found,** with no redo.
 - **A pin holds a line at today's times,** or where it is now with "Pin at these times". That includes its holds, even at a place that stops being a hub. The search moves an unpinned train only as a whole, and never changes its holds.
 - **A pin outlasts a discarded proposal.** The line shows today's times until the next search or step puts it at its pin. The message for a proposal that's discarded, or lost for want of buses, says so, and names each such line.
+- **A first step puts pinned lines at their pins,** even if that breaks a promise, which then shows as broken.
 - **An edit keeps as much of the proposal as is still allowed.** A hold that's now too long is cut to the limit. Where a place stops being a hub, each proposed hold there goes back to today's, as does one away from a hub when its line is unpinned, and the lines keep their tuned starts. A hold that was left as today's follows her corrections, on a pinned line too. An unpinned train that would need another train goes back to today's times. If the fleet can't run what's left, the proposal goes. The page says so, or names the tuned lines that changed.
+- **An edit may leave a proposal that's just today's times,** as when she pins the only line that had moved.
 - **A walk that hasn't been entered counts as 5 minutes,** with a warning. That happens when a line changes platform. The CSV names no connections, so it has no warning.
 - **Changing a route can move the times at its other stops.** Removing a stop drops its hold, and a new first stop takes the old starting minute. Adding a stop blanks the running times that it splits.
 - **A file has to pass the checks that the forms make,** and have no field that the page doesn't know, or it's refused with the reason. A plan that the browser saved before that was so still opens, with a warning until she mends it. If it has two times for a walk, it keeps the first, which is the one that it was using.
