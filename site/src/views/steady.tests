@@ -1,0 +1,138 @@
+// Whatever a change does to the rest of the page, what she's making it with stays where it is.
+import json
+import random
+import test_tabs { BrowserTab, css, open_tab, role, wait }
+import ../helpers { click_where_it_was, is_same_place, open_file, point_where_it_was, search }
+import ../rules/document { Document }
+import ../rules/helpers as small
+import ../rules/network { Network }
+import ../rules/sample
+
+with test_tabs
+
+// The side bar goes below the clocks under 896. The tallest has nothing to scroll.
+const windows = [(360, 640), (700, 900), (895, 700), (896, 700), (1024, 768), (1920, 2400)]
+
+// In a narrow window, one may cover the next button.
+fn let_toasts_go() { wait(20s) }
+
+// The sample, with more for a first move to change. The train goes to its pin, and promises that
+// are broken today may come to be kept.
+fn open_busy_sample() -> BrowserTab {
+  var network = Network { ..sample.sample_network(), fleet: 30 }
+  network.lines[0].pin = network.lines[0].shifted(network.lines[0].today, 1)
+  for at in [2, 6, 9, 15] { network.transfers[at].promise = small.promised(12, 13) }
+  tab = open_tab("/")
+  tab.set_frame_rate(4)
+  open_file(tab, json.encode(Document { network }))
+  let_toasts_go()
+  tab
+}
+
+fn expect_to_stay(tab: BrowserTab, button: Str, clicks: Int) {
+  tab.hover(button)
+  before = tab.bounding_box(button)
+  for _ in 0..clicks {
+    click_where_it_was(tab, before)
+    expect is_same_place(tab.bounding_box(button), before)
+  }
+
+  let_toasts_go()
+  expect is_same_place(tab.bounding_box(button), before)
+}
+
+test "in any window, a step's button stays under the pointer as the proposal comes and goes" {
+  set_time_limit(180s)
+  (width, height) = windows[each(0..windows.size)]
+  var rng = random.new(width)
+  tab = open_busy_sample()
+  tab.resize(width, height)
+  for line in rng.sample(["4", "7", "12", "31", "90"], 2) {
+    tab.click("Tune {line}")
+    row = rng.between(1, tab.count(css(".stepper:has(button)")))
+    for (side, clicks) in [("last", 2), ("first", 3)] {
+      expect_to_stay(tab, css(".stepper:nth-of-type({row}) button:{side}-of-type"), clicks)
+    }
+
+    tab.click("More")
+    if tab.is_enabled("Discard the proposal") {
+      tab.click("Discard the proposal")
+    } else {
+      tab.press("escape")
+    }
+
+    let_toasts_go()
+  }
+}
+
+test "a step's button stays when the step ends a search" {
+  set_time_limit(180s)
+  tab = open_busy_sample()
+  tab.resize(each(360, 1024), 768)
+  tab.click("Tune 31")
+  tab.click("Find better times")
+  wait(30ms)
+  expect tab.is_visible("Stop searching")
+  expect_to_stay(tab, "Later whole line", 1)
+}
+
+test "in any window, a clock stays under the pointer for as long as a ring is held" {
+  set_time_limit(180s)
+  (width, height) = windows[each(0..windows.size)]
+  var rng = random.new(width)
+  tab = open_busy_sample()
+  tab.resize(width, height)
+
+  // The second drag sets out from a proposal, which an undo takes away in the middle of it.
+  for (hub, key) in [("Market Square", "escape"), ("Northgate", "ctrl+z")] {
+    dial = role(:img, "Clock at {hub}")
+    tab.hover(dial)
+    (clock, began) = (tab.bounding_box(dial), rng.below(60))
+
+    // Each of these hubs has four rings, and the outermost may be the pinned train's.
+    radius = 125.0 - 21.5 * F64(rng.between(1, 3))
+    point_where_it_was(tab, clock, F64(began), radius)
+    tab.pointer_down()
+    for minutes in [1, 2, 0, -1, -2] {
+      point_where_it_was(tab, clock, F64(began + minutes), radius)
+      expect is_same_place(tab.bounding_box(dial), clock)
+    }
+
+    for _ in 0..2 { tab.press(key) }
+    expect is_same_place(tab.bounding_box(dial), clock)
+    tab.pointer_up()
+    let_toasts_go()
+    for press in ["Tune 23", "Later whole line", "Tune 23"] { tab.click(press) }
+  }
+}
+
+// Presses the arrow in a number field that steps it down, and says whether the field stayed.
+fn stays_when_stepped_down(tab: BrowserTab, field: Str) -> Bool {
+  tab.hover(field)
+  (before, number) =
+    (tab.bounding_box(field), tab.value(field).to_int() else panic("it's a number"))
+  tab.point_at(field, before.width - 18.0, before.height / 2.0 + 4.0)
+  tab.pointer_down()
+  tab.pointer_up()
+  expect tab.value(field) == "{number - 1}"
+  is_same_place(tab.bounding_box(field), before)
+}
+
+test "a limit's arrows stay under the pointer when they cost her the proposal" {
+  set_time_limit(180s)
+  tab = open_tab("/")
+  tab.resize(each(700, 1280), 1200)
+  tab.type("Buses in the fleet", "20")
+  search(tab)
+  expect stays_when_stepped_down(tab, "Buses in the fleet") and tab.is_disabled("Proposed")
+}
+
+test "a walk's arrows stay under the pointer when they break a promise" {
+  set_time_limit(180s)
+  tab = open_tab("/")
+  open_file(tab, json.encode(Document { network: small.town_promising(29, 29) }))
+  tab.resize(each(700, 1024), 1200)
+  tab.click("Walks")
+  expect stays_when_stepped_down(tab, css(".walk input"))
+  expect tab.has_text(css(".advice"), "1 promise is broken")
+}
