@@ -129,6 +129,7 @@ The brief leaves these open, and the owner has settled them.
 - **The browser asks before a reload** loses what's typed in a dialog, a running search, or changes that it had no room to save. A field outside a dialog is saved only at Enter or when she leaves it.
 - **A saved plan that can't be read** can be downloaded from **More**, to be mended and opened.
 - **Tabs share one plan.** A form warns once before it saves over a network that has changed since it opened. A tab that missed another's save drops its own next change, says so, and shows the latest.
+- **A button that she's stepping with, or a clock that she's dragging, stays under the pointer,** in a window of any width. So do the arrows of a limit or a walk. When the text above it takes more lines or fewer, the page scrolls to make up for that. In a narrow window, a message may still come up in front of it.
 - **A form's buttons and its message stay in view,** and only its fields scroll.
 - **With no proposal, a Proposed column is blank,** in the CSV too. The holds and layovers beside it are then today's.
 

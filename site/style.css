@@ -52,6 +52,11 @@
 
 body { background: var(--desk) }
 
+/* A scroll bar that came or went would move the buttons and the clocks sideways. */
+@media (width < 56rem) {
+  html { scrollbar-gutter: stable }
+}
+
 .line-badge {
   display: inline-block;
   flex: none;

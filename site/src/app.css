@@ -8,7 +8,7 @@ main {
   grid-template-columns: minmax(0, 1fr);
   gap: 0.75rem;
   align-content: start;
-  padding: 0.875rem 1.25rem 2rem;
+  padding-inline: 1.25rem;
 }
 
 aside {
@@ -17,10 +17,14 @@ aside {
   grid-template-columns: minmax(0, 1fr);
   gap: 1rem;
   align-content: start;
-  padding: 0.875rem 1rem 2rem;
+  padding-inline: 1rem;
   border-inline-end: 1px solid var(--border);
   background: var(--card);
 }
+
+/* views/steady.stet sets these two, to keep what's being pressed where it is. */
+main, aside { padding-block: calc(0.875rem + var(--room-above, 0px)) 2rem }
+:is(main, aside)::after { content: ""; position: absolute; top: 0; width: 1px; height: var(--least-depth, 0); visibility: hidden }
 
 aside :global(h2) { margin: 0 0 0.4rem; font-size: 0.95rem }
 .card { padding: 0.875rem; font-size: 0.875rem }
@@ -36,5 +40,5 @@ aside :global(h2) { margin: 0 0 0.4rem; font-size: 0.95rem }
 /* On a wide screen, the search button and the lines stay in reach while the hubs scroll. */
 @media screen and (width >= 56rem) {
   .app { height: 100dvh; grid-template-rows: auto minmax(0, 1fr) }
-  main, aside { position: relative; overflow-y: auto }
+  main, aside { position: relative; overflow-y: auto; scrollbar-gutter: stable }
 }

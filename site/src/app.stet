@@ -10,6 +10,7 @@ import ./views/hubs { Hubs }
 import ./views/line_editor { LineEditor }
 import ./views/line_list { LineList }
 import ./views/settings { Settings }
+import ./views/steady
 import ./views/summary { Summary }
 import ./views/timetable_table { TimetableTable }
 import ./views/top_bar { TopBar }
@@ -47,13 +48,13 @@ view Page() {
     }
   >
     <TopBar/>
-    <main>
+    <main on.mouseleave={steady.leave_pane(event)}>
       <Warnings/>
       <Summary/>
       <Advice/>
       <Sheets/>
     </main>
-    <aside><LineList/><Settings/></aside>
+    <aside on.mouseleave={steady.leave_pane(event)}><LineList/><Settings/></aside>
     <LineEditor/>
     <TransferEditor/>
     <dialog.ConfirmDialog/>

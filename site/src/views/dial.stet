@@ -8,6 +8,7 @@ import ../tuning
 import ../workspace
 import ./badge { Badge }
 import ./face { Band, Lane }
+import ./steady
 
 pub view Dial(network: Network, timetable: List<Timing>, hub: Str, outcome: Outcome?) {
   live meeting = outcome?.under(workspace.version)
@@ -17,7 +18,9 @@ pub view Dial(network: Network, timetable: List<Timing>, hub: Str, outcome: Outc
   fn grab(event: PointerEvent) {
     (minute, radius) = locate(event)
     band = @bands.first_where(band => (band.radius - radius).abs() <= band.width / 2.0) else return
-    if event.button == 0 { tuning.grab(network.lines[band.position], minute) }
+    if event.button != 0 { return }
+    tuning.grab(network.lines[band.position], minute)
+    steady.hold(event)
   }
 
   <svg

@@ -2,6 +2,7 @@
 import ../changes
 import ../rules/network { Caution, Delay, Fleet, HoldLimit, Network }
 import ../workspace
+import ./steady
 
 pub view Settings() {
   live network = workspace.network
@@ -11,7 +12,7 @@ pub view Settings() {
 
   <section aria-label="Limits">
     <h2>"Limits"</h2>
-    <div class="settings">
+    <div class="settings" on.pointerdown={steady.hold(event)}>
       <label>
         "Buses in the fleet"
         <input

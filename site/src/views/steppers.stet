@@ -6,6 +6,7 @@ import ../rules/limits
 import ../rules/line { Direction, Line, Timing }
 import ../tuning
 import ../workspace
+import ./steady
 
 pub view Steppers(line: Line, timing: Timing) {
   <fieldset class="steppers" disabled={line.pin is not none} aria-label="Times of {line.name}">
@@ -59,7 +60,7 @@ view Stepper(line: Line, adjustment: Adjustment, label: Str, name: Str, value: S
   is_hold = adjustment is :hold(_, _)
   (less, more) = if is_hold { ("Shorter", "Longer") } else { ("Earlier", "Later") }
 
-  <div class="stepper" class.hold={is_hold}>
+  <div class="stepper" class.hold={is_hold} on.pointerdown={steady.hold(event)}>
     <span>{label}</span>
     <button
       class="icon small"

@@ -5,6 +5,7 @@ import ../changes
 import ../rules/network { Footpath, WalkTime }
 import ../rules/wording
 import ../workspace
+import ./steady
 
 data Row { hub: Text, first: Text, second: Text, minutes: Int, transfers: Int }
 
@@ -60,7 +61,7 @@ view WalkField(path: Footpath) {
 
   live entered: WalkTime? = workspace.network.entered_walk(path)
 
-  <span class="walk">
+  <span class="walk" on.pointerdown={steady.hold(event)}>
     if @entered is none { <span class="badge warning">"Assumed"</span> }
     <input
       type="number"
