@@ -1,6 +1,7 @@
 import test_tabs { BrowserTab, css, open_tab, role }
 import ../helpers { enter, figures, open_with, promise }
 import ../rules/helpers as small
+import ../rules/network { Network }
 
 with test_tabs
 
@@ -117,4 +118,48 @@ test "a promise outlasts a new name for its hub" {
   }
 
   expect promise_in_form(tab) == ("5", "8")
+}
+
+fn walk_warnings(tab: BrowserTab) -> List<Text> {
+  tab.texts(css("dialog p")).filter(text => text.contains("changes this walk"))
+}
+
+test "a walk that was typed before the services is kept, and the form says what it replaces" {
+  tab = open_tab("/")
+  tab.click("Add a transfer at Central Station")
+  tab.type("Walk, min", "1")
+  fill_in(tab, "S1 from Wold End", "23 to Larkfield", "0")
+  expect tab.value("Walk, min") == "1"
+  expect tab.is_visible("Saving changes this walk from 3 min to 1.")
+
+  (walk, warnings, rider_minutes) = each(("1", 1, "11,172"), ("3", 0, "14,532"))
+  tab.type("Walk, min", walk)
+  expect walk_warnings(tab).size == warnings
+  tab.click("Save transfer")
+  expect tab.count(css("dialog")) == 0 and figures(tab)[1] == rider_minutes
+}
+
+test "an edit says that it changes the walk just when it has another that could be saved" {
+  tab = open_with(small.town())
+  tab.click("Edit this transfer at Central")
+  expect walk_warnings(tab) == []
+  for walk in ["4", "0", "30"] {
+    tab.type("Walk, min", walk)
+    expect walk_warnings(tab) == ["Saving changes this walk from 3 min to {walk}."]
+  }
+
+  for walk in ["3", "", "31", "-1", "4.5"] {
+    tab.type("Walk, min", "4")
+    tab.type("Walk, min", walk)
+    expect walk_warnings(tab) == []
+  }
+}
+
+test "platforms that have no walk entered have none to replace" {
+  tab = open_with(Network { ..small.town(), walks: [] })
+  tab.click("Edit this transfer at Central")
+  for walk in ["4", "5"] {
+    tab.type("Walk, min", walk)
+    expect walk_warnings(tab) == []
+  }
 }
