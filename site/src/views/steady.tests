@@ -2,7 +2,9 @@
 import json
 import random
 import test_tabs { BrowserTab, css, open_tab, role, wait }
-import ../helpers { click_where_it_was, is_same_place, open_file, point_where_it_was, search }
+import ../helpers {
+  click_where_it_was, holds, is_same_place, open_file, point_where_it_was, search,
+}
 import ../rules/document { Document }
 import ../rules/helpers as small
 import ../rules/network { Network }
@@ -135,4 +137,22 @@ test "a walk's arrows stay under the pointer when they break a promise" {
   tab.click("Walks")
   expect stays_when_stepped_down(tab, css(".walk input"))
   expect tab.has_text(css(".advice"), "1 promise is broken")
+}
+
+test "in a transfer's form, a walk's arrows stay as its warning comes, and that's in view" {
+  set_time_limit(180s)
+  (width, height) = each((320, 640), (740, 360), (1280, 900))
+  var network = small.town()
+  network.walks[0].minutes = 30
+  tab = open_tab("/")
+  open_file(tab, json.encode(Document { network }))
+  let_toasts_go()
+  tab.resize(width, height)
+  tab.click("Edit this transfer at Central")
+  expect stays_when_stepped_down(tab, "Walk, min")
+
+  tab.focus("Hub")
+  warning = tab.bounding_box("Saving changes this walk from 30 min to 29.")
+  expect holds(tab.bounding_box(css("dialog")), warning)
+  expect not warning.overlaps(tab.bounding_box(css(".form-body")))
 }

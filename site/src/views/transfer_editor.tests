@@ -1,7 +1,10 @@
+import random
 import test_tabs { BrowserTab, css, open_tab, role }
 import ../helpers { enter, figures, open_with, promise }
+import ../rules/document
 import ../rules/helpers as small
 import ../rules/network { Network }
+import ../rules/sample
 
 with test_tabs
 
@@ -161,5 +164,50 @@ test "platforms that have no walk entered have none to replace" {
   for walk in ["4", "5"] {
     tab.type("Walk, min", walk)
     expect walk_warnings(tab) == []
+  }
+}
+
+fn choose_any(tab: BrowserTab, field: Str, position: Int, edit rng: random.Rng) {
+  options = tab.texts(css(".form-body > label:nth-of-type({position}) option"))
+  tab.type(field, rng.choice(options.filter(it => it != "Choose…")) else return)
+}
+
+fn saved_network(tab: BrowserTab) -> Network {
+  document.read(tab.stored(:unsent, "plan") else "").network
+}
+
+test "however the form is filled in, a save replaces just the walk that it warned of" {
+  set_time_limit(180s)
+  var rng = random.new(each(0..6))
+  var network = sample.sample_network()
+  network.walks = rng.sample(network.walks, network.walks.size - 3)
+  tab = open_with(network)
+  for _ in 0..10 {
+    hub = rng.choice(network.hubs()) else panic("the sample has hubs")
+    tab.click(
+      if rng.below(2) == 0 { "Add a transfer at {hub}" } else { "Edit this transfer at {hub}" }
+    )
+    tab.type("Riders an hour", "5")
+    for _ in 0..rng.between(1, 8) {
+      match rng.below(7) {
+        0 => choose_any(tab, "Hub", 1, edit rng)
+        1 | 2 => choose_any(tab, "Arriving on", 2, edit rng)
+        3 | 4 => choose_any(tab, "Leaving on", 3, edit rng)
+        _ => tab.type("Walk, min", "{rng.below(6)}")
+      }
+    }
+
+    (before, warned) = (saved_network(tab), walk_warnings(tab))
+    tab.click("Save transfer")
+    if tab.is_visible("Cancel") {
+      tab.click("Cancel")
+      expect saved_network(tab) == before
+      continue
+    }
+
+    after = saved_network(tab)
+    expect warned == before.walks.filter(walk => not after.walks.has(walk)).map(walk => {
+      "Saving changes this walk from {walk.minutes} min to {after.walk_time(walk.path)}."
+    })
   }
 }
