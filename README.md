@@ -61,6 +61,7 @@ site/src/rules/defined.stet says what the claims mean by a time, a hub or a walk
 - **An edit names each tuned, unpinned line that it changes,** whether in a start, or in a hold at a stop that the line still passes under the same name. That it names no others is only tested.
 - **Editing a pinned line keeps its pin.** A pin at today's times follows her corrections. Any other keeps its starts, and its holds that were left as today's follow her corrections.
 - **The forms save** a line's kind, frequency and turnaround, and a transfer's services, riders, walk and promise, as she typed them. Adding, replacing or removing a line or a transfer leaves the fleet and the other limits alone.
+- **Saving a transfer replaces no walk but the one that the form warns of,** and that warning has the walk's old and new minutes. It's for a valid walk that differs from the one entered for those platforms, whether she's adding a transfer or editing one. That it's in view before she saves is only tested.
 - **Renaming a hub** keeps the limits, the transfers' riders and promises, and each line's frequency, turnaround, pin and times. It never loses the proposal or moves its times. That the walks follow the name, and which names are refused, are only tested.
 - **A plan never has a transfer that its lines don't serve.** Nor has it two lines or two transfers with one id, a line that calls at a place twice, or a walk with two times. Each edit is proved to keep that so. A file, a saved plan and the sample are checked as they're opened, and the check is proved.
 - **Neither a file nor a form can list a transfer twice, or give two lines one name.** That a file is also refused for a blank name or a stop that's spelled in two ways is only tested, as is that a good file or form is accepted.
@@ -78,7 +79,7 @@ Tests compare the search with trying every timetable of a two-line network, with
 - On a dozen lines with ten promises that could all be kept, it kept them all in 1,399 runs of 1,400, and took about a fifth longer than with none.
 - With tight promises, runs cost riders up to 3% more than a known timetable on average, and a third more at worst, so it's worth searching again.
 
-**These are only tested too,** mostly against a small network that's worked out by hand: storage, undo, working in two tabs, asking before work is lost, and which promises a form or a file is refused for. The count of buses is also compared with a simulated depot, and a plan is saved and opened again after each of a generated run of edits. slow/mistakes.txt lists the mistakes that have been planted, each with the test or proof that catches it.
+**These are only tested too,** mostly against a small network that's worked out by hand: storage, undo, keeping a button or a clock under the pointer, working in two tabs, asking before work is lost, and which promises a form or a file is refused for. The count of buses is also compared with a simulated depot, and a plan is saved and opened again after each of a generated run of edits. slow/mistakes.txt lists the mistakes that have been planted, each with the test or proof that catches it.
 
 ## Promises
 
@@ -121,6 +122,7 @@ The brief leaves these open, and the owner has settled them.
 - **An edit keeps as much of the proposal as is still allowed.** A hold that's now too long is cut to the limit. Where a place stops being a hub, each proposed hold there goes back to today's, as does one away from a hub when its line is unpinned, and the lines keep their tuned starts. A hold that was left as today's follows her corrections, on a pinned line too. An unpinned train that would need another train goes back to today's times. If the fleet can't run what's left, the proposal goes. The page says so, or names the tuned lines that changed.
 - **An edit may leave a proposal that's just today's times,** as when she pins the only line that had moved.
 - **A walk that hasn't been entered counts as 5 minutes,** with a warning. That happens when a line changes platform. The CSV names no connections, so it has no warning.
+- **A walk that she types before choosing both services is kept.** If she then chooses other platforms, the form shows their walk instead.
 - **Changing a route can move the times at its other stops.** Removing a stop drops its hold, and a new first stop takes the old starting minute. Adding a stop blanks the running times that it splits.
 - **A file has to pass the checks that the forms make,** and have no field that the page doesn't know, or it's refused with the reason. A plan that the browser saved before that was so still opens, with a warning until she mends it. If it has two times for a walk, it keeps the first, which is the one that it was using.
 - **A proposal that breaks the limits is left out,** as one is that has cut a hold away from a hub. The file or the saved plan opens at today's times, and the page says so. For a saved plan, the warning stays until her next change.

@@ -48,6 +48,14 @@ pub fn TransferDraft.choose(edit self, network: Network, hub: Str, from: Service
   if path is some(known) and @walk is none { @walk = network.entered_walk(known) }
 }
 
+// The walk that's entered for these platforms and the one that saving would put in its place, if
+// they differ.
+pub fn TransferDraft.walk_change(self, network: Network) -> (WalkTime, WalkTime)? {
+  entered = try network.entered_walk(try @footpath(network))
+  typed = try WalkTime.of(try @walk)
+  if typed == entered { none } else { (entered, typed) }
+}
+
 spec fn is_typed(wait: PromisedWait?, typed: Str) -> Bool {
   if wait is some(minutes) {
     typed.trim().to_int() == Int(minutes)
@@ -98,6 +106,25 @@ pub fn TransferDraft.added_to(self, take network: Network) -> Network {
 
   claim if succeeds and @footpath(old network) is some(path) {
     result.entered_walk(path) is some(minutes) and Int(minutes) == @walk
+  }
+
+  // No walk that she has entered is lost or replaced, but the one that she was warned of.
+  claim if succeeds {
+    every path: Footpath {
+      if (old network).entered_walk(path) is some(was) {
+        result.entered_walk(path) is some(now)
+          and (now == was
+            or (@footpath(old network) == path and @walk_change(old network) == (was, now)))
+      }
+    }
+  }
+
+  // And a warning is true.
+  claim if succeeds and @walk_change(old network) is some((was, now)) {
+    @footpath(old network) is some(path)
+      and (old network).entered_walk(path) == was
+      and result.entered_walk(path) == now
+      and was != now
   }
 
   claim if succeeds {

@@ -152,7 +152,8 @@ test "in a transfer's form, a walk's arrows stay as its warning comes, and that'
   expect stays_when_stepped_down(tab, "Walk, min")
 
   tab.focus("Hub")
-  warning = tab.bounding_box("Saving changes this walk from 30 min to 29.")
+  expect tab.texts(css("dialog p.warning")) == ["Saving changes this walk from 30 min to 29."]
+  warning = tab.bounding_box(css("dialog p.warning"))
   expect holds(tab.bounding_box(css("dialog")), warning)
   expect not warning.overlaps(tab.bounding_box(css(".form-body")))
 }

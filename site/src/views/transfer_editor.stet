@@ -91,6 +91,11 @@ view TransferForm(first_draft: TransferDraft) {
           </small>
         </p>
       </div>
+      <div class="walk-change">
+        if @draft.walk_change(@network) is some((was, now)) {
+          <p class="warning" role="alert">"Saving changes this walk from {was} min to {now}."</p>
+        }
+      </div>
       if @problem is some(message) { <p class="alert danger" role="alert">{message}</p> }
       <footer>
         if first_draft.id is some(id) {
