@@ -1,6 +1,7 @@
 import json
 import test_tabs { BrowserTab, TabStorageArea, css, open_tab, role, wait }
 import ./helpers { choose, figures, open_file, open_with, search, start_over }
+import ./rules/document { Document }
 import ./rules/helpers as small
 import ./rules/line { Trip }
 import ./rules/network { Network, Transfer }
@@ -240,4 +241,42 @@ test "every way to replace her plan asks first, and then does as she answers" {
   agrees = each(true, false)
   tab.click(if agrees { "Replace it" } else { "Cancel" })
   expect still_has_her_line(tab) == not agrees
+}
+
+fn town_file(change: fn(edit Document)) -> Text {
+  var document = Document { network: Network { ..small.town(), fleet: 4 } }
+  change(edit document)
+  json.encode(document)
+}
+
+fn expect_refusal(text: Str, place: Str) {
+  tab = open_tab("/")
+  before = figures(tab)
+  open_file(tab, text)
+  expect tab.has_text(css(".toasts"), "That file can't be opened: line 1 has a hold at \"{place}\"")
+  expect figures(tab) == before and tab.count(css(".hub")) == 3 and tab.is_disabled("Undo")
+}
+
+test "a file with a hold where its line can't be held is refused, and the open plan stays" {
+  place = each("depot", "Depot ", "West", "Central")
+  expect_refusal(
+    town_file(it => it.network.lines[0].today.out.holds = Map.of_pairs([(place, 4)])),
+    place,
+  )
+}
+
+test "so is a file that has such a hold only in a pin, or only in its proposal" {
+  var timetable = small.town().lines.map(line => line.today)
+  timetable[0].out.set_hold("depot", 4)
+  if each(true, false) {
+    expect_refusal(town_file(it => it.network.lines[0].pin = timetable[0]), "depot")
+  } else {
+    expect_refusal(town_file(it => it.proposal = timetable), "depot")
+  }
+}
+
+test "Town's own file opens with its hold" {
+  tab = open_tab("/")
+  open_file(tab, town_file(_ => {}))
+  expect tab.texts(css(".minutes")) == ["29 min"] and figures(tab)[1] == "1,740"
 }
