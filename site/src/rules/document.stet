@@ -45,7 +45,38 @@ pub fn read(text: Str) -> Document {
     defined.is_sound(result.network) and checks.lists_nothing_twice(result.network)
   }
 
-  var document = json.decode_strict<Document>(text) catch e { fail Unreadable { reason: "{e}" } }
+  checked(json.decode_strict<Document>(text) catch e { fail Unreadable { reason: "{e}" } })
+}
+
+spec fn has_same_holds(now: Timing, written: Timing) -> Bool {
+  every place: Text {
+    now.out.holds.get(place) == written.out.holds.get(place)
+      and now.back.holds.get(place) == written.back.holds.get(place)
+  }
+}
+
+fn checked(written: Document) -> Document {
+  claim if succeeds {
+    defined.is_sound(result.network) and checks.lists_nothing_twice(result.network)
+  }
+
+  // It has just the holds that were written, in today's times, the pins and the proposal.
+  claim if succeeds {
+    result.network.lines.size == written.network.lines.size
+      and every at, line in written.network.lines {
+        now = result.network.lines[at]
+        has_same_holds(now.today, line.today)
+          and if line.pin is some(pin) { now.pin is some(kept) and has_same_holds(kept, pin) }
+      }
+  }
+
+  claim if succeeds and written.proposal is some(timetable) {
+    result.proposal is some(kept)
+      and kept.size == timetable.size
+      and every at, timing in timetable { has_same_holds(kept[at], timing) }
+  }
+
+  var document = written
   document.tidy()
   if checks.flaw_in(document.network) is some(reason) { fail Unreadable { reason } }
   if checks.entry_mistake(document.network) is some(reason) { fail Unreadable { reason } }

@@ -217,3 +217,34 @@ test "a plan from before promises opens with none" {
   expect not text.contains("promise")
   expect read(text).network == town_promising(none, none) and read_saved(text) == read(text)
 }
+
+test "a file opens with every hold in it, unless one isn't at a stop between its line's ends" (
+  seed: u16,
+) {
+  var rng = random.new(seed)
+  var network = random_network(seed, 4)
+  var timetable = network.lines.map(line => line.today)
+  at = rng.below(4)
+  line = copy network.lines[at]
+
+  // It's often one of the line's own stops, and otherwise any line's.
+  stops = network.lines[if rng.below(4) == 0 { rng.below(4) } else { at }].stops
+  stop = stops[rng.below(stops.size)].place
+  place = rng.choice([stop, stop, stop, stop.lower_ascii(), "{stop} ", ""]) else stop
+  var held = line.today
+  held.trip(Direction.all[rng.below(2)]).set_hold(place, rng.between(1, 15))
+  match rng.below(3) {
+    0 => network.lines[at].today = held
+    1 => network.lines[at].pin = held
+    else => timetable[at] = held
+  }
+
+  written = Document { network, proposal: timetable }
+  can_be_held = any between in 1..line.stops.size - 1 { line.stops[between].place == place }
+  opened = read(json.encode(written)) catch e {
+    expect not can_be_held and e.reason.starts_with("line {line.name} has a hold at \"{place}\"")
+    return
+  }
+
+  expect opened == written and can_be_held
+}
