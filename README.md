@@ -27,7 +27,7 @@ For your own network, choose **More → Start a new network**. Add the lines, th
 The rules below are proved, apart from what each says is only tested. Two gaps apply to them all:
 
 - **The proofs cover the rules, and not the screen.** It's only tested that each button and field reaches the right rule, that its result is saved, and that the right figure or message is shown. So is the CSV.
-- **They start from the numbers in the plan.** It's only tested that a line's stops and times are saved as she typed them, and that a file is read as it's written. REVIEWS.md has a file that isn't.
+- **They start from the numbers in the plan.** It's only tested that a line's stops and times are saved as she typed them, and that a file's text is decoded as it's written.
 
 site/src/rules/defined.stet says what the claims mean by a time, a hub or a walk. What's proved of a search, a step or a drag on the page rests on Stet's model of a page, which is experimental. A claim says nothing about a call that panics, as on running out of memory.
 
@@ -64,6 +64,7 @@ site/src/rules/defined.stet says what the claims mean by a time, a hub or a walk
 - **Saving a transfer replaces no walk but the one that the form warns of,** and that warning has the walk's old and new minutes. It's for a valid walk that differs from the one entered for those platforms, whether she's adding a transfer or editing one. That it's in view before she saves is only tested.
 - **Renaming a hub** keeps the limits, the transfers' riders and promises, and each line's frequency, turnaround, pin and times. It never loses the proposal or moves its times. That the walks follow the name, and which names are refused, are only tested.
 - **A plan never has a transfer that its lines don't serve.** Nor has it two lines or two transfers with one id, a line that calls at a place twice, or a walk with two times. Each edit is proved to keep that so. A file, a saved plan and the sample are checked as they're opened, and the check is proved.
+- **A file that opens has just the holds that were written in it,** in today's times, the pins and the proposal, and each is at one of its line's stops between its ends. A proposal that breaks the limits is then left out whole, and the page says so. That the reason for a refusal names the line and the place is only tested.
 - **Neither a file nor a form can list a transfer twice, or give two lines one name.** That a file is also refused for a blank name or a stop that's spelled in two ways is only tested, as is that a good file or form is accepted.
 
 ### What isn't proved
@@ -125,6 +126,7 @@ The brief leaves these open, and the owner has settled them.
 - **A walk that she types before choosing both services is kept.** If she then chooses other platforms, the form shows their walk instead.
 - **Changing a route can move the times at its other stops.** Removing a stop drops its hold, and a new first stop takes the old starting minute. Adding a stop blanks the running times that it splits.
 - **A file has to pass the checks that the forms make,** and have no field that the page doesn't know, or it's refused with the reason. A plan that the browser saved before that was so still opens, with a warning until she mends it. If it has two times for a walk, it keeps the first, which is the one that it was using.
+- **A file is refused if it has a hold at any place but one of that line's stops between its ends,** spelled exactly. The reason names the line, the place, and whether it's in today's times, a pin or the proposal. The open plan stays as it was.
 - **A proposal that breaks the limits is left out,** as one is that has cut a hold away from a hub. The file or the saved plan opens at today's times, and the page says so. For a saved plan, the warning stays until her next change.
 - **The browser keeps one plan.** Once she has agreed to replace it and has reloaded, only a download brings it back.
 - **A plan that an earlier version saved still opens,** and moves to storage that outlasts a crash at her next change. That version doesn't see it there, so download the plan before going back to it.

@@ -129,6 +129,21 @@ pub spec fn has_same_hold(a: Trip, b: Trip, place: Str) -> Bool {
   a.holds.get(place) == b.holds.get(place)
 }
 
+pub spec fn has_same_holds(a: Timing, b: Timing) -> Bool {
+  every place: Text {
+    has_same_hold(a.out, b.out, place) and has_same_hold(a.back, b.back, place)
+  }
+}
+
+// Whether each of a timing's holds is at one of the line's stops between its ends.
+pub spec fn can_hold(line: Line, timing: Timing) -> Bool {
+  every place: Text {
+    if timing.out.holds.has(place) or timing.back.holds.has(place) {
+      any at in 1..line.legs.size { line.stops[at].place == place }
+    }
+  }
+}
+
 // Whether the line still sets off, each way, at the minute that it did before.
 pub spec fn has_same_starts(line: Line, timing: Timing, before: Timing) -> Bool {
   timing.out.start == before.out.start % line.headway

@@ -48,10 +48,28 @@ pub fn read(text: Str) -> Document {
   checked(json.decode_strict<Document>(text) catch e { fail Unreadable { reason: "{e}" } })
 }
 
-spec fn has_same_holds(now: Timing, written: Timing) -> Bool {
-  every place: Text {
-    now.out.holds.get(place) == written.out.holds.get(place)
-      and now.back.holds.get(place) == written.back.holds.get(place)
+// Whether it has just the holds that were written, in today's times, the pins and the proposal.
+spec fn has_holds_of(now: Document, written: Document) -> Bool {
+  now.network.lines.size == written.network.lines.size
+    and (every at, line in written.network.lines {
+      kept = now.network.lines[at]
+      defined.has_same_holds(kept.today, line.today)
+        and if line.pin is some(pin) { kept.pin is some(it) and defined.has_same_holds(it, pin) }
+    })
+    and if written.proposal is some(timetable) {
+      now.proposal is some(kept)
+        and kept.size == timetable.size
+        and every at, timing in timetable { defined.has_same_holds(kept[at], timing) }
+    }
+}
+
+spec fn has_no_stray_hold(document: Document) -> Bool {
+  every at, line in document.network.lines {
+    defined.can_hold(line, line.today)
+      and (if line.pin is some(pin) { defined.can_hold(line, pin) })
+      and if document.proposal is some(timetable) and at < timetable.size {
+        defined.can_hold(line, timetable[at])
+      }
   }
 }
 
@@ -60,27 +78,32 @@ fn checked(written: Document) -> Document {
     defined.is_sound(result.network) and checks.lists_nothing_twice(result.network)
   }
 
-  // It has just the holds that were written, in today's times, the pins and the proposal.
-  claim if succeeds {
-    result.network.lines.size == written.network.lines.size
-      and every at, line in written.network.lines {
-        now = result.network.lines[at]
-        has_same_holds(now.today, line.today)
-          and if line.pin is some(pin) { now.pin is some(kept) and has_same_holds(kept, pin) }
-      }
-  }
-
-  claim if succeeds and written.proposal is some(timetable) {
-    result.proposal is some(kept)
-      and kept.size == timetable.size
-      and every at, timing in timetable { has_same_holds(kept[at], timing) }
-  }
+  claim if succeeds { has_holds_of(result, written) and has_no_stray_hold(written) }
 
   var document = written
   document.tidy()
   if checks.flaw_in(document.network) is some(reason) { fail Unreadable { reason } }
   if checks.entry_mistake(document.network) is some(reason) { fail Unreadable { reason } }
+  if written.stray_hold() is some(reason) { fail Unreadable { reason } }
   document
+}
+
+// The first hold that tidying would drop, as a reason to refuse the file.
+fn Document.stray_hold(self) -> Text? {
+  claim (result is none) == has_no_stray_hold(self)
+
+  for at, line in @network.lines {
+    for (timing, part) in [
+      (some(line.today), "today's times"),
+      (line.pin, "its pin"),
+      (@proposal?.get(at), "the proposal"),
+    ] {
+      place = line.stray_hold(timing else continue) else continue
+      return "line {line.name} has a hold at \"{place}\" in {part}, but that isn't one of the stops between its ends"
+    }
+  }
+
+  none
 }
 
 // Reads the plan in the browser. That may have come from a file before files were checked as the
@@ -99,6 +122,8 @@ pub fn read_saved(text: Str) -> Document? {
 
 // Writes timings and footpaths the one way that lets them be compared.
 fn Document.tidy(edit self) {
+  claim if has_no_stray_hold(old self) { has_holds_of(self, old self) }
+
   for edit walk in @network.walks {
     walk.path = Footpath.between(walk.path.hub, walk.path.first, walk.path.second)
   }

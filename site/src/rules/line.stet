@@ -358,6 +358,8 @@ pub fn Line.tidied(self, take timing: Timing) -> Timing {
       and every stop in @passed_stops() { now.hold_at(stop.place) == was.hold_at(stop.place) }
   }
 
+  claim if defined.can_hold(self, old timing) { defined.has_same_holds(result, old timing) }
+
   timing.out.holds.retain((place, _) => @passes(place))
   timing.back.holds.retain((place, _) => @passes(place))
   @shifted(timing, 0)
@@ -399,6 +401,13 @@ fn Line.carried_trip(self, trip: Trip, was_today: Trip, today: Trip) -> Trip {
 }
 
 pub fn Line.passes(self, place: Str) -> Bool { @passed_stops().any(stop => stop.place == place) }
+
+// The first place where a timing has a hold that the line can't make.
+pub fn Line.stray_hold(self, timing: Timing) -> Text? {
+  claim (result is none) == defined.can_hold(self, timing)
+
+  (timing.out.holds.keys() + timing.back.holds.keys()).first_where(place => not @passes(place))
+}
 
 // The shortest move, earlier or later, that takes the line's visits from one time to another.
 pub fn Line.shift_between(self, from: Int, to: Int) -> Int {
