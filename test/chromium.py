@@ -91,6 +91,15 @@ class Page:
         self.run("window.is_old = true; location.reload()")
         self.wait_for("!window.is_old && document.querySelector('.search')")
 
+    def open_plan(self, text):
+        self.run(f"""{{
+            const files = new DataTransfer(), input = document.querySelector('input[type=file]')
+            files.items.add(new File([{json.dumps(text)}], 'plan.json'))
+            input.files = files.files
+            input.dispatchEvent(new Event('change', {{ bubbles: true }}))
+        }}""")
+        self.wait_for("document.body.textContent.includes('Opened the file.')")
+
     def press_search(self):
         self.run("document.querySelector('.search').click()")
 

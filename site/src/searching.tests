@@ -40,6 +40,19 @@ test "a search that's stopped keeps what it had found" {
   expect tab.is_disabled("Proposed") and tab.is_disabled("Undo")
 }
 
+// A browser slows a hidden tab's timers, so next to no time passes here once the tab is hidden.
+test "a search waits for no timer once its tab is hidden, whenever that is" {
+  set_time_limit(180s)
+  tab = open_tab("/")
+  tab.click("Find better times")
+  wait(each(0ms, 5ms, 30ms))
+  expect tab.is_visible("Stop searching")
+  tab.hide()
+  wait(1ms)
+  expect tab.is_visible("Search again") and average_wait(tab) < 5.0
+  expect document.read(tab.stored(:unsent, "plan") else "").proposal is not none
+}
+
 test "undo in the middle of a search just stops it" {
   tab = open_tab("/")
   tab.click("Pin 4")
