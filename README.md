@@ -5,9 +5,10 @@ A web page for a transport planner whose lines keep just missing each other. It 
 It's written in Stet, whose pages are experimental. It has only been tried in Chromium.
 
     stet run --watch        # serves it at http://127.0.0.1:8080, and needs Node 22.15 or later
-    stet test               # runs the tests
+    stet test --scripts     # runs the tests
     stet prove              # proves the claims
     slow/plant_mistakes.py  # checks that the tests and proofs catch mistakes, in about 15 minutes
+    slow/hidden_search.py   # times long searches in a hidden tab, in about 3 minutes
     stet release            # writes the site to site/dist
 
 ## Using it
@@ -75,12 +76,12 @@ Each timetable that it finds is checked against the rules above. One that passes
 
 Tests compare the search with trying every timetable of a two-line network, with promises and without, and check that each change that it proposes is needed. These were measured on made-up networks:
 
-- In Chromium, with the tab in view, 30 lines took about 15 seconds, and 100 took over a minute. It can be stopped early.
+- In Chromium, 30 lines took about 15 seconds, and 100 took over a minute. Both were quicker in a hidden tab. It can be stopped early.
 - On 30 lines, runs differed by up to about 2% in cost.
 - On a dozen lines with ten promises that could all be kept, it kept them all in 1,399 runs of 1,400, and took about a fifth longer than with none.
 - With tight promises, runs cost riders up to 3% more than a known timetable on average, and a third more at worst, so it's worth searching again.
 
-**These are only tested too,** mostly against a small network that's worked out by hand: storage, undo, keeping a button or a clock under the pointer, working in two tabs, asking before work is lost, and which promises a form or a file is refused for. The count of buses is also compared with a simulated depot, and a plan is saved and opened again after each of a generated run of edits. slow/mistakes.txt lists the mistakes that have been planted, each with the test or proof that catches it.
+**These are only tested too,** mostly against a small network that's worked out by hand: storage, undo, keeping a button or a clock under the pointer, searching in a hidden tab, working in two tabs, asking before work is lost, and which promises a form or a file is refused for. The count of buses is also compared with a simulated depot, and a plan is saved and opened again after each of a generated run of edits. slow/mistakes.txt lists the mistakes that have been planted, each with the test or proof that catches it.
 
 ## Promises
 
@@ -115,6 +116,7 @@ The brief leaves these open, and the owner has settled them.
 - **A wait begins after the walk.** Someone who reaches the platform in the minute of a departure catches it. A transfer's riders are spread evenly over the arrivals.
 - **A delay makes only the arrival late.** The other line doesn't wait for it.
 - **The search lowers the minutes that riders lose** to waiting, to being held aboard, and to missed connections on the share of trips that's expected to be late. So it often leaves a minute or two in hand, and one transfer may lose so that busier ones gain. Where riders lose the same, it prefers no more buses than today, and then the fewest changed starts and holds. It ends by putting back any line, direction or hold whose change helps nobody and keeps no promise.
+- **A search goes on while she's in another tab,** and saves its proposal when it ends. A browser that freezes the whole tab pauses it until she's back, and one that discards the tab loses it. A phone may do either, and Chrome's Energy Saver may freeze a busy tab after five minutes.
 - **A search isn't sure to use the fewest buses** among timetables that cost riders the same.
 - **Undo during a search drops what it had found,** with no redo.
 - **A pin holds a line at today's times,** or where it is now with "Pin at these times". That includes its holds, even at a place that stops being a hub. The search moves an unpinned train only as a whole, and never changes its holds.

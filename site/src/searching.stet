@@ -1,4 +1,6 @@
 // Runs the search a slice at a time, so that the clocks turn as it finds better timetables.
+import browser
+import tab
 import widgets/toasts
 import ./rules/limits
 import ./rules/plan { Plan }
@@ -41,7 +43,7 @@ pub action search() {
     _ = best.improve(search.best_timetable(), owed)
     workspace.try_out(copy best)
     @progress = search.progress()
-    await sleep(10ms)
+    await pause()
 
     // The plan has been changed meanwhile, so this search is of something that's gone.
     if not workspace.is_trying { return }
@@ -54,6 +56,19 @@ pub action search() {
   workspace.try_out(copy best)
   workspace.keep(best)
   if best == before { toasts.show(nothing_better(before)) }
+}
+
+// Lets the page draw, and hear her. A browser wakes a hidden tab's timers as seldom as once a
+// minute, but doesn't delay its messages.
+fn pause() {
+  await race(() => await sleep(10ms), () => await until not tab.visible)
+  if tab.visible { return }
+
+  channel = MessageChannel()
+  channel.port1.start()
+  channel.port2.post_message(none)
+  _ = await channel.port1.next_message()
+  channel.port1.close()
 }
 
 // Ends the search early, and keeps the best that it has found.
