@@ -83,6 +83,8 @@ Tests compare the search with trying every timetable of a two-line network, with
 
 **These are only tested too,** mostly against a small network that's worked out by hand: storage, undo, keeping a button or a clock under the pointer, searching in a hidden tab, working in two tabs, asking before work is lost, and which promises a form or a file is refused for. The count of buses is also compared with a simulated depot, and a plan is saved and opened again after each of a generated run of edits. slow/mistakes.txt lists the mistakes that have been planted, each with the test or proof that catches it.
 
+**Two faults from REVIEWS.md are still there.** **Stop searching** starts a new search if she has just typed in a field. And when pinning the trains and school services costs her the proposal, and no timetable then fits the fleet, the page says only the second. Undo brings the proposal back.
+
 ## Promises
 
 A transfer's form takes a least and a longest wait, in whole minutes from 0 to 59. A blank sets no limit on that side, and two blanks mean no promise. Promises are saved, downloaded and undone with the plan, and an older plan opens with none.
