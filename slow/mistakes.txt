@@ -409,3 +409,63 @@ Back page: the button overlooks the holds
   was: or timing == line.today}
   now: or (timing.out.start, timing.back.start) == (line.today.out.start, line.today.back.start)}
   run: test changes.tests --only "only change is a hold"
+
+Unseen page: a step's button isn't held
+  in: views/steppers.stet
+  was: class.hold={is_hold} on.pointerdown={steady.hold(event)}>
+  now: class.hold={is_hold} on.dblclick={steady.hold(event)}>
+  run: test views/steady.tests --only "comes and goes"
+
+Unseen page: a button is let go before its click has changed anything
+  in: views/steady.stet
+  was: const time_to_settle = 300ms
+  now: const time_to_settle = 0ms
+  run: test views/steady.tests --only "button stays"
+
+Unseen page: a pane that's at its top is given no room
+  in: views/steady.stet
+  was: "{scroll - wanted}px"
+  now: "0px"
+  run: test views/steady.tests --only "in any window"
+
+Unseen proof: a shorter walk gets no warning
+  in: rules/transfer_draft.stet
+  was: if typed == entered {
+  now: if typed <= entered {
+  run: prove rules/transfer_draft.stet
+
+Unseen proof: a walk that's unchanged gets a warning
+  in: rules/transfer_draft.stet
+  was: if typed == entered {
+  now: if typed == entered and @id is not none {
+  run: prove rules/transfer_draft.stet
+
+Unseen page: only a new transfer's form warns of the walk
+  in: views/transfer_editor.stet
+  was: is some((was, now)) {
+  now: is some((was, now)) and first_draft.id is none {
+  run: test views/transfer_editor.tests --only "warned of"
+
+Unseen proof: a stray hold on the way back is dropped
+  in: rules/line.stet
+  was: (timing.out.holds.keys() + timing.back.holds.keys())
+  now: timing.out.holds.keys()
+  run: prove rules/line.stet
+
+Unseen proof: a stray hold in a pin is dropped
+  in: rules/document.stet
+  was: (line.pin, "its pin"),
+  now: (none, "its pin"),
+  run: prove rules/document.stet
+
+Unseen proof: a file is tidied before its holds are checked
+  in: rules/document.stet
+  was: if written.stray_hold() is
+  now: if document.stray_hold() is
+  run: prove rules/document.stet
+
+Unseen page: a hidden search waits for its timer
+  in: searching.stet
+  was: await race(() => await sleep(10ms), () => await until not tab.visible)
+  now: await sleep(10ms)
+  run: test searching.tests --only "no timer"
