@@ -418,15 +418,15 @@ Unseen page: a step's button isn't held
 
 Unseen page: a button is let go before its click has changed anything
   in: views/steady.stet
-  was: const time_to_settle = 300ms
-  now: const time_to_settle = 0ms
-  run: test views/steady.tests --only "button stays"
+  was: await sleep(time_to_settle)
+  now: _ = time_to_settle
+  run: test views/steady.tests --only "ends a search"
 
 Unseen page: a pane that's at its top is given no room
   in: views/steady.stet
   was: "{scroll - wanted}px"
   now: "0px"
-  run: test views/steady.tests --only "in any window"
+  run: test views/steady.tests --only "cost her the proposal"
 
 Unseen proof: a shorter walk gets no warning
   in: rules/transfer_draft.stet
