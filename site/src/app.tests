@@ -1,7 +1,5 @@
-import json
 import test_tabs { BrowserTab, css, open_tab, role }
-import ./helpers { choose, enter, figures, holds, open_file, open_with, search }
-import ./rules/document { Document }
+import ./helpers { choose, enter, figures, holds, open_with, search }
 import ./rules/helpers as small
 import ./rules/sample
 
@@ -81,9 +79,7 @@ fn open_with_moved_services(count: Int) -> BrowserTab {
     proposal[at] = line.shifted(line.today, 1)
   }
 
-  tab = open_tab("/")
-  open_file(tab, json.encode(Document { network, proposal }))
-  tab
+  open_with(network, proposal: proposal)
 }
 
 test "the advice's box holds its button when it names five services" {

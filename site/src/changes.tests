@@ -1,19 +1,15 @@
 import csv
-import json
 import test_tabs { BrowserTab, css, open_tab, wait }
 import ./helpers {
-  choose, enter, figures, holds, open_file, open_with, open_with_bus_at, promise, promise_notes,
-  search,
+  choose, enter, figures, holds, open_with, open_with_bus_at, promise, promise_notes, search,
+  starts, stepped_holds,
 }
-import ./rules/document { Document }
 import ./rules/helpers as small
 import ./rules/line { Kind, Timing, Trip }
 import ./rules/network { Network }
 import ./rules/sample
 
 with test_tabs
-
-fn starts(tab: BrowserTab) -> List<Text> { tab.texts(css(".start b")) }
 
 test "pinning the trains and school services puts them back, and the search goes round them" {
   tab = open_tab("/")
@@ -134,10 +130,10 @@ test "a shorter limit on holds cuts a hold that's over it, and stops another" {
   tab.click("Tune B")
   for _ in 0..2 { tab.click("Longer hold out at Cross") }
   enter(tab, "Longest hold, min", "1")
-  expect tab.texts(css(".stepper.hold output")) == ["1 min", "0 min"]
+  expect stepped_holds(tab) == ["1 min", "0 min"]
 
   for _ in 0..2 { tab.click("Longer hold out at Cross") }
-  expect tab.texts(css(".stepper.hold output")) == ["1 min", "0 min"]
+  expect stepped_holds(tab) == ["1 min", "0 min"]
 }
 
 test "pinning the trains and school services leaves a pin of hers where she put it" {
@@ -212,9 +208,7 @@ test "taking a change back shows just what was there before it, with or without 
 
 // Bus 2 makes the Depot a hub, so a search may drop bus 1's hold there.
 fn town_searched_with_bus_2() -> BrowserTab {
-  var network = Network { ..small.town(), fleet: 4 }
-  network.put_line(small.half_hourly(3, "2", ["Depot", "North"], [10], back: 15))
-  tab = open_with(network)
+  tab = open_with(small.town_with_bus_2())
   search(tab)
   tab.click("Tune 1")
   tab
@@ -360,16 +354,13 @@ test "so does one that's lost by pinning the trains and school services" {
 
 const back_to_today = "Back to today's times"
 
-// Bus 1's holds at the Depot, out and back, while it's open in the list.
-fn holds_at_depot(tab: BrowserTab) -> List<Text> { tab.texts(css(".stepper.hold output")) }
-
 // A search has moved bus 1, a step has moved bus 2, and then 1 has been put back.
 fn town_with_1_put_back() -> BrowserTab {
   tab = open_with(small.town_with_bus_2())
   search(tab)
   for press in ["Tune 2", "Later whole line", "Tune 1"] { tab.click(press) }
   expect starts(tab) == [":01", ":05", ":01", ":16", ":00", ":00"]
-  expect holds_at_depot(tab) == ["0 min", "0 min"] and tab.texts(css(".minutes b")) == ["2 min"]
+  expect stepped_holds(tab) == ["0 min", "0 min"] and tab.texts(css(".minutes b")) == ["2 min"]
   tab.click(back_to_today)
   tab
 }
@@ -377,7 +368,7 @@ fn town_with_1_put_back() -> BrowserTab {
 test "a line that's put back has today's starts and holds, and the page says what that cost" {
   tab = town_with_1_put_back()
   expect starts(tab) == [":00", ":05", ":01", ":16", ":00", ":00"]
-  expect holds_at_depot(tab) == ["4 min", "0 min"] and figures(tab)[1] == "1,740"
+  expect stepped_holds(tab) == ["4 min", "0 min"] and figures(tab)[1] == "1,740"
   expect tab.is_visible(
     "Put 1 back to today's times. Rider-minutes of waiting go from 120 to 1,740."
   )
@@ -387,14 +378,14 @@ test "putting a line back is saved, and is one step to undo and redo" {
   tab = town_with_1_put_back()
   tab.click(each("Undo", "Take it back"))
   expect starts(tab) == [":01", ":05", ":01", ":16", ":00", ":00"]
-  expect holds_at_depot(tab) == ["0 min", "0 min"]
+  expect stepped_holds(tab) == ["0 min", "0 min"]
 
   tab.click("Redo")
   expect starts(tab) == [":00", ":05", ":01", ":16", ":00", ":00"]
   tab.reload()
   tab.click("Tune 1")
   expect starts(tab) == [":00", ":05", ":01", ":16", ":00", ":00"]
-  expect holds_at_depot(tab) == ["4 min", "0 min"]
+  expect stepped_holds(tab) == ["4 min", "0 min"]
 }
 
 test "once the last line that had moved is put back, there's no proposal" {
@@ -412,7 +403,7 @@ test "a line that's put back isn't pinned, so the next search moves it again" {
   tab = town_with_1_put_back()
   expect tab.attribute("Pin 1", "aria-pressed") == "false"
   search(tab)
-  expect starts(tab)[0] == ":01" and holds_at_depot(tab) == ["0 min", "0 min"]
+  expect starts(tab)[0] == ":01" and stepped_holds(tab) == ["0 min", "0 min"]
 }
 
 fn can_be_put_back(tab: BrowserTab, name: Str) -> Bool {
@@ -439,7 +430,7 @@ test "a line whose only change is a hold can be put back" {
   network.lines[0].kind = each(Kind.bus, :school)
   tab = open_with(network)
   for press in ["Tune 1", "Shorter hold out at Depot", back_to_today] { tab.click(press) }
-  expect holds_at_depot(tab) == ["4 min", "0 min"] and tab.is_disabled("Proposed")
+  expect stepped_holds(tab) == ["4 min", "0 min"] and tab.is_disabled("Proposed")
   expect tab.is_visible("Put 1 back to today's times. Rider-minutes of waiting go from 0 to 1,740.")
 }
 
@@ -463,9 +454,7 @@ fn town_with_1_lean(fleet: Int, leaves_north: Int) -> BrowserTab {
   var proposal = network.lines.map(line => line.today)
   proposal[0] = Timing { out: Trip { start: 0 }, back: Trip { start: 29 } }
   proposal[1].back.start = leaves_north
-  tab = open_tab("/")
-  open_file(tab, json.encode(Document { network, proposal }))
-  tab
+  open_with(network, proposal: proposal)
 }
 
 const too_many_buses = "That would need 5 buses, and the fleet is 4."

@@ -1,6 +1,5 @@
-import json
 import test_tabs { BrowserTab, TabStorageArea, css, open_tab, role, wait }
-import ./helpers { choose, figures, open_file, open_with, search, start_over }
+import ./helpers { choose, figures, open_file, open_with, plan_text, search, start_over, starts }
 import ./rules/document { Document }
 import ./rules/helpers as small
 import ./rules/line { Trip }
@@ -67,7 +66,7 @@ test "saved text that can't be read is reported" {
 fn with_a_twin() -> Text {
   var network = small.crossing()
   network.transfers.push(Transfer { ..network.transfers[1], id: 3 })
-  json.encode(Document { network })
+  plan_text(network)
 }
 
 test "a file that lists a transfer twice changes nothing" {
@@ -91,15 +90,14 @@ test "a saved plan with a transfer that isn't served is reported, and never draw
   var network = small.crossing()
   network.transfers[0].hub = "West"
   tab = open_tab("/")
-  tab.store(each(TabStorageArea.unsent, :local), "plan", json.encode(Document { network }))
+  tab.store(each(TabStorageArea.unsent, :local), "plan", plan_text(network))
   tab.reload()
   expect tab.has_text(css(".alert"), "can't be read") and tab.count(css(".hub")) == 3
 }
 
 test "she's told when a file's proposal needs more buses than its fleet" {
   network = Network { ..small.crossing(), fleet: 2 }
-  tab = open_tab("/")
-  open_file(tab, json.encode(Document { network, proposal: network.lines.map(line => line.today) }))
+  tab = open_with(network, proposal: network.lines.map(line => line.today))
   expect tab.is_visible("Opened the network, but not its proposal, which breaks its limits.")
   expect tab.is_disabled("Proposed")
 }
@@ -140,13 +138,13 @@ test "no single button, menu item or file loses her lines" {
     expect still_has_her_line(tab)
   }
 
-  open_file(tab, json.encode(Document { network: Network {} }))
+  open_file(tab, plan_text(Network {}))
   expect still_has_her_line(tab)
 }
 
 test "she can get back a saved plan that can't be read, even after she has made a change" {
   tab = open_tab("/")
-  damaged = json.encode(Document { network: small.crossing() }).replace(":15,", ":14,")
+  damaged = plan_text(small.crossing()).replace(":15,", ":14,")
   tab.store(each(TabStorageArea.unsent, :local), "plan", damaged)
   for _ in 0..each(0..3) { tab.click("Pin 4") }
   tab.reload()
@@ -158,11 +156,11 @@ test "she can get back a saved plan that can't be read, even after she has made 
 fn town_with_its_hold_cut() -> Text {
   var proposal = small.town().lines.map(line => line.today)
   proposal[0].out = Trip { start: 1 }
-  json.encode(Document { network: small.town(), proposal })
+  plan_text(small.town(), proposal: proposal)
 }
 
 fn shows_town_today(tab: BrowserTab) -> Bool {
-  tab.texts(css(".start b")) == [":00", ":05", ":00", ":00"]
+  starts(tab) == [":00", ":05", ":00", ":00"]
     and tab.texts(css(".minutes")) == ["29 min"]
     and tab.is_disabled("Proposed")
 }
@@ -182,7 +180,7 @@ test "a saved plan whose proposal has cut a timing point says so too, until her 
   expect tab.texts(css(".alert")).any(text => text.contains("proposal was left out"))
 
   search(tab)
-  expect tab.count(css(".alert")) == 0 and tab.texts(css(".start b"))[0] == ":27"
+  expect tab.count(css(".alert")) == 0 and starts(tab)[0] == ":27"
 }
 
 type Arrival = file | same_file_again | reload | another_tab
@@ -200,10 +198,7 @@ test "however a plan arrives, the page says that its proposal is left out just w
     :too_few_lines => proposal.truncate(1)
   }
 
-  text = json.encode(Document {
-    network,
-    proposal: if offered == :nothing { none } else { some(proposal) },
-  })
+  text = plan_text(network, proposal: if offered == :nothing { none } else { some(proposal) })
 
   tab = open_tab("/")
   if arrival is :file | :same_file_again {
@@ -233,7 +228,7 @@ test "every way to replace her plan asks first, and then does as she answers" {
   network.remove_line(1)
   tab = open_with(network)
   match each("Start a new network", "Open the sample city", "See the sample city", "Open") {
-    "Open" => open_file(tab, json.encode(Document { network: small.town() }))
+    "Open" => open_file(tab, plan_text(small.town()))
     "See the sample city" => tab.click("See the sample city")
     item => choose(tab, item)
   }
@@ -246,7 +241,7 @@ test "every way to replace her plan asks first, and then does as she answers" {
 fn town_file(change: fn(edit Document)) -> Text {
   var document = Document { network: Network { ..small.town(), fleet: 4 } }
   change(edit document)
-  json.encode(document)
+  plan_text(document.network, proposal: document.proposal)
 }
 
 fn expect_refusal(text: Str, place: Str) {

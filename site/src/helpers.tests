@@ -1,12 +1,18 @@
 import json
 import test_tabs { BoundingBox, BrowserTab, css, open_tab, wait }
 import ./rules/document { Document }
+import ./rules/line { Timing }
 import ./rules/network { Network }
 
-// Opens the page on a network, as the planner would from a file.
-pub fn open_with(network: Network) -> BrowserTab {
+// A plan's text, as a file has it, and the browser's storage too.
+pub fn plan_text(network: Network, proposal: List<Timing>? = none) -> Text {
+  json.encode(Document { network, proposal })
+}
+
+// Opens the page on a plan, as the planner would from a file.
+pub fn open_with(network: Network, proposal: List<Timing>? = none) -> BrowserTab {
   tab = open_tab("/")
-  open_file(tab, json.encode(Document { network }))
+  open_file(tab, plan_text(network, proposal: proposal))
   tab
 }
 
@@ -14,9 +20,7 @@ pub fn open_with(network: Network) -> BrowserTab {
 pub fn open_with_bus_at(start: Int, town: Network) -> BrowserTab {
   var proposal = town.lines.map(line => line.today)
   proposal[0].out.start = start
-  tab = open_tab("/")
-  open_file(tab, json.encode(Document { network: town, proposal }))
-  tab
+  open_with(town, proposal: proposal)
 }
 
 pub fn open_file(tab: BrowserTab, text: Str) {
@@ -26,6 +30,12 @@ pub fn open_file(tab: BrowserTab, text: Str) {
 
 // The summary's large figures, for the proposal if there is one.
 pub fn figures(tab: BrowserTab) -> List<Text> { tab.texts(css(".summary .value b")) }
+
+// Each line's starting minutes in the list, out and then back.
+pub fn starts(tab: BrowserTab) -> List<Text> { tab.texts(css(".start b")) }
+
+// The open line's holds, out and then back.
+pub fn stepped_holds(tab: BrowserTab) -> List<Text> { tab.texts(css(".stepper.hold output")) }
 
 pub fn choose(tab: BrowserTab, item: Str) {
   tab.click("More")

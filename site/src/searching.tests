@@ -1,7 +1,7 @@
 import test_tabs { BrowserTab, css, open_tab, wait }
 import ./helpers {
   choose, enter, figures, open_file, open_with, promise, promise_notes, promises_kept, search,
-  start_over,
+  start_over, starts,
 }
 import ./rules/document
 import ./rules/helpers as small
@@ -83,7 +83,7 @@ test "lines that meet no other keep their times, and aren't given spare buses" {
 
   tab = open_with(network)
   search(tab)
-  expect tab.texts(css(".start b"))[4..] == [":10", ":09", ":10", ":09", ":10", ":09"]
+  expect starts(tab)[4..] == [":10", ":09", ":10", ":09", ":10", ":09"]
   expect tab.texts(css(".summary .was")).last() == "9" and figures(tab).last() == "9"
 }
 
@@ -175,7 +175,7 @@ test "a hold that isn't at a hub counts toward the least fleet" {
 
 // When Town's bus leaves West and Central, and then each transfer's wait.
 fn starts_and_waits(tab: BrowserTab) -> List<Text> {
-  tab.texts(css(".start b"))[..2] + tab.texts(css(".minutes b"))
+  starts(tab)[..2] + tab.texts(css(".minutes b"))
 }
 
 test "a search keeps a promise that's broken today, and both outlast a reload and a download" {

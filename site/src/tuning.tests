@@ -1,7 +1,7 @@
 import test_tabs { BrowserTab, css, open_tab, role, wait }
 import ./helpers {
   click_where_it_was, enter, figures, is_same_place, open_with, open_with_bus_at,
-  point_where_it_was, promise_notes, search,
+  point_where_it_was, promise_notes, search, starts,
 }
 import ./rules/helpers as small
 import ./rules/network { Network }
@@ -13,8 +13,6 @@ const dial = css(".dial")
 // The bus has the inner of the crossing's two rings, and the train the outer.
 const bus_radius = 97.0
 const train_radius = 123.0
-
-fn starts(tab: BrowserTab) -> List<Text> { tab.texts(css(".start b")) }
 
 fn point_at_minute(tab: BrowserTab, minute: Int, radius: F64) {
   angle = F64(minute * 6).to_radians()

@@ -1,6 +1,5 @@
-import json
 import test_tabs { css, open_tab, wait }
-import ./helpers { open_with }
+import ./helpers { open_with, plan_text }
 import ./rules/helpers as small
 import ./rules/network { Network }
 
@@ -27,7 +26,7 @@ test "a form that was left open doesn't put back what another tab has corrected"
 
 test "a tab that was frozen while another saved doesn't erase that when it wakes" {
   tab = open_with(small.crossing())
-  newer = json.encode(Document { network: Network { ..small.crossing(), fleet: 50 } })
+  newer = plan_text(Network { ..small.crossing(), fleet: 50 })
   tab.store(:unsent, "plan", newer, is_heard: false)
   tab.click("Pin B")
   expect tab.value("Buses in the fleet") == "50"
@@ -61,12 +60,7 @@ test "no press erases what another tab has just saved, whether or not this one h
   for at, press in presses {
     if at == presses.size - 1 {
       proposal = limits.leanest_timetable(newer)
-      tab.store(
-        :unsent,
-        "plan",
-        json.encode(Document { network: newer, proposal }),
-        is_heard: is_heard,
-      )
+      tab.store(:unsent, "plan", plan_text(newer, proposal: proposal), is_heard: is_heard)
     }
 
     // A tab that has heard has nothing left to undo or redo.
@@ -99,7 +93,7 @@ test "the browser asks before a reload just when that would change the plan that
 // A test can't kill its browser, so this looks in the one area that outlasts that.
 test "her next change saves a plan where a crash can't undo it, even one from an earlier version" {
   tab = open_tab("/")
-  tab.store(:local, "plan", json.encode(Document { network: small.crossing() }))
+  tab.store(:local, "plan", plan_text(small.crossing()))
   tab.reload()
   tab.click("Pin B")
   expect document.read_saved(tab.stored(:unsent, "plan") else "")?.network.name == "Crossing"

@@ -1,4 +1,4 @@
-import test_tabs { BoundingBox, BrowserTab, css, role, wait }
+import test_tabs { BoundingBox, BrowserTab, css, role }
 import ../helpers { holds, open_with }
 import ../rules/helpers as small
 import ../rules/line { Leg, Stop, most_stops }

@@ -1,5 +1,5 @@
 import test_tabs { BrowserTab, css, open_tab }
-import ../helpers { choose, figures, holds, open_with, search }
+import ../helpers { choose, figures, holds, open_with, search, starts }
 import ../rules/document
 import ../rules/helpers as small
 import ../rules/sample
@@ -26,7 +26,7 @@ test "a new line meets the others wherever it names the same place" {
   expect tab.is_visible("A round trip takes 40 min with its layovers, and needs 4 buses.")
   tab.click("Save line")
   expect tab.texts(css(".hub h2")) == ["Cross", "East"]
-  expect tab.texts(css(".start b"))[4..] == [":03", ":00"] and figures(tab).last() == "7"
+  expect starts(tab)[4..] == [":03", ":00"] and figures(tab).last() == "7"
 }
 
 test "a longer running time changes the waits, and takes a proposal that it breaks" {

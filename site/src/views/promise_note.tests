@@ -1,8 +1,6 @@
-import json
-import test_tabs { BoundingBox, BrowserTab, css, open_tab, role, wait }
-import ../helpers { choose, holds, open_file, open_with, promise, promise_notes, promises_kept }
+import test_tabs { BoundingBox, BrowserTab, css, role, wait }
+import ../helpers { choose, holds, open_with, promise, promise_notes, promises_kept }
 import ../rules/clock { Headway }
-import ../rules/document { Document }
 import ../rules/helpers as small
 import ../rules/network { Network, Transfer }
 import ../rules/plan { Plan }
@@ -120,9 +118,7 @@ fn open_promised_sample() -> BrowserTab {
     })
   }
 
-  tab = open_tab("/")
-  open_file(tab, json.encode(Document { network, proposal: plan.proposal }))
-  tab
+  open_with(network, proposal: plan.proposal)
 }
 
 test "the summary, the table and a message about many promises all fit the window" {

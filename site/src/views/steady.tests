@@ -1,11 +1,9 @@
 // Whatever a change does to the rest of the page, what she's making it with stays where it is.
-import json
 import random
 import test_tabs { BrowserTab, css, open_tab, role, wait }
 import ../helpers {
-  click_where_it_was, holds, is_same_place, open_file, point_where_it_was, search,
+  click_where_it_was, holds, is_same_place, open_with, point_where_it_was, search,
 }
-import ../rules/document { Document }
 import ../rules/helpers as small
 import ../rules/network { Network }
 import ../rules/sample
@@ -24,9 +22,8 @@ fn open_busy_sample() -> BrowserTab {
   var network = Network { ..sample.sample_network(), fleet: 30 }
   network.lines[0].pin = network.lines[0].shifted(network.lines[0].today, 1)
   for at in [2, 6, 9, 15] { network.transfers[at].promise = small.promised(12, 13) }
-  tab = open_tab("/")
+  tab = open_with(network)
   tab.set_frame_rate(4)
-  open_file(tab, json.encode(Document { network }))
   let_toasts_go()
   tab
 }
@@ -131,8 +128,7 @@ test "a limit's arrows stay under the pointer when they cost her the proposal" {
 
 test "a walk's arrows stay under the pointer when they break a promise" {
   set_time_limit(180s)
-  tab = open_tab("/")
-  open_file(tab, json.encode(Document { network: small.town_promising(29, 29) }))
+  tab = open_with(small.town_promising(29, 29))
   tab.resize(each(700, 1024), 1200)
   tab.click("Walks")
   expect stays_when_stepped_down(tab, css(".walk input"))
@@ -144,8 +140,7 @@ test "in a transfer's form, a walk's arrows stay as its warning comes, and that'
   (width, height) = each((320, 640), (740, 360), (1280, 900))
   var network = small.town()
   network.walks[0].minutes = 30
-  tab = open_tab("/")
-  open_file(tab, json.encode(Document { network }))
+  tab = open_with(network)
   let_toasts_go()
   tab.resize(width, height)
   tab.click("Edit this transfer at Central")
