@@ -186,25 +186,25 @@ Page: the longest hold that she enters is ignored
   in: views/settings.stet
   was: max_hold: value
   now: max_hold: max(value, 3)
-  run: test changes.tests --only "shorter limit"
+  run: test views/settings.tests --only "shorter limit"
 
 Page: pinning at today's times pins the proposal's
   in: views/line_list.stet
   was: some(line.today) })
   now: some(workspace.plan.timetable()[workspace.network.position_of(line.id) else 0]) })
-  run: test changes.tests --only "middle of a search"
+  run: test pinning.tests --only "middle of a search"
 
 Page: pinning the trains moves a pin that she had set
   in: changes.stet
   was: line.kind != :bus and line.pin is none
   now: line.kind != :bus
-  run: test changes.tests --only "pin of hers"
+  run: test pinning.tests --only "pin of hers"
 
 Page: a moved school service isn't pointed out
   in: rules/report.stet
   was: line.kind != :bus and
   now: line.kind == :train and
-  run: test changes.tests --only "pin of hers"
+  run: test pinning.tests --only "pin of hers"
 
 Page: saving a line drops a pin that isn't at today's times
   in: rules/line_draft.stet
@@ -264,7 +264,7 @@ Page: the fewest buses are counted from today's times
   in: searching.stet
   was: limits.leanest_timetable(plan.network)
   now: limits.todays_timetable(plan.network)
-  run: test changes.tests --only "smaller fleet"
+  run: test views/settings.tests --only "smaller fleet"
 
 # Slips in the holds away from hubs.
 
@@ -390,25 +390,25 @@ Back page: it works on the saved plan, and not on what the search has found
   in: changes.stet
   was: with_line_put_back(workspace.plan, line.id)
   now: with_line_put_back(workspace.kept, line.id)
-  run: test changes.tests --only "ends a search"
+  run: test putting_back.tests --only "ends a search"
 
 Back page: the first figure is from before the search
   in: changes.stet
   was: (waiting(workspace.plan), waiting(plan))
   now: (waiting(workspace.kept), waiting(plan))
-  run: test changes.tests --only "ends a search"
+  run: test putting_back.tests --only "ends a search"
 
 Back page: a refusal leaves the search running
   in: changes.stet
   was: if workspace.keep(workspace.plan) { tuning.explain(line, refusal) }
   now: tuning.explain(line, refusal)
-  run: test changes.tests --only "ends a search"
+  run: test putting_back.tests --only "ends a search"
 
 Back page: the button overlooks the holds
   in: views/line_list.stet
   was: or timing == line.today}
   now: or (timing.out.start, timing.back.start) == (line.today.out.start, line.today.back.start)}
-  run: test changes.tests --only "only change is a hold"
+  run: test putting_back.tests --only "only change is a hold"
 
 Unseen page: a step's button isn't held
   in: views/steppers.stet

@@ -275,3 +275,11 @@ test "Town's own file opens with its hold" {
   open_file(tab, town_file(_ => {}))
   expect tab.texts(css(".minutes")) == ["29 min"] and figures(tab)[1] == "1,740"
 }
+
+test "work goes on when the browser has no room to save it" {
+  tab = open_with(small.crossing())
+  tab.set_storage_full(true)
+  for pin in ["Pin B", "Pin T"] { tab.click(pin) }
+  expect tab.count(css(".pin[aria-pressed=true]")) == 2
+  expect tab.has_text(css("#notices"), "save")
+}

@@ -74,6 +74,9 @@ pub fn promise(tab: BrowserTab, least: Str, longest: Str) {
   tab.click("Save transfer")
 }
 
+// What the page says of a change that breaks Town's promise.
+pub const breaks_the_promise = "That breaks the promise for 1 from West → R to East at Central."
+
 // Each sentence about a promise, under the clocks or in the table.
 pub fn promise_notes(tab: BrowserTab) -> List<Text> { tab.texts(css(".promise > *")) }
 
