@@ -138,7 +138,7 @@ Page: a saved plan isn't checked
   in: rules/document.stet
   was: if checks.flaw_in(document.network) is none {
   now: if document.network.fleet >= 0 {
-  run: test files.tests
+  run: test store.tests
 
 Page: a search doesn't propose its lean start
   in: searching.stet

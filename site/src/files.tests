@@ -45,24 +45,6 @@ test "starting over can be taken back, undone and redone" {
   expect tab.texts(css(".hub h2")) == ["Cross"]
 }
 
-test "another tab's change ends a search here, and can't be undone from here" {
-  first = open_with(small.crossing())
-  start_over(first, "Open the sample city")
-  second = open_tab("/")
-  first.click("Find better times")
-  choose(second, "Start a new network")
-  wait(5s)
-  expect first.count(css(".hub")) == 0 and second.count(css(".hub")) == 0
-  expect first.is_disabled("Undo")
-}
-
-test "saved text that can't be read is reported" {
-  tab = open_tab("/")
-  tab.store(each(TabStorageArea.unsent, :local), "plan", "\{")
-  tab.reload()
-  expect tab.has_text(css(".alert"), "can't be read") and tab.count(css(".hub")) == 3
-}
-
 fn with_a_twin() -> Text {
   var network = small.crossing()
   network.transfers.push(Transfer { ..network.transfers[1], id: 3 })
@@ -84,15 +66,6 @@ test "a plan that's already saved with a transfer twice opens, with a warning un
   tab.click("Edit this transfer at Cross")
   tab.click("Remove transfer")
   expect tab.count(css(".alert")) == 0 and tab.is_visible("for 80 riders an hour")
-}
-
-test "a saved plan with a transfer that isn't served is reported, and never drawn" {
-  var network = small.crossing()
-  network.transfers[0].hub = "West"
-  tab = open_tab("/")
-  tab.store(each(TabStorageArea.unsent, :local), "plan", plan_text(network))
-  tab.reload()
-  expect tab.has_text(css(".alert"), "can't be read") and tab.count(css(".hub")) == 3
 }
 
 test "she's told when a file's proposal needs more buses than its fleet" {
@@ -140,16 +113,6 @@ test "no single button, menu item or file loses her lines" {
 
   open_file(tab, plan_text(Network {}))
   expect still_has_her_line(tab)
-}
-
-test "she can get back a saved plan that can't be read, even after she has made a change" {
-  tab = open_tab("/")
-  damaged = plan_text(small.crossing()).replace(":15,", ":14,")
-  tab.store(each(TabStorageArea.unsent, :local), "plan", damaged)
-  for _ in 0..each(0..3) { tab.click("Pin 4") }
-  tab.reload()
-  choose(tab, "Download the plan that can't be read")
-  expect tab.downloads()[0].text() == damaged
 }
 
 // An earlier version's search proposed this, with no hold at the Depot.
@@ -274,12 +237,4 @@ test "Town's own file opens with its hold" {
   tab = open_tab("/")
   open_file(tab, town_file(_ => {}))
   expect tab.texts(css(".minutes")) == ["29 min"] and figures(tab)[1] == "1,740"
-}
-
-test "work goes on when the browser has no room to save it" {
-  tab = open_with(small.crossing())
-  tab.set_storage_full(true)
-  for pin in ["Pin B", "Pin T"] { tab.click(pin) }
-  expect tab.count(css(".pin[aria-pressed=true]")) == 2
-  expect tab.has_text(css("#notices"), "save")
 }

@@ -84,30 +84,3 @@ pub fn promise_notes(tab: BrowserTab) -> List<Text> { tab.texts(css(".promise > 
 pub fn promises_kept(tab: BrowserTab) -> List<Text> {
   tab.texts(css(".figure:nth-child(6) :is(.was, b, .note)"))
 }
-
-// The page's own steps follow an element that has moved, as her hand wouldn't. These go by the
-// window.
-fn point_in_window(tab: BrowserTab, x: F64, y: F64) {
-  page = tab.bounding_box(css(".app"))
-  tab.point_at(css(".app"), x - page.x, y - page.y)
-}
-
-pub fn click_where_it_was(tab: BrowserTab, button: BoundingBox) {
-  point_in_window(tab, button.x + button.width / 2.0, button.y + button.height / 2.0)
-  tab.pointer_down()
-  tab.pointer_up()
-}
-
-// The radius is in the clock's own units, of which it's 344 across.
-pub fn point_where_it_was(tab: BrowserTab, clock: BoundingBox, minute: F64, radius: F64) {
-  (angle, reach) = ((minute * 6.0).to_radians(), radius * clock.width / 344.0)
-  point_in_window(
-    tab,
-    clock.x + clock.width / 2.0 + reach * angle.sin(),
-    clock.y + clock.height / 2.0 - reach * angle.cos(),
-  )
-}
-
-pub fn is_same_place(now: BoundingBox, before: BoundingBox) -> Bool {
-  holds(now, before) and holds(before, now)
-}

@@ -129,3 +129,13 @@ test "so does one that's lost by pinning the trains and school services" {
   tab.click("Pin trains and school services, and search again")
   expect tab.is_visible("The proposal no longer fits the fleet. {lasting_pin}")
 }
+
+test "a line can be pinned where it was put" {
+  tab = open_with(small.crossing())
+  tab.click("Tune B")
+  tab.click("Later whole line")
+  tab.click("Pin at these times")
+  expect tab.is_disabled("Later whole line")
+  search(tab)
+  expect starts(tab)[2..] == [":11", ":04"] and starts(tab)[..2] != [":18", ":04"]
+}

@@ -1,8 +1,5 @@
-import test_tabs { BrowserTab, css, open_tab, role, wait }
-import ./helpers {
-  click_where_it_was, enter, figures, is_same_place, open_with, open_with_bus_at,
-  point_where_it_was, promise_notes, search, starts,
-}
+import test_tabs { BrowserTab, css, wait }
+import ./helpers { enter, figures, open_with, open_with_bus_at, promise_notes, search, starts }
 import ./rules/helpers as small
 import ./rules/network { Network }
 
@@ -62,16 +59,6 @@ test "a step that needs a bus, a train or too long a hold is refused, and says w
   tab.click("Earlier start back")
   expect tab.is_visible("T would need another train.")
   expect tab.is_disabled("Proposed")
-}
-
-test "a line can be pinned where it was put" {
-  tab = open_with(small.crossing())
-  tab.click("Tune B")
-  tab.click("Later whole line")
-  tab.click("Pin at these times")
-  expect tab.is_disabled("Later whole line")
-  search(tab)
-  expect starts(tab)[2..] == [":11", ":04"] and starts(tab)[..2] != [":18", ":04"]
 }
 
 test "turning a ring over the top of the hour moves its line, as one step to undo" {
@@ -226,50 +213,4 @@ test "a drag goes on from where an undo in the middle of it leaves the ring" {
   point_at_minute(tab, 14, bus_radius)
   tab.pointer_up()
   expect starts(tab)[2..] == [":11", ":04"]
-}
-
-fn click_three_times(tab: BrowserTab, button: Str) {
-  place = tab.bounding_box(button)
-  for _ in 0..3 { click_where_it_was(tab, place) }
-}
-
-// The open line's starts and holds, out and then back.
-fn stepped(tab: BrowserTab) -> List<Text> { tab.texts(css(".stepper output"))[1..] }
-
-test "three clicks in one place all lengthen the same hold" {
-  set_time_limit(120s)
-  tab = open_tab("/")
-  tab.resize(each(1024, 1280, 1920), 768)
-  for press in ["Tune 4", "Later whole line"] { tab.click(press) }
-  click_three_times(tab, "Longer hold out at Market Square")
-  expect stepped(tab) == [":04", "0 min", "3 min", ":08", "0 min", "0 min"]
-}
-
-test "three clicks in one place all reach the button that starts a proposal" {
-  set_time_limit(120s)
-  (button, back) = each(("Later start out", ":05"), ("Later whole line", ":08"))
-  tab = open_with(Network { ..small.town(), fleet: 4 })
-  tab.resize(each(1024, 1280, 1920), 768)
-  tab.click("Tune 1")
-  click_three_times(tab, button)
-  expect stepped(tab) == [":03", "4 min", back]
-}
-
-test "in a narrower window, a slow drag moves a train by the minutes that the pointer went" {
-  set_time_limit(120s)
-  (minutes, out, back) = each((1, ":05", ":21"), (2, ":06", ":22"))
-  tab = open_tab("/")
-  tab.resize(1024, 768)
-  central = role(:img, "Clock at Central Station")
-  clock = tab.bounding_box(central)
-  point_where_it_was(tab, clock, 15.0, 125.0)
-  tab.pointer_down()
-  for fifths in 1..=minutes * 5 {
-    point_where_it_was(tab, clock, 15.0 + F64(fifths) / 5.0, 125.0)
-    expect is_same_place(tab.bounding_box(central), clock)
-  }
-
-  tab.pointer_up()
-  tab.reload()
-  expect starts(tab)[..2] == [out, back]
 }

@@ -1,9 +1,7 @@
 // Whatever a change does to the rest of the page, what she's making it with stays where it is.
 import random
-import test_tabs { BrowserTab, css, open_tab, role, wait }
-import ../helpers {
-  click_where_it_was, holds, is_same_place, open_with, point_where_it_was, search,
-}
+import test_tabs { BoundingBox, BrowserTab, css, open_tab, role, wait }
+import ../helpers { holds, open_with, search, starts }
 import ../rules/helpers as small
 import ../rules/network { Network }
 import ../rules/sample
@@ -12,6 +10,79 @@ with test_tabs
 
 // The side bar goes below the clocks under 896. The tallest has nothing to scroll.
 const windows = [(360, 640), (700, 900), (895, 700), (896, 700), (1024, 768), (1920, 2400)]
+
+// The page's own steps follow an element that has moved, as her hand wouldn't. These go by the
+// window.
+fn point_in_window(tab: BrowserTab, x: F64, y: F64) {
+  page = tab.bounding_box(css(".app"))
+  tab.point_at(css(".app"), x - page.x, y - page.y)
+}
+
+fn click_where_it_was(tab: BrowserTab, button: BoundingBox) {
+  point_in_window(tab, button.x + button.width / 2.0, button.y + button.height / 2.0)
+  tab.pointer_down()
+  tab.pointer_up()
+}
+
+// The radius is in the clock's own units, of which it's 344 across.
+fn point_where_it_was(tab: BrowserTab, clock: BoundingBox, minute: F64, radius: F64) {
+  (angle, reach) = ((minute * 6.0).to_radians(), radius * clock.width / 344.0)
+  point_in_window(
+    tab,
+    clock.x + clock.width / 2.0 + reach * angle.sin(),
+    clock.y + clock.height / 2.0 - reach * angle.cos(),
+  )
+}
+
+fn is_same_place(now: BoundingBox, before: BoundingBox) -> Bool {
+  holds(now, before) and holds(before, now)
+}
+
+fn click_three_times(tab: BrowserTab, button: Str) {
+  place = tab.bounding_box(button)
+  for _ in 0..3 { click_where_it_was(tab, place) }
+}
+
+// The open line's starts and holds, out and then back.
+fn stepped(tab: BrowserTab) -> List<Text> { tab.texts(css(".stepper output"))[1..] }
+
+test "three clicks in one place all lengthen the same hold" {
+  set_time_limit(120s)
+  tab = open_tab("/")
+  tab.resize(each(1024, 1280, 1920), 768)
+  for press in ["Tune 4", "Later whole line"] { tab.click(press) }
+  click_three_times(tab, "Longer hold out at Market Square")
+  expect stepped(tab) == [":04", "0 min", "3 min", ":08", "0 min", "0 min"]
+}
+
+test "three clicks in one place all reach the button that starts a proposal" {
+  set_time_limit(120s)
+  (button, back) = each(("Later start out", ":05"), ("Later whole line", ":08"))
+  tab = open_with(Network { ..small.town(), fleet: 4 })
+  tab.resize(each(1024, 1280, 1920), 768)
+  tab.click("Tune 1")
+  click_three_times(tab, button)
+  expect stepped(tab) == [":03", "4 min", back]
+}
+
+test "in a narrower window, a slow drag moves a train by the minutes that the pointer went" {
+  set_time_limit(120s)
+  (minutes, out, back) = each((1, ":05", ":21"), (2, ":06", ":22"))
+  tab = open_tab("/")
+  tab.resize(1024, 768)
+  central = role(:img, "Clock at Central Station")
+  clock = tab.bounding_box(central)
+  point_where_it_was(tab, clock, 15.0, 125.0)
+  tab.pointer_down()
+  for fifths in 1..=minutes * 5 {
+    point_where_it_was(tab, clock, 15.0 + F64(fifths) / 5.0, 125.0)
+    expect is_same_place(tab.bounding_box(central), clock)
+  }
+
+  tab.pointer_up()
+  tab.reload()
+  expect starts(tab)[..2] == [out, back]
+}
 
 // In a narrow window, one may cover the next button.
 fn let_toasts_go() { wait(20s) }
