@@ -108,7 +108,7 @@ test "pressing and typing at random never breaks the page" {
   tab.run_random_steps(120)
 }
 
-test "nor does it when there are promises" {
+test "pressing and typing at random never breaks a page that has promises" {
   set_time_limit(180s)
   tab = open_with(small.with_train_q(small.town_promising(5, 8), 10, small.promised(2, 14)))
   tab.run_random_steps(80)

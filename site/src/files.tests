@@ -135,7 +135,7 @@ test "a file whose proposal has cut a timing point opens without it, and the pag
   expect tab.is_visible("Opened the network, but not its proposal, which breaks its limits.")
 }
 
-test "a saved plan whose proposal has cut a timing point says so too, until her next change" {
+test "a saved proposal that has cut a timing point is left out, with a warning until a change" {
   tab = open_tab("/")
   tab.store(each(TabStorageArea.unsent, :local), "plan", town_with_its_hold_cut())
   tab.reload()
@@ -223,7 +223,7 @@ test "a file with a hold where its line can't be held is refused, and the open p
   )
 }
 
-test "so is a file that has such a hold only in a pin, or only in its proposal" {
+test "a file is refused for a stray hold that's only in a pin, or only in its proposal" {
   var timetable = small.town().lines.map(line => line.today)
   timetable[0].out.set_hold("depot", 4)
   if each(true, false) {

@@ -124,7 +124,7 @@ test "a proposal that's lost for want of buses names the lines still pinned at o
   )
 }
 
-test "so does one that's lost by pinning the trains and school services" {
+test "a proposal that's lost by pinning the trains names the lines still pinned at other times" {
   tab = town_with_a_bus_saved()
   tab.click("Pin trains and school services, and search again")
   expect tab.is_visible("The proposal no longer fits the fleet. {lasting_pin}")

@@ -181,7 +181,7 @@ test "putting a line back ends a search, and works on the best that it had found
   expect starts(tab) == stepped
 }
 
-test "a refusal ends a search too, and keeps what it had found" {
+test "a refusal to put a line back still ends a search, and keeps what it had found" {
   // The sample's lines can be run with 20 buses, but then line 23 can't have today's three.
   tab = open_with(Network { ..sample.sample_network(), fleet: 20 })
   for press in ["Tune 23", "Find better times"] { tab.click(press) }
@@ -197,7 +197,7 @@ test "a refusal ends a search too, and keeps what it had found" {
   expect starts(tab) == found
 }
 
-test "the button fits its line, and the keys still undo once it has disabled itself" {
+test "Back to today's times fits its line, and the keys still undo once it has disabled itself" {
   tab = open_with(small.town_with_bus_2())
   for press in ["Tune 1", "Later whole line", back_to_today] { tab.click(press) }
   expect holds(tab.bounding_box(css(".details")), tab.bounding_box(back_to_today))
