@@ -1,5 +1,5 @@
 import random
-import ./helpers { random_network }
+import ./helpers { random_network, random_step }
 import ./network { Network }
 
 test "a step is refused just when it would break a limit" (seed: u16, is_later: Bool) {
@@ -32,10 +32,9 @@ fn is_taken(network: Network, adjustment: Adjustment, minutes: Int) -> Bool {
 fn tuned_at_random(seed: Int) -> Plan {
   var rng = random.new(seed), plan = Plan(Network { ..random_network(seed, 4), fleet: 999 })
   for _ in 0..rng.below(10) {
-    (line, way) = (plan.network.lines[rng.below(4)], Direction.all[rng.below(2)])
-    steps: List<Adjustment> = [:whole_line, :start(way), :hold(way, line.stops[1].place)]
-    step = steps[rng.below(if line.stops.size > 2 { 3 } else { 2 })]
-    plan = adjusted(copy plan, line.id, step, rng.between(-5, 3)) catch _ { continue }
+    line = plan.network.lines[rng.below(4)]
+    (step, minutes) = random_step(line, edit rng)
+    plan = adjusted(copy plan, line.id, step, minutes) catch _ { continue }
   }
 
   fleet = limits.buses_needed(plan.network, plan.timetable())

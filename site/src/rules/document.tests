@@ -1,7 +1,7 @@
 import random
-import ./adjusting { Adjustment }
+import ./adjusting
 import ./clock
-import ./helpers { crossing, random_network, town_promising }
+import ./helpers { crossing, random_network, random_step, town_promising }
 import ./line { Direction, Kind }
 import ./line_draft { LineDraft }
 import ./network { Transfer, Walk }
@@ -107,7 +107,6 @@ fn edited(plan: Plan, kind: Edit, edit rng: random.Rng) -> Plan {
   var network = plan.network
   line = rng.choice(plan.network.lines) else return plan
   place = line.stops[rng.below(line.stops.size)].place
-  way = Direction.all[rng.below(2)]
   match kind {
     :add_line | :edit_line => {
       var draft = LineDraft.of(line)
@@ -136,9 +135,8 @@ fn edited(plan: Plan, kind: Edit, edit rng: random.Rng) -> Plan {
     }
     :rename => return renaming.with_hub_renamed(plan, place, typed[rng.below(typed.size)])
     :step => {
-      steps: List<Adjustment> = [:whole_line, :start(way), :hold(way, line.stops[1].place)]
-      step = steps[rng.below(if line.stops.size > 2 { 3 } else { 2 })]
-      return adjusting.adjusted(plan, line.id, step, rng.between(-1, 2))
+      (step, minutes) = random_step(line, edit rng)
+      return adjusting.adjusted(plan, line.id, step, minutes)
     }
     :put_back => return adjusting.with_line_put_back(plan, line.id)
     :pin => {

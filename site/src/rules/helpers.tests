@@ -1,4 +1,5 @@
 import random
+import ./adjusting { Adjustment }
 import ./clock
 import ./limits
 import ./line { Direction, Kind, Leg, Line, Riders, Stop, Timing, Trip }
@@ -193,4 +194,20 @@ fn random_line(edit rng: random.Rng, id: Int, places: [Text]) -> Line {
   line.today = line.tidied(copy line.today)
   if rng.below(5) == 0 { line.pin = line.today }
   line
+}
+
+// A step that she might ask for on this line, and by how many minutes. It may well be refused.
+pub fn random_step(line: Line, edit rng: random.Rng) -> (Adjustment, Int) {
+  way = Direction.all[rng.below(2)]
+  var steps: List<(Adjustment, Int)> = [
+    (:whole_line, rng.between(-30, 30)),
+    (:start(way), rng.between(-9, 9)),
+  ]
+
+  for stop in line.passed_stops() {
+    longest_cut = max(line.today.trip(way).hold_at(stop.place), 1)
+    steps.push((:hold(way, stop.place), rng.between(-longest_cut, 3)))
+  }
+
+  steps[rng.below(steps.size)]
 }

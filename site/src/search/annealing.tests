@@ -1,5 +1,7 @@
-import ../rules/adjusting { Adjustment }
-import ../rules/helpers { crossing, going, half_hourly, promised, random_network, town }
+import ../rules/adjusting
+import ../rules/helpers {
+  crossing, going, half_hourly, promised, random_network, random_step, town,
+}
 import ../rules/limits
 import ../rules/line { Trip }
 import ../rules/network { Caution, Footpath, Transfer }
@@ -146,14 +148,8 @@ fn stepped_at_random(network: Network, edit rng: random.Rng) -> List<Timing> {
   _ = plan.propose(plan.starting_point() else panic("the fleet is large enough"))
   for _ in 0..20 * network.lines.size {
     line = network.lines[rng.below(network.lines.size)]
-    way = Direction.all[rng.below(2)]
-    var steps: List<(Adjustment, Int)> = [(:whole_line, rng.below(60))]
-    if line.uses_buses() {
-      steps.push((:start(way), rng.between(-9, 9)))
-      for stop in line.passed_stops() { steps.push((:hold(way, stop.place), rng.between(-1, 3))) }
-    }
-
-    (step, minutes) = steps[rng.below(steps.size)]
+    (step, minutes) = random_step(line, edit rng)
+    if step != :whole_line and not line.uses_buses() { continue }
     plan = adjusting.adjusted(plan, line.id, step, minutes) catch _ { continue }
   }
 
