@@ -1,5 +1,5 @@
 import test_tabs { BrowserTab, css, open_tab, wait }
-import ./helpers { choose, enter, figures, open_with, search, starts }
+import ./helpers { breaks_the_promise, choose, enter, figures, open_with, promise, search, starts }
 import ./rules/helpers as small
 import ./rules/sample
 
@@ -36,6 +36,23 @@ test "a hold that was cut at a hub comes back when the hub goes, and the start s
   remove_bus_2(tab)
   expect start_hold_and_wait(tab) == [":01", "4 min", "28 min"]
   expect tab.is_visible("Removed line 2. That changes the proposed times of 1.")
+}
+
+test "one message has all that removing a line did, and one press takes it all back" {
+  tab = open_with(small.town_with_bus_2())
+  promise(tab, "2", "5")
+  tab.click("Tune 1")
+  for _ in 0..4 { tab.click("Shorter hold out at Depot") }
+  expect start_hold_and_wait(tab) == [":00", "0 min", "3 min"]
+
+  remove_bus_2(tab)
+  expect tab.is_visible(
+    "Removed line 2. That changes the proposed times of 1. {breaks_the_promise}"
+  )
+  expect start_hold_and_wait(tab) == [":00", "4 min", "29 min"] and tab.is_enabled("Proposed")
+
+  tab.click("Take it back")
+  expect tab.is_visible("Tune 2") and start_hold_and_wait(tab) == [":00", "0 min", "3 min"]
 }
 
 test "a pinned line keeps its holds when the hub goes, until it's unpinned" {

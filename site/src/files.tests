@@ -233,6 +233,19 @@ test "a file is refused for a stray hold that's only in a pin, or only in its pr
   }
 }
 
+test "a file with a transfer twice and a stray hold is refused for the transfer" {
+  tab = open_tab("/")
+  text = town_file(it => {
+    it.network.transfers.push(Transfer { ..it.network.transfers[0], id: 2 })
+    it.network.lines[0].today.out.holds = Map.of_pairs([("depot", 4)])
+  })
+
+  open_file(tab, text)
+  expect tab.is_visible(
+    "That file can't be opened: a transfer at Central is listed twice, so its riders count twice."
+  )
+}
+
 test "Town's own file opens with its hold" {
   tab = open_tab("/")
   open_file(tab, town_file(_ => {}))

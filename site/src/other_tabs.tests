@@ -1,5 +1,5 @@
-import test_tabs { css, open_tab, wait }
-import ./helpers { choose, open_with, plan_text, start_over }
+import test_tabs { css, open_tab, role, wait }
+import ./helpers { choose, enter, open_with, plan_text, start_over }
 import ./rules/document
 import ./rules/helpers as small
 import ./rules/limits
@@ -35,6 +35,28 @@ test "a form that was left open doesn't put back what another tab has corrected"
   expect first.has_text(css("dialog .alert"), "The network has changed")
   first.click("Save line")
   expect second.is_visible("Tune B2")
+}
+
+test "removing a transfer warns once of another tab's change, and then keeps that change" {
+  (first, second) = (open_with(Network { ..small.town(), fleet: 4 }), open_tab("/"))
+  first.click("Edit this transfer at Central")
+  enter(second, "Buses in the fleet", "5")
+  first.click("Remove transfer")
+  expect first.has_text(css("dialog .alert"), "The network has changed")
+  expect first.count(css(".transfer")) == 1
+
+  first.click("Remove transfer")
+  expect first.count(css("dialog, .transfer")) == 0 and first.value("Buses in the fleet") == "5"
+}
+
+test "renaming a hub keeps another tab's change, and so gives no warning" {
+  (first, second) = (open_with(Network { ..small.town(), fleet: 4 }), open_tab("/"))
+  first.click(role(:button, "Central"))
+  enter(second, "Buses in the fleet", "5")
+  first.type("Name of the hub", "Middle")
+  first.click("Rename")
+  expect first.texts(css(".hub h2")) == ["Middle"] and first.count(css("dialog, .alert")) == 0
+  expect first.value("Buses in the fleet") == "5"
 }
 
 test "a tab that was frozen while another saved doesn't erase that when it wakes" {

@@ -135,6 +135,18 @@ test "the last line can be put back even if today's times don't fit the fleet" {
   expect tab.has_text(css(".advice"), "needs 4 buses, but the fleet is 3")
 }
 
+test "a line can be put back where a step to the same times is refused for the fleet" {
+  var network = Network { ..small.town(), fleet: 3 }
+  network.lines[0].today.back.start = 2
+  tab = open_with(network)
+  for press in ["Tune 1", "Earlier start out", "Later start out"] { tab.click(press) }
+  expect tab.is_visible("That would need 4 buses, and the fleet is 3.")
+  expect starts(tab)[..2] == [":29", ":02"]
+
+  tab.click(back_to_today)
+  expect starts(tab)[..2] == [":00", ":02"] and tab.is_disabled("Proposed")
+}
+
 test "a line that's pinned at other times stays there, and so there's still a proposal" {
   tab = open_with(small.town_with_bus_2())
   for press in ["Tune 2", "Later whole line", "Pin at these times"] { tab.click(press) }

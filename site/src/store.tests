@@ -1,7 +1,8 @@
 import test_tabs { TabStorageArea, css, open_tab }
-import ./helpers { choose, open_with, plan_text }
+import ./helpers { choose, enter, open_with, plan_text }
 import ./rules/document
 import ./rules/helpers as small
+import ./rules/network { Network }
 
 with test_tabs
 
@@ -14,6 +15,17 @@ test "her next change saves a plan where a crash can't undo it, even one from an
   expect document.read_saved(tab.stored(:unsent, "plan") else "")?.network.name == "Crossing"
   tab.reload()
   expect tab.attribute("Pin B", "aria-pressed") == "true"
+}
+
+test "a change to an earlier version's plan is saved apart, and leaves that version's text alone" {
+  tab = open_tab("/")
+  earlier = plan_text(Network { ..small.town(), fleet: 4 })
+  tab.store(:local, "plan", earlier)
+  tab.reload()
+  enter(tab, "Buses in the fleet", "5")
+  tab.reload()
+  expect (tab.value("Name of the network"), tab.value("Buses in the fleet")) == ("Town", "5")
+  expect tab.stored(:local, "plan") == earlier
 }
 
 test "work goes on when the browser has no room to save it" {

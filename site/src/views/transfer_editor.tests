@@ -55,6 +55,25 @@ test "a half-filled or repeated transfer isn't saved" {
   expect tab.count(css(".transfer")) == 2
 }
 
+test "of several mistakes in a transfer's form, only the first is named, and nothing is saved" {
+  tab = open_with(Network { ..small.town(), fleet: 4 })
+  tab.click("Edit this transfer at Central")
+  tab.type("Walk, min", "31")
+  tab.type("Least wait, min", "60")
+  for (field, typed, message) in [
+    ("Riders an hour", "", "Enter the riders an hour, as 0 to 100,000."),
+    ("Riders an hour", "60", "Enter the walk, as 0 to 30 minutes."),
+    ("Walk, min", "4", "Enter the least wait as 0 to 59 whole minutes, or leave it blank."),
+  ] {
+    tab.type(field, typed)
+    tab.click("Save transfer")
+    expect tab.texts(css("dialog .alert")) == [message]
+  }
+
+  tab.click("Cancel")
+  expect tab.texts(css(".minutes")) == ["29 min"]
+}
+
 test "a walk that was typed for one pair of platforms isn't saved for another" {
   tab = open_tab("/")
   tab.click("Edit this transfer at Central Station")
