@@ -394,14 +394,14 @@ Back page: it works on the saved plan, and not on what the search has found
 
 Back page: the first figure is from before the search
   in: changes.stet
-  was: (waiting(workspace.plan), waiting(plan))
-  now: (waiting(workspace.kept), waiting(plan))
+  was: before = copy workspace.plan
+  now: before = copy workspace.kept
   run: test putting_back.tests --only "ends a search"
 
 Back page: a refusal leaves the search running
   in: changes.stet
-  was: if workspace.keep(workspace.plan) { tuning.explain(line, refusal) }
-  now: tuning.explain(line, refusal)
+  was: if not workspace.keep(workspace.plan) { return none }
+  now: if workspace.network.lines.is_empty() { return none }
   run: test putting_back.tests --only "ends a search"
 
 Back page: the button overlooks the holds

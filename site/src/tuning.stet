@@ -2,7 +2,7 @@
 import widgets/toasts
 import ./rules/adjusting { Adjustment, Refusal }
 import ./rules/line { Line }
-import ./rules/wording
+import ./rules/messages
 import ./searching
 import ./workspace
 
@@ -76,16 +76,6 @@ pub fn cancel() {
   if @grip.take() is not none and not searching.search.running { workspace.drop_trial() }
 }
 
-pub fn explain(line: Line, refusal: Refusal) {
-  reason = match refusal {
-    :pinned => "{line.name} is pinned. Unpin it to move it."
-    :hold_out_of_range(range) =>
-      "A hold there has to be from {range.shortest} to {range.longest} min."
-    :needs_a_train => "{line.name} would need another train."
-    :needs_buses(count) => "That would need {count.with_noun("bus", "buses")}, and the fleet is {workspace.network.fleet}."
-    :breaks_promises(transfers) =>
-      "That would break {wording.promises_for(workspace.network, transfers)}."
-  }
-
-  toasts.show(reason, kind: :warning)
+fn explain(line: Line, refusal: Refusal) {
+  toasts.show(messages.refusal(workspace.network, line, refusal), kind: :warning)
 }
