@@ -154,13 +154,13 @@ Page: the summary's holds are today's
 
 Page: a hub's list flags the proposal's risks while today is shown
   in: views/hubs.stet
-  was: outcome.under(workspace.version).is_at_risk
+  was: outcome.under(display.version).is_at_risk
   now: outcome.proposed.is_at_risk
   run: test tuning.tests --only "today shown"
 
 Page: a hub's list has the proposal's waits while today is shown
   in: views/hubs.stet
-  was: outcome.under(workspace.version).average_wait()
+  was: outcome.under(display.version).average_wait()
   now: outcome.proposed.average_wait()
   run: test tuning.tests --only "today shown"
 
@@ -333,7 +333,7 @@ Promise page: a drag is judged against the minute before
 Promise page: a refused drag leaves the ring where it had got to
   in: tuning.stet
   was:     workspace.drop_trial()
-  now:     if not last.is_refused { workspace.show(:proposed) }
+  now:     if not last.is_refused { display.show(:proposed) }
   run: test tuning.tests --only "drag back"
 
 Promise page: the search never mends
@@ -350,7 +350,7 @@ Promise page: the search trades a promise that it owes
 
 Promise page: the clocks show the proposal's promises while today is shown
   in: views/hubs.stet
-  was: meeting={outcome.under(workspace.version)}
+  was: meeting={outcome.under(display.version)}
   now: meeting={outcome.proposed}
   run: test views/promise_note.tests --only switch
 

@@ -3,6 +3,7 @@ import widgets/shortcuts
 import widgets/tabs
 import widgets/toasts
 import widgets/tooltips
+import ./display
 import ./rules/report { Version }
 import ./tuning
 import ./views/advice { Advice, Warnings }
@@ -92,9 +93,9 @@ view VersionSwitch() {
   <div class="segmented" role="group" aria-label="Timetable to show">
     for version in Version.all {
       <button
-        aria-pressed={workspace.version == version}
+        aria-pressed={display.version == version}
         disabled={version == :proposed and not workspace.has_proposal}
-        on.click={workspace.show(version)}
+        on.click={display.show(version)}
       >
         if version == :today { "Today" } else { "Proposed" }
       </button>

@@ -1,6 +1,8 @@
 // The planner's edits to her network. Each one is saved, and can be undone. What she's told about
 // each is in rules/messages.stet.
 import widgets/toasts
+import ./display
+import ./other_tabs
 import ./rules/adjusting
 import ./rules/defined
 import ./rules/line { Line, Timing }
@@ -85,7 +87,7 @@ pub fn discard_proposal() {
 
 pub fn put_back(line: Line) {
   change = save_put_back(line) else return
-  workspace.show(:proposed)
+  display.show(:proposed)
   offer_undo(messages.after_putting_back(change, line))
 }
 
@@ -139,6 +141,6 @@ pub fn set_walk(path: Footpath, minutes: WalkTime) {
 }
 
 pub fn rename_hub(hub: Str, name: Str) {
-  workspace.catch_up()
+  other_tabs.catch_up()
   workspace.keep(renaming.with_hub_renamed(workspace.plan, hub, name))
 }

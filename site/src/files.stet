@@ -9,6 +9,7 @@ import ./rules/network { Network }
 import ./rules/plan { Plan }
 import ./rules/sample
 import ./rules/timetable
+import ./store
 import ./workspace
 
 // A plan that's waiting to take the place of the open one, and what she's told if it does.
@@ -72,8 +73,8 @@ pub fn download_plan() {
   Files.download(File([json.pretty(json.encode(Document.of(workspace.plan)))], "connections.json"))
 }
 
-pub fn download_unreadable_plan() {
-  Files.download(File([workspace.unreadable_text() else return], "unreadable.json"))
+pub fn download_damaged_plan() {
+  Files.download(File([store.damaged_text() else return], "unreadable.json"))
 }
 
 pub fn download_timetable() {

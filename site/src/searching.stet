@@ -2,6 +2,7 @@
 import browser
 import tab
 import widgets/toasts
+import ./display
 import ./rules/limits
 import ./rules/plan { Plan }
 import ./rules/promises
@@ -42,6 +43,7 @@ pub action search() {
     search.advance(steps_in_a_slice)
     _ = best.improve(search.best_timetable(), owed)
     workspace.try_out(copy best)
+    display.show(:proposed)
     @progress = search.progress()
     await pause()
 
@@ -55,6 +57,7 @@ pub action search() {
   // Showing it first makes the whole search one step to undo.
   workspace.try_out(copy best)
   workspace.keep(best)
+  display.show(:proposed)
   if best == before { toasts.show(nothing_better(before)) }
 }
 

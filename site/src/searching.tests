@@ -29,6 +29,15 @@ test "a search shortens the waits with the same buses, and today is still there 
   expect tab.texts(css(".story dd")) == today
 }
 
+test "a running search switches the clocks back to its proposal" {
+  tab = open_tab("/")
+  tab.click("Find better times")
+  wait(15ms)
+  tab.click("Today")
+  wait(30ms)
+  expect tab.is_visible("Stop searching") and tab.attribute("Proposed", "aria-pressed") == "true"
+}
+
 test "a search that's stopped keeps what it had found" {
   tab = open_tab("/")
   tab.click("Find better times")

@@ -1,6 +1,5 @@
 import test_tabs { TabStorageArea, css, open_tab }
 import ./helpers { choose, enter, open_with, plan_text }
-import ./rules/document
 import ./rules/helpers as small
 import ./rules/network { Network }
 

@@ -1,5 +1,6 @@
 // Tuning by hand, with the steppers or by turning a ring on a clock.
 import widgets/toasts
+import ./display
 import ./rules/adjusting { Adjustment, Refusal }
 import ./rules/line { Line }
 import ./rules/messages
@@ -16,7 +17,7 @@ pub live held_line = @grip?.line.id
 
 // Rings stay still while the search turns them, and while today is shown in place of a proposal.
 pub live can_turn_rings =
-  not searching.search.running and (workspace.version == :proposed or not workspace.has_proposal)
+  not searching.search.running and (display.version == :proposed or not workspace.has_proposal)
 
 pub fn adjust(line: Line, adjustment: Adjustment, minutes: Int) {
   claim before workspace.keep(kept) { identical(kept.network, old workspace.network) }
@@ -29,7 +30,7 @@ pub fn adjust(line: Line, adjustment: Adjustment, minutes: Int) {
   }
 
   workspace.keep(plan)
-  workspace.show(:proposed)
+  display.show(:proposed)
 }
 
 pub fn grab(line: Line, minute: Int) {
@@ -65,6 +66,7 @@ pub fn turn_to(minute: Int) {
 
   @grip = Grip { line, began, minute }
   workspace.try_out(plan)
+  display.show(:proposed)
 }
 
 // The whole of a drag is one step to undo.

@@ -71,6 +71,13 @@ test "turning a ring over the top of the hour moves its line, as one step to und
   expect starts(tab) == [":18", ":04", ":10", ":03"] and tab.texts(css(".hub h2")) == ["Cross"]
 }
 
+test "a drag that starts a proposal shows it, though she had last chosen today" {
+  tab = open_with(small.crossing())
+  for press in ["Tune B", "Later whole line", "Today", "Undo"] { tab.click(press) }
+  turn(tab, bus_radius, 10, 11)
+  expect tab.attribute("Proposed", "aria-pressed") == "true"
+}
+
 test "Escape ends a drag with nothing changed, and a pinned ring doesn't turn" {
   tab = open_with(small.crossing())
   turn(tab, train_radius, 10, 12)

@@ -2,17 +2,19 @@
 import icons { Icon }
 import locale
 import ../changes
+import ../display
 import ../rules/limits
 import ../rules/network { assumed_walk }
 import ../rules/report
 import ../searching
+import ../store
 import ../workspace
 
 pub view Advice() {
   live network = workspace.network
   live needed_today = limits.buses_needed(@network, limits.todays_timetable(@network))
   live moved = report.moved_trains_and_school_services(workspace.plan)
-  live broken = workspace.promised.broken
+  live broken = display.promised.broken
 
   <div class="advice" role="status">
     if @broken > 0 {
@@ -57,17 +59,17 @@ pub view Warnings() {
   live assumed = workspace.network.footpaths_in_use()
     .count((path, _) => workspace.network.entered_walk(path) is none)
 
-  if workspace.is_unreadable {
+  if store.is_stand_in {
     <p class="alert warning" role="alert">
       "The plan that was saved here can't be read, so this is the sample city or an older plan. You can download yours from More."
     </p>
   }
-  if workspace.is_proposal_left_out {
+  if store.is_proposal_left_out {
     <p class="alert warning" role="alert">
       "The saved plan's proposal was left out, since it breaks its limits or changes a hold that isn't at a hub. Search again for a new one."
     </p>
   }
-  if workspace.mistake is some(reason) {
+  if display.mistake is some(reason) {
     <p class="alert warning" role="alert">"This plan needs mending: {reason}."</p>
   }
   if @assumed > 0 {

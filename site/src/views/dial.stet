@@ -1,4 +1,5 @@
 // A hub's clock face, with a ring for each line and wedges for one transfer's walks and waits.
+import ../display
 import ../rules/clock { Connection }
 import ../rules/line { Line, Timing }
 import ../rules/network { Network, Transfer }
@@ -11,7 +12,7 @@ import ./face { Band, Lane }
 import ./steady
 
 pub view Dial(network: Network, timetable: List<Timing>, hub: Str, outcome: Outcome?) {
-  live meeting = outcome?.under(workspace.version)
+  live meeting = outcome?.under(display.version)
   live connections = @meeting?.connections() else []
   live bands = face.bands(network, timetable, hub)
 

@@ -1,6 +1,7 @@
 // What the dialogs for editing share.
 import router
 import widgets/dialog
+import ../other_tabs
 import ../rules/line_draft { Problem }
 import ../rules/network { Network }
 import ../workspace
@@ -13,7 +14,7 @@ pub fn begin() { @seen = workspace.network }
 // A form saves all its fields, even those that still hold what they did when it opened. So this
 // fails once for each change to the network since then.
 pub fn check_unchanged() {
-  workspace.catch_up()
+  other_tabs.catch_up()
   if workspace.network == @seen { return }
   @seen = workspace.network
   fail Problem {

@@ -1,5 +1,6 @@
 // A card for each hub, with its clock and its transfers.
 import icons { Icon }
+import ../display
 import ../rules/network { Network, Transfer }
 import ../rules/report { Outcome }
 import ../rules/waits { Meeting }
@@ -27,7 +28,7 @@ pub view Hubs() {
 
 view Hub(hub: Str) {
   var chosen: Int? = none
-  live outcomes = workspace.outcomes.filter(outcome => outcome.transfer.hub == hub)
+  live outcomes = display.outcomes.filter(outcome => outcome.transfer.hub == hub)
   live shown = @outcomes.first_where(outcome => outcome.id == @chosen) else @outcomes.first()
 
   <section class="hub card" aria-label={hub}>
@@ -35,7 +36,7 @@ view Hub(hub: Str) {
       <HubName hub={hub}/>
       for line in workspace.network.lines if line.stop_at(hub) is not none { <Badge line={line}/> }
     </header>
-    <Dial network={workspace.network} timetable={workspace.timetable} hub={hub} outcome={@shown}/>
+    <Dial network={workspace.network} timetable={display.timetable} hub={hub} outcome={@shown}/>
     match @shown {
       some(outcome) => <Story outcome={outcome}/>
       none => <p class="moral muted">
@@ -64,7 +65,7 @@ view Hub(hub: Str) {
 // Says in words what the wedges on the clock show.
 view Story(outcome: Outcome) {
   (network, transfer) = (workspace.network, outcome.transfer)
-  meeting = outcome.under(workspace.version)
+  meeting = outcome.under(display.version)
 
   <dl class="story">
     <dt><Badge line={wording.line_of(network, transfer.from)}/>" arrives"</dt>
@@ -112,14 +113,14 @@ view TransferRow(outcome: Outcome, is_shown: Bool, on.click) {
         </span>
         <small>{transfer.riders.with_noun("rider", "riders")}</small>
       </span>
-      if outcome.under(workspace.version).is_at_risk(network.delay) {
+      if outcome.under(display.version).is_at_risk(network.delay) {
         <span class="fragile" role="img" aria-label="Fails with a small delay">"!"</span>
       }
       <span class="minutes">
-        <b>"{wording.in_minutes(outcome.under(workspace.version).average_wait())} min"</b>
-        if workspace.version == :proposed { <Change outcome={outcome}/> }
+        <b>"{wording.in_minutes(outcome.under(display.version).average_wait())} min"</b>
+        if display.version == :proposed { <Change outcome={outcome}/> }
       </span>
-      <PromiseNote transfer={transfer} meeting={outcome.under(workspace.version)}/>
+      <PromiseNote transfer={transfer} meeting={outcome.under(display.version)}/>
     </button>
   </li>
 }

@@ -1,4 +1,5 @@
 // The figures that a proposal is judged by, each beside today's.
+import ../display
 import ../rules/limits
 import ../rules/promises
 import ../rules/report { Totals }
@@ -7,13 +8,13 @@ import ./badge { Arrow }
 
 pub view Summary() {
   live network = workspace.network
-  live today = report.totals(workspace.outcomes, :today, @network.delay)
-  live proposed = report.totals(workspace.outcomes, :proposed, @network.delay)
-  live verdicts = report.verdicts(workspace.outcomes)
+  live today = report.totals(display.outcomes, :today, @network.delay)
+  live proposed = report.totals(display.outcomes, :proposed, @network.delay)
+  live verdicts = report.verdicts(display.outcomes)
   live timetable = workspace.plan.timetable()
   live held = report.minutes_held(@network, @timetable)
   live todays_timetable = limits.todays_timetable(@network)
-  live promised = workspace.promised
+  live promised = display.promised
 
   <dl class="summary">
     <Figure label="Average wait" today={average(@today)} proposed={average(@proposed)} unit="min">
@@ -36,7 +37,7 @@ pub view Summary() {
         </dd>
         <dd class="note">"and {@verdicts.same} the same"</dd>
       } else {
-        <dd class="value"><b>{workspace.outcomes.size}</b></dd>
+        <dd class="value"><b>{display.outcomes.size}</b></dd>
         <dd class="note">"at {@network.hubs().size.with_noun("hub", "hubs")}"</dd>
       }
     </div>

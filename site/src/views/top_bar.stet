@@ -5,6 +5,7 @@ import ../changes
 import ../files
 import ../rules/network { Network }
 import ../searching
+import ../store
 import ../workspace
 
 pub view TopBar() {
@@ -54,8 +55,8 @@ view FileMenu() {
   <menus.Menu class="ghost">
     view label() { "More" <Icon name={icons.chevron_down}/> }
     <menus.MenuItem on.click={files.download_plan()}>"Download the plan"</menus.MenuItem>
-    if workspace.has_unreadable_text {
-      <menus.MenuItem on.click={files.download_unreadable_plan()}>
+    if store.can_recover {
+      <menus.MenuItem on.click={files.download_damaged_plan()}>
         "Download the plan that can't be read"
       </menus.MenuItem>
     }

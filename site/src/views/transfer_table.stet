@@ -2,6 +2,7 @@
 import fields
 import icons { Icon }
 import extra/data_table { DataTable }
+import ../display
 import ../rules/clock { Connection }
 import ../rules/network { Network }
 import ../rules/promises
@@ -55,7 +56,7 @@ fn promise_status(outcome: Outcome) -> Text {
 
 pub view TransferTable() {
   live is_comparing = workspace.has_proposal
-  live rows = workspace.outcomes.map(outcome => row_of(workspace.network, outcome, @is_comparing))
+  live rows = display.outcomes.map(outcome => row_of(workspace.network, outcome, @is_comparing))
   live columns = [
     data_table.column("name", "Transfer"),
     data_table.column("hub", "Hub", filter: true),
@@ -86,7 +87,7 @@ pub view TransferTable() {
 }
 
 view Cell(row: Row, field: Str) {
-  outcome = workspace.outcomes.first_where(outcome => outcome.id == row.id) else return
+  outcome = display.outcomes.first_where(outcome => outcome.id == row.id) else return
 
   // She can show these columns when there's no proposal to put in them.
   if field is "proposed" | "change" and not workspace.has_proposal { return }
