@@ -9,6 +9,7 @@ import ../rules/network { Network, Transfer }
 import ./model { LegId, Model, Times, times_of }
 
 part mending
+part moves
 
 const rounds = 24
 const steps_for_each_cut = 500
@@ -150,20 +151,10 @@ fn alternatives(line: Line, timing: Timing) -> List<Timing> {
 }
 
 fn Search.keep_if_better(edit self, at: Size, timing: Timing) {
-  (energy_before, buses_before) = (@energy_around(at), @model.rings[at].buses(@times[at]))
-  breach_before = @breach_around(at)
-  times_before = replace(edit @times[at], times_of(@lines[at], timing))
-
-  buses = @buses - buses_before + @model.rings[at].buses(@times[at])
-  rise = @energy_around(at) - energy_before + @bus_energy(buses) - @bus_energy(@buses)
-  breach_rise = @breach_around(at) - breach_before
-  if buses <= @model.fleet and (breach_rise, rise) < (0, 0) {
-    @breach += breach_rise
-    @energy += rise
-    @buses = buses
-  } else {
-    @times[at] = times_before
-  }
+  var move = Move {}
+  @retime(edit move, at, times_of(@lines[at], timing))
+  is_better = (move.breach, @rise(move)) < (0, 0)
+  @conclude(move, is_better)
 }
 
 fn Search.return_to_best(edit self) {
@@ -201,18 +192,9 @@ fn Search.bus_energy(self, buses: Int) -> Int {
   max(buses - @model.buses_today, 0) * tie_for_an_extra_bus
 }
 
-// All the energy that moving this line can change, apart from that of the buses.
-fn Search.energy_around(self, at: Size) -> Int {
-  transfers = @model.rings[at].links.sum(link => @model.links[link].cost(@times))
-  transfers * tie_scale + @own_energy(at)
-}
-
-fn Search.breach_around(self, at: Size) -> Int {
-  @model.rings[at].promised.sum(link => @model.links[link].breach(@times))
-}
-
-fn Search.accepts(edit self, breach_rise: Int, rise: Int) -> Bool {
-  if breach_rise != 0 { return breach_rise < 0 }
+fn Search.accepts(edit self, move: Move) -> Bool {
+  if move.breach != 0 { return move.breach < 0 }
+  rise = @rise(move)
   rise <= 0 or F64(rise) < -@temperature() * (1.0 - @rng.float()).ln()
 }
 
@@ -226,7 +208,7 @@ fn Search.take_step(edit self) {
   if @model.rings[at].cuts.is_empty() or @rng.below(3) == 0 {
     @try_moving_lines(@group_around(at))
   } else {
-    @try_moving_legs(at)
+    @try_moving_stretch(at)
   }
 }
 
@@ -244,49 +226,25 @@ fn Search.group_around(edit self, first: Size) -> List<Size> {
   group
 }
 
-// Whole lines can always move, since that changes no hold and no layover. A transfer inside the
-// group is counted twice, but its cost doesn't change.
 fn Search.try_moving_lines(edit self, group: [Size]) {
   minutes = @random_minutes()
-  before = group.sum(at => @energy_around(at))
-  breach_before = group.sum(at => @breach_around(at))
-  for at in group { @shift(at, 0, 0, minutes) }
-
-  rise = group.sum(at => @energy_around(at)) - before
-  breach_rise = group.sum(at => @breach_around(at)) - breach_before
-  if @accepts(breach_rise, rise) {
-    @breach += breach_rise
-    @energy += rise
-  } else {
-    for at in group { @shift(at, 0, 0, -minutes) }
+  var move = Move {}
+  for at in group {
+    times = @shifted(whole_line(at), minutes) else panic("moving a whole line changes no hold")
+    @retime(edit move, at, times)
   }
+
+  is_wanted = @accepts(move)
+  @conclude(move, is_wanted)
 }
 
-// Moves a stretch of one line's legs, which trades the holds or layovers at its two ends.
-fn Search.try_moving_legs(edit self, at: Size) {
-  (from, to) = (@random_cut(at), @random_cut(at))
+fn Search.try_moving_stretch(edit self, ring: Size) {
+  stretch = Stretch { ring, from: @random_cut(ring), to: @random_cut(ring) }
   minutes = @random_minutes()
-  (energy_before, buses_before) = (@energy_around(at), @model.rings[at].buses(@times[at]))
-  breach_before = @breach_around(at)
-  @shift(at, from, to, minutes)
-
-  buses = @buses - buses_before + @model.rings[at].buses(@times[at])
-  if buses <= @model.fleet and @may_hold(at, from) and @may_hold(at, to) {
-    rise = @energy_around(at) - energy_before + @bus_energy(buses) - @bus_energy(@buses)
-    breach_rise = @breach_around(at) - breach_before
-    if @accepts(breach_rise, rise) {
-      @breach += breach_rise
-      @energy += rise
-      @buses = buses
-      return
-    }
-  }
-
-  @shift(at, from, to, -minutes)
-}
-
-fn Search.may_hold(self, at: Size, leg: Size) -> Bool {
-  @model.rings[at].may_hold_before(leg, @times[at])
+  var move = Move {}
+  @retime(edit move, ring, @shifted(stretch, minutes) else return)
+  is_wanted = @allows(move) and @accepts(move)
+  @conclude(move, is_wanted)
 }
 
 fn Search.random_cut(edit self, at: Size) -> Size {
@@ -297,15 +255,4 @@ fn Search.random_cut(edit self, at: Size) -> Size {
 fn Search.random_minutes(edit self) -> Int {
   size = 1 + @rng.below(if @rng.below(2) == 0 { 2 } else { 30 })
   if @rng.below(2) == 0 { size } else { -size }
-}
-
-// Moves the legs round the ring from one up to another, or all of them if those are the same.
-fn Search.shift(edit self, at: Size, from: Size, to: Size, minutes: Int) {
-  edit times = @times[at]
-  var leg = from
-  loop {
-    times[leg] += minutes
-    leg = (leg + 1) % times.size
-    if leg == to { return }
-  }
 }

@@ -19,20 +19,6 @@ const strain_of_a_breach = 10
 const hottest_strain = 6.0
 const coldest_strain = 1.0
 
-// The legs round a ring from one up to another, or all of them if those are the same.
-data Stretch { ring: Size, from: Size, to: Size }
-
-// The stretches that have been moved together, and what that has added to each total.
-data Pull {
-  minutes: Int,
-  moved: List<Stretch> = [],
-  is_allowed: Bool = false,
-  breach: Int = 0,
-  strain: Int = 0,
-  energy: Int = 0,
-  buses: Int = 0,
-}
-
 fn Search.is_shaking(self) -> Bool { @share_of_round() < shaking_share }
 
 fn Search.is_mending(self) -> Bool {
@@ -47,16 +33,18 @@ fn Search.try_mending(edit self) {
     @move_for_a_broken_promise()
   }
 
-  pull = @pull(leg, minutes)
+  (move, strain) = @pull(leg, minutes)
   heat = hottest_strain * (coldest_strain / hottest_strain).pow(@share_of_round() / mending_share)
-  @conclude(pull, @is_shaking() or F64(pull.strain) <= -heat * (1.0 - @rng.float()).ln())
+  is_wanted = @is_shaking() or F64(strain) <= -heat * (1.0 - @rng.float()).ln()
+  @conclude(move, is_wanted)
 }
 
 fn Search.try_moving_promised(edit self) {
   at = @model.promised[@rng.below(@model.promised.size)]
   leg = if @rng.below(2) == 0 { copy @model.links[at].to } else { copy @model.links[at].from }
-  pull = @pull(leg, @random_minutes())
-  @conclude(pull, @accepts(pull.breach, pull.energy))
+  (move, _) = @pull(leg, @random_minutes())
+  is_wanted = @accepts(move)
+  @conclude(move, is_wanted)
 }
 
 fn Search.random_leg(edit self) -> LegId {
@@ -77,18 +65,18 @@ fn Search.move_for_a_broken_promise(edit self) -> (LegId, Int) {
 }
 
 // Moves a stretch that has this leg. Wherever a line that has moved has a broken promise, a stretch
-// of the other line follows if that would keep it. No line moves twice.
-fn Search.pull(edit self, first: LegId, minutes: Int) -> Pull {
-  var pull = Pull { minutes }, waiting: List<LegId> = [first]
+// of the other line follows if that would keep it. It returns the move, and the strain that it
+// adds.
+fn Search.pull(edit self, first: LegId, minutes: Int) -> (Move, Int) {
+  var move = Move {}, strain = 0, waiting: List<LegId> = [first]
   while waiting.pop() is some(leg) {
     at = leg.ring
-    if @lines[at].pin is not none or pull.moved.any(it => it.ring == at) { continue }
+    if @lines[at].pin is not none or move.replaced.any(((ring, _)) => ring == at) { continue }
     stretch = @random_stretch(leg, minutes)
-    @count_around(at, edit pull, -1)
-    @shift(at, stretch.from, stretch.to, minutes)
-    pull.moved.push(stretch)
-    if not @may_hold(at, stretch.from) or not @may_hold(at, stretch.to) { return pull }
-    @count_around(at, edit pull, 1)
+    times = @shifted(stretch, minutes) else return (@abandoned(move, at), strain)
+    strain -= @strain_around(at)
+    @retime(edit move, at, times)
+    strain += @strain_around(at)
 
     for position in @model.rings[at].promised {
       link = @model.links[position]
@@ -97,18 +85,22 @@ fn Search.pull(edit self, first: LegId, minutes: Int) -> Pull {
     }
   }
 
-  pull.energy += @bus_energy(@buses + pull.buses) - @bus_energy(@buses)
-  pull.is_allowed = @buses + pull.buses <= @model.fleet
-  pull
+  (move, strain)
+}
+
+// A pull that has met a line which can't follow, and so is never kept. Its totals only decide
+// whether `accepts` draws a random number, so counting them another way changes what a seed finds.
+fn Search.abandoned(self, take move: Move, at: Size) -> Move {
+  @count_around(at, edit move, -1)
+  (move.is_abandoned, move.buses) = (true, 0)
+  move
 }
 
 // The whole line, or a part of it that has this leg. Only a nudge is likely to fit in a hold, so
 // for a longer move the part is one direction.
 fn Search.random_stretch(edit self, leg: LegId, minutes: Int) -> Stretch {
   ring = leg.ring
-  if @model.rings[ring].cuts.is_empty() or @rng.below(3) == 0 {
-    return Stretch { ring, from: 0, to: 0 }
-  }
+  if @model.rings[ring].cuts.is_empty() or @rng.below(3) == 0 { return whole_line(ring) }
 
   var a: Size = 0, b: Size = @model.rings[ring].legs.size / 2
   if minutes.abs() <= 3 { (a, b) = (@random_cut(ring), @random_cut(ring)) }
@@ -120,12 +112,8 @@ fn Search.random_stretch(edit self, leg: LegId, minutes: Int) -> Stretch {
   }
 }
 
-// Adds all that moving this line can change to a pull's totals, or with a sign of -1 takes it away.
-fn Search.count_around(self, at: Size, edit pull: Pull, sign: Int) {
-  pull.breach += sign * @breach_around(at)
-  pull.strain += sign * @model.rings[at].promised.sum(link => @strain(link))
-  pull.energy += sign * @energy_around(at)
-  pull.buses += sign * @model.rings[at].buses(@times[at])
+fn Search.strain_around(self, at: Size) -> Int {
+  @model.rings[at].promised.sum(link => @strain(link))
 }
 
 // A promise that's owed only strains twice as much, since the way to keeping them all may lead
@@ -134,15 +122,4 @@ fn Search.strain(self, at: Size) -> Int {
   miss = @model.links[at].miss(@times)
   if miss == 0 { return 0 }
   (strain_of_a_breach + min(miss, strain_of_a_breach)) * min(@model.links[at].weight, 2)
-}
-
-// Keeps a pull if it's allowed and wanted, and otherwise moves its stretches back.
-fn Search.conclude(edit self, pull: Pull, is_wanted: Bool) {
-  if pull.is_allowed and is_wanted {
-    @breach += pull.breach
-    @energy += pull.energy
-    @buses += pull.buses
-  } else {
-    for it in pull.moved { @shift(it.ring, it.from, it.to, -pull.minutes) }
-  }
 }

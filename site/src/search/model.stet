@@ -164,8 +164,9 @@ pub fn Ring.hold_before(self, leg: Size, times: Times) -> Int {
   if @starts_a_trip(leg) { 0 } else { times[leg] - times[leg - 1] - @legs[leg - 1].run }
 }
 
-pub fn Ring.may_hold_before(self, leg: Size, times: Times) -> Bool {
-  @starts_a_trip(leg) or @legs[leg].hold_range.has(@hold_before(leg, times))
+// Whether the hold before a leg may be this much longer. A layover may be any length.
+pub fn Ring.may_add_to_hold(self, leg: Size, times: Times, minutes: Int) -> Bool {
+  @starts_a_trip(leg) or @legs[leg].hold_range.has(@hold_before(leg, times) + minutes)
 }
 
 pub fn Ring.buses(self, times: Times) -> Int {
