@@ -5,8 +5,7 @@ import ./defined
 import ./line { Color, Kind, Leg, Line, Riders, RunTime, Stop, Timing, Trip, Turnaround }
 import ./line { color_count, longest_hold, most_stops }
 import ./network { Network }
-
-pub data Problem { message: Text }
+import ./problem { Problem }
 
 // The running times are those between this stop and the next. A blank `run_back` is the same as
 // `run_out`, and a blank count or hold is 0.

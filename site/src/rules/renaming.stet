@@ -3,9 +3,9 @@ import unicode
 import ./defined
 import ./limits
 import ./line { Direction, Line, Name, Stop, Timing, Trip }
-import ./line_draft { Problem }
 import ./network { Footpath, Network, Transfer, Walk }
 import ./plan { Plan }
+import ./problem { Problem }
 
 part proofs/renaming
 

@@ -1,8 +1,8 @@
 // A transfer as it's being entered, along with the walk between its two platforms.
 import ./defined
 import ./line { Riders }
-import ./line_draft { Problem }
 import ./network { Footpath, Network, Promise, PromisedWait, Service, Transfer, WalkTime }
+import ./problem { Problem }
 
 // `id` is none for a new transfer. The promise is kept as text, so that what isn't a whole number
 // can't be taken for a blank.

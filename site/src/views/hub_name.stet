@@ -11,27 +11,19 @@ pub view HubName(hub: Str) {
   if @is_renaming { <RenameForm hub={hub} on.close={@is_renaming = false}/> }
 }
 
+// This form can't overwrite another tab's change, since it saves only the name, and puts that into
+// the latest plan.
 view RenameForm(hub: Str, on.close) {
   var name: Text = hub
-  var problem: Text? = none
 
-  fn save() {
-    changes.rename_hub(hub, @name) catch e {
-      @problem = e.message
-      return
-    }
-
-    on.close()
-  }
-
-  <FormDialog aria-label="Rename {hub}" has_typing={@name != hub} on.close={on.close()}>
-    <form on.submit={save()}>
-      <label>"Name of the hub" <input autofocus value={edit @name}/></label>
-      if @problem is some(message) { <p class="alert danger" role="alert">{message}</p> }
-      <footer>
-        <button type="button" on.click={on.close()}>"Cancel"</button>
-        <button class="primary">"Rename"</button>
-      </footer>
-    </form>
+  <FormDialog
+    aria-label="Rename {hub}"
+    has_typing={@name != hub}
+    may_overwrite={false}
+    save_label="Rename"
+    save={() => changes.rename_hub(hub, @name)}
+    on.close={on.close()}
+  >
+    <label>"Name of the hub" <input autofocus value={edit @name}/></label>
   </FormDialog>
 }

@@ -10,13 +10,10 @@ import ./stop_fields { StopFields }
 
 var opened: LineDraft? = none
 
-pub fn add_line() { open(LineDraft.blank(workspace.network)) }
+pub fn add_line() { @opened = LineDraft.blank(workspace.network) }
 
-pub fn edit_line(id: Int) { open(LineDraft.of(workspace.network.line(id) else return)) }
-
-fn open(take draft: LineDraft) {
-  forms.begin()
-  @opened = draft
+pub fn edit_line(id: Int) {
+  @opened = LineDraft.of(workspace.network.line(id) else return)
 }
 
 pub view LineEditor() {
@@ -25,49 +22,25 @@ pub view LineEditor() {
 
 view LineForm(first_draft: LineDraft) {
   var draft = first_draft
-  var problem: Text? = none
   live title = if first_draft.id is none { "Add a line" } else { "Edit line {first_draft.name}" }
-
-  fn save() {
-    forms.check_unchanged()
-    changes.put_line(@draft.line(workspace.network))
-    @opened = none
-  }
-
-  fn remove(id: Int) {
-    forms.check_unchanged()
-    changes.remove_line(id)
-    @opened = none
-  }
 
   <FormDialog
     class="editor"
     aria-label={@title}
     has_typing={@draft != first_draft}
+    may_overwrite={true}
+    save_label="Save line"
+    save={() => changes.put_line(@draft.line(workspace.network))}
+    remove_label={first_draft.id.map(_ => "Remove line")}
+    on.remove={changes.remove_line(first_draft.id else return)}
     on.close={@opened = none}
   >
-    <form on.submit={save() catch e { @problem = e.message }}>
-      <h2>{@title}</h2>
-      <div class="form-body">
-        <Basics draft={edit @draft}/>
-        <StopFields draft={edit @draft}/>
-        <Starts draft={edit @draft}/>
-      </div>
-      if @problem is some(message) { <p class="alert danger" role="alert">{message}</p> }
-      <footer>
-        if first_draft.id is some(id) {
-          <button
-            type="button"
-            class="ghost danger remove"
-            on.click={remove(id) catch e { @problem = e.message }}
-          >
-            "Remove line"
-          </button>
-        }
-        <button type="button" on.click={@opened = none}>"Cancel"</button>
-        <button class="primary">"Save line"</button>
-      </footer>
-    </form>
+    <h2>{@title}</h2>
+    <div class="form-body">
+      <Basics draft={edit @draft}/>
+      <StopFields draft={edit @draft}/>
+      <Starts draft={edit @draft}/>
+    </div>
   </FormDialog>
 }
 
