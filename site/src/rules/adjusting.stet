@@ -75,7 +75,7 @@ pub fn adjusted(take plan: Plan, line_id: Int, adjustment: Adjustment, minutes: 
   if line.pin is not none { fail Refusal.pinned }
 
   began = copy plan
-  var timetable = plan.proposal else network.lines.map(limits.resting_timing)
+  var timetable = plan.baseline()
   edit timing = timetable[at]
   match adjustment {
     :whole_line => timing = line.shifted(copy timing, minutes)

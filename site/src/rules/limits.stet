@@ -137,6 +137,13 @@ pub fn resting_timing(line: Line) -> Timing {
   line.pin else line.today
 }
 
+// Today's times, with the pinned lines at their pins.
+pub fn resting_timetable(network: Network) -> List<Timing> {
+  claim identical(result, network.lines.map(resting_timing))
+
+  network.lines.map(resting_timing)
+}
+
 fn leanest_timing(network: Network, line: Line) -> Timing {
   if line.pin is not none or not line.uses_buses() { return resting_timing(line) }
   line.leanest(least_held(network, line.today.out), least_held(network, line.today.back))

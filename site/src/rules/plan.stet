@@ -27,6 +27,13 @@ pub fn Plan.timetable(self) -> List<Timing> {
   @proposal else limits.todays_timetable(@network)
 }
 
+// Where a step or a drag sets out from, and a search too if that fits the fleet.
+pub fn Plan.baseline(self) -> List<Timing> {
+  claim identical(result, @proposal else @network.lines.map(limits.resting_timing))
+
+  @proposal else limits.resting_timetable(@network)
+}
+
 // Whether a search, a step or a drag that sets out from this plan has to keep a transfer's promise.
 pub spec fn Plan.owes(self, transfer: Transfer) -> Bool {
   start = @proposal else @network.lines.map(limits.resting_timing)
@@ -44,7 +51,7 @@ pub spec fn Plan.is_honored_by(self, timetable: [Timing]) -> Bool {
 pub fn Plan.owed_promises(self) -> List<Transfer> {
   claim result == @network.transfers.filter(transfer => @owes(transfer))
 
-  start = @proposal else @network.lines.map(limits.resting_timing)
+  start = @baseline()
   fits = @proposal is not none or limits.is_allowed(@network, start)
   @network.transfers.filter(
     it => it.promise.is_made() and fits and promises.is_kept(@network, start, it)
@@ -185,7 +192,7 @@ pub fn Plan.starting_point(self) -> List<Timing>? {
   }
 
   if @proposal is some(timetable) { return timetable }
-  resting = @network.lines.map(limits.resting_timing)
+  resting = limits.resting_timetable(@network)
   if limits.is_allowed(@network, resting) { return resting }
   leanest = limits.leanest_timetable(@network)
   if limits.is_allowed(@network, leanest) { return leanest }

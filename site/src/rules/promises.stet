@@ -104,7 +104,7 @@ pub fn obstacle(network: Network, transfer: Transfer) -> Obstacle? {
         and not defined.is_kept(network, network.lines.map(limits.resting_timing), transfer))
   }
 
-  pins = network.lines.map(limits.resting_timing)
+  pins = limits.resting_timetable(network)
   resting = waits.meeting(network, pins, transfer)
   proof meeting_decides(resting, network, pins, pins, transfer)
   prove every timetable: List<Timing> {
