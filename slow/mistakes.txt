@@ -412,8 +412,8 @@ Back page: the button overlooks the holds
 
 Unseen page: a step's button isn't held
   in: views/steppers.stet
-  was: class.hold={is_hold} on.pointerdown={steady.hold(event)}>
-  now: class.hold={is_hold} on.dblclick={steady.hold(event)}>
+  was: class.hold={is_hold} on.pointerdown={steady.anchor(event)}>
+  now: class.hold={is_hold} on.dblclick={steady.anchor(event)}>
   run: test views/steady.tests --only "comes and goes"
 
 Unseen page: a button is let go before its click has changed anything

@@ -1,5 +1,5 @@
 import test_tabs { BrowserTab, css, open_tab, role }
-import ./helpers { choose, enter, figures, holds, open_with, search }
+import ./helpers { choose, encloses, enter, figures, open_with, search }
 import ./rules/helpers as small
 import ./rules/sample
 
@@ -82,13 +82,13 @@ fn open_with_moved_services(count: Int) -> BrowserTab {
   open_with(network, proposal: proposal)
 }
 
-test "the advice's box holds its button when it names five services" {
+test "the advice's box encloses its button when it names five services" {
   tab = open_with_moved_services(5)
   tab.resize(1280, 800)
-  expect holds(tab.bounding_box(css(".advice")), tab.bounding_box(css(".advice button")))
+  expect encloses(tab.bounding_box(css(".advice")), tab.bounding_box(css(".advice button")))
 }
 
-test "at any width, each part of the page holds all that's in it" {
+test "at any width, each part of the page encloses all that's in it" {
   set_time_limit(180s)
   tab = open_with_moved_services(each(1, 7))
   for width in [320, 600, 895, 896, 1024, 1280, 1920] {
@@ -96,7 +96,7 @@ test "at any width, each part of the page holds all that's in it" {
     for part in ["main > *", "aside > *"] {
       boxes = tab.bounding_boxes(css(part))
       for inner in tab.bounding_boxes(css("{part} > *")) {
-        expect boxes.any(box => holds(box, inner))
+        expect boxes.any(box => encloses(box, inner))
       }
     }
   }

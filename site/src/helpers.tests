@@ -59,7 +59,7 @@ pub fn start_over(tab: BrowserTab, item: Str) {
 }
 
 // Whether one box has all of another in it, but for rounding.
-pub fn holds(outer: BoundingBox, inner: BoundingBox) -> Bool {
+pub fn encloses(outer: BoundingBox, inner: BoundingBox) -> Bool {
   inner.x > outer.x - 0.5
     and inner.y > outer.y - 0.5
     and inner.x + inner.width < outer.x + outer.width + 0.5

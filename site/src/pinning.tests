@@ -49,7 +49,7 @@ test "with every line pinned, the search says that it found nothing" {
   expect tab.is_disabled("Proposed")
 }
 
-test "a pin in the middle of a search ends it, and holds" {
+test "a pin in the middle of a search ends it, and the line stays at its pin" {
   tab = open_tab("/")
   tab.click("Find better times")
   wait(50ms)

@@ -2,7 +2,7 @@
 import csv
 import test_tabs { BrowserTab, css, wait }
 import ./helpers {
-  breaks_the_promise, figures, holds, open_with, open_with_bus_at, search, starts, stepped_holds,
+  breaks_the_promise, encloses, figures, open_with, open_with_bus_at, search, starts, stepped_holds,
 }
 import ./rules/helpers as small
 import ./rules/line { Kind, Timing, Trip }
@@ -212,7 +212,7 @@ test "a refusal to put a line back still ends a search, and keeps what it had fo
 test "Back to today's times fits its line, and the keys still undo once it has disabled itself" {
   tab = open_with(small.town_with_bus_2())
   for press in ["Tune 1", "Later whole line", back_to_today] { tab.click(press) }
-  expect holds(tab.bounding_box(css(".details")), tab.bounding_box(back_to_today))
+  expect encloses(tab.bounding_box(css(".details")), tab.bounding_box(back_to_today))
   wait(1s)
   tab.press("ctrl+z")
   expect starts(tab)[0] == ":01"

@@ -7,13 +7,13 @@ import ./rules/messages
 import ./searching
 import ./workspace
 
-// The line whose ring is held, the minutes on the face that the pointer began at and was last at,
-// and whether that last one would break a promise.
+// The line whose ring she is dragging, the minutes on the face that the pointer began at and was
+// last at, and whether that last one would break a promise.
 data Grip { line: Line, began: Int, minute: Int, is_refused: Bool = false }
 
 var grip: Grip? = none
 
-pub live held_line = @grip?.line.id
+pub live gripped_line = @grip?.line.id
 
 // Rings stay still while the search turns them, and while today is shown in place of a proposal.
 pub live can_turn_rings =
@@ -52,7 +52,7 @@ pub fn turn_to(minute: Int) {
   began = if workspace.is_trying or last.is_refused { last.began } else { last.minute }
   line = last.line
   plan = adjusting.adjusted(workspace.kept, line.id, :whole_line, minute - began) catch refusal {
-    // A later minute may keep the promise, so she still has hold of the ring.
+    // A later minute may keep the promise, so she keeps her grip on the ring.
     @grip = if refusal is :breaks_promises(_) {
       Grip { line, began, minute, is_refused: true }
     } else {

@@ -6,7 +6,7 @@ import random
 import ../rules/defined
 import ../rules/line { Direction, Line, Timing, Trip }
 import ../rules/network { Network, Transfer }
-import ./model { LegId, Model, Times, times_of }
+import ./model { HopId, Model, Times, times_of }
 
 part mending
 part moves

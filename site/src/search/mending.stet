@@ -27,13 +27,13 @@ fn Search.is_mending(self) -> Bool {
 
 // Some steps move any line, since it may have a bus to spare.
 fn Search.try_mending(edit self) {
-  (leg, minutes) = if @breach == 0 or @rng.below(3) == 0 {
-    (@random_leg(), @random_minutes())
+  (hop, minutes) = if @breach == 0 or @rng.below(3) == 0 {
+    (@random_hop(), @random_minutes())
   } else {
     @move_for_a_broken_promise()
   }
 
-  (move, strain) = @pull(leg, minutes)
+  (move, strain) = @pull(hop, minutes)
   heat = hottest_strain * (coldest_strain / hottest_strain).pow(@share_of_round() / mending_share)
   is_wanted = @is_shaking() or F64(strain) <= -heat * (1.0 - @rng.float()).ln()
   @conclude(move, is_wanted)
@@ -41,19 +41,19 @@ fn Search.try_mending(edit self) {
 
 fn Search.try_moving_promised(edit self) {
   at = @model.promised[@rng.below(@model.promised.size)]
-  leg = if @rng.below(2) == 0 { copy @model.links[at].to } else { copy @model.links[at].from }
-  (move, _) = @pull(leg, @random_minutes())
+  hop = if @rng.below(2) == 0 { copy @model.links[at].to } else { copy @model.links[at].from }
+  (move, _) = @pull(hop, @random_minutes())
   is_wanted = @accepts(move)
   @conclude(move, is_wanted)
 }
 
-fn Search.random_leg(edit self) -> LegId {
+fn Search.random_hop(edit self) -> HopId {
   ring = @free[@rng.below(@free.size)]
-  LegId { ring, leg: @rng.below(@model.rings[ring].legs.size) }
+  HopId { ring, hop: @rng.below(@model.rings[ring].hops.size) }
 }
 
 // Half of these move one side of the transfer by just enough to keep it.
-fn Search.move_for_a_broken_promise(edit self) -> (LegId, Int) {
+fn Search.move_for_a_broken_promise(edit self) -> (HopId, Int) {
   broken = @model.promised.filter(at => @model.links[at].miss(@times) > 0)
   at = broken[@rng.below(broken.size)]
   minutes = if @rng.below(2) == 0 { @random_minutes() } else { @model.links[at].remedy(@times) }
@@ -64,15 +64,15 @@ fn Search.move_for_a_broken_promise(edit self) -> (LegId, Int) {
   }
 }
 
-// Moves a stretch that has this leg. Wherever a line that has moved has a broken promise, a stretch
+// Moves a stretch that has this hop. Wherever a line that has moved has a broken promise, a stretch
 // of the other line follows if that would keep it. It returns the move, and the strain that it
 // adds.
-fn Search.pull(edit self, first: LegId, minutes: Int) -> (Move, Int) {
-  var move = Move {}, strain = 0, waiting: List<LegId> = [first]
-  while waiting.pop() is some(leg) {
-    at = leg.ring
+fn Search.pull(edit self, first: HopId, minutes: Int) -> (Move, Int) {
+  var move = Move {}, strain = 0, waiting: List<HopId> = [first]
+  while waiting.pop() is some(hop) {
+    at = hop.ring
     if @lines[at].pin is not none or move.replaced.any(((ring, _)) => ring == at) { continue }
-    stretch = @random_stretch(leg, minutes)
+    stretch = @random_stretch(hop, minutes)
     times = @shifted(stretch, minutes) else return (@abandoned(move, at), strain)
     strain -= @strain_around(at)
     @retime(edit move, at, times)
@@ -96,16 +96,16 @@ fn Search.abandoned(self, take move: Move, at: Size) -> Move {
   move
 }
 
-// The whole line, or a part of it that has this leg. Only a nudge is likely to fit in a hold, so
+// The whole line, or a part of it that has this hop. Only a nudge is likely to fit in a hold, so
 // for a longer move the part is one direction.
-fn Search.random_stretch(edit self, leg: LegId, minutes: Int) -> Stretch {
-  ring = leg.ring
+fn Search.random_stretch(edit self, hop: HopId, minutes: Int) -> Stretch {
+  ring = hop.ring
   if @model.rings[ring].cuts.is_empty() or @rng.below(3) == 0 { return whole_line(ring) }
 
-  var a: Size = 0, b: Size = @model.rings[ring].legs.size / 2
+  var a: Size = 0, b: Size = @model.rings[ring].hops.size / 2
   if minutes.abs() <= 3 { (a, b) = (@random_cut(ring), @random_cut(ring)) }
   (low, high) = (min(a, b), max(a, b))
-  if low <= leg.leg < high {
+  if low <= hop.hop < high {
     Stretch { ring, from: low, to: high }
   } else {
     Stretch { ring, from: high, to: low }

@@ -1,8 +1,9 @@
 // The network as the search sees it, with names turned into positions and waits looked up in
 // tables, so that each change that it tries is cheap to judge.
 //
-// A line's round trip is a ring of legs, first those out and then those back. Its timing is the
-// minute at which each leg begins, so a hold is just a gap between two legs.
+// A hop is one of a line's legs, driven in one direction. A line's round trip is a ring of hops,
+// first those out and then those back. Its timing is the minute at which each hop begins, so a hold
+// is just a gap between two hops.
 import ../rules/clock { Headway, Pattern }
 import ../rules/defined
 import ../rules/limits { HoldRange }
@@ -13,13 +14,13 @@ import ../rules/waits { Meeting }
 
 pub type Times = List<Int>
 
-// The hold is the one before the leg begins. `hold_cost` is what each minute of it costs.
-pub data Leg { run: Int, hold_range: HoldRange, hold_cost: Int }
+// The hold is the one before the hop begins. `hold_cost` is what each minute of it costs.
+pub data Hop { run: Int, hold_range: HoldRange, hold_cost: Int }
 
-// `cuts` are the legs that can move apart from the one before. `links` are positions in the model,
+// `cuts` are the hops that can move apart from the one before. `links` are positions in the model,
 // and `promised` has those with a promise that some times could keep.
 pub data Ring {
-  legs: List<Leg>,
+  hops: List<Hop>,
   headway: Headway,
   turnaround: Int,
   uses_buses: Bool,
@@ -29,13 +30,13 @@ pub data Ring {
   promised: List<Size> = [],
 }
 
-pub data LegId { ring: Size, leg: Size }
+pub data HopId { ring: Size, hop: Size }
 
-// A transfer from the end of one leg to the start of another. `costs` has what it costs for each
+// A transfer from the end of one hop to the start of another. `costs` has what it costs for each
 // number of minutes between their two starts, and `misses` how many minutes that is from keeping
 // its promise. `weight` is what breaking that counts for, and is 0 if no times could keep it, or
 // there's none.
-pub data Link { from: LegId, to: LegId, costs: List<Int>, misses: List<Int> = [], weight: Int = 0 }
+pub data Link { from: HopId, to: HopId, costs: List<Int>, misses: List<Int> = [], weight: Int = 0 }
 
 pub data Model {
   rings: List<Ring>,
@@ -64,15 +65,15 @@ pub fn Model.new(network: Network, owed: [Transfer]) -> Model {
 }
 
 fn ring_of(network: Network, line: Line) -> Ring {
-  var legs = List<Leg>(), cuts = List<Size>()
+  var hops = List<Hop>(), cuts = List<Size>()
   for direction in Direction.all {
     route = line.route(direction)
     for i, run in line.runs(direction) {
       hold_range = limits.hold_range(network, line.today.trip(direction), route[i].place)
 
       // A train only moves as a whole, which can't change its holds or its number of trains.
-      if line.uses_buses() and (i == 0 or hold_range.has_a_choice()) { cuts.push(legs.size) }
-      legs.push(Leg {
+      if line.uses_buses() and (i == 0 or hold_range.has_a_choice()) { cuts.push(hops.size) }
+      hops.push(Hop {
         run,
         hold_range,
         hold_cost: if i > 0 { route[i].aboard * waits.cost_of_a_minute } else { 0 },
@@ -81,7 +82,7 @@ fn ring_of(network: Network, line: Line) -> Ring {
   }
 
   Ring {
-    legs,
+    hops,
     cuts,
     headway: line.headway,
     turnaround: line.turnaround,
@@ -93,12 +94,12 @@ fn ring_of(network: Network, line: Line) -> Ring {
 fn link_of(network: Network, rings: [Ring], transfer: Transfer, is_owed: Bool) -> Link {
   proved require defined.is_sound(network) and defined.is_served(network.lines, transfer)
 
-  boarded = leg_from(network, transfer.to, transfer.hub)
-  after_arrival = leg_from(network, transfer.from, transfer.hub)
-  left = LegId { ..after_arrival, leg: after_arrival.leg - 1 }
+  boarded = hop_from(network, transfer.to, transfer.hub)
+  after_arrival = hop_from(network, transfer.from, transfer.hub)
+  left = HopId { ..after_arrival, hop: after_arrival.hop - 1 }
 
   var meeting = waits.meeting(network, limits.todays_timetable(network), transfer)
-  meeting.arrivals.time = rings[left.ring].legs[left.leg].run
+  meeting.arrivals.time = rings[left.ring].hops[left.hop].run
   costs = List.filled_by(60, gap => {
     meeting.departures.time = gap
     transfer.riders * meeting.cost(network)
@@ -128,13 +129,13 @@ fn minutes_to_nearest(keeps: [Bool], gap: Int) -> Int {
   panic("some times keep a promise that has no obstacle")
 }
 
-// The leg that begins at a place. At the end of the line, it's one past the direction's last.
-fn leg_from(network: Network, service: Service, place: Str) -> LegId {
+// The hop that begins at a place. At the end of the line, it's one past the direction's last.
+fn hop_from(network: Network, service: Service, place: Str) -> HopId {
   ring = network.position_of(service.line) else panic("a transfer's line is in the network")
   line = network.lines[ring]
   stop = line.route(service.direction).find_where(stop => stop.place == place)
     else panic("a transfer's line calls at its hub")
-  LegId { ring, leg: Int(service.direction) * line.legs.size + stop }
+  HopId { ring, hop: Int(service.direction) * line.legs.size + stop }
 }
 
 pub fn times_of(line: Line, timing: Timing) -> Times {
@@ -158,22 +159,22 @@ fn Ring.trip(self, line: Line, direction: Direction, times: Times) -> Trip {
   trip
 }
 
-pub fn Ring.starts_a_trip(self, leg: Size) -> Bool { leg == 0 or leg == @legs.size / 2 }
+pub fn Ring.starts_a_trip(self, hop: Size) -> Bool { hop == 0 or hop == @hops.size / 2 }
 
-pub fn Ring.hold_before(self, leg: Size, times: Times) -> Int {
-  if @starts_a_trip(leg) { 0 } else { times[leg] - times[leg - 1] - @legs[leg - 1].run }
+pub fn Ring.hold_before(self, hop: Size, times: Times) -> Int {
+  if @starts_a_trip(hop) { 0 } else { times[hop] - times[hop - 1] - @hops[hop - 1].run }
 }
 
-// Whether the hold before a leg may be this much longer. A layover may be any length.
-pub fn Ring.may_add_to_hold(self, leg: Size, times: Times, minutes: Int) -> Bool {
-  @starts_a_trip(leg) or @legs[leg].hold_range.has(@hold_before(leg, times) + minutes)
+// Whether the hold before a hop may be this much longer. A layover may be any length.
+pub fn Ring.may_add_to_hold(self, hop: Size, times: Times, minutes: Int) -> Bool {
+  @starts_a_trip(hop) or @hops[hop].hold_range.has(@hold_before(hop, times) + minutes)
 }
 
 pub fn Ring.buses(self, times: Times) -> Int {
   if not @uses_buses { return 0 }
-  (half, last) = (@legs.size / 2, @legs.size - 1)
-  turned_out = times[half - 1] + @legs[half - 1].run + @turnaround
-  turned_back = times[last] + @legs[last].run + @turnaround
+  (half, last) = (@hops.size / 2, @hops.size - 1)
+  turned_out = times[half - 1] + @hops[half - 1].run + @turnaround
+  turned_back = times[last] + @hops[last].run + @turnaround
 
   // At each end, the bus takes a trip this many headways after the one that the times describe.
   (turned_out - times[half]).ceil_div(@headway) + (turned_back - times[0]).ceil_div(@headway)
@@ -181,23 +182,23 @@ pub fn Ring.buses(self, times: Times) -> Int {
 
 pub fn Ring.hold_cost(self, times: Times) -> Int {
   var cost = 0
-  for leg in 1..@legs.size { cost += @legs[leg].hold_cost * @hold_before(leg, times) }
+  for hop in 1..@hops.size { cost += @hops[hop].hold_cost * @hold_before(hop, times) }
   cost
 }
 
 // How many of its starts and holds aren't today's.
 pub fn Ring.changes(self, times: Times) -> Int {
   var changes = 0
-  for leg, time in times {
-    if @starts_a_trip(leg) and (time - @today[leg]) % @headway != 0 { changes += 1 }
-    if @hold_before(leg, times) != @hold_before(leg, @today) { changes += 1 }
+  for hop, time in times {
+    if @starts_a_trip(hop) and (time - @today[hop]) % @headway != 0 { changes += 1 }
+    if @hold_before(hop, times) != @hold_before(hop, @today) { changes += 1 }
   }
 
   changes
 }
 
 fn Link.gap(self, times: [Times]) -> Int {
-  (times[@to.ring][@to.leg] - times[@from.ring][@from.leg]).floor_mod(60)
+  (times[@to.ring][@to.hop] - times[@from.ring][@from.hop]).floor_mod(60)
 }
 
 pub fn Link.cost(self, times: [Times]) -> Int { @costs[@gap(times)] }

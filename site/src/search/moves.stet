@@ -2,7 +2,7 @@
 // search's totals. It then has to be concluded, which keeps it or puts the old times back.
 part of annealing
 
-// The legs round a ring from one up to another, or all of them if those are the same.
+// The hops round a ring from one up to another, or all of them if those are the same.
 data Stretch { ring: Size, from: Size, to: Size }
 
 fn whole_line(ring: Size) -> Stretch { Stretch { ring, from: 0, to: 0 } }
@@ -26,11 +26,11 @@ fn Search.shifted(self, stretch: Stretch, minutes: Int) -> Times? {
     or (ring.may_add_to_hold(from, before, minutes) and ring.may_add_to_hold(to, before, -minutes))
   if not fits { return none }
 
-  var times = before, leg = from
+  var times = before, hop = from
   loop {
-    times[leg] += minutes
-    leg = (leg + 1) % times.size
-    if leg == to { return times }
+    times[hop] += minutes
+    hop = (hop + 1) % times.size
+    if hop == to { return times }
   }
 }
 

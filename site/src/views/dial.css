@@ -33,7 +33,7 @@ text {
 .grip { fill: none; stroke: var(--line); stroke-opacity: 0; pointer-events: stroke }
 .can-turn .ring:not(.pinned) { cursor: grab }
 .dial.turning, .dial.turning .ring { cursor: grabbing }
-.can-turn:not(.turning) .ring:not(.pinned):hover .grip, .ring.held .grip { stroke-opacity: 0.22 }
+.can-turn:not(.turning) .ring:not(.pinned):hover .grip, .ring.gripped .grip { stroke-opacity: 0.22 }
 .lane path { fill: none; stroke-linecap: round }
 .visit { stroke: var(--line) }
 .hollow { stroke: var(--plate) }

@@ -21,13 +21,13 @@ pub view Dial(network: Network, timetable: List<Timing>, hub: Str, outcome: Outc
     band = @bands.first_where(band => (band.radius - radius).abs() <= band.width / 2.0) else return
     if event.button != 0 { return }
     tuning.grab(network.lines[band.position], minute)
-    steady.hold(event)
+    steady.anchor(event)
   }
 
   <svg
     class="dial"
     class.can-turn={tuning.can_turn_rings}
-    class.turning={tuning.held_line is not none}
+    class.turning={tuning.gripped_line is not none}
     viewBox="-172 -172 344 344"
     role="img"
     aria-label="Clock at {hub}"
@@ -123,7 +123,7 @@ view Ring(band: Band, line: Line, transfer: Transfer?) {
     class.picked={is_picked}
     class.unpicked={transfer is not none and not is_picked}
     class.pinned={line.pin is not none}
-    class.held={tuning.held_line == line.id}
+    class.gripped={tuning.gripped_line == line.id}
   >
     <title>"{line.name}: {line.origin(:out)} – {line.destination(:out)}"</title>
     <circle class="grip" r={band.radius} stroke-width={band.width}/>

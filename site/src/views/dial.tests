@@ -1,5 +1,5 @@
 import test_tabs { css }
-import ../helpers { enter, holds, open_with }
+import ../helpers { encloses, enter, open_with }
 import ../rules/helpers as small
 import ../rules/network { Network, Transfer }
 
@@ -79,7 +79,7 @@ test "at a hub of ten lines, the picked transfer's two rings stand out, with the
   expect tab.attribute(css(".ring-name:not(.left) line"), "x2")?.starts_with("93.1") == true
   names = tab.bounding_boxes(css(".ring-name .line-badge"))
   expect not names[0].overlaps(names[1])
-  expect names.all(name => holds(tab.bounding_box(css(".dial")), name))
+  expect names.all(name => encloses(tab.bounding_box(css(".dial")), name))
 }
 
 test "with no transfer to pick, no ring is named or faded" {

@@ -10,9 +10,8 @@ const widest_band = 26.0
 // network.
 pub data Band { key id: Int, position: Size, radius: F64, width: F64, lanes: List<Lane> }
 
-// One direction's visits. The first comes at `time` and stays for `hold` minutes. `today` is when
-// it comes in today's timetable.
-pub data Lane { key service: Service, radius: F64, time: Int, hold: Int, today: Int }
+// One direction's visits. The first comes at `time` and stays for `hold` minutes.
+pub data Lane { key service: Service, radius: F64, time: Int, hold: Int }
 
 pub fn bands(network: Network, timetable: [Timing], hub: Str) -> List<Band> {
   var positions = List<Size>()
@@ -45,7 +44,6 @@ fn lane(line: Line, timing: Timing, direction: Direction, hub: Str, radius: F64)
     // Of the visits in the hour, this is the nearest to today's, so the lane turns the short way.
     time: today + line.shift_between(today, call.arrival),
     hold: call.departure - call.arrival,
-    today,
   }
 }
 

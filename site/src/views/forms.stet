@@ -8,8 +8,8 @@ import ../workspace
 // It closes once `save` has succeeded, and otherwise shows the problem. It asks before Escape, a
 // reload or a closed tab loses what's typed. It only offers to remove if there's a `remove_label`.
 //
-// A form that `may_overwrite` saves all its fields, even those that still hold what they did when
-// it opened. So it warns once for each change to the network since then.
+// A form that `may_overwrite` saves all its fields, even those that she hasn't touched since it
+// opened. So it warns once for each change to the network since then.
 pub view FormDialog(
   has_typing: Bool,
   may_overwrite: Bool,

@@ -1,5 +1,5 @@
 import test_tabs { BoundingBox, BrowserTab, css, role }
-import ../helpers { holds, open_with }
+import ../helpers { encloses, open_with }
 import ../rules/helpers as small
 import ../rules/line { Leg, Stop, most_stops }
 
@@ -40,7 +40,7 @@ test "every form asks before Escape or a reload closes it, just when she has typ
 
 fn is_in_view(tab: BrowserTab, target: Str, window: BoundingBox) -> Bool {
   dialog = tab.bounding_box(css("dialog"))
-  holds(window, dialog) and tab.bounding_boxes(target).all(box => holds(dialog, box))
+  encloses(window, dialog) and tab.bounding_boxes(target).all(box => encloses(dialog, box))
 }
 
 test "every form keeps its buttons, its message and the field that's typed in all in view" {

@@ -1,5 +1,5 @@
 import test_tabs { BrowserTab, css, open_tab }
-import ../helpers { choose, figures, holds, open_with, search, starts }
+import ../helpers { choose, encloses, figures, open_with, search, starts }
 import ../rules/document
 import ../rules/helpers as small
 import ../rules/sample
@@ -120,7 +120,7 @@ test "Save line and Cancel are in view for the sample's line 4" {
   tab.resize(1280, 800)
   open_editor(tab, "4")
   for button in ["Save line", "Cancel"] {
-    expect holds(tab.bounding_box(css("dialog")), tab.bounding_box(button))
+    expect encloses(tab.bounding_box(css("dialog")), tab.bounding_box(button))
   }
 }
 

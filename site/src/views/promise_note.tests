@@ -1,5 +1,5 @@
 import test_tabs { BoundingBox, BrowserTab, css, role, wait }
-import ../helpers { choose, holds, open_with, promise, promise_notes, promises_kept }
+import ../helpers { choose, encloses, open_with, promise, promise_notes, promises_kept }
 import ../rules/clock { Headway }
 import ../rules/helpers as small
 import ../rules/network { Network, Transfer }
@@ -129,12 +129,12 @@ test "the summary, the table and a message about many promises all fit the windo
   figures = tab.bounding_boxes(css(".figure"))
   expect figures[0].y == figures[5].y
   card = tab.bounding_box(css(".sheet-panel .card"))
-  expect tab.bounding_boxes(css("tbody :is(.promise, button)")).all(box => holds(card, box))
+  expect tab.bounding_boxes(css("tbody :is(.promise, button)")).all(box => encloses(card, box))
 
   choose(tab, "Discard the proposal")
   tab.resize(360, 640)
   wait(1s)
   window = BoundingBox { x: 0.0, y: 0.0, width: 360.0, height: 640.0 }
-  expect holds(window, tab.bounding_box(css(".toast", showing: "That breaks the promises")))
+  expect encloses(window, tab.bounding_box(css(".toast", showing: "That breaks the promises")))
   expect not tab.overflows_horizontally(css("html"))
 }

@@ -12,7 +12,7 @@ pub view Settings() {
 
   <section aria-label="Limits">
     <h2>"Limits"</h2>
-    <div class="settings" on.pointerdown={steady.hold(event)}>
+    <div class="settings" on.pointerdown={steady.anchor(event)}>
       <label>
         "Buses in the fleet"
         <input

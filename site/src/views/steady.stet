@@ -5,13 +5,13 @@ import browser
 // A click, and the change that it makes, come a little after the pointer is let go.
 const time_to_settle = 300ms
 
-var held: browser.Element? = none
-var held_at = 0.0
+var anchored: browser.Element? = none
+var anchored_at = 0.0
 
-// Holds the element that hears this press, until the press is over.
-pub fn hold(press: PointerEvent) {
+// Keeps the element that hears this press still, until the press is over.
+pub fn anchor(press: PointerEvent) {
   element = hearer_of(press) else return
-  (@held, @held_at) = (element, top_of(element))
+  (@anchored, @anchored_at) = (element, top_of(element))
 }
 
 fn hearer_of(event: PointerEvent) -> browser.Element? {
@@ -21,19 +21,19 @@ fn hearer_of(event: PointerEvent) -> browser.Element? {
 fn top_of(element: browser.Element) -> F64 { element.get_bounding_client_rect().top }
 
 task keep_still {
-  run while @held is not none
+  run while @anchored is not none
 
-  element = @held else return
-  MutationObserver(_ => bring_back(element, @held_at))
+  element = @anchored else return
+  MutationObserver(_ => bring_back(element, @anchored_at))
     .observe(document.document_element, child_list: true, character_data: true, subtree: true)
 
   // She may still scroll, or press something else.
-  window.on_scroll(_ => @held_at = top_of(element), capture: true)
-  window.on_pointerdown(_ => @held = none, capture: true)
+  window.on_scroll(_ => @anchored_at = top_of(element), capture: true)
+  window.on_pointerdown(_ => @anchored = none, capture: true)
 
   await Window.wait_for(["pointerup", "pointercancel"])
   await sleep(time_to_settle)
-  @held = none
+  @anchored = none
 }
 
 // Where there isn't enough to scroll, the pane is given room at its top or its bottom (app.css).

@@ -1,7 +1,7 @@
 // Whatever a change does to the rest of the page, what she's making it with stays where it is.
 import random
 import test_tabs { BoundingBox, BrowserTab, css, open_tab, role, wait }
-import ../helpers { holds, open_with, search, starts }
+import ../helpers { encloses, open_with, search, starts }
 import ../rules/helpers as small
 import ../rules/network { Network }
 import ../rules/sample
@@ -35,7 +35,7 @@ fn point_where_it_was(tab: BrowserTab, clock: BoundingBox, minute: F64, radius: 
 }
 
 fn is_same_place(now: BoundingBox, before: BoundingBox) -> Bool {
-  holds(now, before) and holds(before, now)
+  encloses(now, before) and encloses(before, now)
 }
 
 fn click_three_times(tab: BrowserTab, button: Str) {
@@ -146,7 +146,7 @@ test "a step's button stays when the step ends a search" {
   expect_to_stay(tab, "Later whole line", 1)
 }
 
-test "in any window, a clock stays under the pointer for as long as a ring is held" {
+test "in any window, a clock stays under the pointer for as long as a ring is dragged" {
   set_time_limit(180s)
   (width, height) = windows[each(0..windows.size)]
   var rng = random.new(width)
@@ -220,6 +220,6 @@ test "in a transfer's form, a walk's arrows stay as its warning comes, and that'
   tab.focus("Hub")
   expect tab.texts(css("dialog p.warning")) == ["Saving changes this walk from 30 min to 29."]
   warning = tab.bounding_box(css("dialog p.warning"))
-  expect holds(tab.bounding_box(css("dialog")), warning)
+  expect encloses(tab.bounding_box(css("dialog")), warning)
   expect not warning.overlaps(tab.bounding_box(css(".form-body")))
 }

@@ -60,7 +60,7 @@ view Stepper(line: Line, adjustment: Adjustment, label: Str, name: Str, value: S
   is_hold = adjustment is :hold(_, _)
   (less, more) = if is_hold { ("Shorter", "Longer") } else { ("Earlier", "Later") }
 
-  <div class="stepper" class.hold={is_hold} on.pointerdown={steady.hold(event)}>
+  <div class="stepper" class.hold={is_hold} on.pointerdown={steady.anchor(event)}>
     <span>{label}</span>
     <button
       class="icon small"

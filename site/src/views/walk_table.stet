@@ -61,7 +61,7 @@ view WalkField(path: Footpath) {
 
   live entered: WalkTime? = workspace.network.entered_walk(path)
 
-  <span class="walk" on.pointerdown={steady.hold(event)}>
+  <span class="walk" on.pointerdown={steady.anchor(event)}>
     if @entered is none { <span class="badge warning">"Assumed"</span> }
     <input
       type="number"
