@@ -1,5 +1,5 @@
-import test_tabs { BrowserTab, css, open_tab, role }
-import ./helpers { choose, encloses, enter, figures, open_with, search }
+import test_tabs { BrowserTab, css, open_tab, role, wait }
+import ./helpers { average_wait, choose, encloses, enter, figures, open_with, search }
 import ./rules/helpers as small
 import ./rules/sample
 
@@ -12,6 +12,25 @@ test "a first visit shows the sample's hubs, each with its busiest transfer" {
   // The S1 leaves the Airport at :04 and takes 14 minutes.
   expect tab.texts(css(`[aria-label="Central Station"] .story dd`)) == [":18 :48", ":20 :50"]
   expect tab.is_visible("Riders walk 3 min, miss one by 1 min and wait 29 min.")
+}
+
+test "README.md's example gives the figures that it says" {
+  set_time_limit(120s)
+  tab = open_tab("/")
+  expect figures(tab) == ["14.4", "14,532", "18", "3", "22"]
+
+  for press in ["Tune 23", "Later start out"] { tab.click(press) }
+  expect figures(tab)[1] == "11,748"
+  expect tab.texts(css(".transfer:has(.fragile) .minutes b"))[0] == "0 min"
+  expect tab.is_visible("Riders walk 3 min and wait 0 min. A 2 min delay breaks 2 of 2.")
+  tab.click("Back to today's times")
+  expect figures(tab) == ["14.4", "14,532", "18", "3", "22"]
+
+  search(tab)
+  expect 3.4 <= average_wait(tab) <= 4.4
+  tab.click("Pin trains and school services, and search again")
+  wait(10s)
+  expect 5.2 <= average_wait(tab) <= 5.8 and figures(tab).last() == "22"
 }
 
 fn add_line(tab: BrowserTab, name: Str, from: Str, to: Str, minutes: Str) {

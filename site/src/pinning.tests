@@ -1,6 +1,8 @@
 // Pinning lines, and what becomes of a pin when the proposal goes.
 import test_tabs { BrowserTab, css, open_tab, wait }
-import ./helpers { breaks_the_promise, choose, enter, open_with, promise, search, starts }
+import ./helpers {
+  breaks_the_promise, choose, enter, open_with, open_with_bus_at, promise, search, starts,
+}
 import ./rules/helpers as small
 import ./rules/network { Network }
 import ./rules/sample
@@ -47,6 +49,12 @@ test "with every line pinned, the search says that it found nothing" {
   tab.click("Find better times")
   expect tab.is_visible("The search found nothing better than today's timetable.")
   expect tab.is_disabled("Proposed")
+}
+
+test "pinning the only line that had moved leaves a proposal that's just today's times" {
+  tab = open_with_bus_at(24, small.town())
+  tab.click("Pin 1")
+  expect starts(tab) == [":00", ":05", ":00", ":00"] and tab.is_enabled("Proposed")
 }
 
 test "a pin in the middle of a search ends it, and the line stays at its pin" {

@@ -1,7 +1,7 @@
 import test_tabs { BrowserTab, css, open_tab, wait }
 import ./helpers {
-  choose, enter, figures, open_file, open_with, promise, promise_notes, promises_kept, search,
-  start_over, starts,
+  average_wait, choose, enter, figures, open_file, open_with, promise, promise_notes, promises_kept,
+  search, start_over, starts,
 }
 import ./rules/document
 import ./rules/helpers as small
@@ -11,8 +11,6 @@ import ./rules/sample
 import ./rules/waits
 
 with test_tabs
-
-fn average_wait(tab: BrowserTab) -> F64 { figures(tab)[0].to_float() else panic("it's a number") }
 
 test "a search shortens the waits with the same buses, and today is still there to see" {
   tab = open_tab("/")
@@ -70,6 +68,7 @@ test "undo in the middle of a search just stops it" {
   tab.click("Undo")
   wait(5s)
   expect tab.is_disabled("Proposed") and tab.attribute("Pin 4", "aria-pressed") == "true"
+  expect tab.is_disabled("Redo")
 }
 
 test "a search proposes times that fit the fleet, even if no rider gains by them" {

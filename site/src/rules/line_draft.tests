@@ -45,6 +45,23 @@ test "removing a stop joins its legs, and two stops always remain" {
   expect draft.line(crossing()).legs == [Leg { out: 11, back: 12 }]
 }
 
+test "a removed stop takes its hold, and a new first stop takes the starting minute" {
+  var draft = bus_draft()
+  draft.stops[1].hold_out = 2
+  draft.remove_stop(1)
+  draft.insert_stop(0)
+  (draft.stops[0].place, draft.stops[0].run_out) = ("Farm", 4)
+  line = draft.line(crossing())
+  expect line.origin(:out) == "Farm" and line.today.out == Trip { start: 10 }
+}
+
+test "a stop that's added between two others blanks the running times that it splits" {
+  var draft = bus_draft()
+  draft.insert_stop(1)
+  expect draft.stops[..3].map(stop => (stop.run_out, stop.run_back))
+    == [(none, none), (none, none), (6, 6)]
+}
+
 test "a pin at today's times follows them" {
   var network = crossing()
   network.lines[1].pin = network.lines[1].today
