@@ -186,7 +186,7 @@ Pins: discarding names a line that's pinned at today's times
   in: rules/report.stet
   was: limits.resting_timing(line) != line.today
   now: line.pin is not none
-  run: test changes.tests --only discarding
+  run: test pinning.tests --only discarding
 
 Search: a search doesn't propose its lean start
   in: searching.stet
