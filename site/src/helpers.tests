@@ -31,7 +31,9 @@ pub fn open_file(tab: BrowserTab, text: Str) {
 // The summary's large figures, for the proposal if there is one.
 pub fn figures(tab: BrowserTab) -> List<Text> { tab.texts(css(".summary .value b")) }
 
-pub fn average_wait(tab: BrowserTab) -> F64 { figures(tab)[0].to_float() else panic("it's a number") }
+pub fn average_wait(tab: BrowserTab) -> F64 {
+  figures(tab)[0].to_float() else panic("it's a number")
+}
 
 // Each line's starting minutes in the list, out and then back.
 pub fn starts(tab: BrowserTab) -> List<Text> { tab.texts(css(".start b")) }
